@@ -1,0 +1,65 @@
+// Version numbers, and their order.
+import json { Json }
+
+const digits_and_dots = ascii_set("0123456789.")
+const label_bytes = ascii_set_where(c => c is 'a'..='z' | '0'..='9' | '.' | '-' | '+')
+
+pub type Part = Int where it >= 0
+
+// In "2.10.0-beta", the parts are 2, 10 and 0, and the label is "-beta".
+pub data Version { parts: List<Part>, label: Text = "" }
+pub Version is Json
+
+// Reads a whole text such as "2.10", "v2.10.1" or "3.0-rc1".
+pub fn Version.parse(text: Str) -> Version? {
+  lowered = text.trim().lower_ascii()
+  bare = lowered.trim_prefix("v")
+  end = bare.bytes.skip(0, digits_and_dots)
+  label = bare[end..]
+  if not label.bytes.all(c => label_bytes.has(c)) { return none }
+
+  var parts = List<Part>()
+  for digits in bare[..end].split('.') { parts.push(try Part.of(try digits.to_int())) }
+  Version { parts, label }
+}
+
+pub fn Version.name(self) -> Text { @parts.map(part => "{part}").join(".") + @label }
+
+// A part that isn't written counts as 0, so 2.1 and 2.1.0 are the same release.
+pub fn Version.part(self, at: Int) -> Int { @parts.get(at) else 0 }
+
+// The first part that differs decides, as a number. Labels have no say.
+pub fn Version.is_before(self, other: Version) -> Bool {
+  claim result == any at in 0..max(@parts.size, other.parts.size) {
+    @part(at) < other.part(at) and every earlier in 0..at { @part(earlier) == other.part(earlier) }
+  }
+
+  for at in 0..max(@parts.size, other.parts.size) {
+    if @part(at) != other.part(at) { return @part(at) < other.part(at) }
+  }
+
+  false
+}
+
+pub proof fn order_is_consistent(a: Version, b: Version, c: Version) {
+  claim not (a.is_before(b) and b.is_before(a))
+  claim if a.is_before(b) and b.is_before(c) { a.is_before(c) }
+}
+
+// What a report's version says about a fix.
+pub type Verdict =
+  | old_release
+  | came_back
+  // The numbers are the same and the labels aren't, so either build may be the earlier one.
+  | other_build
+  | no_version
+
+pub fn judge(seen_in: Version?, fix: Version) -> Verdict {
+  claim (result == :no_version) == (seen_in is none)
+  claim if seen_in is some(seen) { (result == :old_release) == seen.is_before(fix) }
+  claim if seen_in is some(seen) and (seen == fix or fix.is_before(seen)) { result == :came_back }
+
+  seen = seen_in else return :no_version
+  if seen.is_before(fix) { return :old_release }
+  if fix.is_before(seen) or seen.label == fix.label { :came_back } else { :other_build }
+}
