@@ -1,0 +1,76 @@
+// A card is one bug: its reports, and how far its fix has come.
+import json { Json }
+import ./reporters { Reporter }
+import ./version { Version, judge }
+
+// The reporter and the version are read from the text, and may be corrected. The text may not.
+pub data Report { key id: Int, text: Text, reporter: Reporter? = none, version: Version? = none }
+pub Report is Json
+
+pub table Stage | label: Str  | is_closed: Bool {
+  inbox         | "Inbox"     | false
+  confirmed     | "Confirmed" | false
+  fixing        | "Fixing"    | false
+  fixed         | "Fixed"     | true
+  verified      | "Verified"  | true
+}
+
+// Where a person last put a card, and the version that carried its latest fix.
+pub data Status { stage: Stage = :inbox, fix: Version? = none }
+  where fix is not none or not stage.is_closed
+
+pub Status is Json
+
+pub data Card { key id: Int, title: Text, status: Status, reports: List<Report> }
+
+pub fn Report.disproves(self, fix: Version) -> Bool { judge(@version, fix) == :came_back }
+
+// These two say what the claims mean by an old report and a new one, without using `judge`.
+pub spec fn is_old(report: Report, fix: Version) -> Bool {
+  if report.version is some(seen) { seen.is_before(fix) } else { true }
+}
+
+pub spec fn is_new(report: Report, fix: Version) -> Bool {
+  report.version is some(seen) and (seen == fix or fix.is_before(seen))
+}
+
+pub fn Card.has_come_back(self) -> Bool {
+  @status.fix is some(fix) and @reports.any(report => report.disproves(fix))
+}
+
+// The column that the card is in. Reopening is worked out from the reports and never stored, so
+// taking the report away, or correcting its version, puts the card back where it was.
+pub fn Card.stage(self) -> Stage {
+  claim if @status.fix is some(fix) and @status.stage.is_closed {
+    (if every report in @reports { is_old(report, fix) } { result == @status.stage })
+      and (if any report in @reports { is_new(report, fix) } { result == :confirmed })
+  }
+
+  claim if not @status.stage.is_closed { result == @status.stage }
+
+  if @status.stage.is_closed and @has_come_back() { :confirmed } else { @status.stage }
+}
+
+pub fn Card.reporters(self) -> List<Reporter> {
+  reporters.distinct(@reports.filter_map(report => report.reporter))
+}
+
+// Whether this card keeps its number, title and status when it's dropped on `target`. The card
+// that's further along does, so that a drag in the wrong direction can't lose a fix. Between two
+// fixes, the later one is the one that has to hold.
+pub fn Card.outlasts(self, target: Card) -> Bool {
+  are_closed = @stage().is_closed and target.stage().is_closed
+  if are_closed and @status.fix is some(own) and target.status.fix is some(other) {
+    if other.is_before(own) { return true }
+    if own.is_before(other) { return false }
+  }
+
+  if @stage() == target.stage() { return @has_come_back() and not target.has_come_back() }
+  Int(@stage()) > Int(target.stage())
+}
+
+// The card that dropping `dropped` on `target` would make.
+pub fn combined(dropped: Card, target: Card) -> Card {
+  survivor = if dropped.outlasts(target) { dropped } else { target }
+  Card { ..survivor, reports: (target.reports + dropped.reports).sorted_by(report => report.id) }
+}

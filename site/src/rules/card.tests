@@ -1,0 +1,42 @@
+fn card(id: Int, stage: Stage, fix: Str, seen_in: Str) -> Card {
+  Card {
+    id,
+    title: "",
+    status: Status { stage, fix: Version.parse(fix) },
+    reports: [Report { id, text: "", version: Version.parse(seen_in) }],
+  }
+}
+
+// The number and the stage that two cards end up with, which is the same in either direction.
+fn outcome(a: Card, b: Card) -> (Int, Stage) {
+  expect combined(a, b) == combined(b, a)
+  (combined(a, b).id, combined(a, b).stage())
+}
+
+test "a report that isn't known to have the fix leaves a bug closed" {
+  stage = each(Stage.fixed, Stage.verified)
+  seen_in = each("2.9.9", "2.10-beta", "")
+  expect outcome(card(1, stage, "2.10", "2.8"), card(2, :inbox, "", seen_in)) == (1, stage)
+}
+
+test "a report from the fixed version or a later one reopens a bug" {
+  stage = each(Stage.fixed, Stage.verified)
+  seen_in = each("2.9.0", "2.10")
+  expect outcome(card(1, stage, "2.9", "2.8"), card(2, :inbox, "", seen_in)) == (1, :confirmed)
+}
+
+test "of two fixes, the later one counts" {
+  expect outcome(card(1, :verified, "2.8", "2.7"), card(2, :fixed, "2.10", "2.9")) == (2, :fixed)
+}
+
+test "the card that's further along keeps its place" {
+  expect outcome(card(1, :confirmed, "", "2.7"), card(2, :fixing, "", "2.9")) == (2, :fixing)
+}
+
+test "a bug that came back remembers its fix when it meets a confirmed card" {
+  expect outcome(card(1, :fixed, "2.8", "2.9"), card(2, :confirmed, "", "2.7")) == (1, :confirmed)
+}
+
+test "between equals, the target keeps its number" {
+  expect combined(card(1, :inbox, "", ""), card(2, :inbox, "", "")).id == 2
+}
