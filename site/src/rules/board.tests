@@ -1,0 +1,52 @@
+fn board_of(texts: [Str]) -> Board {
+  var board = Board()
+  for text in texts { board.add(Report { id: 0, text }, text) }
+  board
+}
+
+// Each card's number and the texts of its reports.
+fn Board.summary(self) -> List<Text> {
+  @cards().map(found => "{found.id}:{found.reports.map(report => report.text).join("+")}")
+}
+
+test "a card that's split off takes the reports that it came with" {
+  var board = board_of(["a", "b", "c", "d"])
+  board.merge(1, 2)
+  board.merge(2, 3)
+  board.merge(4, 3)
+  expect board.summary() == ["3:a+b+c+d"]
+  board.split_off(2)
+  expect board.summary() == ["2:a+b", "3:c+d"]
+}
+
+test "separating gives back every report as it was" (texts: [Text; 3]) {
+  original = board_of([texts[0], texts[1], texts[2]])
+  var board = copy original
+  board.merge(1, 2)
+  board.merge(2, 3)
+  board.separate(3)
+  expect board == original
+}
+
+test "a card can't be merged with itself, or twice" {
+  var board = board_of(["a", "b"])
+  expect board.merge(1, 1) is none and board.merge(1, 9) is none
+  expect board.merge(1, 2) == 2
+  expect board.merge(1, 2) is none and board.merge(2, 1) is none
+}
+
+test "a deleted card takes its reports with it, and its number isn't used again" {
+  var board = board_of(["a", "b", "c"])
+  board.merge(1, 3)
+  board.delete(3)
+  board.add(Report { id: 0, text: "d" }, "d")
+  expect board.summary() == ["2:b", "4:d"]
+}
+
+test "a saved board reads back, unless a report in it has lost its card" {
+  var board = board_of(["a", "b"])
+  board.merge(1, 2)
+  saved = json.encode(board)
+  expect json.try_decode<Board>(saved) == board
+  expect json.try_decode<Board>(saved.replace(`"joined":[2]`, `"joined":[7]`)) is none
+}
