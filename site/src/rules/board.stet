@@ -2,6 +2,7 @@
 // there's nothing to rebuild when the cards are separated.
 import json { Json }
 import ./card { Card, Report, Stage, Status }
+import ./reporters { Reporter }
 import ./version { Version }
 
 // A report, with the title and status of its own card. Those lie unused while it's merged.
@@ -15,11 +16,25 @@ pub data Entry {
 
 pub fn Entry.card_id(self) -> Int { @joined.last() else @report.id }
 
+// How many of its merges a report keeps when the card `id` is split off.
+pub fn Entry.merges_below(self, id: Int) -> Int {
+  claim 0 <= result <= @joined.size
+
+  if @report.id == id { return 0 }
+  if @joined.find(id) is some(at) { at + 1 } else { @joined.size }
+}
+
 pub type Board { pub readonly entries: Map<Int, Entry> = Map(), next_id: Int = 1 }
   claim every id, entry in @entries { entry.report.id == id and id < @next_id }
   // No report is lost on a card that isn't on the board.
   claim every _, entry in @entries {
     @entries.get(entry.card_id()) is some(lead) and lead.joined.is_empty()
+  }
+  // A report goes wherever the card that it joined goes.
+  claim every _, entry in @entries {
+    every at in 0..entry.joined.size {
+      @entries.get(entry.joined[at]) is some(host) and host.joined == entry.joined[at + 1..]
+    }
   }
   // Nothing changes a report's text, and only deleting a card takes a report away.
   claim every method except [delete] { keeps_texts(old @entries, @entries) }
@@ -42,6 +57,12 @@ pub fn Board.card(self, id: Int) -> Card? {
   claim (result is not none) == @has_card(id)
   claim if result is some(found) {
     every _, entry in @entries { found.reports.has(entry.report) == (entry.card_id() == id) }
+  }
+
+  claim if result is some(found) {
+    found.id == id
+      and found.status == @entries.get(id)?.status
+      and every report in found.reports { @entries.get(report.id)?.report == report }
   }
 
   if not @has_card(id) { return none }
@@ -73,13 +94,23 @@ pub fn Board.merge(edit self, dropped: Int, target: Int) -> ignorable Int? {
   claim (result is not none)
     == (dropped != target and old @has_card(dropped) and old @has_card(target))
   claim if result is none { identical(self, old self) }
+  claim every id, _ in @entries { (old @entries).has(id) }
+  claim if old @card(dropped) is some(held)
+      and old @card(target) is some(under)
+      and dropped != target {
+    result == if held.outlasts(under) { dropped } else { target }
+  }
+
   claim if result is some(kept) {
+    absorbed = if kept == target { dropped } else { target }
     every id, was in old @entries {
       @entries.get(id) is some(now)
-        and now.report == was.report
-        and now.status == was.status
-        and now.card_id()
-          == if was.card_id() == dropped or was.card_id() == target { kept } else { was.card_id() }
+        and now == Entry { ..was, joined: now.joined }
+        and if was.card_id() == absorbed {
+          now.joined == was.joined + [kept]
+        } else {
+          now.joined == was.joined
+        }
     }
   }
 
@@ -96,14 +127,26 @@ pub fn Board.merge(edit self, dropped: Int, target: Int) -> ignorable Int? {
 // Undoes the merge that took this card off the board. It comes back with the reports that it had.
 pub fn Board.split_off(edit self, id: Int) {
   claim @has_card(id) == (old @entries).has(id)
+  claim every other, was in old @entries {
+    @entries.get(other) is some(now)
+      and now == Entry { ..was, joined: now.joined }
+      and now.joined == was.joined[..was.merges_below(id)]
+  }
 
-  if not @entries.has(id) { return }
-  for _, edit entry in @entries {
-    if entry.report.id == id {
-      entry.joined.clear()
-    } else if entry.joined.find(id) is some(at) {
-      entry.joined.truncate(at + 1)
+  prove every _, entry in @entries {
+    every at in 0..entry.merges_below(id) {
+      @entries.get(entry.joined[at]) is some(host)
+        and host.merges_below(id) == entry.merges_below(id) - at - 1
     }
+  }
+
+  for _, edit entry in @entries { entry.joined.truncate(entry.merges_below(id)) }
+  prove every other, was in old @entries {
+    @entries.get(other) is some(now) and now.joined == was.joined[..was.merges_below(id)]
+  }
+
+  prove every other, now in @entries {
+    (old @entries).get(other) is some(was) and now.joined == was.joined[..was.merges_below(id)]
   }
 }
 
@@ -124,4 +167,46 @@ pub fn Board.delete(edit self, card_id: Int) {
   }
 
   @entries.retain((_, entry) => entry.card_id() != card_id)
+}
+
+pub type Refusal = no_such_card | needs_fix | seen_since(Report)
+
+// Closing a card takes a fix that's later than all of its reports. One that's closed already may
+// keep the fix that it has.
+pub fn Board.move(edit self, id: Int, stage: Stage, fix: Version? = none) {
+  claim if fails {
+    identical(self, old self)
+  } else {
+    @card(id) is some(moved) and moved.stage() == stage
+  }
+
+  found = @card(id) else fail Refusal.no_such_card
+  status = status_after_move(found, stage, fix)
+  if edit @entries.get(id) is some(entry) { entry.status = status }
+}
+
+fn status_after_move(moved: Card, stage: Stage, new_fix: Version?) -> Status {
+  // A fix that failed is worth remembering, but one that a person takes back isn't.
+  if not stage.is_closed {
+    return Status { stage, fix: if moved.has_come_back() { moved.status.fix } else { none } }
+  }
+
+  fix = (if new_fix is none { moved.standing_fix() } else { new_fix }) else fail Refusal.needs_fix
+  if moved.reports.first_where(report => report.disproves(fix)) is some(report) {
+    fail Refusal.seen_since(report)
+  }
+
+  Status { stage, fix }
+}
+
+pub fn Board.rename(edit self, id: Int, title: Str) {
+  if edit @entries.get(id) is some(entry) { entry.title = title }
+}
+
+// Corrects what was read from a report's text.
+pub fn Board.correct(edit self, id: Int, reporter: Reporter?, seen_in: Version?) {
+  if edit @entries.get(id) is some(entry) {
+    entry.report.reporter = reporter
+    entry.report.version = seen_in
+  }
 }

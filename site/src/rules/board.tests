@@ -50,3 +50,34 @@ test "a saved board reads back, unless a report in it has lost its card" {
   expect json.try_decode<Board>(saved) == board
   expect json.try_decode<Board>(saved.replace(`"joined":[2]`, `"joined":[7]`)) is none
 }
+
+fn Board.stage_of(self, id: Int) -> Stage? { @card(id).map(found => found.stage()) }
+
+test "a card can't be closed without a fix that's later than its reports" {
+  var board = board_of(["a"])
+  board.correct(1, none, Version.parse("2.9"))
+  expect board.move(1, :verified) fails Refusal.needs_fix
+  expect board.move(1, :fixed, fix: Version.parse("2.9.0")) fails Refusal.seen_since(_)
+  board.move(1, :fixed, fix: Version.parse("2.10"))
+  board.move(1, :verified)
+  expect board.stage_of(1) == :verified
+  board.move(1, :fixing)
+  expect board.card(1)?.status == Status { stage: :fixing }
+}
+
+test "a bug that came back needs a new fix, unless the report is split off or corrected" {
+  var board = board_of(["a", "b"])
+  board.move(1, :verified, fix: Version.parse("2.9"))
+  board.correct(2, none, Version.parse("2.10"))
+  board.merge(2, 1)
+  expect board.stage_of(1) == :confirmed
+  expect board.move(1, :fixed) fails Refusal.needs_fix
+
+  match each(0..3) {
+    0 => board.split_off(2)
+    1 => board.correct(2, none, Version.parse("2.1"))
+    else => board.move(1, :verified, fix: Version.parse("2.11"))
+  }
+
+  expect board.stage_of(1) == :verified
+}

@@ -51,6 +51,11 @@ pub fn Card.stage(self) -> Stage {
   if @status.stage.is_closed and @has_come_back() { :confirmed } else { @status.stage }
 }
 
+// The version that carried the fix, for as long as the card is closed.
+pub fn Card.standing_fix(self) -> Version? {
+  if @stage().is_closed { @status.fix } else { none }
+}
+
 pub fn Card.reporters(self) -> List<Reporter> {
   reporters.distinct(@reports.filter_map(report => report.reporter))
 }

@@ -1,0 +1,68 @@
+// The rules that span several calls, proved for every board.
+import ./board { Board }
+import ./card { Card, is_new, is_old }
+import ./version { Version }
+
+fn after_merge(before: Board, dropped: Int, target: Int) -> Board? {
+  var after = before
+  _ = try after.merge(dropped, target)
+  after
+}
+
+fn after_split(before: Board, id: Int) -> Board? {
+  var after = before
+  after.split_off(id)
+  after
+}
+
+// Splitting off the card that was absorbed puts every report back exactly as it was.
+pub proof fn a_merge_can_be_undone(
+  before: Board,
+  dropped: Int,
+  target: Int,
+  merged: Board,
+  absorbed: Int,
+  after: Board,
+) {
+  require after_merge(before, dropped, target) == some(merged)
+  require before.has_card(absorbed) and not merged.has_card(absorbed)
+  require after_split(merged, absorbed) == some(after)
+  claim every id, was in before.entries { after.entries.get(id) == was }
+
+  // A card that's on the board can only be the last one that a report joined.
+  prove every _, entry in before.entries {
+    every at in 0..entry.joined.size - 1 { entry.joined[at] != absorbed }
+  }
+
+  prove every id, was in before.entries {
+    merged.entries.get(id) is some(now) and now.merges_below(absorbed) == was.joined.size
+  }
+}
+
+// When an open card meets a closed one, whichever is dropped on the other, the bug stays closed if
+// no new report is known to have the fix, and reopens if one is.
+pub proof fn versions_decide_reopening(
+  before: Board,
+  closed: Card,
+  fix: Version,
+  open: Card,
+  merged: Card,
+) {
+  require before.card(closed.id) == closed and closed.standing_fix() == fix
+  require before.card(open.id) == open and not open.stage().is_closed
+  require card_after_merge(before, open.id, closed.id) == merged
+    or card_after_merge(before, closed.id, open.id) == merged
+  claim if every report in open.reports { is_old(report, fix) } { merged.stage() == closed.stage() }
+  claim if any report in open.reports { is_new(report, fix) } { merged.stage() == :confirmed }
+
+  prove closed.outlasts(open) and not open.outlasts(closed)
+  prove merged.status == closed.status
+  prove every report in merged.reports { open.reports.has(report) or closed.reports.has(report) }
+  prove every report in open.reports { merged.reports.has(report) }
+}
+
+spec fn card_after_merge(before: Board, dropped: Int, target: Int) -> Card? {
+  var after = before
+  kept = try after.merge(dropped, target)
+  after.card(kept)
+}
