@@ -1,0 +1,28 @@
+test "a version is found in a sentence" {
+  line = each(
+    "I'm on 2.9.1.",
+    "Broken (v2.9.1)",
+    "since updating to 2.9.1, and 2.9.1 only",
+    "App version 2.9.1 on iOS 17.2, Safari version 17.1",
+    "It hangs in 2.5 seconds running 2.9.1",
+    "In 2.9.1 I get SslError: version 3.0.2 is too old",
+  )
+  expect version_in([line]) == Version.parse("2.9.1")
+}
+
+test "other numbers aren't taken for the version" {
+  line = each(
+    "On macOS 14.2.1 with OpenSSL 3.0.2",
+    "It broke on 12.03.2026 on 192.168.0.1",
+    "Set the zoom to 3.5, and it fails in 4.5s",
+    "I'm on 2.8, is this fixed in 2.10?",
+    "",
+  )
+  expect version_in([line]) is none
+}
+
+test "a field may say more than the number" {
+  expect version_in_field("Fieldnote 2.9 (Windows 10.0)") == Version.parse("2.9")
+  expect version_in_field("3") == Version.parse("3")
+  expect version_in_field("Android 14") is none and version_in_field("the latest") is none
+}

@@ -1,0 +1,71 @@
+// Turns pasted text into reports. It only reads: each report's text is kept as it came.
+import ../rules/card { Report }
+import ../rules/reporters { Reporter }
+import ./mentions
+
+const max_title_chars = 90
+const decoration = ascii_set("*_#- \t")
+const reporter_fields: List<Text> = ["from", "reporter", "reported by"]
+const version_fields: List<Text> = ["version", "app version", "release"]
+const title_fields: List<Text> = ["subject", "title", "summary"]
+
+// A line of three or more dashes parts one report from the next.
+pub fn split(text: Str) -> List<Text> {
+  var pieces = List<Text>(), piece = ""
+  for line in text.split_inclusive('\n') {
+    is_divider = line.trim().size >= 3 and line.trim().bytes.all(c => c == '-')
+    if is_divider { pieces.push(replace(edit piece, "")) } else { piece.add(line) }
+  }
+
+  pieces.push(piece)
+  pieces.filter(part => not part.is_blank())
+}
+
+// The report has no number until the board gives it one.
+pub fn read_report(text: Str) -> Report {
+  seen_in = match field(text, version_fields) {
+    some(value) => mentions.version_in_field(value)
+    none => mentions.version_in(prose(text))
+  }
+
+  Report {
+    id: 0,
+    text,
+    reporter: Reporter.parse(field(text, reporter_fields) else ""),
+    version: seen_in,
+  }
+}
+
+pub fn title(text: Str) -> Text {
+  lines = prose(text)
+  first_line = lines.first_where(line => not line.trim_chars(decoration).is_blank())
+  whole = (field(text, title_fields) else first_line else "Untitled report").trim_chars(decoration)
+  if whole.char_count() <= max_title_chars { return whole }
+  "{whole.first_chars(max_title_chars).cut_last(' ').0}…"
+}
+
+// The lines that describe the bug, without those that say who sent it and from which version.
+pub fn prose(text: Str) -> List<Str> {
+  var lines = List<Str>()
+  for line in text.lines() {
+    if value_in(line, reporter_fields) is none and value_in(line, version_fields) is none {
+      lines.push(value_in(line, title_fields) else line)
+    }
+  }
+
+  lines
+}
+
+fn field(text: Str, names: [Text]) -> Str? {
+  for line in text.lines() {
+    if value_in(line, names) is some(value) and not value.is_empty() { return value }
+  }
+
+  none
+}
+
+fn value_in(line: Str, names: [Text]) -> Str? {
+  (name, value) = line.cut(':')
+  if not names.has(name.trim_chars(decoration).lower_ascii()) { return none }
+  (try value).trim_start_chars(decoration).trim()
+}
