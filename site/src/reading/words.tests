@@ -1,0 +1,9 @@
+test "the forms of a word share a stem" {
+  expect stem(each("crash", "Crashes", "CRASHED", "crashing")) == "crash"
+  expect stem(each("paste", "pasted", "pasting", "pastes")) == "past"
+  expect stem("process") == stem("processes")
+}
+
+test "filler, numbers and punctuation have no stem" {
+  expect stem(each("The", "please", "to", "2027", " ... ")) is none
+}
