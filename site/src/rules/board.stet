@@ -12,6 +12,8 @@ pub data Entry {
   status: Status = Status {},
   // The card that it joined, the card that that one joined, and so on.
   joined: List<Int> = [],
+  // The reports that someone has said are of a different bug.
+  unlike: List<Int> = [],
 }
 
 pub fn Entry.card_id(self) -> Int { @joined.last() else @report.id }
@@ -52,6 +54,9 @@ pub fn Board.new() -> Board { Board {} }
 pub fn Board.has_card(self, id: Int) -> Bool {
   @entries.get(id) is some(entry) and entry.joined.is_empty()
 }
+
+// The card that a report is on.
+pub fn Board.card_of(self, id: Int) -> Int? { @entries.get(id).map(entry => entry.card_id()) }
 
 pub fn Board.card(self, id: Int) -> Card? {
   claim (result is not none) == @has_card(id)
@@ -209,4 +214,9 @@ pub fn Board.correct(edit self, id: Int, reporter: Reporter?, seen_in: Version?)
     entry.report.reporter = reporter
     entry.report.version = seen_in
   }
+}
+
+pub fn Board.tell_apart(edit self, id: Int, other_id: Int) {
+  if edit @entries.get(id) is some(entry) { entry.unlike.push_unique(other_id) }
+  if edit @entries.get(other_id) is some(entry) { entry.unlike.push_unique(id) }
 }
