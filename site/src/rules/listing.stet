@@ -1,0 +1,34 @@
+// Which cards a column shows, and in what order.
+import text_search
+import ./card { Card, Stage }
+
+// The inbox has its newest report on top. Other columns lead with the bug that hit most people.
+pub fn column(cards: [Card], stage: Stage, query: Str) -> List<Card> {
+  claim is_permutation(result, cards.filter(it => it.stage() == stage and matches(it, query)))
+
+  cards.filter(it => it.stage() == stage and matches(it, query)).sorted_by(it => rank(it, stage))
+}
+
+fn rank(ranked: Card, stage: Stage) -> (Int, Int) {
+  newest = ranked.reports.map(report => report.id).max() else ranked.id
+  (if stage == :inbox { 0 } else { -ranked.reporters().size }, -newest)
+}
+
+// "#12" finds the card that report 12 is on. Any other word has to be somewhere on the card.
+pub fn matches(searched: Card, query: Str) -> Bool {
+  query.words().all(word => has_word(searched, word))
+}
+
+fn has_word(searched: Card, word: Str) -> Bool {
+  if word.strip_prefix("#")?.to_int() is some(id) {
+    return searched.reports.any(report => report.id == id)
+  }
+
+  text_search.contains(searched.title, word)
+    or searched.reports.any(report => text_search.contains(searchable(report), word))
+}
+
+// A corrected reporter or version isn't in the report's own text.
+fn searchable(report: card.Report) -> Text {
+  "{report.text} {report.reporter?.signature() else ""} {report.version?.name() else ""}"
+}

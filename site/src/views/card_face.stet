@@ -1,0 +1,39 @@
+// A card as it lies on the board.
+import avatar { Avatar }
+import icons { Icon }
+import ../rules/card { Card }
+import ../wording
+
+const max_avatars = 3
+
+pub view CardFace(bug: Card) {
+  <li id="card-{bug.id}" class="bug" class.came-back={bug.has_come_back()}>
+    <h3>{bug.title}</h3>
+    if wording.first_error(bug) is some(message) {
+      <code class="error" title={message}>{message}</code>
+    }
+    <p class="facts">
+      <span class="card-number">"#{bug.id}"</span>
+      <span class="versions">{wording.version_range(bug)}</span>
+      <FixBadge bug={bug}/>
+    </p>
+    <footer>
+      <span class="faces" aria-hidden="true">
+        for at, person in bug.reporters().first_items(max_avatars) key at {
+          <Avatar name={person.label()}/>
+        }
+      </span>
+      <span class="headcount">{wording.headcount(bug)}</span>
+    </footer>
+  </li>
+}
+
+pub view FixBadge(bug: Card) {
+  fix = bug.status.fix else return
+
+  if bug.has_come_back() {
+    <span class="badge danger"><Icon name={icons.rotate_ccw}/>"Back after {fix.name()} fix"</span>
+  } else if bug.stage().is_closed {
+    <span class="badge success"><Icon name={icons.check}/>"Fixed in {fix.name()}"</span>
+  }
+}

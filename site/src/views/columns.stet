@@ -1,0 +1,37 @@
+// The five columns of the board.
+import ../rules/card { Stage }
+import ../rules/listing
+import ../state
+import ./card_face { CardFace }
+
+table when_empty(stage: Stage) -> Str {
+  :inbox     => "Nothing is waiting. Paste the next report above."
+  :confirmed => "Drag a card here once you've seen the bug yourself."
+  :fixing    => "Bugs that someone is working on go here."
+  :fixed     => "Drop a card here, and say which version carries its fix."
+  :verified  => "Fixes that someone has checked go here."
+}
+
+pub view Columns(query: Str) {
+  <main id="board">
+    for stage in Stage.all { <Column stage={stage} query={query}/> }
+  </main>
+}
+
+view Column(stage: Stage, query: Str) {
+  live shown = listing.column(state.cards, stage, query)
+
+  <section id="column-{stage.name}" class="stage-{stage.name}" aria-label="{stage.label} column">
+    <h2>{stage.label} <span class="count">"{@shown.size}"</span></h2>
+    <div class="pile">
+      <ul>
+        for bug in @shown { <CardFace bug={bug}/> }
+      </ul>
+      if @shown.is_empty() {
+        <p class="vacant">
+          if query.is_blank() { {when_empty(stage)} } else { "No card here matches." }
+        </p>
+      }
+    </div>
+  </section>
+}

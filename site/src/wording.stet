@@ -1,0 +1,21 @@
+// The sentences that the page says about cards.
+import ./reading/errors
+import ./rules/card { Card }
+
+// Unsigned reports could be anyone's, so they're never counted as people.
+pub fn headcount(bug: Card) -> Text {
+  people = bug.reporters().size
+  who = if people == 0 { "Unsigned" } else { people.with_noun("reporter", "reporters") }
+  if bug.reports.size == 1 { who } else { "{who} · {bug.reports.size} reports" }
+}
+
+pub fn version_range(bug: Card) -> Text {
+  var versions = bug.reports.filter_map(report => report.version)
+  versions.sort_with((a, b) => a.is_before(b))
+  (some(oldest), some(newest)) = (versions.first(), versions.last()) else return "no version"
+  if oldest.is_before(newest) { "{oldest.name()} – {newest.name()}" } else { oldest.name() }
+}
+
+pub fn first_error(bug: Card) -> Text? {
+  bug.reports.flat_map(report => errors.messages(report.text)).first()
+}
