@@ -1,11 +1,24 @@
+import widgets/toasts
+import widgets/tooltips
 import ./views/columns { Columns }
+import ./views/intake
 import ./views/top_bar { TopBar }
 
 view Page() {
   var query = ""
 
-  <div class="app">
+  <div
+    class="app"
+    on.paste={
+      if not event.in_text_field {
+        event.prevent_default()
+        intake.receive(event.text)
+      }
+    }
+  >
     <TopBar query={edit @query}/>
-    <Columns query={@query}/>
+    <Columns query={edit @query}/>
+    <toasts.ToastList/>
+    <tooltips.Tooltips/>
   </div>
 }

@@ -9,3 +9,8 @@ pub fn column(tab: BrowserTab, stage: Str) -> Text {
 pub fn on_card(tab: BrowserTab, id: Int, part: Str) -> Text {
   tab.texts(css("#card-{id} {part}")).join(" | ")
 }
+
+pub fn add_report(tab: BrowserTab, text: Str) {
+  tab.type("New reports", text)
+  tab.click("Add 1 report")
+}

@@ -1,8 +1,62 @@
-// The saved board, and what follows from it.
+// The saved board, its history, and what follows from it.
 import storage
+import extra/undo { History }
+import widgets/toasts
+import ./rules/board { Board }
 import ./sample { sample_board }
 
-live saved = storage.slot("board", sample_board())
+const max_undo_steps = 50
+
+var history = History<Board>.new(max_steps: max_undo_steps)
+
+live saved =
+  storage.slot("board", sample_board(), area: :unsent, on.outside_change: forget_history())
 
 pub live board = @saved.value
 pub live cards = @board.cards()
+pub live can_undo = @history.can_undo()
+pub live can_redo = @history.can_redo()
+
+// Every change goes through here, so each is saved, and is one step to undo.
+pub fn change<R: Owned, E>(make_change: pure fn(edit Board) -> R fails E) -> R fails E {
+  (before, outcome) = @saved.change(it => {
+    was = copy it
+    made = make_change(edit it)
+    (was, made)
+  })
+
+  if before != @board {
+    announce.stop()
+    @history.record(before)
+  }
+
+  outcome
+}
+
+// Says what the latest change did. The notice goes at the next one, which its Undo would hit.
+pub action announce(message: Text, kind: toasts.Kind) {
+  restart if running
+
+  if await toasts.show_with_button(message, "Undo that", kind: kind) { step_back() }
+}
+
+fn step_back() {
+  var shown = copy @board
+  if @history.undo(edit shown) { @saved.set(shown) }
+}
+
+pub fn undo_change() {
+  announce.stop()
+  step_back()
+}
+
+pub fn redo_change() {
+  var shown = copy @board
+  if @history.redo(edit shown) { @saved.set(shown) }
+}
+
+// Undoing past another tab's change would erase it.
+fn forget_history() {
+  announce.stop()
+  @history.clear()
+}

@@ -1,6 +1,6 @@
 // The sentences that the page says about cards.
 import ./reading/errors
-import ./rules/card { Card }
+import ./rules/card { Card, Report }
 
 // Unsigned reports could be anyone's, so they're never counted as people.
 pub fn headcount(bug: Card) -> Text {
@@ -18,4 +18,8 @@ pub fn version_range(bug: Card) -> Text {
 
 pub fn first_error(bug: Card) -> Text? {
   bug.reports.flat_map(report => errors.messages(report.text)).first()
+}
+
+pub fn origin(report: Report) -> Text {
+  "{report.reporter?.label() else "Unsigned"} · {report.version?.name() else "no version"}"
 }

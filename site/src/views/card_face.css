@@ -14,7 +14,7 @@
 .bug:hover { box-shadow: 0 0 0 1px #00000014, 0 4px 12px #0000001f }
 .came-back { background: linear-gradient(var(--destructive-soft), var(--paper) 70%) }
 
-h3 { margin: 0; font-size: 0.9rem; font-weight: 600; line-height: 1.3; overflow-wrap: anywhere }
+h3 { margin: 0; font-size: 0.9rem; line-height: 1.3; overflow-wrap: anywhere; text-wrap: wrap }
 
 .error {
   padding: 3px 6px;

@@ -3,6 +3,7 @@ import ../rules/card { Stage }
 import ../rules/listing
 import ../state
 import ./card_face { CardFace }
+import ./intake { Intake }
 
 table when_empty(stage: Stage) -> Str {
   :inbox     => "Nothing is waiting. Paste the next report above."
@@ -12,24 +13,26 @@ table when_empty(stage: Stage) -> Str {
   :verified  => "Fixes that someone has checked go here."
 }
 
-pub view Columns(query: Str) {
+pub view Columns(edit query: Text) {
   <main id="board">
-    for stage in Stage.all { <Column stage={stage} query={query}/> }
+    for stage in Stage.all { <Column stage={stage} query={edit @query}/> }
   </main>
 }
 
-view Column(stage: Stage, query: Str) {
-  live shown = listing.column(state.cards, stage, query)
+view Column(stage: Stage, edit query: Text) {
+  live shown = listing.column(state.cards, stage, @query)
 
   <section id="column-{stage.name}" class="stage-{stage.name}" aria-label="{stage.label} column">
     <h2>{stage.label} <span class="count">"{@shown.size}"</span></h2>
     <div class="pile">
+      // A search could hide the reports that were just added.
+      if stage == :inbox { <Intake on.add={@query = ""}/> }
       <ul>
         for bug in @shown { <CardFace bug={bug}/> }
       </ul>
       if @shown.is_empty() {
         <p class="vacant">
-          if query.is_blank() { {when_empty(stage)} } else { "No card here matches." }
+          if @query.is_blank() { {when_empty(stage)} } else { "No card here matches." }
         </p>
       }
     </div>

@@ -14,15 +14,31 @@ pub view TopBar(edit query: Text) {
         if @returned > 0 { " · " <span class="danger">"{@returned} came back"</span> }
       </p>
     </hgroup>
-    <div class="input search">
-      <Icon name={icons.search}/>
-      <input
-        id="search"
-        type="search"
-        aria-label="Search"
-        placeholder="Search words, people or #12"
-        value={edit @query}
-      />
-    </div>
+    <input
+      id="search"
+      class="search"
+      type="search"
+      aria-label="Search"
+      placeholder="Search words, people or #12"
+      value={edit @query}
+    />
+    <button
+      class="ghost icon"
+      aria-label="Undo"
+      data-tip="Undo"
+      disabled={not state.can_undo}
+      on.click={state.undo_change()}
+    >
+      <Icon name={icons.undo_2}/>
+    </button>
+    <button
+      class="ghost icon"
+      aria-label="Redo"
+      data-tip="Redo"
+      disabled={not state.can_redo}
+      on.click={state.redo_change()}
+    >
+      <Icon name={icons.redo_2}/>
+    </button>
   </header>
 }
