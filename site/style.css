@@ -21,3 +21,4 @@ body { background: var(--desk) }
 .app { display: flex; flex-direction: column; height: 100dvh }
 
 .badge svg { width: 1em; height: 1em }
+mark { border-radius: 3px; background: light-dark(#fdeea8, #5c4d16); color: inherit }

@@ -2,7 +2,10 @@
 import storage
 import extra/undo { History }
 import widgets/toasts
+import ./reading/duplicates { Suggestion }
+import ./reading/likeness { Index }
 import ./rules/board { Board }
+import ./rules/card { Card }
 import ./sample { sample_board }
 
 const max_undo_steps = 50
@@ -16,6 +19,14 @@ pub live board = @saved.value
 pub live cards = @board.cards()
 pub live can_undo = @history.can_undo()
 pub live can_redo = @history.can_redo()
+
+// The index follows the texts alone, so a merge or a move doesn't rebuild it.
+live texts = duplicates.texts_of(@board)
+live index = Index(@texts)
+
+pub fn suggestions(subject: Card) -> List<Suggestion> {
+  duplicates.suggest(@board, @index, subject)
+}
 
 // Every change goes through here, so each is saved, and is one step to undo.
 pub fn change<R: Owned, E>(make_change: pure fn(edit Board) -> R fails E) -> R fails E {

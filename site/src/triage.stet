@@ -1,8 +1,25 @@
 // The things that a person does to the board, and what the page says about each.
+import ./forecast { Forecast }
 import ./reading/pasted
 import ./state
 
 pub fn add_reports(texts: [Text]) {
   state.change(it => for text in texts { it.add(pasted.read_report(text), pasted.title(text)) })
   state.announce("Added {texts.size.with_noun("report", "reports")} to the inbox.", :success)
+}
+
+pub fn merge(dropped_id: Int, target_id: Int) {
+  (some(dropped), some(target)) =
+    (state.board.card(dropped_id), state.board.card(target_id)) else return
+  if state.change(it => it.merge(dropped_id, target_id)) is none { return }
+  outcome = Forecast(dropped, target)
+  state.announce(
+    "Merged. {outcome.sentence}",
+    if outcome.tone == :reopens { :warning } else { :success },
+  )
+}
+
+pub fn tell_apart(id: Int, other_id: Int) {
+  state.change(it => it.tell_apart(id, other_id))
+  state.announce("#{id} and #{other_id} won't be suggested for each other again.", :info)
 }

@@ -1,0 +1,54 @@
+import test_tabs { css, open_tab }
+import ../helpers { add_report, column, on_card }
+
+with test_tabs
+
+const sync_error = "SyncConflictError: revision 5 is behind remote"
+
+test "a suggestion gives its card and its reasons" {
+  tab = open_tab("/")
+  expect on_card(tab, 14, ".lookalike") == "Looks like #13 Code blocks are unreadable in dark mode"
+  expect on_card(tab, 14, ".reasons > *") == "dark | theme | blocks"
+  expect on_card(tab, 15, ".same-error") == "same error"
+  expect on_card(tab, 12, ".lookalike") == ""
+}
+
+test "a report from after the fix reopens its bug, as forecast" {
+  tab = open_tab("/")
+  expect on_card(tab, 17, ".outcome") == "#1 reopens: 2.10.1 already has the 2.9.0 fix."
+  tab.click("Merge #17 with #1")
+  expect column(tab, "confirmed") == "#1 #6 #13 #11" and column(tab, "verified") == "#3"
+  expect on_card(tab, 1, ".facts .badge") == "Back after 2.9.0 fix"
+  expect tab.texts(css(".totals")) == ["17 reports on 11 cards · 2 came back"]
+}
+
+test "a report that may be from before the fix leaves its bug fixed, as forecast" {
+  (seen_in, reason) = each(
+    ("2.9.9", "2.9.9 is older than the 2.10.0 fix."),
+    ("2.10-beta", "2.10-beta may not have the 2.10.0 fix."),
+    ("latest", "#18 gives no version, so ask for one."),
+  )
+  tab = open_tab("/")
+  tab.click("Merge #16 with #4")
+  add_report(tab, "Version: {seen_in}\n{sync_error}")
+  expect on_card(tab, 18, ".outcome") == "#4 stays fixed: {reason}"
+  tab.click("Merge #18 with #4")
+  expect column(tab, "fixed") == "#4"
+  expect on_card(tab, 4, ".headcount") == "3 reporters · 4 reports"
+}
+
+test "someone who writes again is counted once" {
+  tab = open_tab("/")
+  add_report(tab, "From: sam whitfield\nSearch still misses accents")
+  expect on_card(tab, 18, ".outcome")
+    == "#18 joins #11 in Confirmed. Whoever reported both counts once."
+  tab.click("Merge #18 with #11")
+  expect on_card(tab, 11, ".headcount") == "1 reporter · 2 reports"
+}
+
+test "a suggestion that's turned down doesn't come back" {
+  tab = open_tab("/")
+  tab.click("Not the same: #14 and #13")
+  tab.reload()
+  expect on_card(tab, 14, ".lookalike") == "" and on_card(tab, 14, ".headcount") == "Unsigned"
+}
