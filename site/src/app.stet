@@ -2,6 +2,7 @@ import widgets/toasts
 import widgets/tooltips
 import ./views/columns { Columns }
 import ./views/intake
+import ./views/moving { FixQuestion }
 import ./views/top_bar { TopBar }
 
 view Page() {
@@ -18,6 +19,7 @@ view Page() {
   >
     <TopBar query={edit @query}/>
     <Columns query={edit @query}/>
+    <FixQuestion/>
     <toasts.ToastList/>
     <tooltips.Tooltips/>
   </div>

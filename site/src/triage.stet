@@ -1,6 +1,8 @@
 // The things that a person does to the board, and what the page says about each.
 import ./forecast { Forecast }
 import ./reading/pasted
+import ./rules/card { Stage }
+import ./rules/version { Version }
 import ./state
 
 pub fn add_reports(texts: [Text]) {
@@ -22,4 +24,9 @@ pub fn merge(dropped_id: Int, target_id: Int) {
 pub fn tell_apart(id: Int, other_id: Int) {
   state.change(it => it.tell_apart(id, other_id))
   state.announce("#{id} and #{other_id} won't be suggested for each other again.", :info)
+}
+
+pub fn move(id: Int, stage: Stage, fix: Version?) {
+  state.change(it => it.move(id, stage, fix: fix))
+  state.announce("#{id} is in {stage.label}.", :info)
 }

@@ -44,3 +44,5 @@ h3 { margin: 0; font-size: 0.9rem; line-height: 1.3; overflow-wrap: anywhere; te
 .faces { display: flex; gap: 2px }
 .faces:empty { display: none }
 .faces > :global(*) { width: 22px; height: 22px; font-size: 0.58rem }
+.headcount { flex: 1 }
+footer > :global(button) { margin: -6px }

@@ -3,6 +3,7 @@ import avatar { Avatar }
 import icons { Icon }
 import ../rules/card { Card }
 import ../wording
+import ./moving { MoveMenu }
 import ./suggestions { Suggestions }
 
 const max_avatars = 3
@@ -25,6 +26,7 @@ pub view CardFace(bug: Card) {
         }
       </span>
       <span class="headcount">{wording.headcount(bug)}</span>
+      <MoveMenu bug={bug}/>
     </footer>
     if bug.stage() == :inbox { <Suggestions bug={bug} limit={1}/> }
   </li>
