@@ -1,5 +1,6 @@
 import widgets/toasts
 import widgets/tooltips
+import ./views/carrying { Carried }
 import ./views/columns { Columns }
 import ./views/intake
 import ./views/moving { FixQuestion }
@@ -19,6 +20,7 @@ view Page() {
   >
     <TopBar query={edit @query}/>
     <Columns query={edit @query}/>
+    <Carried/>
     <FixQuestion/>
     <toasts.ToastList/>
     <tooltips.Tooltips/>

@@ -1,17 +1,50 @@
 .bug {
   position: relative;
-  display: grid;
-  grid-template-columns: minmax(0, 1fr);
-  gap: 8px;
+  display: flow-root;
   margin: 0;
-  padding: 12px;
   border-radius: 10px;
   background: var(--paper);
   box-shadow: 0 0 0 1px #0000000d, 0 1px 3px #00000014;
-  transition: box-shadow 120ms, opacity 120ms;
+  transition: opacity 120ms;
 }
 
-.bug:hover { box-shadow: 0 0 0 1px #00000014, 0 4px 12px #0000001f }
+/* A merged card has the edge of another showing under it. */
+.merged {
+  margin-bottom: 5px;
+  box-shadow: 0 0 0 1px #0000000d, 0 1px 2px #0003, 0 10px 0 -5px var(--paper), 0 11px 2px -5px #0003;
+}
+
+.bug > :global(.suggestion) { margin: -2px 8px 8px }
+.top { position: relative }
+.top > :global(button) { position: absolute; inset: auto 6px 8px auto }
+
+.summary {
+  display: grid;
+  grid-template-columns: minmax(0, 1fr);
+  gap: 8px;
+  padding: 12px;
+  cursor: grab;
+  user-select: none;
+}
+
+.held { opacity: 0.4 }
+.likely { outline: 2px dashed var(--ring) }
+.aimed { outline: 3px solid var(--ring) }
+
+.likely::after, .aimed::after {
+  content: "Likely duplicate";
+  position: absolute;
+  z-index: 1;
+  inset: auto 10px -9px auto;
+  padding: 1px 8px;
+  border-radius: 1em;
+  background: var(--ring);
+  color: var(--ring-foreground);
+  font-size: 0.7rem;
+  font-weight: 600;
+}
+
+.aimed::after { content: "Drop to merge" }
 .came-back { background: linear-gradient(var(--destructive-soft), var(--paper) 70%) }
 
 h3 { margin: 0; font-size: 0.9rem; line-height: 1.3; overflow-wrap: anywhere; text-wrap: wrap }
@@ -28,21 +61,20 @@ h3 { margin: 0; font-size: 0.9rem; line-height: 1.3; overflow-wrap: anywhere; te
   text-overflow: ellipsis;
 }
 
-.facts, footer {
+.facts {
   display: flex;
+  flex-wrap: wrap;
   align-items: center;
   gap: 6px 8px;
   margin: 0;
   color: var(--muted-foreground);
   font-size: 0.75rem;
+  overflow-wrap: anywhere;
 }
 
-.facts { flex-wrap: wrap; overflow-wrap: anywhere }
 .card-number { font-weight: 600 }
 .versions { font: 0.72rem var(--mono) }
 
-.faces { display: flex; gap: 2px }
-.faces:empty { display: none }
-.faces > :global(*) { width: 22px; height: 22px; font-size: 0.58rem }
-.headcount { flex: 1 }
-footer > :global(button) { margin: -6px }
+.people { display: flex; align-items: center; gap: 2px; padding-inline-end: 22px }
+.people > :global(:not(.headcount)) { flex: none; width: 22px; height: 22px; font-size: 0.58rem }
+.headcount { margin-inline-start: 3px }

@@ -3,13 +3,33 @@ import avatar { Avatar }
 import icons { Icon }
 import ../rules/card { Card }
 import ../wording
+import ./carrying
 import ./moving { MoveMenu }
 import ./suggestions { Suggestions }
 
 const max_avatars = 3
 
 pub view CardFace(bug: Card) {
-  <li id="card-{bug.id}" class="bug" class.came-back={bug.has_come_back()}>
+  <li
+    id="card-{bug.id}"
+    class="bug"
+    data-card="{bug.id}"
+    class.came-back={bug.has_come_back()}
+    class.merged={bug.reports.size > 1}
+    class.held={carrying.held?.id == bug.id}
+    class.likely={carrying.likely.has(bug.id)}
+    class.aimed={carrying.target == :card(bug.id)}
+  >
+    <div class="top">
+      <Summary bug={bug}/>
+      <MoveMenu bug={bug}/>
+    </div>
+    if bug.stage() == :inbox { <Suggestions bug={bug} limit={1}/> }
+  </li>
+}
+
+view Summary(bug: Card) {
+  <div class="summary" on.pointerdown={carrying.press(bug.id, event.handle)}>
     <h3>{bug.title}</h3>
     if wording.first_error(bug) is some(message) {
       <code class="error" title={message}>{message}</code>
@@ -18,18 +38,18 @@ pub view CardFace(bug: Card) {
       <span class="card-number">"#{bug.id}"</span>
       <span class="versions">{wording.version_range(bug)}</span>
       <FixBadge bug={bug}/>
+      <People bug={bug}/>
     </p>
-    <footer>
-      <span class="faces" aria-hidden="true">
-        for at, person in bug.reporters().first_items(max_avatars) key at {
-          <Avatar name={person.label()}/>
-        }
-      </span>
-      <span class="headcount">{wording.headcount(bug)}</span>
-      <MoveMenu bug={bug}/>
-    </footer>
-    if bug.stage() == :inbox { <Suggestions bug={bug} limit={1}/> }
-  </li>
+  </div>
+}
+
+view People(bug: Card) {
+  <span class="people">
+    for at, person in bug.reporters().first_items(max_avatars) key at {
+      <Avatar name={person.label()} title={person.label()}/>
+    }
+    <span class="headcount">{wording.headcount(bug)}</span>
+  </span>
 }
 
 pub view FixBadge(bug: Card) {

@@ -27,9 +27,21 @@ h2 { display: flex; align-items: center; gap: 8px; margin: 0; padding: 10px 14px
   font-size: 0.75rem;
 }
 
-.pile { position: relative; flex: 1; padding: 4px 8px 64px; overflow-y: auto; scrollbar-width: thin }
+.pile { position: relative; flex: 1; padding: 4px 8px 16px; overflow-y: auto; scrollbar-width: thin }
 ul { display: grid; grid-template-columns: minmax(0, 1fr); gap: 8px; margin: 0; padding: 0; list-style: none }
 .vacant { margin: 24px 12px; color: var(--muted-foreground); font-size: 0.82rem; text-align: center }
+
+.aimed { background: color-mix(in srgb, var(--stage) 16%, var(--tray)) }
+
+.landing {
+  margin: 8px;
+  padding: 16px 8px;
+  border: 2px dashed var(--stage);
+  border-radius: 10px;
+  font-size: 0.82rem;
+  font-weight: 600;
+  text-align: center;
+}
 
 @media (max-width: 640px) {
   main { grid-template-columns: repeat(5, 84vw); padding: 0 12px 12px }

@@ -3,6 +3,7 @@ import ../rules/card { Stage }
 import ../rules/listing
 import ../state
 import ./card_face { CardFace }
+import ./carrying
 import ./intake { Intake }
 
 table when_empty(stage: Stage) -> Str {
@@ -14,7 +15,7 @@ table when_empty(stage: Stage) -> Str {
 }
 
 pub view Columns(edit query: Text) {
-  <main id="board">
+  <main id="board" on.touchmove={if carrying.held is not none { event.prevent_default() }}>
     for stage in Stage.all { <Column stage={stage} query={edit @query}/> }
   </main>
 }
@@ -22,7 +23,13 @@ pub view Columns(edit query: Text) {
 view Column(stage: Stage, edit query: Text) {
   live shown = listing.column(state.cards, stage, @query)
 
-  <section id="column-{stage.name}" class="stage-{stage.name}" aria-label="{stage.label} column">
+  <section
+    id="column-{stage.name}"
+    class="stage-{stage.name}"
+    aria-label="{stage.label} column"
+    data-stage={stage.name}
+    class.aimed={carrying.target == :column(stage)}
+  >
     <h2>{stage.label} <span class="count">"{@shown.size}"</span></h2>
     <div class="pile">
       // A search could hide the reports that were just added.
@@ -36,5 +43,9 @@ view Column(stage: Stage, edit query: Text) {
         </p>
       }
     </div>
+    // A full column has no bare spot to drop on.
+    if carrying.held is some(held) and held.stage() != stage {
+      <p class="landing">"Move to {stage.label}"</p>
+    }
   </section>
 }
