@@ -22,3 +22,14 @@ body { background: var(--desk) }
 
 .badge svg { width: 1em; height: 1em }
 mark { border-radius: 3px; background: light-dark(#fdeea8, #5c4d16); color: inherit }
+
+/* A report's own text, with its spacing. */
+.verbatim {
+  margin: 0;
+  padding: 12px;
+  border: 0;
+  background: none;
+  font: 0.76rem/1.55 var(--mono);
+  white-space: pre-wrap;
+  overflow-wrap: anywhere;
+}

@@ -2,6 +2,7 @@ import widgets/toasts
 import widgets/tooltips
 import ./views/carrying { Carried }
 import ./views/columns { Columns }
+import ./views/details { Details }
 import ./views/intake
 import ./views/moving { FixQuestion }
 import ./views/top_bar { TopBar }
@@ -21,6 +22,7 @@ view Page() {
     <TopBar query={edit @query}/>
     <Columns query={edit @query}/>
     <Carried/>
+    <Details/>
     <FixQuestion/>
     <toasts.ToastList/>
     <tooltips.Tooltips/>

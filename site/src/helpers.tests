@@ -14,3 +14,5 @@ pub fn add_report(tab: BrowserTab, text: Str) {
   tab.type("New reports", text)
   tab.click("Add 1 report")
 }
+
+pub fn open_card(tab: BrowserTab, id: Int) { tab.press_in(css("#card-{id} h3 button"), "enter") }

@@ -20,6 +20,8 @@ pub live cards = @board.cards()
 pub live can_undo = @history.can_undo()
 pub live can_redo = @history.can_redo()
 
+pub fn card_with(report_id: Int) -> Card? { @board.card(try @board.card_of(report_id)) }
+
 // The index follows the texts alone, so a merge or a move doesn't rebuild it.
 live texts = duplicates.texts_of(@board)
 live index = Index(@texts)

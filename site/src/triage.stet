@@ -30,3 +30,22 @@ pub fn move(id: Int, stage: Stage, fix: Version?) {
   state.change(it => it.move(id, stage, fix: fix))
   state.announce("#{id} is in {stage.label}.", :info)
 }
+
+pub fn split_off(id: Int) {
+  state.change(it => it.split_off(id))
+  if state.board.card(id) is some(bug) {
+    state.announce("#{id} is back in {bug.stage().label}.", :info)
+  }
+}
+
+pub fn separate(id: Int) {
+  state.change(it => it.separate(id))
+  state.announce("Each report of #{id} has its own card again.", :info)
+}
+
+pub fn rename(id: Int, title: Str) { state.change(it => it.rename(id, title.trim())) }
+
+pub fn delete(id: Int) {
+  state.change(it => it.delete(id))
+  state.announce("Deleted #{id} and its reports.", :info)
+}

@@ -48,6 +48,7 @@
 .came-back { background: linear-gradient(var(--destructive-soft), var(--paper) 70%) }
 
 h3 { margin: 0; font-size: 0.9rem; line-height: 1.3; overflow-wrap: anywhere; text-wrap: wrap }
+h3 button { font: inherit; text-align: start; pointer-events: none }
 
 .error {
   padding: 3px 6px;

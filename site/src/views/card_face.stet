@@ -4,6 +4,7 @@ import icons { Icon }
 import ../rules/card { Card }
 import ../wording
 import ./carrying
+import ./details
 import ./moving { MoveMenu }
 import ./suggestions { Suggestions }
 
@@ -29,8 +30,13 @@ pub view CardFace(bug: Card) {
 }
 
 view Summary(bug: Card) {
-  <div class="summary" on.pointerdown={carrying.press(bug.id, event.handle)}>
-    <h3>{bug.title}</h3>
+  <div
+    class="summary"
+    on.pointerdown={carrying.press(bug.id, event.handle)}
+    on.click={if not carrying.was_dragged { details.open(bug.id) }}
+  >
+    // The button is for the keyboard. A pointer goes through it, so that it can start a drag.
+    <h3><button class="plain" on.click={details.open(bug.id)}>{bug.title}</button></h3>
     if wording.first_error(bug) is some(message) {
       <code class="error" title={message}>{message}</code>
     }

@@ -12,6 +12,9 @@ pub type Target = card(Int) | column(Stage)
 var held_id: Int? = none
 pub var target: Target? = none
 
+// Whether the latest press became a drag. The browser sends a click after one that ends in place.
+pub var was_dragged = false
+
 live drag = dragging.drag<Int>(
   on.lift: lift(value),
   on.follow: aim(),
@@ -27,10 +30,14 @@ pub live likely: List<Int> = if @held is some(bug) {
   []
 }
 
-pub fn press(id: Int, handle: EventHandle) { @drag.begin(id, handle) }
+pub fn press(id: Int, handle: EventHandle) {
+  @was_dragged = false
+  @drag.begin(id, handle)
+}
 
 fn lift(id: Int) {
   @held_id = id
+  @was_dragged = true
   aim()
 }
 

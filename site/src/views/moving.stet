@@ -22,6 +22,13 @@ pub fn request_move(id: Int, stage: Stage) {
 
 pub fn ask_for_fix(id: Int, stage: Stage) { @question = Question { id, stage } }
 
+// Another tab may merge or delete the card meanwhile.
+task drop_question_when_gone {
+  run while @question is some(asked) and not state.board.has_card(asked.id)
+
+  @question = none
+}
+
 pub view MoveMenu(bug: Card) {
   <menus.Menu class="ghost icon small" aria-label="Move #{bug.id}" data-tip="Move to…">
     view label() { <Icon name={icons.arrow_right}/> }

@@ -1,0 +1,15 @@
+article { display: block; border-radius: 10px; background: var(--paper); box-shadow: 0 0 0 1px var(--border) }
+
+.byline {
+  display: flex;
+  flex-wrap: wrap;
+  align-items: center;
+  gap: 4px 8px;
+  min-height: 2.6rem;
+  padding: 6px 6px 6px 12px;
+  border-bottom: 1px solid var(--border);
+  font-size: 0.82rem;
+  overflow-wrap: anywhere;
+}
+
+.tools { display: flex; margin-inline-start: auto }
