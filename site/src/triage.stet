@@ -2,6 +2,7 @@
 import ./forecast { Forecast }
 import ./reading/pasted
 import ./rules/card { Stage }
+import ./rules/reporters { Reporter }
 import ./rules/version { Version }
 import ./state
 
@@ -44,6 +45,10 @@ pub fn separate(id: Int) {
 }
 
 pub fn rename(id: Int, title: Str) { state.change(it => it.rename(id, title.trim())) }
+
+pub fn correct(id: Int, reporter: Reporter?, seen_in: Version?) {
+  state.change(it => it.correct(id, reporter, seen_in))
+}
 
 pub fn delete(id: Int) {
   state.change(it => it.delete(id))

@@ -8,6 +8,7 @@ import ../wording
 import ./card_face { FixBadge }
 import ./moving
 import ./original { Original }
+import ./release_line { ReleaseLine }
 
 // This is a report's number, so that the sheet follows it if its card is merged.
 var opened: Int? = none
@@ -28,6 +29,7 @@ pub view Details() {
   <dialog.Sheet side={:right} class="details" aria-label="Card #{bug.id}" on.close={@opened = none}>
     <Heading key={bug.id} bug={bug}/>
     <Stages bug={bug}/>
+    <ReleaseLine bug={bug}/>
     <Reports bug={bug}/>
     <div>
       <button class="ghost small" on.click={triage.delete(bug.id)}>

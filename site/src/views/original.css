@@ -13,3 +13,14 @@ article { display: block; border-radius: 10px; background: var(--paper); box-sha
 }
 
 .tools { display: flex; margin-inline-start: auto }
+
+form {
+  display: grid;
+  grid-template-columns: minmax(0, 2fr) minmax(0, 1fr);
+  gap: 10px;
+  max-width: none;
+  padding: 12px;
+  border-bottom: 1px solid var(--border);
+}
+
+form .row { grid-column: 1 / -1 }

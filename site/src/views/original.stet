@@ -1,11 +1,14 @@
 // One of a card's reports, as it was pasted.
 import icons { Icon }
 import ../rules/card { Card, Report }
-import ../rules/version { judge }
+import ../rules/reporters { Reporter }
+import ../rules/version { Version, judge }
 import ../triage
 import ../wording
 
 pub view Original(report: Report, bug: Card) {
+  var is_correcting = false
+
   <article id="report-{report.id}">
     <div class="byline">
       <b class="muted">"#{report.id}"</b>
@@ -18,6 +21,14 @@ pub view Original(report: Report, bug: Card) {
         }
       }
       <span class="tools">
+        <button
+          class="ghost small"
+          aria-label="Correct #{report.id}"
+          data-tip="Correct the reporter or the version"
+          on.click={@is_correcting = true}
+        >
+          "Correct"
+        </button>
         if report.id != bug.id {
           <button
             class="ghost small"
@@ -29,6 +40,36 @@ pub view Original(report: Report, bug: Card) {
         }
       </span>
     </div>
+    if @is_correcting {
+      <Correction key={report.id} report={report} on.done={@is_correcting = false}/>
+    }
     <pre class="verbatim">{report.text}</pre>
   </article>
+}
+
+view Correction(report: Report, on.done) {
+  var signature: Text = report.reporter?.signature() else ""
+  var number: Text = report.version?.name() else ""
+  live is_valid = @number.is_blank() or Version.parse(@number) is not none
+
+  fn save() {
+    triage.correct(report.id, Reporter.parse(@signature), Version.parse(@number))
+    on.done()
+  }
+
+  <form on.submit={if @is_valid { save() }}>
+    <label>
+      "Reporter" <input autofocus placeholder="Name <address>" value={edit @signature}/>
+    </label>
+    <label>
+      "Version" <input placeholder="Unknown" aria-invalid={not @is_valid} value={edit @number}/>
+    </label>
+    <div class="row">
+      <button class="primary small" disabled={not @is_valid}>"Save"</button>
+      <button class="ghost small" type="button" on.click={on.done()}>"Cancel"</button>
+      if not @is_valid {
+        <small class="danger">"Give a number such as 2.10.3, or leave it blank."</small>
+      }
+    </div>
+  </form>
 }
