@@ -2,6 +2,7 @@ import widgets/toasts
 import widgets/tooltips
 import ./views/carrying { Carried }
 import ./views/columns { Columns }
+import ./views/comparison { Comparison }
 import ./views/details { Details }
 import ./views/intake
 import ./views/moving { FixQuestion }
@@ -23,6 +24,7 @@ view Page() {
     <Columns query={edit @query}/>
     <Carried/>
     <Details/>
+    <Comparison/>
     <FixQuestion/>
     <toasts.ToastList/>
     <tooltips.Tooltips/>

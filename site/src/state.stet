@@ -24,7 +24,7 @@ pub fn card_with(report_id: Int) -> Card? { @board.card(try @board.card_of(repor
 
 // The index follows the texts alone, so a merge or a move doesn't rebuild it.
 live texts = duplicates.texts_of(@board)
-live index = Index(@texts)
+pub live index = Index(@texts)
 
 pub fn suggestions(subject: Card) -> List<Suggestion> {
   duplicates.suggest(@board, @index, subject)

@@ -43,3 +43,21 @@ pub fn runs(text: Str) -> List<Str> {
 }
 
 fn is_in_word(c: Char) -> Bool { c == '_' or unicode.is_word_char(c) }
+
+pub data Piece { text: Text, is_marked: Bool }
+
+// Cuts text into pieces, and marks those that are a form of one of these words.
+pub fn mark(text: Str, wanted: [Text]) -> List<Piece> {
+  stems = Set.of(wanted.filter_map(word => stem(word)))
+  var pieces = List<Piece>()
+  for run in runs(text) {
+    is_marked = stem(run) is some(found) and stems.has(found)
+    if edit pieces.last() is some(last) and last.is_marked == is_marked {
+      last.text.add(run)
+    } else {
+      pieces.push(Piece { text: run, is_marked })
+    }
+  }
+
+  pieces
+}

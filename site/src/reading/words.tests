@@ -7,3 +7,10 @@ test "the forms of a word share a stem" {
 test "filler, numbers and punctuation have no stem" {
   expect stem(each("The", "please", "to", "2027", " ... ")) is none
 }
+
+test "marking words changes none of the text" (before: Text, after: Text) {
+  text = "{before} Crashed {after}"
+  pieces = mark(text, ["crashes"])
+  expect pieces.map(piece => piece.text).join("") == text
+  expect pieces.has(Piece { text: "Crashed", is_marked: true })
+}

@@ -6,9 +6,11 @@ import ../state
 import ../triage
 import ../wording
 import ./card_face { FixBadge }
+import ./merge_picker { MergePicker }
 import ./moving
 import ./original { Original }
 import ./release_line { ReleaseLine }
+import ./suggestions { Suggestions }
 
 // This is a report's number, so that the sheet follows it if its card is merged.
 var opened: Int? = none
@@ -31,6 +33,11 @@ pub view Details() {
     <Stages bug={bug}/>
     <ReleaseLine bug={bug}/>
     <Reports bug={bug}/>
+    <section tabindex="-1">
+      <h3>"Duplicates"</h3>
+      <Suggestions bug={bug} limit={3}/>
+      <MergePicker bug={bug}/>
+    </section>
     <div>
       <button class="ghost small" on.click={triage.delete(bug.id)}>
         <Icon name={icons.trash}/>"Delete this card"

@@ -6,6 +6,7 @@ import ../reading/likeness { Evidence }
 import ../rules/card { Card }
 import ../state
 import ../triage
+import ./comparison
 
 const max_words = 3
 
@@ -22,7 +23,7 @@ view Suggested(bug: Card, suggestion: Suggestion) {
     <p class="lookalike">
       <span class="muted">"Looks like "</span> <b>"#{other.id}"</b> " {other.title}"
     </p>
-    <Reasons evidence={suggestion.evidence} limit={max_words}/>
+    <Reasons evidence={suggestion.evidence}/>
     <Outcome dropped={bug} target={other}/>
     // The second click of a double click would land on the next card, which has just moved up.
     <div class="answers">
@@ -35,6 +36,13 @@ view Suggested(bug: Card, suggestion: Suggestion) {
       </button>
       <button
         class="small ghost"
+        aria-label="Compare #{bug.id} with #{other.id}"
+        on.click={comparison.open(suggestion.own_report, suggestion.other_report)}
+      >
+        "Compare"
+      </button>
+      <button
+        class="small ghost"
         aria-label="Not the same: #{bug.id} and #{other.id}"
         on.click={if event.click_count < 2 { triage.tell_apart(bug.id, other.id) }}
       >
@@ -44,10 +52,10 @@ view Suggested(bug: Card, suggestion: Suggestion) {
   </div>
 }
 
-pub view Reasons(evidence: Evidence, limit: Size) {
+view Reasons(evidence: Evidence) {
   <p class="reasons">
     if evidence.error is not none { <span class="same-error">"same error"</span> }
-    for word in evidence.words.first_items(limit) { <mark>{word}</mark> }
+    for word in evidence.words.first_items(max_words) { <mark>{word}</mark> }
   </p>
 }
 
