@@ -1,5 +1,7 @@
+import widgets/dialog
 import widgets/toasts
 import widgets/tooltips
+import ./views/board_menu { SampleNotice }
 import ./views/carrying { Carried }
 import ./views/columns { Columns }
 import ./views/comparison { Comparison }
@@ -21,11 +23,13 @@ view Page() {
     }
   >
     <TopBar query={edit @query}/>
+    <SampleNotice/>
     <Columns query={edit @query}/>
     <Carried/>
     <Details/>
     <Comparison/>
     <FixQuestion/>
+    <dialog.ConfirmDialog/>
     <toasts.ToastList/>
     <tooltips.Tooltips/>
   </div>

@@ -17,6 +17,7 @@ live saved =
 
 pub live board = @saved.value
 pub live cards = @board.cards()
+pub live is_unreadable = @saved.is_unreadable
 pub live can_undo = @history.can_undo()
 pub live can_redo = @history.can_redo()
 

@@ -1,5 +1,6 @@
 import icons { Icon }
 import ../state
+import ./board_menu { BoardMenu }
 
 pub view TopBar(edit query: Text) {
   live reports = state.board.entries.size.with_noun("report", "reports")
@@ -40,5 +41,6 @@ pub view TopBar(edit query: Text) {
     >
       <Icon name={icons.redo_2}/>
     </button>
+    <BoardMenu/>
   </header>
 }

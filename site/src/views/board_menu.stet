@@ -1,0 +1,84 @@
+// What's done to the board as a whole: downloading it, opening a file, and starting over.
+import browser
+import icons { Icon }
+import json
+import uploads
+import widgets/dialog
+import widgets/menus
+import widgets/toasts
+import ../rules/board { Board }
+import ../sample { sample_board }
+import ../state
+
+const sample_opening: Text? = sample_board().entries.get(1)?.report.text
+
+action replace_board(replacement: Board, question: Text) {
+  skip if running
+
+  count = state.board.entries.size
+  detail = "This removes the {count.with_noun("report", "reports")} here. You can undo it until you leave the page."
+  if count > 0
+      and not await dialog.confirm(
+        question,
+        detail: detail,
+        accept: "Replace the board",
+        is_destructive: true,
+      ) {
+    return
+  }
+
+  state.change(it => it = copy replacement)
+}
+
+action open_file(file: File) {
+  queue if running
+
+  text = await Files.read_text(file)
+  opened = json.decode_strict<Board>(text else "") catch _ {
+    toasts.show("{Files.name(file)} isn't a board that was downloaded from here.", kind: :error)
+    return
+  }
+
+  replace_board(opened, "Open {Files.name(file)}?")
+}
+
+fn download() {
+  Files.download(File([json.encode(state.board)], "bug-board.json"))
+}
+
+fn start_empty() { replace_board(Board(), "Start an empty board?") }
+
+pub view BoardMenu() {
+  <uploads.FileButton
+    class="ghost icon"
+    aria-label="Open a board"
+    data-tip="Open a downloaded board"
+    accept=".json"
+    multiple={false}
+    on.files={for file in value { open_file(file) }}
+  >
+    <Icon name={icons.folder_open}/>
+  </uploads.FileButton>
+  <menus.Menu class="ghost icon" aria-label="More">
+    view label() { <Icon name={icons.ellipsis}/> }
+    <menus.MenuItem on.click={download()}>"Download this board"</menus.MenuItem>
+    <menus.MenuItem on.click={start_empty()}>"Empty the board"</menus.MenuItem>
+    <menus.MenuItem on.click={replace_board(sample_board(), "Load the sample?")}>
+      "Load the sample"
+    </menus.MenuItem>
+  </menus.Menu>
+}
+
+pub view SampleNotice() {
+  if state.is_unreadable {
+    <p class="notice danger" role="alert">
+      "The board that's saved in this browser can't be read, so this is the sample."
+    </p>
+  } else if state.board.entries.get(1)?.report.text == sample_opening {
+    <p class="notice">
+      <b>"This is a sample."</b>
+      " Drag a report from the inbox onto the bug that it looks like, and see whether that reopens. "
+      <button class="link" on.click={start_empty()}>"Start your own board"</button>
+    </p>
+  }
+}
