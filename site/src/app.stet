@@ -6,6 +6,7 @@ import ./views/carrying { Carried }
 import ./views/columns { Columns }
 import ./views/comparison { Comparison }
 import ./views/details { Details }
+import ./views/help { Help }
 import ./views/intake
 import ./views/moving { FixQuestion }
 import ./views/top_bar { TopBar }
@@ -15,6 +16,7 @@ view Page() {
 
   <div
     class="app"
+    on.keydown={help.press(event)}
     on.paste={
       if not event.in_text_field {
         event.prevent_default()
@@ -29,6 +31,7 @@ view Page() {
     <Details/>
     <Comparison/>
     <FixQuestion/>
+    <Help/>
     <dialog.ConfirmDialog/>
     <toasts.ToastList/>
     <tooltips.Tooltips/>

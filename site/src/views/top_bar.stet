@@ -1,6 +1,7 @@
 import icons { Icon }
 import ../state
 import ./board_menu { BoardMenu }
+import ./help
 
 pub view TopBar(edit query: Text) {
   live reports = state.board.entries.size.with_noun("report", "reports")
@@ -40,6 +41,9 @@ pub view TopBar(edit query: Text) {
       on.click={state.redo_change()}
     >
       <Icon name={icons.redo_2}/>
+    </button>
+    <button class="ghost icon" aria-label="Help" data-tip="How it works" on.click={help.open()}>
+      <Icon name={icons.circle_question_mark}/>
     </button>
     <BoardMenu/>
   </header>

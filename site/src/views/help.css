@@ -1,0 +1,2 @@
+h2 { outline: none }
+pre.verbatim { flex: none; background: var(--desk) }
