@@ -1,4 +1,4 @@
-import test_tabs { css, open_tab }
+import test_tabs { becomes_true, css, open_tab }
 import ./helpers { column, on_card }
 
 with test_tabs
@@ -14,7 +14,7 @@ test "a first visit shows the sample, with each column in its order" {
 
 test "a card gives its people, its versions, its error and its fix" {
   tab = open_tab("/")
-  expect on_card(tab, 8, ".headcount") == "2 reporters · 3 reports"
+  expect on_card(tab, 8, ".headcount") == "2 reporters in 3 reports"
   expect on_card(tab, 14, ".headcount") == "Unsigned"
   expect on_card(tab, 6, ".versions") == "2.8.2 – 2.10.0"
   expect on_card(tab, 15, ".versions") == "2.10.1"
@@ -29,4 +29,17 @@ test "a search finds words, people and merged reports' numbers" {
   tab.type("Search", query)
   expect tab.texts(css(".card-number")).join(" ") == found
   expect tab.texts(css("#column-inbox .vacant")) == ["No card here matches."]
+}
+
+test "on a phone, the page fits and each column is a tap away" {
+  tab = open_tab("/")
+  tab.resize(390, 800)
+  expect not tab.overflows_horizontally(css("html"))
+  tab.click("Go to Verified")
+  expect becomes_true(2s, () => tab.bounding_box(css("#column-verified")).x < 100.0)
+}
+
+test "random clicking and typing breaks nothing" {
+  set_time_limit(120s)
+  open_tab("/").run_random_steps(80)
 }

@@ -6,6 +6,17 @@ import ./rules/reporters { Reporter }
 import ./rules/version { Version }
 import ./state
 
+// The card that has just changed, which glows so that the eye can find where it went.
+pub var spotlit: Int? = none
+
+action spotlight(id: Int) {
+  restart if running
+
+  @spotlit = id
+  await sleep(1500ms)
+  @spotlit = none
+}
+
 pub fn add_reports(texts: [Text]) {
   state.change(it => for text in texts { it.add(pasted.read_report(text), pasted.title(text)) })
   state.announce("Added {texts.size.with_noun("report", "reports")} to the inbox.", :success)
@@ -14,7 +25,8 @@ pub fn add_reports(texts: [Text]) {
 pub fn merge(dropped_id: Int, target_id: Int) {
   (some(dropped), some(target)) =
     (state.board.card(dropped_id), state.board.card(target_id)) else return
-  if state.change(it => it.merge(dropped_id, target_id)) is none { return }
+  kept = state.change(it => it.merge(dropped_id, target_id)) else return
+  spotlight(kept)
   outcome = Forecast(dropped, target)
   state.announce(
     "Merged. {outcome.sentence}",
@@ -29,11 +41,13 @@ pub fn tell_apart(id: Int, other_id: Int) {
 
 pub fn move(id: Int, stage: Stage, fix: Version?) {
   state.change(it => it.move(id, stage, fix: fix))
+  spotlight(id)
   state.announce("#{id} is in {stage.label}.", :info)
 }
 
 pub fn split_off(id: Int) {
   state.change(it => it.split_off(id))
+  spotlight(id)
   if state.board.card(id) is some(bug) {
     state.announce("#{id} is back in {bug.stage().label}.", :info)
   }

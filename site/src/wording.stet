@@ -5,8 +5,7 @@ import ./rules/card { Card, Report }
 // Unsigned reports could be anyone's, so they're never counted as people.
 pub fn headcount(bug: Card) -> Text {
   people = bug.reporters().size
-  who = if people == 0 { "Unsigned" } else { people.with_noun("reporter", "reporters") }
-  if bug.reports.size == 1 { who } else { "{who} · {bug.reports.size} reports" }
+  if people == 0 { "Unsigned" } else { people.with_noun("reporter", "reporters") }
 }
 
 pub fn version_range(bug: Card) -> Text {

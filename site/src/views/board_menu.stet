@@ -77,7 +77,7 @@ pub view SampleNotice() {
   } else if state.board.entries.get(1)?.report.text == sample_opening {
     <p class="notice">
       <b>"This is a sample."</b>
-      " Drag a report from the inbox onto the bug that it looks like, and see whether that reopens. "
+      " Drag a report from the inbox onto the bug that it looks like, and its version decides whether a fixed bug reopens. "
       <button class="link" on.click={start_empty()}>"Start your own board"</button>
     </p>
   }

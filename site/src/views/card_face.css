@@ -79,3 +79,10 @@ h3 button { font: inherit; text-align: start; pointer-events: none }
 .people { display: flex; align-items: center; gap: 2px; padding-inline-end: 22px }
 .people > :global(:not(.headcount)) { flex: none; width: 22px; height: 22px; font-size: 0.58rem }
 .headcount { margin-inline-start: 3px }
+.unbroken { white-space: nowrap }
+
+.changed { animation: glow 1.5s ease-out }
+
+@keyframes glow {
+  0%, 30% { box-shadow: 0 0 0 3px var(--stage), 0 0 14px var(--stage) }
+}

@@ -7,6 +7,7 @@ import ./carrying
 import ./details
 import ./moving { MoveMenu }
 import ./suggestions { Suggestions }
+import ../triage
 
 const max_avatars = 3
 
@@ -17,6 +18,7 @@ pub view CardFace(bug: Card) {
     data-card="{bug.id}"
     class.came-back={bug.has_come_back()}
     class.merged={bug.reports.size > 1}
+    class.changed={triage.spotlit == bug.id}
     class.held={carrying.held?.id == bug.id}
     class.likely={carrying.likely.has(bug.id)}
     class.aimed={carrying.target == :card(bug.id)}
@@ -49,12 +51,17 @@ view Summary(bug: Card) {
   </div>
 }
 
-view People(bug: Card) {
+pub view People(bug: Card) {
   <span class="people">
     for at, person in bug.reporters().first_items(max_avatars) key at {
       <Avatar name={person.label()} title={person.label()}/>
     }
-    <span class="headcount">{wording.headcount(bug)}</span>
+    <span class="headcount">
+      {wording.headcount(bug)}
+      if bug.reports.size > 1 {
+        " " <span class="unbroken">"in {bug.reports.size} reports"</span>
+      }
+    </span>
   </span>
 }
 

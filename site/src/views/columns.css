@@ -44,5 +44,8 @@ ul { display: grid; grid-template-columns: minmax(0, 1fr); gap: 8px; margin: 0; 
 }
 
 @media (max-width: 640px) {
-  main { grid-template-columns: repeat(5, 84vw); padding: 0 12px 12px }
+  main { grid-template-columns: repeat(5, 84vw); padding: 0 12px 8px }
+  section { scroll-margin-inline: 8vw }
+  nav { display: flex; gap: 4px; padding: 0 12px }
+  nav button { display: block; flex: 1; padding: 10px 0 12px; border-top: 3px solid var(--stage); border-radius: 0; font-size: 0.78rem; text-align: center }
 }

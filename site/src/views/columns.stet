@@ -18,6 +18,17 @@ pub view Columns(edit query: Text) {
   <main id="board" on.touchmove={if carrying.held is not none { event.prevent_default() }}>
     for stage in Stage.all { <Column stage={stage} query={edit @query}/> }
   </main>
+  <nav class="narrow-only" aria-label="Columns">
+    for stage in Stage.all {
+      <button
+        class="plain stage-{stage.name}"
+        aria-label="Go to {stage.label}"
+        on.click={Window.scroll_into_view("column-{stage.name}")}
+      >
+        {stage.label}
+      </button>
+    }
+  </nav>
 }
 
 view Column(stage: Stage, edit query: Text) {

@@ -11,7 +11,7 @@ test "a comparison marks the shared words in both reports, and can merge them" {
   expect tab.texts(css("dialog .stage-confirmed mark")).join(" ")
     == "Code blocks dark dark theme code blocks black"
   tab.click("Yes, merge them")
-  expect on_card(tab, 13, ".headcount") == "1 reporter · 2 reports"
+  expect on_card(tab, 13, ".headcount") == "1 reporter in 2 reports"
   tab.click("Undo")
   expect tab.count(css("dialog")) == 0
 }

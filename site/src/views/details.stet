@@ -4,8 +4,7 @@ import widgets/dialog
 import ../rules/card { Card, Stage }
 import ../state
 import ../triage
-import ../wording
-import ./card_face { FixBadge }
+import ./card_face { FixBadge, People }
 import ./merge_picker { MergePicker }
 import ./moving
 import ./original { Original }
@@ -110,7 +109,7 @@ view Stages(bug: Card) {
 view Reports(bug: Card) {
   <section tabindex="-1">
     <div class="row">
-      <h3>{wording.headcount(bug)}</h3>
+      <h3><People bug={bug}/></h3>
       if bug.reports.size > 1 {
         <button class="small end" on.click={triage.separate(bug.id)}>
           <Icon name={icons.split}/>"Separate all"

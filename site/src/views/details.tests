@@ -9,7 +9,7 @@ test "a click opens a card, with each of its reports judged against the fix" {
   tab = open_tab("/")
   tab.click(css("#card-6 .summary"))
   expect tab.texts(css("dialog .origin")) == ["Dele Okafor · 2.8.2", "Hana Novak · 2.10.0"]
-  expect tab.texts(css("article .badge")) == ["Before the fix", "Has the fix"]
+  expect tab.texts(css("article .badge")) == ["Before the fix", "Despite the fix"]
 }
 
 test "splitting off the report that reopened a bug puts the bug back, even after a reload" {
@@ -20,7 +20,7 @@ test "splitting off the report that reopened a bug puts the bug back, even after
   tab.click("Split off #17")
   tab.click("Close")
   expect column(tab, "verified") == "#1 #3" and column(tab, "inbox") == "#17 #16 #15 #14 #12"
-  expect on_card(tab, 1, ".headcount") == "2 reporters · 2 reports"
+  expect on_card(tab, 1, ".headcount") == "2 reporters in 2 reports"
 }
 
 test "separating a card gives back each report, with its title and its text" {

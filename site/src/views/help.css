@@ -1,2 +1,3 @@
+p:not(.muted) { color: var(--foreground) }
 h2 { outline: none }
-pre.verbatim { flex: none; background: var(--desk) }
+pre.verbatim { flex: none; margin-bottom: 1rem; background: var(--desk) }

@@ -10,7 +10,7 @@ textarea {
   resize: none;
 }
 
-textarea:focus { background: var(--paper) }
+textarea:focus { border-style: solid; background: var(--paper) }
 button { width: 100%; margin-bottom: 6px }
 label { font-size: 0.8rem }
 

@@ -16,18 +16,18 @@ pub view Original(report: Report, bug: Card) {
       if bug.status.fix is some(fix) {
         match judge(report.version, fix) {
           :old_release => <span class="badge">"Before the fix"</span>
-          :came_back => <span class="badge danger">"Has the fix"</span>
+          :came_back => <span class="badge danger">"Despite the fix"</span>
           :other_build | :no_version => <span class="badge warning">"Can't tell"</span>
         }
       }
       <span class="tools">
         <button
-          class="ghost small"
+          class="ghost icon small"
           aria-label="Correct #{report.id}"
           data-tip="Correct the reporter or the version"
           on.click={@is_correcting = true}
         >
-          "Correct"
+          <Icon name={icons.pencil}/>
         </button>
         if report.id != bug.id {
           <button

@@ -23,7 +23,7 @@ test "a corrected report is judged and counted again, and keeps its text" {
   tab.type("Reporter", "dele@example.net")
   tab.type("Version", "2.9")
   tab.click("Save")
-  expect tab.texts(css("dialog h3")).has("1 reporter · 2 reports")
+  expect tab.texts(css("dialog .headcount")) == ["1 reporter in 2 reports"]
     and tab.texts(css("pre")) == texts
   tab.click("Close")
   expect column(tab, "fixed") == "#4 #6"

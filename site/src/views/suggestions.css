@@ -12,6 +12,10 @@
 p { margin: 0 }
 .lookalike { overflow: hidden; white-space: nowrap; text-overflow: ellipsis }
 .reasons, .answers { display: flex; flex-wrap: wrap; gap: 4px }
+.answers > :first-child { background: var(--paper); box-shadow: 0 0 0 1px var(--stage); font-weight: 600 }
+
+/* Words that don't fit on the first line are left out. */
+.reasons { max-height: 1.5em; overflow: hidden; line-height: 1.5 }
 .reasons > * { padding: 0 6px; border-radius: 4px; overflow-wrap: anywhere }
 .same-error { background: var(--destructive-soft); color: var(--destructive); font-weight: 600 }
 

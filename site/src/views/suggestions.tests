@@ -34,7 +34,7 @@ test "a report that may be from before the fix leaves its bug fixed, as forecast
   expect on_card(tab, 18, ".outcome") == "#4 stays fixed: {reason}"
   tab.click("Merge #18 with #4")
   expect column(tab, "fixed") == "#4"
-  expect on_card(tab, 4, ".headcount") == "3 reporters · 4 reports"
+  expect on_card(tab, 4, ".headcount") == "3 reporters in 4 reports"
 }
 
 test "someone who writes again is counted once" {
@@ -43,7 +43,7 @@ test "someone who writes again is counted once" {
   expect on_card(tab, 18, ".outcome")
     == "#18 joins #11 in Confirmed. Whoever reported both counts once."
   tab.click("Merge #18 with #11")
-  expect on_card(tab, 11, ".headcount") == "1 reporter · 2 reports"
+  expect on_card(tab, 11, ".headcount") == "1 reporter in 2 reports"
 }
 
 test "a suggestion that's turned down doesn't come back" {

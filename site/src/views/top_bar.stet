@@ -13,7 +13,9 @@ pub view TopBar(edit query: Text) {
       <h1>"Bug Triage Board"</h1>
       <p class="totals">
         "{@reports} on {state.cards.size.with_noun("card", "cards")}"
-        if @returned > 0 { " · " <span class="danger">"{@returned} came back"</span> }
+        if @returned > 0 {
+          <span class="wide-only">" · " <span class="danger">"{@returned} came back"</span></span>
+        }
       </p>
     </hgroup>
     <input
