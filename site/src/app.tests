@@ -43,3 +43,13 @@ test "random clicking and typing breaks nothing" {
   set_time_limit(120s)
   open_tab("/").run_random_steps(80)
 }
+
+test "a thousand reports are counted and searched, though few are drawn" {
+  set_time_limit(120s)
+  tab = open_tab("/")
+  tab.paste("New reports", List.filled_by(1000, n => "Gadget{n}x is stuck").join("\n---\n"))
+  tab.click("Add 1,000 reports")
+  expect tab.texts(css("#column-inbox .count")) == ["1005"] and tab.count(css(".bug")) < 100
+  tab.type("Search", "gadget0x")
+  expect column(tab, "inbox") == "#18"
+}

@@ -7,7 +7,8 @@ pub data Forecast { tone: Tone, sentence: Text }
 
 pub fn Forecast.new(dropped: Card, target: Card) -> Forecast {
   merged = combined(dropped, target)
-  (survivor, joining) = if merged.id == target.id { (target, dropped) } else { (dropped, target) }
+  survivor = if merged.id == target.id { target } else { dropped }
+  joining = if merged.id == target.id { dropped } else { target }
   if survivor.standing_fix() is some(fix) { return against_fix(survivor, fix, joining) }
 
   has_overlap = merged.reporters().size < dropped.reporters().size + target.reporters().size

@@ -11,7 +11,8 @@ pub fn headcount(bug: Card) -> Text {
 pub fn version_range(bug: Card) -> Text {
   var versions = bug.reports.filter_map(report => report.version)
   versions.sort_with((a, b) => a.is_before(b))
-  (some(oldest), some(newest)) = (versions.first(), versions.last()) else return "no version"
+  oldest = versions.first() else return "no version"
+  newest = versions[versions.size - 1]
   if oldest.is_before(newest) { "{oldest.name()} – {newest.name()}" } else { oldest.name() }
 }
 

@@ -56,7 +56,7 @@ pub fn Board.has_card(self, id: Int) -> Bool {
 }
 
 // The card that a report is on.
-pub fn Board.card_of(self, id: Int) -> Int? { @entries.get(id).map(entry => entry.card_id()) }
+pub fn Board.card_of(self, id: Int) -> Int? { @entries.get(id)?.card_id() }
 
 pub fn Board.card(self, id: Int) -> Card? {
   claim (result is not none) == @has_card(id)

@@ -1,7 +1,7 @@
 .bug {
   position: relative;
   display: flow-root;
-  margin: 0;
+  margin: 0 0 8px;
   border-radius: 10px;
   background: var(--paper);
   box-shadow: 0 0 0 1px #0000000d, 0 1px 3px #00000014;
@@ -10,7 +10,7 @@
 
 /* A merged card has the edge of another showing under it. */
 .merged {
-  margin-bottom: 5px;
+  margin-bottom: 13px;
   box-shadow: 0 0 0 1px #0000000d, 0 1px 2px #0003, 0 10px 0 -5px var(--paper), 0 11px 2px -5px #0003;
 }
 

@@ -28,7 +28,7 @@ h2 { display: flex; align-items: center; gap: 8px; margin: 0; padding: 10px 14px
 }
 
 .pile { position: relative; flex: 1; padding: 4px 8px 16px; overflow-y: auto; scrollbar-width: thin }
-ul { display: grid; grid-template-columns: minmax(0, 1fr); gap: 8px; margin: 0; padding: 0; list-style: none }
+ul { margin: 0; padding: 0; list-style: none }
 .vacant { margin: 24px 12px; color: var(--muted-foreground); font-size: 0.82rem; text-align: center }
 
 .aimed { background: color-mix(in srgb, var(--stage) 16%, var(--tray)) }

@@ -46,7 +46,7 @@ view Column(stage: Stage, edit query: Text) {
       // A search could hide the reports that were just added.
       if stage == :inbox { <Intake on.add={@query = ""}/> }
       <ul>
-        for bug in @shown { <CardFace bug={bug}/> }
+        for bug in @shown row_height 150 { <CardFace bug={bug}/> }
       </ul>
       if @shown.is_empty() {
         <p class="vacant">
