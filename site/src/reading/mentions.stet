@@ -4,6 +4,9 @@ import ../rules/version { Version }
 import ./errors
 
 const punctuation = ascii_set("()[]\"'`*,.;:!?")
+const digits_and_dots = ascii_set("0123456789.")
+const early_builds: List<Text> = ["alpha", "beta", "rc", "preview", "nightly", "canary", "dev"]
+const signs_of_health: List<Text> = ["fixed", "worked", "works", "fine"]
 const cues: List<Text> = ["version", "release", "ver", "build", "app"]
 const prepositions: List<Text> = ["on", "in", "running", "using", "since"]
 
@@ -28,7 +31,7 @@ pub fn version_in(lines: [Str]) -> Version? {
       "{line}"
     }
 
-    words = prose.words().list().map(word => word.trim_chars(punctuation).lower_ascii())
+    words = words_of(prose)
     for at in 0..words.size {
       if mention_at(words, at) is some(mentioned) { found.push_unique(mentioned) }
     }
@@ -39,15 +42,37 @@ pub fn version_in(lines: [Str]) -> Version? {
 
 // Reads the value of a line such as "Version: Fieldnote 2.9 (Windows 10.0)".
 pub fn version_in_field(value: Str) -> Version? {
-  words = value.words().list().map(word => word.trim_chars(punctuation).lower_ascii())
-  at = try words.find_where(word => Version.parse(word) is not none)
-  if is_another_products(words, at) { none } else { Version.parse(words[at]) }
+  words = words_of(value)
+  for at in 0..words.size {
+    number = number_at(words, at) else continue
+
+    // Among other words, a number without a dot is likelier to be a build or a date.
+    is_version = number.parts.size > 1 or (words.size == 1 and number.label.is_empty())
+    if is_version and not is_another_products(words, at) { return number }
+  }
+
+  none
+}
+
+fn words_of(text: Str) -> List<Text> {
+  text.words().list().map(word => word.trim_chars(punctuation).lower_ascii())
+}
+
+// "2.10 beta" mustn't pass for the finished 2.10.
+fn number_at(words: [Text], at: Int) -> Version? {
+  number = try Version.parse(word_at(words, at))
+  next = word_at(words, at + 1)
+  if not early_builds.has(next.trim_end_chars(digits_and_dots)) { return number }
+  Version { ..number, label: "{number.label}-{next}" }
 }
 
 fn mention_at(words: [Text], at: Int) -> Version? {
-  number = try Version.parse(words[at])
+  number = try number_at(words, at)
   has_unit = units.has(word_at(words, at + 1)) or units.has(number.label) or number.label == "x"
   if number.parts.size < 2 or has_unit or is_another_products(words, at) { return none }
+
+  // "It's fixed in version 2.10" doesn't say where the bug was seen.
+  if words[max(at - 3, 0)..at].any(word => signs_of_health.has(word)) { return none }
 
   before = word_at(words, at - 1)
   if words[at].starts_with("v") or cues.has(before) { return number }
