@@ -1,4 +1,4 @@
-import test_tabs { BrowserTab, css, open_blank_tab, open_tab, wait }
+import test_tabs { BrowserTab, becomes_true, css, open_blank_tab, open_tab, wait }
 import ../helpers { column }
 
 with test_tabs
@@ -72,4 +72,12 @@ test "a finger rests on a card to lift it" {
   tab.finger_move(css("#card-1"), 40.0, 20.0)
   tab.finger_up()
   expect column(tab, "verified") == "#3"
+}
+
+test "a card that's held at the window's edge scrolls the board" {
+  tab = open_tab("/")
+  tab.resize(800, 900)
+  carry(tab, 17, "#board")
+  tab.point_at(css("#board"), 795.0, 600.0)
+  expect becomes_true(3s, () => tab.texts(css(".carried p")) == ["Move to Verified"])
 }

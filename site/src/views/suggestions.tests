@@ -52,3 +52,10 @@ test "a suggestion that's turned down doesn't come back" {
   tab.reload()
   expect on_card(tab, 14, ".lookalike") == "" and on_card(tab, 14, ".headcount") == "Unsigned"
 }
+
+test "a double click merges one card, and not the one that takes its place" {
+  tab = open_tab("/")
+  tab.resize(1440, 900)
+  tab.double_click("Merge #17 with #1")
+  expect column(tab, "inbox") == "#16 #15 #14 #12"
+}
