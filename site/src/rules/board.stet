@@ -80,7 +80,13 @@ pub fn Board.card(self, id: Int) -> Card? {
   Card { id, title: lead.title, status: lead.status, reports }
 }
 
-pub fn Board.cards(self) -> List<Card> { @entries.keys().filter_map(id => @card(id)) }
+pub fn Board.cards(self) -> List<Card> {
+  claim every id, _ in @entries {
+    if @card(id) is some(found) { result.has(found) }
+  }
+
+  @entries.keys().filter_map(id => @card(id))
+}
 
 // Puts a report in the inbox, on a card of its own, and returns its number.
 pub fn Board.add(edit self, report: Report, title: Str) -> ignorable Int {
