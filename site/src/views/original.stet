@@ -33,7 +33,7 @@ pub view Original(report: Report, bug: Card) {
           <button
             class="ghost small"
             aria-label="Split off #{report.id}"
-            on.click={if event.click_count < 2 { triage.split_off(report.id) }}
+            on.click={triage.split_off(report.id)}
           >
             <Icon name={icons.split}/>"Split off"
           </button>

@@ -25,12 +25,11 @@ view Suggested(bug: Card, suggestion: Suggestion) {
     </p>
     <Reasons evidence={suggestion.evidence}/>
     <Outcome dropped={bug} target={other}/>
-    // The second click of a double click would land on the next card, which has just moved up.
     <div class="answers">
       <button
         class="small"
         aria-label="Merge #{bug.id} with #{other.id}"
-        on.click={if event.click_count < 2 { triage.merge(bug.id, other.id) }}
+        on.click={triage.merge(bug.id, other.id)}
       >
         <Icon name={icons.merge}/>"Merge"
       </button>
@@ -44,7 +43,7 @@ view Suggested(bug: Card, suggestion: Suggestion) {
       <button
         class="small ghost"
         aria-label="Not the same: #{bug.id} and #{other.id}"
-        on.click={if event.click_count < 2 { triage.tell_apart(bug.id, other.id) }}
+        on.click={triage.tell_apart(bug.id, other.id)}
       >
         "Not the same"
       </button>
