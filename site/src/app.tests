@@ -15,6 +15,7 @@ test "a first visit shows the sample, with each column in its order" {
 test "a card gives its people, its versions, its error and its fix" {
   tab = open_tab("/")
   expect on_card(tab, 8, ".headcount") == "2 reporters in 3 reports"
+  expect on_card(tab, 8, ".people [title]") == "PN | LB"
   expect on_card(tab, 14, ".headcount") == "Unsigned"
   expect on_card(tab, 6, ".versions") == "2.8.2 – 2.10.0"
   expect on_card(tab, 15, ".versions") == "2.10.1"

@@ -21,3 +21,9 @@ test "a card that was ruled out stays so, in both directions and after a merge" 
   sample.merge(13, 11)
   expect suggested(sample, 14).is_empty() and suggested(sample, 11).is_empty()
 }
+
+test "the closest card is suggested first" {
+  var sample = sample_board()
+  sample.add(card.Report { id: 0, text: sample.entries.get(16)?.report.text else "" }, "A copy")
+  expect suggested(sample, 18) == [16, 4]
+}

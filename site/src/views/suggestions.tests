@@ -59,3 +59,10 @@ test "a double click merges one card, and not the one that takes its place" {
   tab.double_click("Merge #17 with #1")
   expect column(tab, "inbox") == "#16 #15 #14 #12"
 }
+
+test "of a card's several reports, the forecast quotes the one that reopens the bug" {
+  tab = open_tab("/")
+  add_report(tab, "Version: 2.11\nTwo of everything after a weekend\n{sync_error}")
+  tab.click("Merge #18 with #16")
+  expect on_card(tab, 16, ".outcome") == "#4 reopens: 2.11 already has the 2.10.0 fix."
+}
