@@ -68,7 +68,7 @@ view FixForm(bug: Card, stage: Stage) {
 
   <form on.submit={submit()}>
     <h2>"Which version carries the fix?"</h2>
-    <p class="muted">"#{bug.id} {bug.title} ({wording.version_range(bug)})"</p>
+    <p class="muted">"#{bug.id} {bug.title}" <br/> "Reported in: {wording.version_range(bug)}"</p>
     <label>
       "Fixed in"
       <input
