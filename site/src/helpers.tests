@@ -16,3 +16,16 @@ pub fn add_report(tab: BrowserTab, text: Str) {
 }
 
 pub fn open_card(tab: BrowserTab, id: Int) { tab.press_in(css("#card-{id} h3 button"), "enter") }
+
+// Opens the comparison of any two cards, whether or not they're suggested for each other.
+pub fn compare(tab: BrowserTab, id: Int, other_id: Int) {
+  open_card(tab, id)
+  tab.type("Merge with another card", "#{other_id}")
+  tab.press("enter")
+}
+
+pub fn merge_cards(tab: BrowserTab, id: Int, other_id: Int) {
+  compare(tab, id, other_id)
+  tab.click("Yes, merge them")
+  tab.click("Close")
+}

@@ -1,5 +1,5 @@
 import test_tabs { BrowserTab, css, open_tab, role }
-import ../helpers { column, on_card }
+import ../helpers { add_report, column, on_card }
 
 with test_tabs
 
@@ -46,4 +46,13 @@ test "a bug that came back says so until it has a new fix" {
   tab.type("Fixed in", "2.10.2")
   tab.click("Mark as verified")
   expect on_card(tab, 6, ".facts .badge") == "Fixed in 2.10.2"
+}
+
+test "a stray number doesn't get a fix refused" {
+  tab = open_tab("/")
+  add_report(tab, "Sidebar is stuck since 10.30 this morning.")
+  move(tab, 18, "Fixed")
+  tab.type("Fixed in", "2.11")
+  tab.click("Mark as fixed")
+  expect column(tab, "fixed") == "#4 #18"
 }
