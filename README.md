@@ -22,13 +22,29 @@ A first visit shows a sample board, and "Start your own board" clears it.
   version, or merge without dragging.
 - The top bar has search, undo, and a download of the board to open elsewhere. `?` lists the keys.
 
+## Stated and guessed versions
+
+Only a stated version reopens a bug or gets a fix refused.
+
+- A version is **stated** if a person typed it, or if it's on an `App version:` line. Failing those,
+  it's stated on a `Version:` or `Release:` line, unless the line just above is a `Browser:`, `OS:`
+  or `Device:` line. If lines of equal standing disagree, the first is only a guess. 2.10 agrees
+  with 2.10.0 but not with 2.10-beta, and a line with no number has no say.
+- Any other version that the page finds is a **guess**. A sentence's comes before one that's under
+  `Browser:`.
+- The versions on a board that was saved or downloaded before there were guesses count as stated.
+
+The rule goes by those lines alone. So a browser's `Version:` is taken as stated if an empty line or
+another label, such as `Platform:`, is just above it. And the app's is only a guess under `OS:`.
+
 ## The rules that it keeps
 
 The proofs are in site/src/rules. They cover every board, for calls that return.
 
 | Rule | Proved | Only tested |
 |-|-|-|
-| An old report never reopens a bug | When an open card and a fixed or verified one merge, in either direction, the bug stays where it is if each new report is from before the fix or has no version. It goes to Confirmed if one is from the fix's version or a later one. | Finding the version in a report's text, merging two closed cards, and a report that has the fix's numbers but writes or labels them differently |
+| An old report never reopens a bug | When an open card and a fixed or verified one merge, in either direction, the bug stays where it is if each new report states a version before the fix or states none, whatever was guessed. It goes to Confirmed if one states the fix's version or a later one. | Finding the version in a report's text, telling whether it's stated, merging two closed cards, and a report that has the fix's numbers but writes or labels them differently |
+| Only a stated version gets a fix refused | A fix that's given is accepted if every version stated on the card is before it, whatever was guessed. It's refused if one is the fix's version or a later one. | Telling whether a version is stated, and one that has the fix's numbers but writes or labels them differently |
 | Versions compare by their numeric parts | The first part that differs decides, and a missing part is 0. The order never contradicts itself. | Reading "v2.10" as those numbers |
 | One reporter counts once per bug | No address is counted twice, and everyone who's counted is one of the signatures given. | Reading a signature, ignoring its case, linking a bare name to an address, keeping different people apart, and gathering a card's signatures |
 | Separating gives back each report unchanged | No operation on a board changes a report's text, and only deleting its card removes it. Every report is on a card of the board. Splitting off a card that was just merged restores every report, title, stage and fix. "Separate all" gives each report its own card. | Cutting a paste at its dashes, saving, undo, and opening a file |
@@ -42,7 +58,7 @@ The suggestions, the dragging, the order of the cards and all that the page draw
   numbers can't say which came first. Both are marked "Can't tell".
 - Reopening is worked out from a card's reports, so splitting off or correcting the report that
   reopened a bug closes it again, unless someone has moved the card since.
-- A fix is refused if a report on the card already shows the bug in that version or a later one.
+- A fix is refused if a report on the card states that version or a later one.
 - In a merge, the card that's further along keeps its number and stage, whichever was dragged. Of
   two fixes, the later one counts.
 - Unsigned reports count as reports, but not as people.

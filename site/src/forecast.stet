@@ -28,12 +28,12 @@ table weight(verdict: Verdict) -> Int {
 }
 
 fn against_fix(closed: Card, fix: Version, joining: Card) -> Forecast {
-  telling = joining.reports.max_by(report => weight(judge(report.version, fix)))
+  telling = joining.reports.max_by(report => weight(judge(report.stated, fix)))
     else panic("a card has a report")
-  seen = telling.version?.name() else ""
+  seen = telling.stated?.name() else ""
   the_fix = "the {fix.name()} fix"
   stays = "#{closed.id} stays {closed.stage().name}"
-  (tone, sentence) = match judge(telling.version, fix) {
+  (tone, sentence) = match judge(telling.stated, fix) {
     :came_back => (Tone.reopens, "#{closed.id} reopens: {seen} already has {the_fix}.")
     :other_build => (Tone.unsure, "{stays}: {seen} may not have {the_fix}.")
     :no_version => (Tone.unsure, "{stays}: #{telling.id} gives no version, so ask for one.")

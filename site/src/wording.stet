@@ -9,7 +9,7 @@ pub fn headcount(bug: Card) -> Text {
 }
 
 pub fn version_range(bug: Card) -> Text {
-  var versions = bug.reports.filter_map(report => report.version)
+  var versions = bug.reports.filter_map(report => report.version())
   versions.sort_with((a, b) => a.is_before(b))
   oldest = versions.first() else return "no version"
   newest = versions[versions.size - 1]
@@ -21,5 +21,5 @@ pub fn first_error(bug: Card) -> Text? {
 }
 
 pub fn origin(report: Report) -> Text {
-  "{report.reporter?.label() else "Unsigned"} · {report.version?.name() else "no version"}"
+  "{report.reporter?.label() else "Unsigned"} · {report.version()?.name() else "no version"}"
 }

@@ -1,5 +1,5 @@
-// Finds the product's version in a report's sentences. A wrong guess could reopen a bug, and a
-// missing one can't, so this gives up whenever there's doubt.
+// Finds the product's version in a report's sentences. Someone has to check each guess that
+// matters, so this gives up whenever there's doubt.
 import ../rules/version { Version }
 import ./errors
 

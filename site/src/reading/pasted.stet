@@ -1,12 +1,15 @@
 // Turns pasted text into reports. It only reads: each report's text is kept as it came.
 import ../rules/card { Report }
 import ../rules/reporters { Reporter }
+import ../rules/version { Version }
 import ./mentions
 
 const max_title_chars = 90
 const decoration = ascii_set("*_#- \t")
 const reporter_fields: List<Text> = ["from", "reporter", "reported by"]
-const version_fields: List<Text> = ["version", "app version", "release"]
+const app_version_fields: List<Text> = ["app version"]
+const version_fields: List<Text> = app_version_fields + ["version", "release"]
+const platform_fields: List<Text> = ["browser", "os", "device"]
 const title_fields: List<Text> = ["subject", "title", "summary"]
 
 // A line of three or more dashes parts one report from the next.
@@ -23,17 +26,54 @@ pub fn split(text: Str) -> List<Text> {
 
 // The report has no number until the board gives it one.
 pub fn read_report(text: Str) -> Report {
-  seen_in = match field(text, version_fields) {
-    some(value) => mentions.version_in_field(value)
-    none => mentions.version_in(prose(text))
-  }
-
+  (stated, guessed) = stated_or_guessed(text)
   Report {
     id: 0,
     text,
     reporter: Reporter.parse(field(text, reporter_fields) else ""),
-    version: seen_in,
+    stated,
+    guessed,
   }
+}
+
+// How surely a version's line is about the app. One under "Browser:" may well be the browser's.
+type Standing = of_app | plain | under_platform
+data VersionLine { standing: Standing, number: Version? }
+
+// Returns the version that the text states, or else the one to guess.
+fn stated_or_guessed(text: Str) -> (Version?, Version?) {
+  lines = version_lines(text)
+  for standing in [Standing.of_app, :plain] {
+    numbers = lines.filter(line => line.standing == standing).filter_map(line => line.number)
+    first = numbers.first() else continue
+    do_agree = numbers.all(other => other.is_same_build(first))
+    return if do_agree { (first, none) } else { (none, first) }
+  }
+
+  // After "Version: latest", a number in a sentence is likely to be some other release.
+  has_own_line = lines.any(line => line.standing != :under_platform)
+  if not has_own_line and mentions.version_in(prose(text)) is some(found) { return (none, found) }
+  (none, lines.filter_map(line => line.number).first())
+}
+
+fn version_lines(text: Str) -> List<VersionLine> {
+  lines = text.lines()
+  var found = List<VersionLine>()
+  for at, line in lines {
+    value = value_in(line, version_fields) else continue
+    if value.is_empty() { continue }
+    standing = if value_in(line, app_version_fields) is not none {
+      Standing.of_app
+    } else if at > 0 and value_in(lines[at - 1], platform_fields) is not none {
+      Standing.under_platform
+    } else {
+      Standing.plain
+    }
+
+    found.push(VersionLine { standing, number: mentions.version_in_field(value) })
+  }
+
+  found
 }
 
 pub fn title(text: Str) -> Text {

@@ -7,7 +7,7 @@ test "the fields of an email or a form are read, and the text is kept" {
     id: 0,
     text,
     reporter: Reporter { name: "Ana", email: "ana@x.org" },
-    version: Version.parse("2.9"),
+    stated: Version.parse("2.9"),
   }
 
   expect title(text) == "No sound"
@@ -26,6 +26,28 @@ test "dashes part reports, and empty parts are dropped" {
 test "any text can be read, and is kept as it is" (text: Text) {
   expect read_report(text).text == text and not title(text).is_empty()
   if not text.contains("---") and not text.is_blank() { expect split(text) == [text] }
+}
+
+fn version_read(text: Str) -> Text {
+  report = read_report(text)
+  found = report.version() else return "none"
+  "{if report.stated is none { "guessed" } else { "stated" }} {found.name()}"
+}
+
+test version_read {
+  "Browser: Firefox\nVersion: 121.0\nApp version: 2.9.1" => "stated 2.9.1"
+  "Version: 3.0\nOS: iOS\nApp version: 2.9.1"            => "stated 2.9.1"
+  "Version: 2.9.1\nDevice: iPhone\nVersion: 17.2"        => "stated 2.9.1"
+  "App version: latest\nRelease: 2.9.1"                  => "stated 2.9.1"
+  "Browser: Firefox\n\nVersion: 2.9.1"                   => "stated 2.9.1"
+  "Version: 2.10\nRelease: v2.10.0\nIt began in 2.8"     => "stated 2.10"
+  "Version: 2.10\nRelease: 2.10 beta"                    => "guessed 2.10"
+  "Version: 2.10.1\nVersion: 2.9.1"                      => "guessed 2.10.1"
+  "Version: 2.8\nApp version: 2.10\nApp version: 2.9"    => "guessed 2.10"
+  "- OS: macOS\n- Browser: chrome\n- Version: 120"       => "guessed 120"
+  "Browser: chrome\nVersion: 120\nI'm on 2.9.1"          => "guessed 2.9.1"
+  "Version:\nI'm on 2.9.1"                               => "guessed 2.9.1"
+  "Version: latest\nIt began in 2.8"                     => "none"
 }
 
 type Number = older | newer | unreadable

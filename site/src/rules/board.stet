@@ -1,7 +1,7 @@
 // The board keeps every report by itself. A merge only notes which card a report has joined, so
 // there's nothing to rebuild when the cards are separated.
 import json { Json }
-import ./card { Card, Report, Stage, Status }
+import ./card { Card, Report, Stage, Status, is_new, is_old }
 import ./reporters { Reporter }
 import ./version { Version }
 
@@ -182,13 +182,19 @@ pub fn Board.delete(edit self, card_id: Int) {
 
 pub type Refusal = no_such_card | needs_fix | seen_since(Report)
 
-// Closing a card takes a fix that's later than all of its reports. One that's closed already may
-// keep the fix that it has.
+// Closing a card takes a fix that's later than every version stated on it. One that's closed
+// already may keep the fix that it has.
 pub fn Board.move(edit self, id: Int, stage: Stage, fix: Version? = none) {
   claim if fails {
     identical(self, old self)
   } else {
     @card(id) is some(moved) and moved.stage() == stage
+  }
+
+  // Only a stated version gets a fix refused.
+  claim if old @card(id) is some(bug) and fix is some(given) and stage.is_closed {
+    (if every report in bug.reports { is_old(report, given) } { succeeds })
+      and (if any report in bug.reports { is_new(report, given) } { fails })
   }
 
   found = @card(id) else fail Refusal.no_such_card
@@ -218,7 +224,7 @@ pub fn Board.rename(edit self, id: Int, title: Str) {
 pub fn Board.correct(edit self, id: Int, reporter: Reporter?, seen_in: Version?) {
   if edit @entries.get(id) is some(entry) {
     entry.report.reporter = reporter
-    entry.report.version = seen_in
+    entry.report = Report { ..entry.report, stated: seen_in, guessed: none }
   }
 }
 

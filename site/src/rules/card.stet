@@ -4,8 +4,22 @@ import ./reporters { Reporter }
 import ./version { Version, judge }
 
 // The reporter and the version are read from the text, and may be corrected. The text may not.
-pub data Report { key id: Int, text: Text, reporter: Reporter? = none, version: Version? = none }
-pub Report is Json
+pub data Report {
+  key id: Int,
+  text: Text,
+  reporter: Reporter? = none,
+  // Only a stated version can reopen a bug or get a fix refused.
+  stated: Version? = none,
+  guessed: Version? = none,
+} where stated is none or guessed is none
+
+// Older boards have just a "version", which counts as stated.
+pub Report is Json { stated as "version" }
+
+// The version to show, whether it's stated or guessed.
+pub fn Report.version(self) -> Version? {
+  if @stated is none { @guessed } else { @stated }
+}
 
 pub table Stage | label: Str  | is_closed: Bool {
   inbox         | "Inbox"     | false
@@ -23,15 +37,16 @@ pub Status is Json
 
 pub data Card { key id: Int, title: Text, status: Status, reports: List<Report> }
 
-pub fn Report.disproves(self, fix: Version) -> Bool { judge(@version, fix) == :came_back }
+pub fn Report.disproves(self, fix: Version) -> Bool { judge(@stated, fix) == :came_back }
 
-// These two say what the claims mean by an old report and a new one, without using `judge`.
+// These two say what the claims mean by an old report and a new one, without using `judge`. A
+// report that states no version counts as old, whatever was guessed.
 pub spec fn is_old(report: Report, fix: Version) -> Bool {
-  if report.version is some(seen) { seen.is_before(fix) } else { true }
+  if report.stated is some(seen) { seen.is_before(fix) } else { true }
 }
 
 pub spec fn is_new(report: Report, fix: Version) -> Bool {
-  report.version is some(seen) and (seen == fix or fix.is_before(seen))
+  report.stated is some(seen) and (seen == fix or fix.is_before(seen))
 }
 
 pub fn Card.has_come_back(self) -> Bool {

@@ -3,7 +3,7 @@ fn card(id: Int, stage: Stage, fix: Str, seen_in: Str) -> Card {
     id,
     title: "",
     status: Status { stage, fix: Version.parse(fix) },
-    reports: [Report { id, text: "", version: Version.parse(seen_in) }],
+    reports: [Report { id, text: "", stated: Version.parse(seen_in) }],
   }
 }
 

@@ -30,5 +30,5 @@ fn has_word(searched: Card, word: Str) -> Bool {
 
 // A corrected reporter or version isn't in the report's own text.
 fn searchable(report: card.Report) -> Text {
-  "{report.text} {report.reporter?.signature() else ""} {report.version?.name() else ""}"
+  "{report.text} {report.reporter?.signature() else ""} {report.version()?.name() else ""}"
 }

@@ -10,7 +10,7 @@ fn is_same_release(a: Version?, b: Version) -> Bool {
 
 // The oldest comes first. Reports that give no version are left out.
 pub fn releases_of(bug: Card) -> List<Release> {
-  var versions = bug.reports.filter_map(report => report.version)
+  var versions = bug.reports.filter_map(report => report.version())
   if bug.status.fix is some(fix) { versions.insert(0, fix) }
   versions.sort_with((a, b) => a.is_before(b))
 
@@ -19,7 +19,7 @@ pub fn releases_of(bug: Card) -> List<Release> {
     if is_same_release(found.last()?.version, next) { continue }
     found.push(Release {
       version: Version { parts: next.parts },
-      reports: bug.reports.filter(report => is_same_release(report.version, next)),
+      reports: bug.reports.filter(report => is_same_release(report.version(), next)),
       carries_fix: is_same_release(bug.status.fix, next),
       has_fix: bug.status.fix is some(fix) and not next.is_before(fix),
     })

@@ -41,6 +41,11 @@ pub fn Version.is_before(self, other: Version) -> Bool {
   false
 }
 
+// 2.10 and 2.10.0 are one build, and 2.10-beta is another.
+pub fn Version.is_same_build(self, other: Version) -> Bool {
+  not @is_before(other) and not other.is_before(self) and @label == other.label
+}
+
 pub proof fn order_is_consistent(a: Version, b: Version, c: Version) {
   claim not (a.is_before(b) and b.is_before(a))
   claim if a.is_before(b) and b.is_before(c) { a.is_before(c) }

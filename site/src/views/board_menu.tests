@@ -41,3 +41,25 @@ test "the page says so if the saved board is damaged" {
   tab.store(:unsent, "board", "[")
   expect tab.has_text(css(".notice"), "can't be read")
 }
+
+// As it was saved before there were guesses. #2's version is from a sentence, and reopened #1.
+const earlier_board = `{"entries":[`
+  + `[1,{"report":{"id":1,"text":"Version: 2.9\nCopies","version":{"parts":[2,9],"label":""}},"title":"Copies","status":{"stage":"fixed","fix":{"parts":[2,10],"label":""}},"joined":[],"unlike":[]}],`
+  + `[2,{"report":{"id":2,"text":"Copies. I'm on 2.10.1.","version":{"parts":[2,10,1],"label":""}},"title":"Copies. I'm on 2.10.1.","status":{"stage":"inbox"},"joined":[1],"unlike":[]}],`
+  + `[3,{"report":{"id":3,"text":"Version: 2.8\nStuck","version":{"parts":[2,8],"label":""}},"title":"Stuck","status":{"stage":"verified","fix":{"parts":[2,9],"label":""}},"joined":[],"unlike":[]}]`
+  + `],"next_id":4}`
+
+test "a board that was saved or downloaded earlier opens with every card where it was" {
+  tab = open_tab("/")
+  if each("saved", "downloaded") == "saved" {
+    tab.store(:unsent, "board", earlier_board)
+    tab.reload()
+  } else {
+    tab.add_file("board.json", "application/json", earlier_board.bytes)
+    tab.type(css("input[type=file]"), "board.json")
+    tab.click("Replace the board")
+  }
+
+  expect column(tab, "confirmed") == "#1" and column(tab, "verified") == "#3"
+  expect tab.texts(css(".versions")) == ["2.9 – 2.10.1", "2.8"]
+}

@@ -92,6 +92,6 @@ fn explain(refusal: Refusal) -> Text {
   match refusal {
     :no_such_card => "This card is no longer on the board."
     :needs_fix => "Give a version number, such as 2.10.3."
-    :seen_since(report) => "Report #{report.id} saw this bug in {report.version?.name() else "?"}, so the fix has to be later."
+    :seen_since(report) => "Report #{report.id} saw this bug in {report.stated?.name() else "?"}, so the fix has to be later."
   }
 }

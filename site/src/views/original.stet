@@ -14,7 +14,7 @@ pub view Original(report: Report, bug: Card) {
       <b class="muted">"#{report.id}"</b>
       <span class="origin">{wording.origin(report)}</span>
       if bug.status.fix is some(fix) {
-        match judge(report.version, fix) {
+        match judge(report.stated, fix) {
           :old_release => <span class="badge">"Before the fix"</span>
           :came_back => <span class="badge danger">"Despite the fix"</span>
           :other_build | :no_version => <span class="badge warning">"Can't tell"</span>
@@ -49,7 +49,7 @@ pub view Original(report: Report, bug: Card) {
 
 view Correction(report: Report, on.done) {
   var signature: Text = report.reporter?.signature() else ""
-  var number: Text = report.version?.name() else ""
+  var number: Text = report.version()?.name() else ""
   live is_valid = @number.is_blank() or Version.parse(@number) is not none
 
   fn save() {
