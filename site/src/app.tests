@@ -18,7 +18,7 @@ test "a card gives its people, its versions, its error and its fix" {
   expect on_card(tab, 8, ".people [title]") == "PN | LB"
   expect on_card(tab, 14, ".headcount") == "Unsigned"
   expect on_card(tab, 6, ".versions") == "2.8.2 – 2.10.0"
-  expect on_card(tab, 15, ".versions") == "2.10.1"
+  expect on_card(tab, 15, ".versions") == "2.10.1 (guess)"
   expect on_card(tab, 1, ".error") == "UploadError: attachment rejected with status 413"
   expect on_card(tab, 6, ".facts .badge") == "Back after 2.9.1 fix"
   expect on_card(tab, 4, ".facts .badge") == "Fixed in 2.10.0"

@@ -1,6 +1,7 @@
 // Says what merging two cards would do, and why.
 import ./rules/card { Card, combined }
 import ./rules/version { Verdict, Version, judge }
+import ./wording
 
 pub type Tone = plain | reopens | unsure | holds
 pub data Forecast { tone: Tone, sentence: Text }
@@ -20,20 +21,24 @@ pub fn Forecast.new(dropped: Card, target: Card) -> Forecast {
 }
 
 // Of several reports, the one that says most about the fix is quoted.
-table weight(verdict: Verdict) -> Int {
-  :came_back   => 3
-  :other_build => 2
-  :no_version  => 1
-  :old_release => 0
+table weight(verdict: Verdict, is_guess: Bool) -> Int {
+  :came_back   | false => 5
+  :came_back   | true  => 4
+  :other_build | _     => 3
+  :no_version  | _     => 2
+  :old_release | true  => 1
+  :old_release | false => 0
 }
 
 fn against_fix(closed: Card, fix: Version, joining: Card) -> Forecast {
-  telling = joining.reports.max_by(report => weight(judge(report.stated, fix)))
+  telling = joining.reports.max_by(it => weight(judge(it.version(), fix), it.guessed is not none))
     else panic("a card has a report")
-  seen = telling.stated?.name() else ""
+  seen = wording.seen_in(telling)
   the_fix = "the {fix.name()} fix"
   stays = "#{closed.id} stays {closed.stage().name}"
-  (tone, sentence) = match judge(telling.stated, fix) {
+  waits = "#{closed.id} stays closed until the version is confirmed"
+  (tone, sentence) = match judge(telling.version(), fix) {
+    :came_back if telling.stated is none => (Tone.unsure, "{waits}: {seen} would have {the_fix}.")
     :came_back => (Tone.reopens, "#{closed.id} reopens: {seen} already has {the_fix}.")
     :other_build => (Tone.unsure, "{stays}: {seen} may not have {the_fix}.")
     :no_version => (Tone.unsure, "{stays}: #{telling.id} gives no version, so ask for one.")

@@ -1,20 +1,35 @@
-import test_tabs { open_tab }
-import ./helpers { add_report, column, merge_cards }
+import test_tabs { css, open_tab }
+import ./helpers { add_report, column, compare, merge_cards, on_card, open_card }
 
 with test_tabs
 
+const with_guess = "Two copies of my notes. I'm on 2.10.1."
+const fixed = "Fixed in 2.10.0"
+const marked = "Fixed in 2.10.0 | May be back"
+
 test "a stray number doesn't reopen a bug" {
-  text = each(
-    "Two copies of my notes\nBrowser: Firefox\nVersion: 121.0\nApp version: 2.9.1",
-    "Two copies of my notes\n- OS: macOS\n- Browser: chrome\n- Version: 120",
-    "I haven't updated to 2.10 yet.",
-    "Fieldnote 2.9.1 makes two copies of my notes. My iPhone is on 17.2.",
-    "Version: 2.10.1\nVersion: 2.9.1\nTwo copies of my notes",
+  set_time_limit(120s)
+  (text, versions, badges) = each(
+    (
+      "Two copies of my notes\nBrowser: Firefox\nVersion: 121.0\nApp version: 2.9.1",
+      "2.9.1",
+      fixed,
+    ),
+    (
+      "Two copies of my notes\n- OS: macOS\n- Browser: chrome\n- Version: 120",
+      "120 (guess)",
+      marked,
+    ),
+    ("I haven't updated to 2.10 yet.", "2.10 (guess)", marked),
+    ("Fieldnote 2.9.1 makes two copies of my notes. My iPhone is on 17.2.", "17.2 (guess)", marked),
+    ("Version: 2.10.1\nVersion: 2.9.1\nTwo copies of my notes", "2.10.1 (guess)", marked),
   )
   tab = open_tab("/")
   add_report(tab, text)
+  expect on_card(tab, 18, ".versions") == versions
   merge_cards(tab, 18, 4)
   expect column(tab, "fixed") == "#4" and column(tab, "inbox") == "#17 #16 #15 #14 #12"
+  expect on_card(tab, 4, ".badge") == badges
 }
 
 test "a stated version reopens a bug at once" {
@@ -22,4 +37,25 @@ test "a stated version reopens a bug at once" {
   add_report(tab, "Version: 2.10.1\nTwo copies of my notes")
   merge_cards(tab, 18, 4)
   expect column(tab, "confirmed") == "#4 #6 #13 #11"
+}
+
+test "a guess is shown as one, and marks its bug until it's split off" {
+  tab = open_tab("/")
+  tab.type("New reports", with_guess)
+  expect tab.texts(css(".preview small")) == ["Unsigned · 2.10.1 (guess)"]
+  tab.click("Add 1 report")
+  compare(tab, 18, 4)
+  expect tab.texts(css(".comparison .outcome"))
+    == ["#4 stays closed until the version is confirmed: 2.10.1 (guess) would have the 2.10.0 fix."]
+  tab.click("Yes, merge them")
+  tab.reload()
+  expect column(tab, "fixed") == "#4" and on_card(tab, 4, ".badge") == marked
+  expect on_card(tab, 4, ".versions") == "2.9.0 – 2.10.1 (guess)"
+
+  open_card(tab, 4)
+  expect tab.texts(css(".releases .dot")) == ["#4", "#5", "#18 (guess)"]
+  expect tab.texts(css("#report-18 .badge")) == ["Needs confirming"]
+  tab.click("Split off #18")
+  tab.click("Close")
+  expect on_card(tab, 4, ".badge") == fixed
 }

@@ -1,6 +1,7 @@
 // The sentences that the page says about cards.
 import ./reading/errors
 import ./rules/card { Card, Report }
+import ./rules/version { Version }
 
 // Unsigned reports could be anyone's, so they're never counted as people.
 pub fn headcount(bug: Card) -> Text {
@@ -8,12 +9,23 @@ pub fn headcount(bug: Card) -> Text {
   if people == 0 { "Unsigned" } else { people.with_noun("reporter", "reporters") }
 }
 
+pub fn seen_in(report: Report) -> Text {
+  if report.version() is some(number) { version_among([report], number) } else { "no version" }
+}
+
 pub fn version_range(bug: Card) -> Text {
   var versions = bug.reports.filter_map(report => report.version())
   versions.sort_with((a, b) => a.is_before(b))
   oldest = versions.first() else return "no version"
   newest = versions[versions.size - 1]
-  if oldest.is_before(newest) { "{oldest.name()} – {newest.name()}" } else { oldest.name() }
+  (from, to) = (version_among(bug.reports, oldest), version_among(bug.reports, newest))
+  if oldest.is_before(newest) { "{from} – {to}" } else { from }
+}
+
+// A version is a guess unless one of the reports states it.
+fn version_among(reports: [Report], number: Version) -> Text {
+  is_stated = reports.any(report => report.stated is some(stated) and stated.is_same_build(number))
+  if is_stated { number.name() } else { "{number.name()} (guess)" }
 }
 
 pub fn first_error(bug: Card) -> Text? {
@@ -21,5 +33,5 @@ pub fn first_error(bug: Card) -> Text? {
 }
 
 pub fn origin(report: Report) -> Text {
-  "{report.reporter?.label() else "Unsigned"} · {report.version()?.name() else "no version"}"
+  "{report.reporter?.label() else "Unsigned"} · {seen_in(report)}"
 }

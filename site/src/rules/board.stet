@@ -203,9 +203,10 @@ pub fn Board.move(edit self, id: Int, stage: Stage, fix: Version? = none) {
 }
 
 fn status_after_move(moved: Card, stage: Stage, new_fix: Version?) -> Status {
-  // A fix that failed is worth remembering, but one that a person takes back isn't.
+  // A fix that failed, or may have, is worth remembering, but one that a person takes back isn't.
   if not stage.is_closed {
-    return Status { stage, fix: if moved.has_come_back() { moved.status.fix } else { none } }
+    is_in_doubt = moved.has_come_back() or moved.may_be_back()
+    return Status { stage, fix: if is_in_doubt { moved.status.fix } else { none } }
   }
 
   fix = (if new_fix is none { moved.standing_fix() } else { new_fix }) else fail Refusal.needs_fix

@@ -81,3 +81,14 @@ test "a bug that came back needs a new fix, unless the report is split off or co
 
   expect board.stage_of(1) == :verified
 }
+
+test "a bug that may be back stays marked wherever it's moved, until it has a later fix" {
+  var board = board_of(["a"])
+  board.move(1, :fixed, fix: Version.parse("2.9"))
+  board.add(Report { id: 0, text: "b", guessed: Version.parse("2.10") }, "b")
+  board.merge(2, 1)
+  board.move(1, each(Stage.verified, Stage.fixing))
+  expect board.card(1)?.may_be_back() == true
+  board.move(1, :fixed, fix: Version.parse("2.11"))
+  expect board.card(1)?.may_be_back() == false
+}

@@ -39,6 +39,9 @@ pub data Card { key id: Int, title: Text, status: Status, reports: List<Report> 
 
 pub fn Report.disproves(self, fix: Version) -> Bool { judge(@stated, fix) == :came_back }
 
+// Whether its guess would disprove the fix, if someone confirmed it.
+pub fn Report.may_disprove(self, fix: Version) -> Bool { judge(@guessed, fix) == :came_back }
+
 // These two say what the claims mean by an old report and a new one, without using `judge`. A
 // report that states no version counts as old, whatever was guessed.
 pub spec fn is_old(report: Report, fix: Version) -> Bool {
@@ -51,6 +54,23 @@ pub spec fn is_new(report: Report, fix: Version) -> Bool {
 
 pub fn Card.has_come_back(self) -> Bool {
   @status.fix is some(fix) and @reports.any(report => report.disproves(fix))
+}
+
+// Whether the bug is only a confirmation away from having come back.
+pub fn Card.may_be_back(self) -> Bool {
+  claim if @standing_fix() is some(fix) {
+    every report in @reports {
+      if report.guessed is some(guess) and (guess == fix or fix.is_before(guess)) { result }
+    }
+  }
+
+  claim if result {
+    @status.fix is some(fix)
+      and any report in @reports { report.guessed is some(guess) and not guess.is_before(fix) }
+  }
+
+  fix = @status.fix else return false
+  not @has_come_back() and @reports.any(report => report.may_disprove(fix))
 }
 
 // The column that the card is in. Reopening is worked out from the reports and never stored, so

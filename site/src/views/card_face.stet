@@ -73,4 +73,7 @@ pub view FixBadge(bug: Card) {
   } else if bug.stage().is_closed {
     <span class="badge success"><Icon name={icons.check}/>"Fixed in {fix.name()}"</span>
   }
+  if bug.may_be_back() {
+    <span class="badge warning"><Icon name={icons.circle_question_mark}/>"May be back"</span>
+  }
 }

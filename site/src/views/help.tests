@@ -20,5 +20,5 @@ test "the help's example is read as it says" {
   tab.press("?")
   tab.click("Got it")
   tab.type("New reports", example)
-  expect tab.is_visible("Ana Ruiz · 2.10.1") and tab.is_visible("Unsigned · 2.9")
+  expect tab.is_visible("Ana Ruiz · 2.10.1") and tab.is_visible("Unsigned · 2.9 (guess)")
 }

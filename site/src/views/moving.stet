@@ -78,7 +78,7 @@ view FixForm(bug: Card, stage: Stage) {
         value={edit @typed}
         on.input={@problem = ""}
       />
-      <small>"A report from this version or a later one will reopen the bug."</small>
+      <small>"A report that states this version or a later one will reopen the bug."</small>
     </label>
     if not @problem.is_empty() { <p class="alert danger" role="alert">{@problem}</p> }
     <footer>

@@ -14,8 +14,11 @@ pub view Original(report: Report, bug: Card) {
       <b class="muted">"#{report.id}"</b>
       <span class="origin">{wording.origin(report)}</span>
       if bug.status.fix is some(fix) {
-        match judge(report.stated, fix) {
+        match judge(report.version(), fix) {
           :old_release => <span class="badge">"Before the fix"</span>
+          :came_back if report.stated is none => <span class="badge warning">
+            "Needs confirming"
+          </span>
           :came_back => <span class="badge danger">"Despite the fix"</span>
           :other_build | :no_version => <span class="badge warning">"Can't tell"</span>
         }

@@ -15,7 +15,7 @@ pub view ReleaseLine(bug: Card) {
               class="dot"
               class.returned={bug.status.fix is some(fix) and report.disproves(fix)}
             >
-              "#{report.id}"
+              if report.guessed is none { "#{report.id}" } else { "#{report.id} (guess)" }
             </span>
           }
           if stop.carries_fix { <span class="flag">"Fix"</span> }

@@ -66,3 +66,19 @@ test "of a card's several reports, the forecast quotes the one that reopens the 
   tab.click("Merge #18 with #16")
   expect on_card(tab, 16, ".outcome") == "#4 reopens: 2.11 already has the 2.10.0 fix."
 }
+
+test "the forecast quotes a late guess over an old release, but not over a stated return" {
+  (line, outcome) = each(
+    (
+      "Version: 2.9",
+      "#4 stays closed until the version is confirmed: 2.12 (guess) would have the 2.10.0 fix.",
+    ),
+    ("Version: 2.11", "#4 reopens: 2.11 already has the 2.10.0 fix."),
+  )
+  tab = open_tab("/")
+  add_report(tab, "Two of everything after a weekend on 2.12\n{sync_error}")
+  tab.click("Merge #18 with #16")
+  add_report(tab, "{line}\nTwo of everything after a weekend\n{sync_error}")
+  tab.click("Merge #19 with #16")
+  expect on_card(tab, 16, ".outcome") == outcome
+}
