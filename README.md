@@ -19,24 +19,27 @@ A first visit shows a sample board, and "Start your own board" clears it.
 - **Move** a card by dragging it to a column, or with its arrow. Fixed and Verified ask which
   version carries the fix.
 - **Open** a card to read its reports, split one off, separate them all, correct a reporter or a
-  version, or merge without dragging.
+  version, confirm a guessed version, or merge without dragging.
 - The top bar has search, undo, and a download of the board to open elsewhere. `?` lists the keys.
 
 ## Stated and guessed versions
 
 Only a stated version reopens a bug or gets a fix refused.
 
-- A version is **stated** if a person typed it, or if it's on an `App version:` line. Failing those,
-  it's stated on a `Version:` or `Release:` line, unless the line just above is a `Browser:`, `OS:`
-  or `Device:` line. If lines of equal standing disagree, the first is only a guess. 2.10 agrees
-  with 2.10.0 but not with 2.10-beta, and a line with no number has no say.
+- A version is **stated** if a person typed or confirmed it, or if it's on an `App version:` line.
+  Failing those, it's stated on a `Version:` or `Release:` line, unless the line just above is a
+  `Browser:`, `OS:` or `Device:` line.
+- If lines of equal standing disagree, the first is only a guess. 2.10 agrees with 2.10.0 but not
+  with 2.10-beta, and a line with no number has no say.
 - Any other version that the page finds is a **guess**, and is shown as "2.10.1 (guess)". A
   sentence's comes before one that's under `Browser:`.
 - Where a guess would have reopened a bug, the forecast says that it stays closed until the version
   is confirmed, and the card says **May be back**. Like reopening, that's worked out from the card's
   reports. So it also shows where a fix is entered despite a guess, and stays when the card is
-  moved. It goes when the report is corrected or split off, when the card gets a later fix, or when
-  a stated version shows that the bug is back.
+  moved. It goes when the report is confirmed, corrected or split off, when the card gets a later
+  fix, or when a stated version shows that the bug is back.
+- A report's **Confirm** button makes its guess stated, and can be undone. So does typing in the
+  Version field of a correction. Correcting only the reporter confirms nothing.
 - The versions on a board that was saved or downloaded before there were guesses count as stated.
 
 The rule goes by those lines alone. So a browser's `Version:` is taken as stated if an empty line or
@@ -50,7 +53,7 @@ The proofs are in site/src/rules. They cover every board, for calls that return.
 |-|-|-|
 | An old report never reopens a bug | When an open card and a fixed or verified one merge, in either direction, the bug stays where it is if each new report states a version before the fix or states none, whatever was guessed. It goes to Confirmed if one states the fix's version or a later one. | Finding the version in a report's text, telling whether it's stated, merging two closed cards, and a report that has the fix's numbers but writes or labels them differently |
 | Only a stated version gets a fix refused | A fix that's given is accepted if every version stated on the card is before it, whatever was guessed. It's refused if one is the fix's version or a later one. | Telling whether a version is stated, and one that has the fix's numbers but writes or labels them differently |
-| A guess isn't forgotten | A fixed or verified card counts as "May be back" if one of its guesses is the fix's version or a later one. No card does if all its guesses are before its fix. | Keeping the mark when a card is moved |
+| A guess isn't forgotten | A fixed or verified card counts as "May be back" if one of its guesses is the fix's version or a later one. No card does if all its guesses are before its fix. Correcting a reporter changes no version. | Keeping the mark when a card is moved, and telling which fields of a correction were typed in |
 | Versions compare by their numeric parts | The first part that differs decides, and a missing part is 0. The order never contradicts itself. | Reading "v2.10" as those numbers |
 | One reporter counts once per bug | No address is counted twice, and everyone who's counted is one of the signatures given. | Reading a signature, ignoring its case, linking a bare name to an address, keeping different people apart, and gathering a card's signatures |
 | Separating gives back each report unchanged | No operation on a board changes a report's text, and only deleting its card removes it. Every report is on a card of the board. Splitting off a card that was just merged restores every report, title, stage and fix. "Separate all" gives each report its own card. | Cutting a paste at its dashes, saving, undo, and opening a file |

@@ -61,7 +61,21 @@ pub fn separate(id: Int) {
 pub fn rename(id: Int, title: Str) { state.change(it => it.rename(id, title.trim())) }
 
 pub fn correct(id: Int, reporter: Reporter?, seen_in: Version?) {
-  state.change(it => it.correct(id, reporter, seen_in))
+  state.change(it => {
+    it.correct_reporter(id, reporter)
+    it.state_version(id, seen_in)
+  })
+}
+
+pub fn correct_reporter(id: Int, reporter: Reporter?) {
+  state.change(it => it.correct_reporter(id, reporter))
+}
+
+pub fn confirm(id: Int, guess: Version) {
+  state.change(it => it.state_version(id, copy guess))
+  bug = state.card_with(id) else return
+  spotlight(bug.id)
+  state.announce("#{id} is from {guess.name()}, and its card is in {bug.stage().label}.", :info)
 }
 
 pub fn delete(id: Int) {

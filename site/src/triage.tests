@@ -1,4 +1,4 @@
-import test_tabs { css, open_tab }
+import test_tabs { BrowserTab, css, open_tab }
 import ./helpers { add_report, column, compare, merge_cards, on_card, open_card }
 
 with test_tabs
@@ -6,6 +6,7 @@ with test_tabs
 const with_guess = "Two copies of my notes. I'm on 2.10.1."
 const fixed = "Fixed in 2.10.0"
 const marked = "Fixed in 2.10.0 | May be back"
+const back = "Back after 2.10.0 fix"
 
 test "a stray number doesn't reopen a bug" {
   set_time_limit(120s)
@@ -58,4 +59,62 @@ test "a guess is shown as one, and marks its bug until it's split off" {
   tab.click("Split off #18")
   tab.click("Close")
   expect on_card(tab, 4, ".badge") == fixed
+}
+
+// The sheet of #4 is left open, with the guess in #18.
+fn open_with_merged_guess() -> BrowserTab {
+  tab = open_tab("/")
+  add_report(tab, with_guess)
+  compare(tab, 18, 4)
+  tab.click("Yes, merge them")
+  tab
+}
+
+test "a guess is confirmed by its button and not by a new reporter, and that's saved and undone" {
+  tab = open_with_merged_guess()
+  tab.click("Correct #18")
+  tab.type("Reporter", "Ana")
+  tab.click("Save")
+  expect tab.texts(css("#report-18 .origin")) == ["Ana · 2.10.1 (guess)"]
+  tab.reload()
+  expect column(tab, "fixed") == "#4" and on_card(tab, 4, ".badge") == marked
+
+  open_card(tab, 4)
+  tab.click("Confirm 2.10.1 for #18")
+  expect tab.texts(css("#report-18 .origin")) == ["Ana · 2.10.1"]
+  tab.click("Close")
+  expect column(tab, "confirmed") == "#4 #6 #13 #11" and on_card(tab, 4, ".badge") == back
+  tab.click("Undo")
+  expect column(tab, "fixed") == "#4" and on_card(tab, 4, ".badge") == marked
+  tab.click("Redo")
+  tab.reload()
+  expect on_card(tab, 4, ".badge") == back
+}
+
+test "a version that's typed over a guess is stated, even if it's the same one" {
+  set_time_limit(120s)
+  (typed, origin, badges) = each(
+    ("2.9.1", "Unsigned · 2.9.1", fixed),
+    ("", "Unsigned · no version", fixed),
+    ("2.10.1", "Unsigned · 2.10.1", back),
+  )
+  tab = open_with_merged_guess()
+  tab.click("Correct #18")
+  tab.type("Version", typed)
+  tab.click("Save")
+  expect tab.texts(css("#report-18 .origin")) == [origin]
+  tab.click("Close")
+  expect on_card(tab, 4, ".badge") == badges
+}
+
+test "saving a reporter doesn't take back the version that another tab gave meanwhile" {
+  (tab, other) = (open_with_merged_guess(), open_tab("/"))
+  tab.click("Correct #18")
+  tab.type("Reporter", "Ana")
+  open_card(other, 4)
+  other.click("Correct #18")
+  other.type("Version", "2.9.1")
+  other.click("Save")
+  tab.click("Save")
+  expect other.texts(css("#report-18 .origin")) == ["Ana · 2.9.1"]
 }

@@ -221,11 +221,29 @@ pub fn Board.rename(edit self, id: Int, title: Str) {
   if edit @entries.get(id) is some(entry) { entry.title = title }
 }
 
-// Corrects what was read from a report's text.
-pub fn Board.correct(edit self, id: Int, reporter: Reporter?, seen_in: Version?) {
+pub fn Board.correct_reporter(edit self, id: Int, reporter: Reporter?) {
+  // Nothing else changes, so no guess is confirmed.
+  claim every other, was in old @entries {
+    @entries.get(other)
+      == if other == id { Entry { ..was, report: Report { ..was.report, reporter } } } else { was }
+  }
+
+  if edit @entries.get(id) is some(entry) { entry.report.reporter = reporter }
+}
+
+// Takes a person's word for a report's version, in place of whatever was read from its text.
+pub fn Board.state_version(edit self, id: Int, stated: Version?) {
+  claim every other, was in old @entries {
+    @entries.get(other)
+      == if other == id {
+        Entry { ..was, report: Report { ..was.report, stated, guessed: none } }
+      } else {
+        was
+      }
+  }
+
   if edit @entries.get(id) is some(entry) {
-    entry.report.reporter = reporter
-    entry.report = Report { ..entry.report, stated: seen_in, guessed: none }
+    entry.report = Report { ..entry.report, stated, guessed: none }
   }
 }
 

@@ -55,7 +55,7 @@ fn Board.stage_of(self, id: Int) -> Stage? { @card(id).map(found => found.stage(
 
 test "a card can't be closed without a fix that's later than its reports" {
   var board = board_of(["a"])
-  board.correct(1, none, Version.parse("2.9"))
+  board.state_version(1, Version.parse("2.9"))
   expect board.move(1, :verified) fails Refusal.needs_fix
   expect board.move(1, :fixed, fix: Version.parse("2.9.0")) fails Refusal.seen_since(_)
   board.move(1, :fixed, fix: Version.parse("2.10"))
@@ -68,14 +68,14 @@ test "a card can't be closed without a fix that's later than its reports" {
 test "a bug that came back needs a new fix, unless the report is split off or corrected" {
   var board = board_of(["a", "b"])
   board.move(1, :verified, fix: Version.parse("2.9"))
-  board.correct(2, none, Version.parse("2.10"))
+  board.state_version(2, Version.parse("2.10"))
   board.merge(2, 1)
   expect board.stage_of(1) == :confirmed
   expect board.move(1, :fixed) fails Refusal.needs_fix
 
   match each(0..3) {
     0 => board.split_off(2)
-    1 => board.correct(2, none, Version.parse("2.1"))
+    1 => board.state_version(2, Version.parse("2.1"))
     else => board.move(1, :verified, fix: Version.parse("2.11"))
   }
 

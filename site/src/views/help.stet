@@ -53,7 +53,11 @@ pub view Help() {
     </p>
     <p>
       <b>"A fixed bug reopens"</b>
-      " when it gets a report from the version with the fix, or a later one. 2.10 is later than 2.9."
+      " when a report states the version with the fix, or a later one. 2.10 is later than 2.9."
+    </p>
+    <p>
+      <b>"A guess"</b>
+      " is a version that was read from a sentence, or from a doubtful line. It reopens nothing until you open its card and confirm it."
     </p>
     <shortcuts.Sheet commands={commands}/>
     <p class="muted">"The board is saved in this browser, and is sent nowhere."</p>

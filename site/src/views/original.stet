@@ -24,6 +24,15 @@ pub view Original(report: Report, bug: Card) {
         }
       }
       <span class="tools">
+        if report.guessed is some(guess) {
+          <button
+            class="small"
+            aria-label="Confirm {guess.name()} for #{report.id}"
+            on.click={triage.confirm(report.id, guess)}
+          >
+            <Icon name={icons.check}/>"Confirm {guess.name()}"
+          </button>
+        }
         <button
           class="ghost icon small"
           aria-label="Correct #{report.id}"
@@ -53,10 +62,19 @@ pub view Original(report: Report, bug: Card) {
 view Correction(report: Report, on.done) {
   var signature: Text = report.reporter?.signature() else ""
   var number: Text = report.version()?.name() else ""
+
+  // The field starts with a guess in it, which saving mustn't confirm.
+  var was_number_typed = false
   live is_valid = @number.is_blank() or Version.parse(@number) is not none
 
   fn save() {
-    triage.correct(report.id, Reporter.parse(@signature), Version.parse(@number))
+    reporter = Reporter.parse(@signature)
+    if @was_number_typed {
+      triage.correct(report.id, reporter, Version.parse(@number))
+    } else {
+      triage.correct_reporter(report.id, reporter)
+    }
+
     on.done()
   }
 
@@ -65,7 +83,13 @@ view Correction(report: Report, on.done) {
       "Reporter" <input autofocus placeholder="Name <address>" value={edit @signature}/>
     </label>
     <label>
-      "Version" <input placeholder="Unknown" aria-invalid={not @is_valid} value={edit @number}/>
+      "Version"
+      <input
+        placeholder="Unknown"
+        aria-invalid={not @is_valid}
+        value={edit @number}
+        on.input={@was_number_typed = true}
+      />
     </label>
     <div class="row">
       <button class="primary small" disabled={not @is_valid}>"Save"</button>
