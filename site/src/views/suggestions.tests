@@ -1,5 +1,5 @@
-import test_tabs { css, open_tab }
-import ../helpers { add_report, column, on_card }
+import test_tabs { BrowserTab, css, open_tab }
+import ../helpers { add_report, column, on_card, open_card }
 
 with test_tabs
 
@@ -81,4 +81,63 @@ test "the forecast quotes a late guess over an old release, but not over a state
   add_report(tab, "{line}\nTwo of everything after a weekend\n{sync_error}")
   tab.click("Merge #19 with #16")
   expect on_card(tab, 16, ".outcome") == outcome
+}
+
+const email = """
+  Sent: Monday, January 4, 2027
+  To: support@example.com
+  Subject: X
+
+  Hi team,
+  X.
+  Kind regards,
+  Sent from my iPhone
+  """
+
+const form = """
+  **Describe the bug**
+  X
+  **Expected behavior**
+  **Screenshots**
+  If applicable, add screenshots to help explain your problem.
+  **Additional context**
+  Add any other context about the problem here.
+  """
+
+const five_bugs: List<Text> = [
+  "Sidebar forgets its width", "Tags cannot contain emoji", "Invoice shows the wrong currency",
+  "Stylus strokes lag badly", "Evernote import hangs halfway",
+]
+
+fn open_with_only(texts: [Text]) -> BrowserTab {
+  tab = open_tab("/")
+  tab.resize(1440, 1800)
+  tab.click("Start your own board")
+  tab.click("Replace the board")
+  tab.paste("New reports", texts.join("\n---\n"))
+  tab.click("Add {texts.size} reports")
+  tab
+}
+
+test "a mail's or a form's own wording neither suggests a duplicate nor hides one" {
+  shape = each(email, form)
+  tab = open_with_only(
+    five_bugs.map(bug => shape.replace("X", bug)) + ["Importing from Evernote hangs"]
+  )
+  expect List.filled_by(6, at => on_card(tab, at + 1, ".lookalike b"))
+    == ["", "", "", "", "#6", "#5"]
+  expect on_card(tab, 5, ".reasons > *") == "Evernote | import | hangs"
+  expect on_card(tab, 1, "h3") == "Sidebar forgets its width"
+
+  // A card's face has room for one suggestion, and its sheet has the rest.
+  for (id, only) in [(5, "#6"), (6, "#5")] {
+    open_card(tab, id)
+    expect tab.texts(css("dialog .lookalike b")) == [only]
+    tab.click("Close")
+  }
+}
+
+test "reports that are the same word for word each suggest another" {
+  tab = open_with_only(List.filled(6, five_bugs[4]))
+  expect tab.texts(css(".lookalike b")) == ["#1", "#1", "#1", "#1", "#1", "#2"]
 }
