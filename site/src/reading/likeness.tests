@@ -35,3 +35,56 @@ test "shared words are given as the report wrote them, with the rarest first" {
   index = index_of(["Exported tables clipped", "table export clipped", "export table", "export"])
   expect index.evidence(0, 1) == Evidence { error: none, words: ["clipped", "tables", "Exported"] }
 }
+
+// Some of these are one bug, and some use the words of a mail or a form to describe theirs.
+table Bug       | description: Str {
+  sidebar       | "Sidebar forgets its width"
+  hang          | "Evernote import hangs halfway"
+  same_hang     | "Importing from Evernote hangs"
+  pictures      | "Can't add screenshots to the context menu"
+  same_pictures | "Screenshots lack a context menu"
+  phone         | "Notes sent from my iPhone on Monday arrive empty"
+  saving        | "Saving dies\nIOError: disk 2 is full"
+  same_error    | "Backup halts\nIOError: disk 7 is full"
+}
+
+table Opening | text: Str {
+  bare        | ""
+  outlook     | "Sent: Monday, January 4, 2027\r\nTo: support@example.com\r\n\r\nHi team,\r\n"
+  letter      | "Date: Tue, 5 Jan 2027 09:12 GMT\nCc: ops@example.com\n\nDear Fieldnote support team,\n\n"
+  same_line   | "Good morning folks, "
+  forwarded   | "---------- Forwarded message ---------\nOn Monday, January 4, Bo Berg wrote:\n"
+  template    | "<!-- Fill in each part below. -->\n**Describe the bug**\n"
+  rendered    | "Describe the bug\nA clear and concise description of what the bug is.\n"
+  custom      | "### Before you post\n- [x] I searched the tracker\n### Operating system\n\nWindows Pro\n### Tell us what broke\n\n"
+  inline      | "Name: Bo Berg\nEmail: bo@example.com\nDescription: "
+}
+
+table Closing | text: Str {
+  bare        | ""
+  phone       | "\nKind regards,\nSent from my iPhone"
+  outlook     | "\n\nGet Outlook for Android"
+  office      | "\n\nThanks,\nBo Berg\nAcme Widgets Ltd\n\nIntended solely for the named recipient."
+  dashes      | "\n-- \nBo Berg, Acme Widgets"
+  template    | "\n**To Reproduce**\n1. Go to '...'\n2. Click on '....'\n3. Scroll down to '....'\n**Screenshots**\nIf applicable, add screenshots to help explain your problem.\n - Browser [e.g. chrome, safari]"
+  rendered    | "\nExpected behavior\nAdditional context\nAdd any other context about the problem here."
+  custom      | "\nThanks!\n### Known workarounds\n\n_No response_\n### Your subscription plan\n\n_No response_"
+  inline      | "\n- OS: macOS Sonoma\n- Browser: Firefox\nSteps to reproduce:"
+}
+
+type Sent = List<(Opening, Bug, Closing)> where 2 <= it.size <= 8
+
+test "reports are as alike, for the same reasons, whatever mail or form they came in" (sent: Sent) {
+  texts = sent.map(((opening, bug, closing)) => "{opening.text}{bug.description}{closing.text}")
+  wrapped = index_of(texts.map(text => text[..]))
+  bare = index_of(sent.map(((_, bug, _)) => bug.description))
+  for id, (_, bug, _) in sent {
+    expect wrapped.neighbors(id) == bare.neighbors(id)
+    expect pasted.title(texts[id]) == bug.description.cut('\n').0
+    expect pasted.read_report(texts[id]).text == texts[id]
+    for other in 0..id {
+      expect wrapped.evidence(id, other) == bare.evidence(id, other)
+      if sent[other].1 == bug { expect wrapped.neighbors(id).any(found => found.id == other) }
+    }
+  }
+}
