@@ -45,6 +45,26 @@ Only a stated version reopens a bug or gets a fix refused.
 The rule goes by those lines alone. So a browser's `Version:` is taken as stated if an empty line or
 another label, such as `Platform:`, is just above it. And the app's is only a guess under `OS:`.
 
+## Stock wording
+
+Wording that comes with a mail or a form doesn't make two reports alike, isn't given as a reason,
+and isn't a title. It stays in the report's text, where a search finds it. A line is stock if it has
+one of these shapes, and never for being common on the board, so copies of one report still match.
+
+- **A mail's:** a header such as `Sent:` or `To:`, a greeting, a sign-off, "Sent from my…" or a
+  confidentiality notice. What's below that notice, or below a sign-off with a name under it, is a
+  signature, as far as a P.S., a subject or a form's label.
+- **A form's:** a well-known label or placeholder, a checkbox, a comment, or a line about the sender
+  or their setup, such as `Email:` or `OS:`. Headings and bold lines are labels too if two or more
+  are marked alike, but for an opening one that reads as a title. A label's answer counts.
+
+An error counts even in a label or a signature, but not in a form's comment or `[e.g. …]` example.
+
+The phrases are a fixed English list, in site/src/reading/stock_phrases.stet. So a form's own plain
+labels and instructions, a subject that every mail has, and a footer with no sign-off still count as
+the reporter's words. And a reporter's own subheadings, checklists and words under a signature
+don't. A card that was titled by a label before this rule keeps that title until it's renamed.
+
 ## The rules that it keeps
 
 The proofs are in site/src/rules. They cover every board, for calls that return.
@@ -58,7 +78,8 @@ The proofs are in site/src/rules. They cover every board, for calls that return.
 | One reporter counts once per bug | No address is counted twice, and everyone who's counted is one of the signatures given. | Reading a signature, ignoring its case, linking a bare name to an address, keeping different people apart, and gathering a card's signatures |
 | Separating gives back each report unchanged | No operation on a board changes a report's text, and only deleting its card removes it. Every report is on a card of the board. Splitting off a card that was just merged restores every report, title, stage and fix. "Separate all" gives each report its own card. | Cutting a paste at its dashes, saving, undo, and opening a file |
 
-The suggestions, the dragging, the order of the cards and all that the page draws are only tested.
+The suggestions, stock wording, the dragging, the order of the cards and all that the page draws are
+only tested.
 
 ## Where the brief was silent
 

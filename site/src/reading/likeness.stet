@@ -1,6 +1,7 @@
 // How alike two reports are, going by their uncommon words and their error messages.
 import ./errors
 import ./pasted
+import ./stock
 import ./words
 
 // Shared words score from 0 to 1. A shared error adds enough to be suggested by itself.
@@ -28,11 +29,15 @@ pub type Index {
 
 fn Profile.new(id: Int, text: Str) -> Profile {
   var profile = Profile { id }
-  for line in pasted.prose(text) {
+  for line in stock.own_wording(text) {
     for word in words.runs(line) {
       if words.stem(word) is some(stem) { _ = profile.words.get_or_insert(stem, word) }
     }
+  }
 
+  // An error counts even in a heading, or in a log that's pasted under a signature.
+  written = stock.without_hints(text)
+  for line in pasted.prose(written) {
     if errors.message_in(line) is some(message) {
       profile.errors[errors.signature(message)] = message
     }

@@ -36,6 +36,15 @@ test "shared words are given as the report wrote them, with the rarest first" {
   expect index.evidence(0, 1) == Evidence { error: none, words: ["clipped", "tables", "Exported"] }
 }
 
+test "an error counts among stock wording, unless it's a form's example" {
+  (line, alike) = each(
+    ("Regards,\nAna\nIOError: disk full", true),
+    ("Browser: Firefox, with NS_ERROR_FAILURE", true),
+    ("Error message: [e.g. TypeError: x is undefined]", false),
+  )
+  expect like_the_first(["Saving dies\n{line}", "Backup halts\n{line}"]).has(1) == alike
+}
+
 // Some of these are one bug, and some use the words of a mail or a form to describe theirs.
 table Bug       | description: Str {
   sidebar       | "Sidebar forgets its width"

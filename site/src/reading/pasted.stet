@@ -2,15 +2,14 @@
 import ../rules/card { Report }
 import ../rules/reporters { Reporter }
 import ../rules/version { Version }
+import ./fields {
+  app_version_fields, decoration, field, platform_fields, reporter_fields, title_fields, value_in,
+  version_fields,
+}
 import ./mentions
+import ./stock
 
 const max_title_chars = 90
-const decoration = ascii_set("*_#- \t")
-const reporter_fields: List<Text> = ["from", "reporter", "reported by"]
-const app_version_fields: List<Text> = ["app version"]
-const version_fields: List<Text> = app_version_fields + ["version", "release"]
-const platform_fields: List<Text> = ["browser", "os", "device"]
-const title_fields: List<Text> = ["subject", "title", "summary"]
 
 // A line of three or more dashes parts one report from the next.
 pub fn split(text: Str) -> List<Text> {
@@ -77,14 +76,14 @@ fn version_lines(text: Str) -> List<VersionLine> {
 }
 
 pub fn title(text: Str) -> Text {
-  lines = prose(text)
+  lines = stock.own_wording(text)
   first_line = lines.first_where(line => not line.trim_chars(decoration).is_blank())
   whole = (field(text, title_fields) else first_line else "Untitled report").trim_chars(decoration)
   if whole.char_count() <= max_title_chars { return whole }
   "{whole.first_chars(max_title_chars).cut_last(' ').0}…"
 }
 
-// The lines that describe the bug, without those that say who sent it and from which version.
+// The lines to search for a version or an error: all but the reporter's and the version's own.
 pub fn prose(text: Str) -> List<Str> {
   var lines = List<Str>()
   for line in text.lines() {
@@ -94,18 +93,4 @@ pub fn prose(text: Str) -> List<Str> {
   }
 
   lines
-}
-
-fn field(text: Str, names: [Text]) -> Str? {
-  for line in text.lines() {
-    if value_in(line, names) is some(value) and not value.is_empty() { return value }
-  }
-
-  none
-}
-
-fn value_in(line: Str, names: [Text]) -> Str? {
-  (name, value) = line.cut(':')
-  if not names.has(name.trim_chars(decoration).lower_ascii()) { return none }
-  (try value).trim_start_chars(decoration).trim()
 }

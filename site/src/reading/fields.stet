@@ -1,0 +1,22 @@
+// The lines of a report that read "Name: value", with or without Markdown around the name.
+
+pub const decoration = ascii_set("*_#- \t")
+pub const reporter_fields: List<Text> = ["from", "reporter", "reported by"]
+pub const app_version_fields: List<Text> = ["app version"]
+pub const version_fields: List<Text> = app_version_fields + ["version", "release"]
+pub const platform_fields: List<Text> = ["browser", "os", "device"]
+pub const title_fields: List<Text> = ["subject", "title", "summary"]
+
+pub fn field(text: Str, names: [Text]) -> Str? {
+  for line in text.lines() {
+    if value_in(line, names) is some(value) and not value.is_empty() { return value }
+  }
+
+  none
+}
+
+pub fn value_in(line: Str, names: [Text]) -> Str? {
+  (name, value) = line.cut(':')
+  if not names.has(name.trim_chars(decoration).lower_ascii()) { return none }
+  (try value).trim_start_chars(decoration).trim()
+}
