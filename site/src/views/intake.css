@@ -17,3 +17,4 @@ label { font-size: 0.8rem }
 .preview { display: grid; grid-template-columns: minmax(0, 1fr); gap: 6px; margin: 0; padding: 0 4px; list-style: none }
 .preview li { margin: 0; padding-inline-start: 8px; border-inline-start: 2px solid var(--input); font-size: 0.8rem }
 .preview li > * { display: block; overflow: hidden; white-space: nowrap; text-overflow: ellipsis }
+.preview li > small { white-space: normal; overflow-wrap: anywhere }
