@@ -13,7 +13,7 @@ server. It's written in Stet, whose pages are experimental.
 A first visit shows a sample board, and "Start your own board" clears it.
 
 - **Paste** reports anywhere on the page, with a line of `---` between them, or drop text files on
-  the inbox's field. `From:`, `Version:` and `Subject:` lines are read, and so is "I'm on 2.9".
+  the inbox's field. `From:`, `Version:` and `Subject:` lines are read, and "I'm on 2.9" is a guess.
 - **Merge** by dropping one card on another, or with a suggestion's button. A suggestion gives the
   uncommon words or the error that the two share, and says what merging them would do.
 - **Move** a card by dragging it to a column, or with its arrow. Fixed and Verified ask which
@@ -31,8 +31,8 @@ Only a stated version reopens a bug or gets a fix refused.
   `Browser:`, `OS:` or `Device:` line.
 - If lines of equal standing disagree, the first is only a guess. 2.10 agrees with 2.10.0 but not
   with 2.10-beta, and a line with no number has no say.
-- Any other version that the page finds is a **guess**, and is shown as "2.10.1 (guess)". A
-  sentence's comes before one that's under `Browser:`.
+- Any other version that the page finds is a **guess**, and is shown as "2.10.1 (guess)". If there's
+  one in a sentence and one under `Browser:`, the sentence's is the guess.
 - Where a guess would have reopened a bug, the forecast says that it stays closed until the version
   is confirmed, and the card says **May be back**. Like reopening, that's worked out from the card's
   reports. So it also shows where a fix is entered despite a guess, and stays when the card is
@@ -73,7 +73,7 @@ The proofs are in site/src/rules. They cover every board, for calls that return.
 |-|-|-|
 | An old report never reopens a bug | When an open card and a fixed or verified one merge, in either direction, the bug stays where it is if each new report states a version before the fix or states none, whatever was guessed. It goes to Confirmed if one states the fix's version or a later one. | Finding the version in a report's text, telling whether it's stated, merging two closed cards, and a report that has the fix's numbers but writes or labels them differently |
 | Only a stated version gets a fix refused | A fix that's given is accepted if every version stated on the card is before it, whatever was guessed. It's refused if one is the fix's version or a later one. | Telling whether a version is stated, and one that has the fix's numbers but writes or labels them differently |
-| A guess isn't forgotten | A fixed or verified card counts as "May be back" if one of its guesses is the fix's version or a later one. No card does if all its guesses are before its fix. Correcting a reporter changes no version. | Keeping the mark when a card is moved, and telling which fields of a correction were typed in |
+| A guess isn't forgotten | A fixed or verified card counts as "May be back" if one of its guesses is the fix's version or a later one. No card does if all its guesses are before its fix. Correcting a reporter changes no version. | Keeping the mark when a card is moved, a guess that has the fix's numbers but writes them differently, and telling which fields of a correction were typed in |
 | Versions compare by their numeric parts | The first part that differs decides, and a missing part is 0. The order never contradicts itself. | Reading "v2.10" as those numbers |
 | One reporter counts once per bug | No address is counted twice, and everyone who's counted is one of the signatures given. | Reading a signature, ignoring its case, linking a bare name to an address, keeping different people apart, and gathering a card's signatures |
 | Separating gives back each report unchanged | No operation on a board changes a report's text, and only deleting its card removes it. Every report is on a card of the board. Splitting off a card that was just merged restores every report, title, stage and fix. "Separate all" gives each report its own card. | Cutting a paste at its dashes, saving, undo, and opening a file |
