@@ -1,7 +1,7 @@
 // A card is one bug: its reports, and how far its fix has come.
 import json { Json }
 import ./reporters { Reporter }
-import ./version { Version, judge }
+import ./version { Version, has_fix, judge }
 
 // The reporter and the version are read from the text, and may be corrected. The text may not.
 pub data Report {
@@ -48,20 +48,18 @@ pub spec fn is_old(report: Report, fix: Version) -> Bool {
   if report.stated is some(seen) { seen.is_before(fix) } else { true }
 }
 
-pub spec fn is_new(report: Report, fix: Version) -> Bool {
-  report.stated is some(seen) and (seen == fix or fix.is_before(seen))
-}
+pub spec fn is_new(report: Report, fix: Version) -> Bool { has_fix(report.stated, fix) }
 
 pub fn Card.has_come_back(self) -> Bool {
+  claim result == (@status.fix is some(fix) and any report in @reports { is_new(report, fix) })
+
   @status.fix is some(fix) and @reports.any(report => report.disproves(fix))
 }
 
 // Whether the bug is only a confirmation away from having come back.
 pub fn Card.may_be_back(self) -> Bool {
-  claim if @standing_fix() is some(fix) {
-    every report in @reports {
-      if report.guessed is some(guess) and (guess == fix or fix.is_before(guess)) { result }
-    }
+  claim if @status.fix is some(fix) {
+    result == (not @has_come_back() and any report in @reports { has_fix(report.guessed, fix) })
   }
 
   claim if result {
@@ -81,13 +79,16 @@ pub fn Card.stage(self) -> Stage {
       and (if any report in @reports { is_new(report, fix) } { result == :confirmed })
   }
 
-  claim if not @status.stage.is_closed { result == @status.stage }
+  claim if not @status.stage.is_closed or not @has_come_back() { result == @status.stage }
 
   if @status.stage.is_closed and @has_come_back() { :confirmed } else { @status.stage }
 }
 
 // The version that carried the fix, for as long as the card is closed.
 pub fn Card.standing_fix(self) -> Version? {
+  claim (result is not none) == (@stage() is :fixed | :verified)
+  claim result is none or result == @status.fix
+
   if @stage().is_closed { @status.fix } else { none }
 }
 

@@ -26,7 +26,11 @@ pub fn Version.parse(text: Str) -> Version? {
 pub fn Version.name(self) -> Text { @parts.map(part => "{part}").join(".") + @label }
 
 // A part that isn't written counts as 0, so 2.1 and 2.1.0 are the same release.
-pub fn Version.part(self, at: Int) -> Int { @parts.get(at) else 0 }
+pub fn Version.part(self, at: Int) -> Int {
+  claim result == if 0 <= at < @parts.size { @parts[at] } else { 0 }
+
+  @parts.get(at) else 0
+}
 
 // The first part that differs decides, as a number. Labels have no say.
 pub fn Version.is_before(self, other: Version) -> Bool {
@@ -49,6 +53,22 @@ pub fn Version.is_same_build(self, other: Version) -> Bool {
 pub proof fn order_is_consistent(a: Version, b: Version, c: Version) {
   claim not (a.is_before(b) and b.is_before(a))
   claim if a.is_before(b) and b.is_before(c) { a.is_before(c) }
+  claim if a.is_before(c) { a.is_before(b) or b.is_before(c) }
+
+  ties_have_equal_parts(a, b, max(a.parts.size, b.parts.size))
+}
+
+proof fn ties_have_equal_parts(a: Version, b: Version, count: Size) {
+  claim a.is_before(b) or b.is_before(a) or every at in 0..count { a.part(at) == b.part(at) }
+
+  if count > 0 { ties_have_equal_parts(a, b, count - 1) }
+}
+
+// What the claims mean by a version that has a fix: a later one, or the fix's own build, however
+// its numbers are written.
+pub spec fn has_fix(seen_in: Version?, fix: Version) -> Bool {
+  seen_in is some(seen)
+    and (fix.is_before(seen) or (not seen.is_before(fix) and seen.label == fix.label))
 }
 
 // What a report's version says about a fix.
@@ -63,6 +83,7 @@ pub fn judge(seen_in: Version?, fix: Version) -> Verdict {
   claim (result == :no_version) == (seen_in is none)
   claim if seen_in is some(seen) { (result == :old_release) == seen.is_before(fix) }
   claim if seen_in is some(seen) and (seen == fix or fix.is_before(seen)) { result == :came_back }
+  claim (result == :came_back) == has_fix(seen_in, fix)
 
   seen = seen_in else return :no_version
   if seen.is_before(fix) { return :old_release }
