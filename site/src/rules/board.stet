@@ -40,6 +40,18 @@ pub type Board { pub readonly entries: Map<Int, Entry> = Map(), next_id: Int = 1
   }
   // Nothing changes a report's text, and only deleting a card takes a report away.
   claim every method except [delete] { keeps_texts(old @entries, @entries) }
+  // No report appears by itself, and a deleted one's number isn't given out again.
+  claim every method except [add] {
+    every id, _ in @entries { (old @entries).has(id) }
+  }
+  claim every method { @next_id >= old @next_id }
+  // Whatever methods are added, only a person's move or correction decides where a bug stands.
+  claim every method except [delete, move] {
+    every id, was in old @entries { @entries.get(id)?.status == was.status }
+  }
+  claim every method except [delete, correct_reporter, state_version] {
+    every id, was in old @entries { @entries.get(id)?.report == was.report }
+  }
 
 pub Board is Json
 
@@ -66,6 +78,7 @@ pub fn Board.card(self, id: Int) -> Card? {
 
   claim if result is some(found) {
     found.id == id
+      and found.title == @entries.get(id)?.title
       and found.status == @entries.get(id)?.status
       and every report in found.reports { @entries.get(report.id)?.report == report }
   }
@@ -85,6 +98,9 @@ pub fn Board.cards(self) -> List<Card> {
     if @card(id) is some(found) { result.has(found) }
   }
 
+  claim every listed in result { @card(listed.id) == listed }
+  claim result.all_distinct(listed => listed.id)
+
   @entries.keys().filter_map(id => @card(id))
 }
 
@@ -93,6 +109,7 @@ pub fn Board.add(edit self, report: Report, title: Str) -> ignorable Int {
   claim not (old @entries).has(result)
   claim @entries.get(result) == Entry { report: Report { ..report, id: result }, title }
   claim every id, was in old @entries { @entries.get(id) == was }
+  claim @entries.size == (old @entries).size + 1 and result == old @next_id
 
   id = @next_id
   @entries[id] = Entry { report: Report { ..report, id }, title }
@@ -197,9 +214,38 @@ pub fn Board.move(edit self, id: Int, stage: Stage, fix: Version? = none) {
       and (if any report in bug.reports { is_new(report, given) } { fails })
   }
 
+  // So any card can go to an open column.
+  claim succeeds == (old @card(id) is some(bug) and (not stage.is_closed or can_close(bug, fix)))
+
+  // Nothing changes but this card's status.
+  claim every other, was in old @entries {
+    @entries.get(other) is some(now)
+      and now == if other == id { Entry { ..was, status: now.status } } else { was }
+  }
+
+  claim if succeeds and old @card(id) is some(bug) and @card(id) is some(moved) {
+    moved.status.stage == stage
+      and if stage.is_closed {
+        moved.status.fix == if fix is none { bug.status.fix } else { fix }
+      } else {
+        moved.status.fix
+          == if bug.has_come_back() or bug.may_be_back() { bug.status.fix } else { none }
+      }
+  }
+
+  // Only a new fix can hide that a bug came back, or that it may have.
+  claim if old @card(id) is some(bug) and @card(id) is some(moved) and fix is none {
+    moved.has_come_back() == bug.has_come_back() and moved.may_be_back() == bug.may_be_back()
+  }
+
   found = @card(id) else fail Refusal.no_such_card
   status = status_after_move(found, stage, fix)
   if edit @entries.get(id) is some(entry) { entry.status = status }
+}
+
+spec fn can_close(bug: Card, new_fix: Version?) -> Bool {
+  fix = new_fix else return bug.stage().is_closed
+  every report in bug.reports { not is_new(report, fix) }
 }
 
 fn status_after_move(moved: Card, stage: Stage, new_fix: Version?) -> Status {
@@ -218,6 +264,10 @@ fn status_after_move(moved: Card, stage: Stage, new_fix: Version?) -> Status {
 }
 
 pub fn Board.rename(edit self, id: Int, title: Str) {
+  claim every other, was in old @entries {
+    @entries.get(other) == if other == id { Entry { ..was, title } } else { was }
+  }
+
   if edit @entries.get(id) is some(entry) { entry.title = title }
 }
 
@@ -248,6 +298,18 @@ pub fn Board.state_version(edit self, id: Int, stated: Version?) {
 }
 
 pub fn Board.tell_apart(edit self, id: Int, other_id: Int) {
+  claim every own, was in old @entries {
+    @entries.get(own) is some(now) and now == Entry { ..was, unlike: now.unlike }
+  }
+
+  // Each of the two is ruled out for the other, and no other pair is ruled out or let back in.
+  claim every own, was in old @entries {
+    every other: Int {
+      is_the_pair = (own, other) == (id, other_id) or (own, other) == (other_id, id)
+      @entries.get(own)?.unlike.has(other) == (was.unlike.has(other) or is_the_pair)
+    }
+  }
+
   if edit @entries.get(id) is some(entry) { entry.unlike.push_unique(other_id) }
   if edit @entries.get(other_id) is some(entry) { entry.unlike.push_unique(id) }
 }
