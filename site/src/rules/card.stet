@@ -1,6 +1,6 @@
 // A card is one bug: its reports, and how far its fix has come.
 import json { Json }
-import ./reporters { Reporter }
+import ./reporters { Reporter, people_among }
 import ./version { Version, has_fix, judge }
 
 // The reporter and the version are read from the text, and may be corrected. The text may not.
@@ -93,6 +93,13 @@ pub fn Card.standing_fix(self) -> Version? {
 }
 
 pub fn Card.reporters(self) -> List<Reporter> {
+  claim result.size == people_among(@reports.filter_map(report => report.reporter)).size
+  claim every counted in result {
+    any report in @reports { report.reporter == counted }
+  }
+
+  claim result.is_empty() == every report in @reports { report.reporter is none }
+
   reporters.distinct(@reports.filter_map(report => report.reporter))
 }
 

@@ -67,9 +67,52 @@ fn first_appearances(keys: [Text]) -> List<Int> {
   found
 }
 
+// The next four say how many people there are, without using `identity` or `folded`.
+spec fn has_address(signed: Reporter) -> Bool { not unicode.name_key(signed.email).is_empty() }
+
+spec fn address_or_name(signed: Reporter) -> Text {
+  unicode.name_key(if has_address(signed) { signed.email } else { signed.name })
+}
+
+// Whether it's a bare name that another of the signatures gives with an address.
+spec fn is_short_form(signed: Reporter, signatures: [Reporter]) -> Bool {
+  not has_address(signed) and any full in signatures {
+    has_address(full) and unicode.name_key(full.name) == unicode.name_key(signed.name)
+  }
+}
+
+// Each different address is a person, and so is each name that never comes with an address.
+pub spec fn people_among(signatures: [Reporter]) -> [Text] {
+  claim every person in result {
+    any signed in signatures {
+      not is_short_form(signed, signatures) and address_or_name(signed) == person
+    }
+  }
+
+  claim every signed in signatures {
+    is_short_form(signed, signatures) or result.has(address_or_name(signed))
+  }
+
+  without_repeats(
+    signatures.filter(signed => not is_short_form(signed, signatures)).map(address_or_name)
+  )
+}
+
+spec fn without_repeats(keys: [Text]) -> [Text] {
+  claim result.all_distinct(key => key)
+  claim every key in result { keys.has(key) }
+  claim every key in keys { result.has(key) }
+
+  last = keys.last() else return []
+  earlier = without_repeats(keys[..keys.size - 1])
+  if earlier.has(last) { earlier } else { earlier + [last] }
+}
+
 // Returns one signature for each person who is among them.
 pub fn distinct(signatures: [Reporter]) -> List<Reporter> {
   spec all = signatures.map(signed => signed.folded())
+
+  claim result.size == people_among(signatures).size
 
   // Nobody is counted twice, and nobody is left out or made up.
   claim every later in 0..result.size {
@@ -95,5 +138,52 @@ pub fn distinct(signatures: [Reporter]) -> List<Reporter> {
   }
 
   everyone = signatures.map(signed => signed.folded())
-  first_appearances(everyone.map(signed => identity(signed, everyone))).map(at => signatures[at])
+  identities = everyone.map(signed => identity(signed, everyone))
+  firsts = first_appearances(identities)
+
+  // The identities are just the people, and neither list has a repeat.
+  spec people = people_among(signatures)
+  prove every at, signed in signatures {
+    is_short_form(signed, signatures) or identities[at] == address_or_name(signed)
+  }
+
+  prove every signed in signatures {
+    is_short_form(signed, signatures) or people.has(address_or_name(signed))
+  }
+
+  prove every key in identities { people.has(key) }
+  prove every key in people { identities.has(key) }
+  proof pigeonhole(firsts, at => identities[at], people)
+  proof pigeonhole(people, key => key, firsts.map(at => identities[at]))
+  firsts.map(at => signatures[at])
+}
+
+// Writing again never raises a count, and the order of the reports makes no difference to it.
+pub proof fn repeats_and_order_are_ignored(a: [Reporter], b: [Reporter]) {
+  require every signed in a { b.has(signed) }
+  require every signed in b { a.has(signed) }
+  claim people_among(a).size == people_among(b).size
+
+  same_people(a, b)
+  same_people(b, a)
+
+  pigeonhole(people_among(a), key => key, people_among(b))
+  pigeonhole(people_among(b), key => key, people_among(a))
+}
+
+proof fn same_people(a: [Reporter], b: [Reporter]) {
+  require every signed in a { b.has(signed) }
+  require every signed in b { a.has(signed) }
+  claim every person in people_among(a) { people_among(b).has(person) }
+
+  prove every signed in a { is_short_form(signed, a) == is_short_form(signed, b) }
+}
+
+// People who have different addresses are all counted, whatever their names and whoever else wrote.
+pub proof fn addresses_are_kept_apart(signatures: [Reporter], strangers: [Reporter]) {
+  require every signed in strangers { signatures.has(signed) and has_address(signed) }
+  require strangers.all_distinct(address_or_name)
+  claim distinct(signatures).size >= strangers.size
+
+  pigeonhole(strangers, address_or_name, people_among(signatures))
 }

@@ -27,3 +27,35 @@ test "a name and an address are one person once a report gives both" {
 test "namesakes who have their own addresses are two people" {
   expect people(["Sam <sam@x.org>", "Sam <sam@y.org>", "Sam"]).size == 2
 }
+
+table Person | called: Str  | address: Str {
+  ana        | "Ana Ruiz"   | "ana@x.org"
+  other_ana  | "Ana Ruiz"   | "ana@y.org"
+  ana_rey    | "Ana Rey"    | "ana.rey@x.org"
+  zoe        | "Zoë O'Neil" | "zoe+bugs@x.org"
+}
+
+type Form = angled | quoted | bracketed | address_first | address_alone | shouted
+
+fn signature_of(person: Person, form: Form) -> Text {
+  match form {
+    :angled => "{person.called} <{person.address}>"
+    :quoted => " \"{person.called}\"<{person.address}>"
+    :bracketed => "{person.called} [mailto:{person.address}]"
+    :address_first => "{person.address}, {person.called}"
+    :address_alone => "{person.address}."
+    :shouted => unicode.upper("{person.called}  ({person.address})")
+  }
+}
+
+test "people who give their addresses are counted exactly, however they sign" (
+  signed: List<(Person, Form)>,
+) {
+  texts = signed.map(((person, form)) => signature_of(person, form))
+  expect distinct(texts.filter_map(text => Reporter.parse(text))).size
+    == Set.of(signed.map(((person, _)) => person)).size
+}
+
+test "different names are different people, even beside an address" {
+  expect people(["Ana", "Ana Ruiz", "Anna", "Bo <ana@x.org>"]).size == 4
+}
