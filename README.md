@@ -89,8 +89,11 @@ only tested.
 - Reopening is worked out from a card's reports, so splitting off or correcting the report that
   reopened a bug closes it again, unless someone has moved the card since.
 - A fix is refused if a report on the card states that version or a later one.
-- In a merge, the card that's further along keeps its number and stage, whichever was dragged. Of
-  two fixes, the later one counts.
+- In a merge, the card that's further along keeps its number and stage, whichever was dragged. In
+  one column, a card that came back or may be back counts as further along.
+- Of two fixes, the later one counts, whether each card is closed, has come back or may be back. Its
+  card then keeps its number and stage, even if the other is further along. But a closed card only
+  gives way to one that's closed too, or that has come back and is in Confirmed.
 - Unsigned reports count as reports, but not as people.
 - The lists of filler words, error phrases and field names are English.
 

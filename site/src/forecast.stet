@@ -11,6 +11,12 @@ pub fn Forecast.new(dropped: Card, target: Card) -> Forecast {
   survivor = if merged.id == target.id { target } else { dropped }
   joining = if merged.id == target.id { dropped } else { target }
   if survivor.standing_fix() is some(fix) { return against_fix(survivor, fix, joining) }
+  if joining.stage().is_closed and survivor.status.fix is some(fix) {
+    return Forecast {
+      tone: :reopens,
+      sentence: "#{joining.id} reopens and joins #{merged.id}, which is back after the later {fix.name()} fix.",
+    }
+  }
 
   has_overlap = merged.reporters().size < dropped.reporters().size + target.reporters().size
   note = if has_overlap { " Whoever reported both counts once." } else { "" }

@@ -118,3 +118,15 @@ test "saving a reporter doesn't take back the version that another tab gave mean
   tab.click("Save")
   expect other.texts(css("#report-18 .origin")) == ["Ana · 2.9.1"]
 }
+
+test "a closed bug joins one that came back after a later fix, and is judged by that fix" {
+  tab = open_tab("/")
+  compare(tab, 6, 3)
+  expect tab.texts(css(".comparison .tone-reopens"))
+    == ["#3 reopens and joins #6, which is back after the later 2.9.1 fix."]
+  tab.click("Yes, merge them")
+  expect tab.texts(css("#report-6 .badge")) == ["Before the fix"]
+  tab.click("Split off #7")
+  tab.click("Close")
+  expect column(tab, "fixed") == "#6 #4" and on_card(tab, 6, ".badge") == "Fixed in 2.9.1"
+}

@@ -92,3 +92,18 @@ test "a bug that may be back stays marked wherever it's moved, until it has a la
   board.move(1, :fixed, fix: Version.parse("2.11"))
   expect board.card(1)?.may_be_back() == false
 }
+
+test "a report from before the later of two fixes doesn't keep the bug open" {
+  var board = board_of(["a", "b", "c"])
+  board.state_version(2, Version.parse("2.9"))
+  board.state_version(3, Version.parse("2.11"))
+  board.move(1, :verified, fix: Version.parse("2.8"))
+  board.move(2, :fixed, fix: Version.parse("2.10"))
+  board.merge(3, 2)
+
+  (dropped, target) = each((1, 2), (2, 1))
+  kept = board.merge(dropped, target) else panic("both are cards")
+  expect board.stage_of(kept) == :confirmed
+  board.split_off(3)
+  expect board.stage_of(kept) == :fixed
+}

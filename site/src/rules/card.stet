@@ -92,6 +92,11 @@ pub fn Card.standing_fix(self) -> Version? {
   if @stage().is_closed { @status.fix } else { none }
 }
 
+// The fix that the card has a badge for. An open card may still hold one whose report has gone.
+pub fn Card.shown_fix(self) -> Version? {
+  if @status.stage.is_closed or @has_come_back() or @may_be_back() { @status.fix } else { none }
+}
+
 pub fn Card.reporters(self) -> List<Reporter> {
   claim result.size == people_among(@reports.filter_map(report => report.reporter)).size
   claim every counted in result {
@@ -107,14 +112,19 @@ pub fn Card.reporters(self) -> List<Reporter> {
 // that's further along does, so that a drag in the wrong direction can't lose a fix. Between two
 // fixes, the later one is the one that has to hold.
 pub fn Card.outlasts(self, target: Card) -> Bool {
-  are_closed = @stage().is_closed and target.stage().is_closed
-  if are_closed and @status.fix is some(own) and target.status.fix is some(other) {
-    if other.is_before(own) { return true }
-    if own.is_before(other) { return false }
+  if @shown_fix() is some(own) and target.shown_fix() is some(other) {
+    if other.is_before(own) and @can_take_over(target) { return true }
+    if own.is_before(other) and target.can_take_over(self) { return false }
   }
 
-  if @stage() == target.stage() { return @has_come_back() and not target.has_come_back() }
-  Int(@stage()) > Int(target.stage())
+  if @stage() != target.stage() { return Int(@stage()) > Int(target.stage()) }
+  if @has_come_back() != target.has_come_back() { return @has_come_back() }
+  @shown_fix() is not none and target.shown_fix() is none
+}
+
+// Only a stated version reopens a closed bug, and then it goes to Confirmed.
+fn Card.can_take_over(self, other: Card) -> Bool {
+  not other.stage().is_closed or @stage().is_closed or (@stage() == :confirmed and @has_come_back())
 }
 
 // The card that dropping `dropped` on `target` would make.

@@ -40,3 +40,29 @@ test "a bug that came back remembers its fix when it meets a confirmed card" {
 test "between equals, the target keeps its number" {
   expect combined(card(1, :inbox, "", ""), card(2, :inbox, "", "")).id == 2
 }
+
+fn with_guess(id: Int, stage: Stage, fix: Str, guess: Str) -> Card {
+  Card {
+    ..card(id, stage, fix, ""),
+    reports: [Report { id, text: "", guessed: Version.parse(guess) }],
+  }
+}
+
+test "of two bugs that came back, the one with the later fix counts" {
+  stage = each(Stage.verified, Stage.confirmed, Stage.fixing)
+  expect outcome(card(1, stage, "2.8", "2.9"), card(2, :fixed, "2.10", "2.11")) == (2, :confirmed)
+}
+
+test "a bug that may be back remembers its fix when it meets a card in its column" {
+  stage = each(Stage.inbox, Stage.confirmed, Stage.fixing)
+  expect outcome(with_guess(1, stage, "2.8", "2.9"), card(2, stage, "", "2.7")) == (1, stage)
+}
+
+test "a guess against a later fix doesn't reopen a closed bug" {
+  expect outcome(card(1, :fixed, "2.8", "2.7"), with_guess(2, :confirmed, "2.10", "2.11"))
+    == (1, :fixed)
+}
+
+test "a fix that an open card no longer shows has no say" {
+  expect outcome(card(1, :fixed, "2.8", "2.9"), card(2, :inbox, "2.10", "2.7")) == (1, :confirmed)
+}

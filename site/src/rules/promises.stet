@@ -55,8 +55,22 @@ pub proof fn versions_decide_reopening(
   claim if every report in open.reports { is_old(report, fix) } { merged.stage() == closed.stage() }
   claim if any report in open.reports { is_new(report, fix) } { merged.stage() == :confirmed }
 
-  prove closed.outlasts(open) and not open.outlasts(closed)
-  prove merged.status == closed.status
+  is_back = open.has_come_back()
+    and open.stage() == :confirmed
+    and open.status.fix is some(later)
+    and fix.is_before(later)
+  prove closed.outlasts(open) == not is_back and open.outlasts(closed) == is_back
+  prove merged.status == if is_back { open.status } else { closed.status }
+  prove every report in open.reports {
+    if open.status.fix is some(later) and fix.is_before(later) and is_new(report, later) {
+      not is_old(report, fix)
+    }
+  } by {
+    if report.stated is some(seen) and open.status.fix is some(other) {
+      version.order_is_consistent(seen, fix, other)
+    }
+  }
+
   prove every report in merged.reports { open.reports.has(report) or closed.reports.has(report) }
   prove every report in open.reports { merged.reports.has(report) }
 }
