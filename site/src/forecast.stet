@@ -7,9 +7,20 @@ pub type Tone = plain | reopens | unsure | holds
 pub data Forecast { tone: Tone, sentence: Text }
 
 pub fn Forecast.new(dropped: Card, target: Card) -> Forecast {
+  spec after = combined(dropped, target)
+  spec was_closed = dropped.stage().is_closed or target.stage().is_closed
+  claim (result.tone == :plain) == not was_closed
+  claim (result.tone == :reopens) == (was_closed and not after.stage().is_closed)
+
+  // It never says that a fix holds when the merge casts a new doubt on it.
+  claim if result.tone == :holds and after.may_be_back() {
+    if dropped.outlasts(target) { dropped.may_be_back() } else { target.may_be_back() }
+  }
+
   merged = combined(dropped, target)
-  survivor = if merged.id == target.id { target } else { dropped }
-  joining = if merged.id == target.id { dropped } else { target }
+  is_reversed = dropped.outlasts(target)
+  survivor = if is_reversed { dropped } else { target }
+  joining = if is_reversed { target } else { dropped }
   if survivor.standing_fix() is some(fix) { return against_fix(survivor, fix, joining) }
   if joining.stage().is_closed and survivor.status.fix is some(fix) {
     return Forecast {

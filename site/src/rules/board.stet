@@ -83,6 +83,8 @@ pub fn Board.card(self, id: Int) -> Card? {
       and every report in found.reports { @entries.get(report.id)?.report == report }
   }
 
+  claim if result is some(found) { found.reports.all_distinct(report => report.id) }
+
   if not @has_card(id) { return none }
   lead = try @entries.get(id)
   var reports = List<Report>()

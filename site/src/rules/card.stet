@@ -129,6 +129,10 @@ fn Card.can_take_over(self, other: Card) -> Bool {
 
 // The card that dropping `dropped` on `target` would make.
 pub fn combined(dropped: Card, target: Card) -> Card {
+  claim is_permutation(result.reports, target.reports + dropped.reports)
+  claim result
+    == Card { ..if dropped.outlasts(target) { dropped } else { target }, reports: result.reports }
+
   survivor = if dropped.outlasts(target) { dropped } else { target }
   Card { ..survivor, reports: (target.reports + dropped.reports).sorted_by(report => report.id) }
 }

@@ -1,6 +1,7 @@
 // The rules that span several calls, proved for every board.
 import ./board { Board }
-import ./card { Card, is_new, is_old }
+import ./card { Card, combined, is_new, is_old }
+import ./reporters
 import ./version { Version }
 
 fn after_merge(before: Board, dropped: Int, target: Int) -> Board? {
@@ -37,6 +38,50 @@ pub proof fn a_merge_can_be_undone(
   prove every id, was in before.entries {
     merged.entries.get(id) is some(now) and now.merges_below(absorbed) == was.joined.size
   }
+}
+
+// A forecast is made from `combined`, and that's the card that the board then has.
+pub proof fn a_merge_makes_the_combined_card(
+  before: Board,
+  dropped: Card,
+  target: Card,
+  merged: Card,
+  expected: Card,
+) {
+  require before.card(dropped.id) == dropped and before.card(target.id) == target
+  require card_after_merge(before, dropped.id, target.id) == merged
+  require combined(dropped, target) == expected
+  claim merged == Card { ..expected, reports: merged.reports }
+  claim every report in merged.reports { expected.reports.has(report) }
+  claim every report in expected.reports { merged.reports.has(report) }
+  claim merged.stage() == expected.stage()
+  claim merged.has_come_back() == expected.has_come_back()
+  claim merged.may_be_back() == expected.may_be_back()
+  claim merged.reporters().size == expected.reporters().size
+
+  survivor = if dropped.outlasts(target) { dropped } else { target }
+  prove merged.id == survivor.id
+  prove merged.status == survivor.status and merged.title == survivor.title
+  prove every report in merged.reports { dropped.reports.has(report) or target.reports.has(report) }
+  prove every report in dropped.reports { merged.reports.has(report) }
+  prove every report in target.reports { merged.reports.has(report) }
+
+  the_order_of_reports_is_ignored(merged, expected)
+}
+
+proof fn the_order_of_reports_is_ignored(a: Card, b: Card) {
+  require a.status == b.status
+  require every report in a.reports { b.reports.has(report) }
+  require every report in b.reports { a.reports.has(report) }
+  claim a.has_come_back() == b.has_come_back()
+  claim a.may_be_back() == b.may_be_back()
+  claim a.stage() == b.stage()
+  claim a.reporters().size == b.reporters().size
+
+  reporters.repeats_and_order_are_ignored(
+    a.reports.filter_map(report => report.reporter),
+    b.reports.filter_map(report => report.reporter),
+  )
 }
 
 // When an open card meets a closed one, whichever is dropped on the other, the bug stays closed if
