@@ -1,0 +1,118 @@
+// What a merge does with two cards' fixes, whichever is dropped on the other. These are about
+// `combined`, and promises.stet proves that the board makes that card.
+import ./card { Card, combined, is_new, is_old }
+import ./version { Version, has_fix, order_is_consistent }
+
+// Whether a card says "Fixed in", "Back after" or "May be back". It doesn't use `shown_fix`.
+spec fn shows_a_fix(bug: Card) -> Bool {
+  bug.stage().is_closed or bug.has_come_back() or bug.may_be_back()
+}
+
+spec fn keeps_place_of(merged: Card, bug: Card) -> Bool {
+  merged.id == bug.id and merged.title == bug.title and merged.status == bug.status
+}
+
+// Whether the card has a fix that's later than this one, or is another build of the same release.
+spec fn has_another_fix(merged: Card, fix: Version) -> Bool {
+  merged.status.fix is some(kept) and not kept.is_before(fix) and not kept.is_same_build(fix)
+}
+
+pub proof fn the_later_fix_counts(
+  early: Card,
+  early_fix: Version,
+  late: Card,
+  late_fix: Version,
+  merged: Card,
+) {
+  require combined(early, late) == merged or combined(late, early) == merged
+  require early_fix.is_before(late_fix)
+  require shows_a_fix(early) and early.status.fix == early_fix
+  require shows_a_fix(late) and late.status.fix == late_fix
+  claim if not early.stage().is_closed
+      or late.stage().is_closed
+      or (late.has_come_back() and late.stage() == :confirmed) {
+    keeps_place_of(merged, late)
+  } else {
+    keeps_place_of(merged, early)
+  }
+
+  // Reports from before the later fix don't reopen it, even if they reopened the earlier one.
+  claim if late.stage().is_closed {
+    merged.stage()
+      == if any report in early.reports { is_new(report, late_fix) } {
+        :confirmed
+      } else {
+        late.stage()
+      }
+  }
+
+  claim if early.stage().is_closed and late.stage().is_closed { merged.stage() == late.stage() }
+
+  fixes_carry_forward(early, early_fix, late_fix)
+}
+
+pub proof fn otherwise_the_card_further_along_counts(ahead: Card, behind: Card, merged: Card) {
+  require combined(ahead, behind) == merged or combined(behind, ahead) == merged
+  require Int(ahead.stage()) > Int(behind.stage())
+  require if shows_a_fix(ahead) and shows_a_fix(behind) {
+    ahead.status.fix is some(own) and behind.status.fix is some(other) and not own.is_before(other)
+  }
+
+  claim keeps_place_of(merged, ahead)
+}
+
+// The rest are about harm, and hold for any two cards.
+pub proof fn an_old_report_reopens_nothing(closed: Card, fix: Version, other: Card, merged: Card) {
+  require combined(closed, other) == merged or combined(other, closed) == merged
+  require closed.standing_fix() == fix
+  claim merged.status.fix is some(kept) and not kept.is_before(fix)
+  claim merged.stage().is_closed or (merged.stage() == :confirmed and merged.has_come_back())
+  claim if every report in merged.reports { is_old(report, fix) } { merged.stage().is_closed }
+
+  if merged.status.fix is some(kept) { fixes_carry_forward(merged, fix, kept) }
+}
+
+pub proof fn two_open_cards_stay_open(a: Card, b: Card, merged: Card) {
+  require combined(a, b) == merged or combined(b, a) == merged
+  require not a.stage().is_closed and not b.stage().is_closed
+  claim not merged.stage().is_closed
+}
+
+// A warning goes only for another fix, or on an open card that's further along and shows no fix.
+pub proof fn a_warning_is_kept(marked: Card, fix: Version, other: Card, merged: Card) {
+  require combined(marked, other) == merged or combined(other, marked) == merged
+  require marked.status.fix == fix
+  require shows_a_fix(other) or Int(other.stage()) <= Int(marked.stage())
+  require not has_another_fix(merged, fix)
+  claim if marked.has_come_back() { merged.has_come_back() }
+  claim if marked.may_be_back() { merged.may_be_back() or merged.has_come_back() }
+
+  if merged.status.fix is some(kept) { fixes_carry_forward(marked, kept, fix) }
+}
+
+// A version that has a fix has the earlier ones too.
+proof fn fixes_carry_forward(bug: Card, early: Version, late: Version) {
+  claim every report in bug.reports {
+    carries_forward(report.stated, early, late) and carries_forward(report.guessed, early, late)
+  } by {
+    fix_carries_forward(report.stated, early, late)
+    fix_carries_forward(report.guessed, early, late)
+  }
+}
+
+spec fn carries_forward(seen_in: Version?, early: Version, late: Version) -> Bool {
+  seen = seen_in else return true
+  if not has_fix(seen_in, late) or late.is_before(early) { return true }
+  is_other_build = not early.is_before(late) and early.label != late.label
+  not seen.is_before(early) and (has_fix(seen_in, early) or is_other_build)
+}
+
+proof fn fix_carries_forward(seen_in: Version?, early: Version, late: Version) {
+  claim carries_forward(seen_in, early, late)
+
+  if seen_in is some(seen) {
+    order_is_consistent(seen, late, early)
+    order_is_consistent(early, seen, late)
+    order_is_consistent(late, early, seen)
+  }
+}
