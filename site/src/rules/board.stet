@@ -18,6 +18,11 @@ pub data Entry {
 
 pub fn Entry.card_id(self) -> Int { @joined.last() else @report.id }
 
+// Whether a report goes along when the card `id` is split off.
+pub spec fn goes_with(entry: Entry, id: Int) -> Bool {
+  entry.report.id == id or entry.joined.has(id)
+}
+
 // How many of its merges a report keeps when the card `id` is split off.
 pub fn Entry.merges_below(self, id: Int) -> Int {
   claim 0 <= result <= @joined.size
@@ -161,6 +166,10 @@ pub fn Board.split_off(edit self, id: Int) {
     @entries.get(other) is some(now)
       and now == Entry { ..was, joined: now.joined }
       and now.joined == was.joined[..was.merges_below(id)]
+  }
+
+  claim every other, was in old @entries {
+    @card_of(other) == if goes_with(was, id) { id } else { was.card_id() }
   }
 
   prove every _, entry in @entries {

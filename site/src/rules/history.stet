@@ -1,0 +1,122 @@
+// A merge can be undone however much has happened since. The page doesn't use this file.
+import ./board { Board, goes_with }
+import ./card { Report, Stage }
+import ./reporters { Reporter }
+import ./version { Version }
+
+// There's a case for each method that changes a Board.
+pub type Step =
+  | add(report: Report, title: Text)
+  | merge(dropped: Int, target: Int)
+  | split_off(id: Int)
+  | separate(id: Int)
+  | delete(id: Int)
+  | move(id: Int, stage: Stage, fix: Version?)
+  | rename(id: Int, title: Text)
+  | correct_reporter(id: Int, reporter: Reporter?)
+  | state_version(id: Int, stated: Version?)
+  | tell_apart(id: Int, other_id: Int)
+
+// A step that's refused does nothing.
+pub fn take_step(edit bugs: Board, step: Step) {
+  match step {
+    :add(report, title) => bugs.add(report, title)
+    :merge(dropped, target) => bugs.merge(dropped, target)
+    :split_off(id) => bugs.split_off(id)
+    :separate(id) => bugs.separate(id)
+    :delete(id) => bugs.delete(id)
+    :move(id, stage, fix) => bugs.move(id, stage, fix: fix) catch _ {}
+    :rename(id, title) => bugs.rename(id, title)
+    :correct_reporter(id, reporter) => bugs.correct_reporter(id, reporter)
+    :state_version(id, stated) => bugs.state_version(id, stated)
+    :tell_apart(id, other_id) => bugs.tell_apart(id, other_id)
+  }
+}
+
+// Merges two cards, takes the steps, and splits off the card that was absorbed. It leaves out the
+// steps that are meant to change that card.
+pub fn split_off_later(
+  before: Board,
+  dropped: Int,
+  target: Int,
+  absorbed: Int,
+  steps: [Step],
+) -> Board? {
+  claim if result is some(after) {
+    after.has_card(absorbed) and is_intact(after, absorbed, before) and every id: Int {
+      (after.card_of(id) == absorbed) == (before.card_of(id) == absorbed)
+    }
+  }
+
+  var bugs = before
+  _ = try bugs.merge(dropped, target)
+  if not before.has_card(absorbed) or bugs.has_card(absorbed) { return none }
+
+  // A card that's on the board can only be the last one that a report joined.
+  prove every _, entry in before.entries {
+    every at in 0..entry.joined.size - 1 { entry.joined[at] != absorbed }
+  }
+
+  prove every _, entry in before.entries {
+    goes_with(entry, absorbed) == (entry.card_id() == absorbed)
+  }
+
+  prove every id, was in before.entries {
+    bugs.entries.get(id) is some(now) and goes_with(now, absorbed) == goes_with(was, absorbed)
+  }
+
+  for step in steps {
+    invariant is_intact(bugs, absorbed, before) and not bugs.has_card(absorbed)
+
+    take_other_step(edit bugs, step, absorbed)
+  }
+
+  bugs.split_off(absorbed)
+  bugs
+}
+
+// The card has its own title and status, and just the reports that it had, with their texts.
+spec fn is_intact(now: Board, id: Int, before: Board) -> Bool {
+  now.entries.get(id) is some(lead)
+    and before.entries.get(id) is some(was)
+    and lead.title == was.title
+    and lead.status == was.status
+    and every other: Int {
+      text_with(now, id, other)
+        == if before.card_of(other) == id { before.entries.get(other)?.report.text } else { none }
+    }
+}
+
+// A report's text, if it would go with the card `id`.
+spec fn text_with(bugs: Board, id: Int, report_id: Int) -> Text? {
+  entry = try bugs.entries.get(report_id)
+  if goes_with(entry, id) { entry.report.text } else { none }
+}
+
+fn is_aimed_at(bugs: Board, step: Step, absorbed: Int) -> Bool {
+  match step {
+    :split_off(id) =>
+      id == absorbed or (bugs.entries.get(id) is some(entry) and entry.joined.has(absorbed))
+    :separate(id) | :delete(id) => bugs.card_of(absorbed) == id
+    :rename(id, _) => id == absorbed
+    else => false
+  }
+}
+
+fn take_other_step(edit bugs: Board, step: Step, absorbed: Int) {
+  proved require bugs.entries.has(absorbed) and not bugs.has_card(absorbed)
+  claim bugs.entries.get(absorbed) is some(now)
+    and (old bugs).entries.get(absorbed) is some(was)
+    and now.title == was.title
+    and now.status == was.status
+    and not now.joined.is_empty()
+  claim every other: Int {
+    text_with(bugs, absorbed, other) == text_with(old bugs, absorbed, other)
+  }
+
+  prove every _, entry in bugs.entries {
+    if goes_with(entry, absorbed) { bugs.card_of(absorbed) == entry.card_id() }
+  }
+
+  if not is_aimed_at(bugs, step, absorbed) { take_step(edit bugs, step) }
+}
