@@ -1,4 +1,9 @@
+import json
+import extra/undo { History }
+import ../model { Build, Signer, text_of }
+import ../reading/pasted
 import ../sample { sample_board }
+import ../sessions { Act, Session, draw, expect_same }
 
 test "a card comes back after its host is given a fix, merged, renamed and split off" {
   before = sample_board()
@@ -14,4 +19,45 @@ test "a card comes back after its host is given a fix, merged, renamed and split
   after = split_off_later(before, 8, 4, 8, steps) else panic("#4 absorbs #8")
   expect after.card(8) == before.card(8)
   expect after.card(4)?.stage() == :verified and after.card_of(17) is none
+}
+
+fn version_of(build: Build?) -> Version? { Version.parse(try build?.written) }
+
+fn addition(text: Str) -> Step { :add(pasted.read_report(text), pasted.title(text)) }
+
+fn step_for(act: Act, next_id: Int) -> Step {
+  match act {
+    :add(signer, build, is_guess) => addition(text_of(next_id, signer, build, is_guess))
+    :add_in_another_tab => addition(text_of(next_id, :nobody, none, false))
+    :merge(dropped, target) => :merge(dropped, target)
+    :move(id, stage) => :move(id, stage, none)
+    :close(id, stage, fix) => :move(id, stage, version_of(fix))
+    :split_off(id) => :split_off(id)
+    :separate(id) => :separate(id)
+    :delete(id) => :delete(id)
+    :rename(id, title) => :rename(id, title)
+    :correct_reporter(id, signer) => :correct_reporter(id, Reporter.parse(signer.signature))
+    :correct_version(id, build) => :state_version(id, version_of(build))
+    :confirm(id, build) => :state_version(id, version_of(build))
+    :tell_apart(id, other_id) => :tell_apart(id, other_id)
+    :undo | :redo | :reload | :download | :open_download => panic("not a method of Board")
+  }
+}
+
+test "the board agrees with a plain model all through a long history" (seed: u32) {
+  set_time_limit(120s)
+  var bugs = Board(), undone = History<Board>.new(), file = "", session = Session {}
+  for act in draw(seed, 300) {
+    match act {
+      :undo => undone.undo(edit bugs)
+      :redo => undone.redo(edit bugs)
+      :reload => bugs = json.decode<Board>(json.encode(bugs))
+      :download => file = json.encode(bugs)
+      :open_download => undone.change(edit bugs, it => it = json.decode_strict<Board>(file))
+      else => undone.change(edit bugs, it => take_step(edit it, step_for(act, session.now.next_id)))
+    }
+
+    session.play(act)
+    expect_same(bugs, session.now)
+  }
 }

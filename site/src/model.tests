@@ -1,0 +1,152 @@
+// A slow, plain board, written from README.md, for drawn histories to be compared with. It uses
+// none of the rules' functions: a merge is a link to a parent, and a version's order is a column.
+import ./rules/card { Stage }
+
+pub table Build | written: Str | rank: Int | is_beta: Bool {
+  v2_8          | "2.8"        | 1         | false
+  v2_9          | "2.9"        | 2         | false
+  v2_10_beta    | "2.10-beta"  | 3         | true
+  v2_10         | "2.10"       | 3         | false
+  v2_10_0       | "2.10.0"     | 3         | false
+  v2_11         | "2.11"       | 4         | false
+  v10           | "10.0"       | 5         | false
+}
+
+// `person` is who signed, if the signature is all there is to go by.
+pub table Signer | signature: Str    | person: Str {
+  nobody         | ""                | ""
+  ana            | "Ana <ana@x.org>" | "Ana of x"
+  ana_by_address | "ANA@x.org"       | "Ana of x"
+  other_ana      | "Ana <ana@y.org>" | "Ana of y"
+  some_ana       | "ana"             | "an Ana"
+  bo             | "Bo"              | "Bo"
+}
+
+pub data Note {
+  id: Int,
+  text: Text,
+  title: Text,
+  signer: Signer,
+  build: Build?,
+  is_guess: Bool,
+  stage: Stage = :inbox,
+  fix: Build? = none,
+  parent: Int? = none,
+  unlike: List<Int> = [],
+}
+
+pub data Model { notes: Map<Int, Note> = Map(), next_id: Int = 1 }
+
+pub fn Model.note(self, id: Int) -> edit Note { @notes.get(id) else panic("no such report") }
+
+pub fn Model.card_of(self, id: Int) -> Int {
+  if @note(id).parent is some(parent) { @card_of(parent) } else { id }
+}
+
+pub fn Model.cards(self) -> List<Int> { @notes.keys().filter(id => @card_of(id) == id) }
+
+pub fn Model.notes_on(self, id: Int) -> List<Note> {
+  @notes.values().filter(note => @card_of(note.id) == id)
+}
+
+pub fn Model.people(self, id: Int) -> Int {
+  var signers = @notes_on(id).map(note => note.signer).filter(signer => signer != :nobody)
+  if signers.has(:ana) or signers.has(:other_ana) { signers.retain(signer => signer != :some_ana) }
+  Set.of(signers.map(signer => "{signer.person}")).size
+}
+
+fn Model.was_seen_with(self, id: Int, fix: Build?, is_guess: Bool) -> Bool {
+  fixed = fix else return false
+  builds = @notes_on(id).filter(note => note.is_guess == is_guess).filter_map(note => note.build)
+  builds.any(
+    seen => seen.rank > fixed.rank or (seen.rank, seen.is_beta) == (fixed.rank, fixed.is_beta)
+  )
+}
+
+pub fn Model.refuses(self, id: Int, fix: Build?) -> Bool { @was_seen_with(id, fix, false) }
+
+pub fn Model.is_back(self, id: Int) -> Bool { @refuses(id, @note(id).fix) }
+
+pub fn Model.may_be_back(self, id: Int) -> Bool {
+  not @is_back(id) and @was_seen_with(id, @note(id).fix, true)
+}
+
+pub fn Model.column(self, id: Int) -> Stage {
+  if @note(id).stage is :fixed | :verified and @is_back(id) { :confirmed } else { @note(id).stage }
+}
+
+pub fn Model.is_closed(self, id: Int) -> Bool { @column(id) is :fixed | :verified }
+
+pub fn Model.shown_fix(self, id: Int) -> Build? {
+  if @is_closed(id) or @is_back(id) or @may_be_back(id) { @note(id).fix } else { none }
+}
+
+pub fn text_of(id: Int, signer: Signer, build: Build?, is_guess: Bool) -> Text {
+  var text = "Subject: Bug{id}\n"
+  if signer != :nobody { text.add("From: {signer.signature}\n") }
+  if build is some(seen) {
+    text.add("{if is_guess { "I'm on" } else { "Version:" }} {seen.written}\n")
+  }
+
+  text + "\n\t<b>\"é\\n\" 💥  \n"
+}
+
+pub fn Model.add(edit self, signer: Signer, build: Build?, is_guess: Bool) {
+  id = @next_id
+  text = text_of(id, signer, build, is_guess)
+  @notes[id] = Note {
+    id,
+    text,
+    title: "Bug{id}",
+    signer,
+    build,
+    is_guess: is_guess and build is not none,
+  }
+
+  @next_id += 1
+}
+
+fn Model.wins_by_fix(self, id: Int, other: Int) -> Bool {
+  (some(own), some(theirs)) = (@shown_fix(id), @shown_fix(other)) else return false
+  if @is_closed(other) and not @is_closed(id) {
+    if not @is_back(id) or @column(id) != :confirmed { return false }
+  }
+
+  own.rank > theirs.rank
+}
+
+fn Model.progress(self, id: Int) -> (Int, Bool, Bool) {
+  (Int(@column(id)), @is_back(id), @may_be_back(id) and not @is_closed(id))
+}
+
+pub fn Model.merge(edit self, dropped: Int, target: Int) {
+  if (@wins_by_fix(dropped, target), @progress(dropped))
+      > (@wins_by_fix(target, dropped), @progress(target)) {
+    @note(target).parent = dropped
+  } else {
+    @note(dropped).parent = target
+  }
+}
+
+pub fn Model.move(edit self, id: Int, stage: Stage) {
+  if stage is not (:fixed | :verified) and not @is_back(id) and not @may_be_back(id) {
+    @note(id).fix = none
+  }
+
+  @note(id).stage = stage
+}
+
+pub fn Model.close(edit self, id: Int, stage: Stage, fix: Build) {
+  if @refuses(id, fix) { return }
+  @note(id).stage = stage
+  @note(id).fix = fix
+}
+
+pub fn Model.separate(edit self, id: Int) {
+  for note in @notes_on(id) { @note(note.id).parent = none }
+}
+
+pub fn Model.delete(edit self, id: Int) {
+  gone = @notes_on(id)
+  @notes.retain((_, note) => not gone.has(note))
+}

@@ -1,0 +1,157 @@
+// Draws the things that a person does in a long session, and says what the board should be by then.
+import random
+import ./model { Build, Model, Signer }
+import ./rules/board { Board }
+import ./rules/card { Stage }
+
+const max_reports = 9
+const max_undo_steps = 50
+
+pub type Act =
+  | add(signer: Signer, build: Build?, is_guess: Bool)
+  | add_in_another_tab
+  | merge(dropped: Int, target: Int)
+  | move(id: Int, stage: Stage)
+  | close(id: Int, stage: Stage, fix: Build)
+  | split_off(id: Int)
+  | separate(id: Int)
+  | delete(id: Int)
+  | rename(id: Int, title: Text)
+  | correct_reporter(id: Int, signer: Signer)
+  | correct_version(id: Int, build: Build?)
+  | confirm(id: Int, build: Build)
+  | tell_apart(id: Int, other_id: Int)
+  | undo
+  | redo
+  | reload
+  | download
+  | open_download
+
+pub data Session {
+  now: Model = Model {},
+  past: List<Model> = [],
+  future: List<Model> = [],
+  downloaded: Model? = none,
+}
+
+// Each act is one that the page offers at that point.
+pub fn draw(seed: u32, count: Int) -> List<Act> {
+  var rng = random.new(seed), session = Session {}, acts = List<Act>()
+  while acts.size < count {
+    act = session.propose(edit rng) else continue
+    session.play(act)
+    acts.push(act)
+  }
+
+  acts
+}
+
+fn one_of<T: Copy + Owned>(edit rng: random.Rng, choices: [T]) -> T {
+  choices[rng.below(choices.size)]
+}
+
+fn Session.propose(self, edit rng: random.Rng) -> Act? {
+  (signer, stage, fix) =
+    (one_of(edit rng, Signer.all), one_of(edit rng, Stage.all), one_of(edit rng, Build.all))
+  build: Build? = if rng.below(6) == 0 { none } else { one_of(edit rng, Build.all) }
+  addition = Act.add(signer, build, rng.below(3) == 0)
+  if @now.notes.size < 4 { return addition }
+
+  (id, other) = (one_of(edit rng, @now.cards()), one_of(edit rng, @now.cards()))
+  note = one_of(edit rng, @now.notes.values())
+  can_move = stage != @now.column(id) and (@now.is_closed(id) or not stage.is_closed)
+  match rng.below(50) {
+    0..=2 if @now.notes.size < max_reports => addition
+    3 if @now.notes.size < max_reports => :add_in_another_tab
+    4..=11 if id != other => :merge(id, other)
+    12..=17 if can_move => :move(id, stage)
+    18..=29 if stage.is_closed and (stage == @now.column(id) or not @now.is_closed(id)) =>
+      :close(id, stage, fix)
+    30..=34 if note.parent is not none => :split_off(note.id)
+    35 if @now.notes_on(id).size > 1 => :separate(id)
+    36 if @now.notes.size > 6 => :delete(id)
+    37 => :rename(id, "Title{rng.below(3)}")
+    38 => :correct_reporter(note.id, signer)
+    39..=41 => :correct_version(note.id, build)
+    42 if note.is_guess => :confirm(note.id, try note.build)
+    43 if id != other => :tell_apart(id, other)
+    44..=46 if not @past.is_empty() => :undo
+    47 => :reload
+    48 => :download
+    49 if @downloaded is not none => :open_download
+    // There's seldom anything to redo, so it gets the turns that the others pass up.
+    else => if @future.is_empty() {
+      none
+    } else if @past.is_empty() {
+      :redo
+    } else {
+      one_of(edit rng, [Act.undo, :redo])
+    }
+  }
+}
+
+pub fn Session.play(edit self, act: Act) {
+  before = copy @now
+  match act {
+    :add(signer, build, is_guess) => @now.add(signer, build, is_guess)
+    :add_in_another_tab => @now.add(:nobody, none, false)
+    :merge(dropped, target) => @now.merge(dropped, target)
+    :move(id, stage) => @now.move(id, stage)
+    :close(id, stage, fix) => @now.close(id, stage, fix)
+    :split_off(id) => @now.note(id).parent = none
+    :separate(id) => @now.separate(id)
+    :delete(id) => @now.delete(id)
+    :rename(id, title) => @now.note(id).title = title
+    :correct_reporter(id, signer) => @now.note(id).signer = signer
+    :correct_version(id, build) => {
+      @now.note(id).build = build
+      @now.note(id).is_guess = false
+    }
+    :confirm(id, _) => @now.note(id).is_guess = false
+    :tell_apart(id, other_id) => {
+      @now.note(id).unlike.push_unique(other_id)
+      @now.note(other_id).unlike.push_unique(id)
+    }
+    :undo => @now = @past.pop() else panic("nothing to undo")
+    :redo => @now = @future.pop() else panic("nothing to redo")
+    :reload => {}
+    :download => @downloaded = @now
+    :open_download => @now = @downloaded else panic("nothing was downloaded")
+  }
+
+  match act {
+    :undo => @future.push(before)
+    :redo => @past.push(before)
+    :reload | :add_in_another_tab => {
+      @past.clear()
+      @future.clear()
+    }
+    else => if before != @now {
+      @past.push(before)
+      if @past.size > max_undo_steps { @past.remove(0) }
+      @future.clear()
+    }
+  }
+}
+
+pub fn expect_same(bugs: Board, expected: Model) {
+  expect bugs.entries.keys() == expected.notes.keys()
+  for id, entry in bugs.entries {
+    note = expected.note(id)
+    expect entry.report.text == note.text and entry.unlike == note.unlike
+    expect (entry.report.reporter?.signature() else "") == note.signer.signature
+    expect (entry.report.version()?.name() else "") == (note.build?.written else "")
+    expect (entry.report.guessed is not none) == note.is_guess
+  }
+
+  expect bugs.cards().map(bug => bug.id) == expected.cards()
+  for bug in bugs.cards() {
+    expect bug.reports.map(report => report.id) == expected.notes_on(bug.id).map(note => note.id)
+    expect bug.title == expected.note(bug.id).title
+    expect bug.stage() == expected.column(bug.id)
+    expect (bug.shown_fix()?.name() else "") == (expected.shown_fix(bug.id)?.written else "")
+    expect bug.has_come_back() == expected.is_back(bug.id)
+    expect bug.may_be_back() == expected.may_be_back(bug.id)
+    expect bug.reporters().size == expected.people(bug.id)
+  }
+}
