@@ -1,5 +1,9 @@
-import test_tabs { open_tab, role }
-import ./helpers { add_report, column }
+import json
+import test_tabs { BrowserTab, css, open_tab, role, wait }
+import ./helpers { add_report, column, compare, merge_cards, on_card, open_card }
+import ./model { Model, text_of }
+import ./rules/card { Stage }
+import ./sessions { Act, Session, draw, expect_same }
 
 with test_tabs
 
@@ -31,4 +35,129 @@ test "if the browser's storage is full, the page says so and still shows the rep
   add_report(tab, "One")
   expect tab.has_text(role(:alert), "couldn't be saved")
   expect column(tab, "inbox") == "#18 #17 #16 #15 #14 #12"
+}
+
+fn paste_report(tab: BrowserTab, text: Str) {
+  tab.paste("New reports", text)
+  tab.click("Add 1 report")
+}
+
+fn in_sheet(tab: BrowserTab, id: Int, steps: fn()) {
+  open_card(tab, id)
+  steps()
+  tab.click("Close")
+}
+
+fn correct(tab: BrowserTab, now: Model, id: Int, field: Str, typed: Str) {
+  in_sheet(tab, now.card_of(id), () => {
+    tab.click("Correct #{id}")
+    tab.type(field, typed)
+    tab.click("Save")
+  })
+}
+
+fn perform(tab: BrowserTab, act: Act, now: Model) {
+  match act {
+    :add(signer, build, is_guess) =>
+      paste_report(tab, text_of(now.next_id, signer, build, is_guess))
+    :add_in_another_tab => {
+      other = open_tab("/")
+      paste_report(other, text_of(now.next_id, :nobody, none, false))
+      other.close()
+    }
+    :merge(dropped, target) => merge_cards(tab, dropped, target)
+    :move(id, stage) => in_sheet(tab, id, () => tab.click(role(:button, stage.label)))
+    :close(id, stage, fix) => in_sheet(tab, id, () => {
+      tab.click(role(:button, if now.is_closed(id) { "Change the fix" } else { stage.label }))
+      tab.type("Fixed in", fix.written)
+      tab.click("Mark as {stage.name}")
+      if now.refuses(id, fix) { tab.click("Cancel") }
+    })
+    :split_off(id) => in_sheet(tab, now.card_of(id), () => tab.click("Split off #{id}"))
+    :separate(id) => in_sheet(tab, id, () => tab.click("Separate all"))
+    :delete(id) => {
+      open_card(tab, id)
+      tab.click("Delete this card")
+    }
+    :rename(id, title) => in_sheet(tab, id, () => {
+      tab.click("Rename")
+      tab.type("Title", title)
+      tab.click("Save the title")
+    })
+    :correct_reporter(id, signer) => correct(tab, now, id, "Reporter", signer.signature)
+    :correct_version(id, build) => correct(tab, now, id, "Version", build?.written else "")
+    :confirm(id, build) =>
+      in_sheet(tab, now.card_of(id), () => tab.click("Confirm {build.written} for #{id}"))
+    :tell_apart(id, other_id) => {
+      compare(tab, id, other_id)
+      tab.click("No, they differ")
+      tab.click("Close")
+    }
+    :undo => tab.click("Undo")
+    :redo => tab.click("Redo")
+    :reload => tab.reload()
+    :download => {
+      tab.click("More")
+      tab.click("Download this board")
+      file = tab.downloads().last() else panic("nothing was downloaded")
+      tab.add_file("board.json", "application/json", file.body)
+    }
+    :open_download => {
+      tab.type(css("header input[type=file]"), "board.json")
+      tab.click("Replace the board")
+    }
+  }
+}
+
+fn badges(expected: Model, id: Int) -> Text {
+  fix = expected.shown_fix(id) else return ""
+  var shown = List<Text>()
+  if expected.is_back(id) { shown.push("Back after {fix.written} fix") }
+  if expected.is_closed(id) { shown.push("Fixed in {fix.written}") }
+  if expected.may_be_back(id) { shown.push("May be back") }
+  shown.join(" | ")
+}
+
+fn headcount(expected: Model, id: Int) -> Text {
+  (people, reports) = (expected.people(id), expected.notes_on(id).size)
+  who = if people == 0 { "Unsigned" } else { people.with_noun("reporter", "reporters") }
+  if reports == 1 { who } else { "{who} in {reports} reports" }
+}
+
+fn expect_shown(tab: BrowserTab, session: Session) {
+  expected = session.now
+  expect_same(json.decode<Board>(tab.stored(:unsent, "board") else ""), expected)
+  expect tab.is_disabled("Undo") == session.past.is_empty()
+  expect tab.is_disabled("Redo") == session.future.is_empty()
+  for stage in Stage.all {
+    ids = expected.cards().filter(id => expected.column(id) == stage).sorted_by(id => {
+      newest = expected.notes_on(id).last()?.id else id
+      (if stage == :inbox { 0 } else { expected.people(id) }, newest)
+    })
+
+    expect column(tab, stage.name) == ids.reversed().map(id => "#{id}").join(" ")
+  }
+
+  for id in expected.cards() {
+    expect on_card(tab, id, ".facts .badge") == badges(expected, id)
+    expect on_card(tab, id, ".headcount") == headcount(expected, id)
+  }
+}
+
+test "what's shown and what's saved agree with a plain model all through a long session" {
+  set_time_limit(300s)
+  tab = open_tab("/")
+  tab.resize(1440, 3600)
+  tab.store(:unsent, "board", json.encode(Board()))
+
+  // A browser is too slow for many sessions, so this is one that has every kind of act.
+  acts = draw(24, 120)
+  expect Set.of(acts.map(act => "{"{act}".cut('(').0}")).size == 18
+
+  var session = Session {}
+  for act in acts {
+    perform(tab, act, session.now)
+    session.play(act)
+    expect_shown(tab, session)
+  }
 }
