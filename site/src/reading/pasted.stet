@@ -25,6 +25,8 @@ pub fn split(text: Str) -> List<Text> {
 
 // The report has no number until the board gives it one.
 pub fn read_report(text: Str) -> Report {
+  claim result.text == text
+
   (stated, guessed) = stated_or_guessed(text)
   Report {
     id: 0,

@@ -23,6 +23,11 @@ test "dashes part reports, and empty parts are dropped" {
   expect split("---\n a\n\n-----\r\n\n---\nb -- c\n--\n") == [" a\n\n", "b -- c\n--\n"]
 }
 
+test "a paste loses nothing but its lines of dashes" (bodies: List<Text>) {
+  reports = bodies.map(body => "{body.replace("---", "- -")} and so on  \r\n\n")
+  expect split(reports.join(each("---\n", " ----- \r\n"))) == reports
+}
+
 test "any text can be read, and is kept as it is" (text: Text) {
   expect read_report(text).text == text and not title(text).is_empty()
   if not text.contains("---") and not text.is_blank() { expect split(text) == [text] }

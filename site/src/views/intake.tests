@@ -1,5 +1,7 @@
+import json
 import test_tabs { css, open_tab }
 import ../helpers { column, on_card }
+import ../rules/board { Board }
 
 with test_tabs
 
@@ -42,4 +44,20 @@ test "each dropped text file is one report" {
   tab.drop_files("New reports", ["a.txt", "b.png"])
   expect column(tab, "inbox") == "#18 #17 #16 #15 #14 #12"
   expect tab.is_visible("b.png has no text to read.")
+}
+
+test "a file, or a paste that's kept whole, is saved exactly as it came" {
+  text = "\n  The bell\t\n---\n\nis silent  \n\n"
+  tab = open_tab("/")
+  if each("file", "paste") == "file" {
+    tab.add_file("a.txt", "text/plain", text.bytes)
+    tab.drop_files("New reports", ["a.txt"])
+  } else {
+    tab.paste("New reports", text)
+    tab.click("This is one report, dashes and all")
+    tab.click("Add 1 report")
+  }
+
+  saved = json.decode<Board>(tab.stored(:unsent, "board") else "")
+  expect saved.entries.get(18)?.report.text == text
 }
