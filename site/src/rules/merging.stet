@@ -96,7 +96,7 @@ proof fn fixes_carry_forward(bug: Card, early: Version, late: Version) {
     carries_forward(report.stated, early, late) and carries_forward(report.guessed, early, late)
   } by {
     fix_carries_forward(report.stated, early, late)
-    fix_carries_forward(report.guessed, early, late)
+    fix_carries_forward(report.guessed, early, late)  // A guess is ordered like any version.
   }
 }
 

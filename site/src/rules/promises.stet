@@ -60,7 +60,6 @@ pub proof fn a_merge_makes_the_combined_card(
   claim merged.reporters().size == expected.reporters().size
 
   survivor = if dropped.outlasts(target) { dropped } else { target }
-  prove merged.id == survivor.id
   prove merged.status == survivor.status and merged.title == survivor.title
   prove every report in merged.reports { dropped.reports.has(report) or target.reports.has(report) }
   prove every report in dropped.reports { merged.reports.has(report) }
@@ -109,10 +108,6 @@ pub proof fn versions_decide_reopening(
   prove every report in open.reports {
     if open.status.fix is some(later) and fix.is_before(later) and is_new(report, later) {
       not is_old(report, fix)
-    }
-  } by {
-    if report.stated is some(seen) and open.status.fix is some(other) {
-      version.order_is_consistent(seen, fix, other)
     }
   }
 

@@ -165,7 +165,7 @@ pub proof fn repeats_and_order_are_ignored(a: [Reporter], b: [Reporter]) {
   claim people_among(a).size == people_among(b).size
 
   same_people(a, b)
-  same_people(b, a)
+  same_people(b, a)  // So each list has the other's people, and neither can be longer.
 
   pigeonhole(people_among(a), key => key, people_among(b))
   pigeonhole(people_among(b), key => key, people_among(a))
