@@ -37,7 +37,8 @@ Only a stated version reopens a bug or gets a fix refused.
   is confirmed, and the card says **May be back**. Like reopening, that's worked out from the card's
   reports. So it also shows where a fix is entered despite a guess, and stays when the card is
   moved. It goes when the report is confirmed, corrected or split off, when the card gets a later
-  fix, or when a stated version shows that the bug is back.
+  fix, or when a stated version shows that the bug is back. "Open questions" has a merge that
+  hides it.
 - A report's **Confirm** button makes its guess stated, and can be undone. So does typing in the
   Version field of a correction. Correcting only the reporter confirms nothing.
 - The versions on a board that was saved or downloaded before there were guesses count as stated.
@@ -67,19 +68,43 @@ don't. A card that was titled by a label before this rule keeps that title until
 
 ## The rules that it keeps
 
-The proofs are in site/src/rules. They cover every board, for calls that return.
+Most of the proofs are in site/src/rules. They cover every board, for calls that return. Below, a
+version *has* a fix if its numbers are later, or if they're the same and so is its label.
 
 | Rule | Proved | Only tested |
 |-|-|-|
-| An old report never reopens a bug | When an open card and a fixed or verified one merge, in either direction, the bug stays where it is if each new report states a version before the fix or states none, whatever was guessed. It goes to Confirmed if one states the fix's version or a later one. | Finding the version in a report's text, telling whether it's stated, merging two closed cards, and a report that has the fix's numbers but writes or labels them differently |
-| Only a stated version gets a fix refused | A fix that's given is accepted if every version stated on the card is before it, whatever was guessed. It's refused if one is the fix's version or a later one. | Telling whether a version is stated, and one that has the fix's numbers but writes or labels them differently |
-| A guess isn't forgotten | A fixed or verified card counts as "May be back" if one of its guesses is the fix's version or a later one. No card does if all its guesses are before its fix. Correcting a reporter changes no version. | Keeping the mark when a card is moved, a guess that has the fix's numbers but writes them differently, and telling which fields of a correction were typed in |
+| An old report never reopens a bug | A fixed or verified card goes to Confirmed just when one of its reports states a version that has its fix. Merged with any other card, in either direction, it stays closed if every report states a version before its fix or states none, whatever was guessed. Merged with an open card that states a version with its fix, it goes to Confirmed. | Finding the version in a report's text, and telling whether it's stated |
+| Of two fixes, the later one counts | The card with the later fix keeps its number, title and fix, whether each is closed, has come back or may be back, with the one exception under "Open questions". A closed card's fix never gives way to an earlier one. Otherwise the card in the further column is kept. Merging two open cards closes nothing. | Which card is kept when both are in one column, and neither fix is later |
+| A move does just what was asked | Any card can go to an open column. A fix is refused just when a version stated on the card has it, and is otherwise stored as given. An open card can't close without one. No other card changes, and a refused move changes nothing. | Reading the fix that's typed, and the reason that a refusal gives |
+| A guess isn't forgotten | A card with a fix is "May be back" just when a guess has that fix and no stated version does. That mark and "Back after" outlast a move that gives no new fix. A merge keeps a warning, unless the card gets a later fix or another build's, or joins one that's further along and shows no fix. | Telling which fields of a correction were typed in |
+| Nothing changes by the way | Only a move changes the stage and fix that a card was given, and only a correction changes a report. Renaming changes one title, "Not the same" rules out one pair, and correcting a reporter changes no version. | Leaving a ruled-out pair out of the suggestions |
+| The forecast is what happens | The card that it's worked out from has the merged card's number, title, reports, stage, fix, marks and count. It's colored as a reopening just when a closed card ends up open, and never as safe when the merge adds "May be back". | Its sentence, and which report that quotes |
 | Versions compare by their numeric parts | The first part that differs decides, and a missing part is 0. The order never contradicts itself. | Reading "v2.10" as those numbers |
-| One reporter counts once per bug | No address is counted twice, and everyone who's counted is one of the signatures given. | Reading a signature, ignoring its case, linking a bare name to an address, keeping different people apart, and gathering a card's signatures |
-| Separating gives back each report unchanged | No operation on a board changes a report's text, and only deleting its card removes it. Every report is on a card of the board. Splitting off a card that was just merged restores every report, title, stage and fix. "Separate all" gives each report its own card. | Cutting a paste at its dashes, saving, undo, and opening a file |
+| One reporter counts once per bug | A card's count is the number of different addresses on its reports, and of different names that never come with an address there. So writing again adds nobody, the order doesn't matter, and people with different addresses are all counted. | Reading a signature, and that two spellings are the same if only case or spacing differs |
+| Separating gives back each report unchanged | A report keeps the text that it's made from, and only deleting its card removes it. Every report is on just one card. A merged card that's split off has the title, stage and fix that it was given, and just the reports that it had, with their texts. That holds after any number of other steps, unless they renamed it, deleted it or took it apart. Corrections made meanwhile stay. "Separate all" gives each report its own card. | Cutting a paste at its dashes, reading a dropped file, saving, undo, and opening a download |
 
-The suggestions, stock wording, the dragging, the order of the cards and all that the page draws are
-only tested.
+The proofs stop at the page. That each control calls the right rule with the right card is only
+tested. So are the suggestions, stock wording, the dragging, the order of the cards and all that the
+page draws. A saved or downloaded board is checked as it's read, and refused if its merges don't fit
+together.
+
+Drawn histories of 300 steps compare the board with a plain model, site/src/model.tests, after each
+step. They mix merges, moves, corrections, splits and deletions with saving, undo and redo. One of
+120 steps is also played through the page, with reloads, a download and a second tab, and checks
+what's shown and what's saved.
+
+## Open questions
+
+A merged card has one card's stage and fix, so that a split can give both cards back. In two cases,
+the rules ask for one card's stage and the other's fix.
+
+- **Should a card in Fixing take on the fix of a card that came back?** Today an open card that's
+  further along and shows no fix is kept as it is. So the other's "Back after" or "May be back" is
+  out of sight until it's split off. Its reports are still judged against the next fix.
+- **Should a later fix count if its card was moved to an open column, and the other is closed?**
+  Today it does only if that card has come back and is in Confirmed. Otherwise the closed card is
+  kept, and every report is judged by its earlier fix, since only a stated version may reopen a bug,
+  and only to Confirmed.
 
 ## Where the brief was silent
 
