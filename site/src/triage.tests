@@ -130,3 +130,22 @@ test "a closed bug joins one that came back after a later fix, and is judged by 
   tab.click("Close")
   expect column(tab, "fixed") == "#6 #4" and on_card(tab, 6, ".badge") == "Fixed in 2.9.1"
 }
+
+test "the example in a form isn't taken for the report's version" {
+  (text, versions) = each(
+    ("Version: [e.g. 2.10.1]", "no version"),
+    ("Version: <!-- e.g. 2.10.1 --> 2.9.1", "2.9.1"),
+    ("<!-- Like this:\nApp version: 2.10.1\n-->\nVersion: 2.9.1", "2.9.1"),
+  )
+  tab = open_tab("/")
+  add_report(tab, "Two copies of my notes\n{text}")
+  expect on_card(tab, 18, ".versions") == versions
+  merge_cards(tab, 18, 4)
+  expect on_card(tab, 4, ".badge") == fixed
+}
+
+test "a card shows its reporter's error, and not the one in a form's comment" {
+  tab = open_tab("/")
+  add_report(tab, "<!-- Such as TypeError: x is undefined -->\nIt's stuck\nRangeError: too wide")
+  expect on_card(tab, 18, ".error") == "RangeError: too wide"
+}
