@@ -1,5 +1,7 @@
 import ../rules/board { Board }
+import ../rules/card { Card, Status }
 import ../rules/version { Version }
+import ../wording
 
 test "the fields of an email or a form are read, and the text is kept" {
   text = "From: Ana <ana@x.org>\r\n**Version:** 2.9\r\nOS version: 14.1\r\nSubject: No sound\r\n\r\n  It worked in 2.8.\t\n"
@@ -127,4 +129,42 @@ test "a report reopens a bug, or gets a fix refused, just when it states a newer
     expect merged.card(known)?.stage() == :fixed
     expect bugs.move(fresh, :fixed, fix: fix) succeeds
   }
+}
+
+// All that the page reads from a report's text.
+fn all_read(text: Str) -> (Report, Text, Text?) {
+  report = read_report(text)
+  bug = Card { id: 0, title: "", status: Status {}, reports: [report] }
+  (Report { ..report, text: "" }, title(text), wording.first_error(bug))
+}
+
+table Question | label: Str     | answer: Str            | example: Str {
+  sender       | "Reported by:" | "Ana Ruiz <ana@x.org>" | "jo@example.com"
+  subject      | "Subject:"     | "Export hangs"         | "A short title"
+  app          | "App version:" | "2.9.1"                | "3.0"
+  version      | "- Version:"   | "2.9 beta"             | "22"
+  browser      | " - Browser:"  | "Firefox"              | "chrome"
+  details      | "Details:"     | "I'm on 2.8"           | "it began in 4.1"
+  logs         | "Logs:"        | "IOError: disk full"   | "TypeError: x is undefined"
+}
+
+type Hint = example_after | comment_before | comment_after | comment_above | comment_below
+type Form = List<(Question, Bool, Hint)> where it.size <= 5
+
+test "a form's hints make no difference to anything that's read from it" (form: Form) {
+  var bare = "It's stuck\n", hinted = "It's stuck\n"
+  for (question, is_answered, hint) in form {
+    (label, example) = (question.label, question.example)
+    answer = if is_answered { question.answer } else { "" }
+    bare.add("{label} {answer}\n")
+    hinted.add(match hint {
+      :example_after => "{label} {answer} [e.g. {example}]\n"
+      :comment_before => "{label} <!-- {example} --> {answer}\n"
+      :comment_after => "{label} {answer} <!-- {example} -->\r\n"
+      :comment_above => "<!--\n{label} {example}\n-->\n{label} {answer}\n"
+      :comment_below => "{label} {answer}\r\n  <!-- {example} --> \r\n"
+    })
+  }
+
+  expect all_read(hinted) == all_read(bare)
 }
