@@ -59,7 +59,8 @@ one of these shapes, and never for being common on the board, so copies of one r
   or their setup, such as `Email:` or `OS:`. Headings and bold lines are labels too if two or more
   are marked alike, but for an opening one that reads as a title. A label's answer counts.
 
-An error counts even in a label or a signature, but not in a form's comment or `[e.g. …]` example.
+An error counts even in a label or a signature. A form's comment or `[e.g. …]` example counts for
+nothing: no error, version, reporter or title is read from it.
 
 The phrases are a fixed English list, in site/src/reading/stock_phrases.stet. So a form's own plain
 labels and instructions, a subject that every mail has, and a footer with no sign-off still count as

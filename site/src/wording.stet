@@ -1,5 +1,5 @@
 // The sentences that the page says about cards.
-import ./reading/errors
+import ./reading/pasted
 import ./rules/card { Card, Report }
 import ./rules/version { Version }
 
@@ -29,7 +29,7 @@ fn version_among(reports: [Report], number: Version) -> Text {
 }
 
 pub fn first_error(bug: Card) -> Text? {
-  bug.reports.flat_map(report => errors.messages(report.text)).first()
+  bug.reports.flat_map(report => pasted.error_messages(report.text)).first()
 }
 
 pub fn origin(report: Report) -> Text {

@@ -7,7 +7,7 @@ const lead_ins: List<Text> = ["error", "fatal", "panic", "exception"]
 const quote_cues: List<Text> = ["error", "says", "saying", "message", "dialog", "alert"]
 const number_cues: List<Text> = ["error", "code", "status", "http", "errno"]
 
-pub fn messages(text: Str) -> List<Text> { text.lines().filter_map(line => message_in(line)) }
+pub fn messages(lines: [Str]) -> List<Text> { lines.filter_map(line => message_in(line)) }
 
 pub fn message_in(line: Str) -> Text? {
   straight = line.replace("“", "\"").replace("”", "\"")

@@ -35,13 +35,7 @@ fn Profile.new(id: Int, text: Str) -> Profile {
     }
   }
 
-  // An error counts even in a heading, or in a log that's pasted under a signature.
-  written = stock.without_hints(text)
-  for line in pasted.prose(written) {
-    if errors.message_in(line) is some(message) {
-      profile.errors[errors.signature(message)] = message
-    }
-  }
+  for message in pasted.error_messages(text) { profile.errors[errors.signature(message)] = message }
 
   profile
 }

@@ -2,10 +2,12 @@
 import ../rules/card { Report }
 import ../rules/reporters { Reporter }
 import ../rules/version { Version }
+import ./errors
 import ./fields {
   app_version_fields, decoration, field, platform_fields, reporter_fields, title_fields, value_in,
   version_fields,
 }
+import ./hints
 import ./mentions
 import ./stock
 
@@ -27,11 +29,12 @@ pub fn split(text: Str) -> List<Text> {
 pub fn read_report(text: Str) -> Report {
   claim result.text == text
 
-  (stated, guessed) = stated_or_guessed(text)
+  written = hints.removed_from(text)
+  (stated, guessed) = stated_or_guessed(written)
   Report {
     id: 0,
     text,
-    reporter: Reporter.parse(field(text, reporter_fields) else ""),
+    reporter: Reporter.parse(field(written, reporter_fields) else ""),
     stated,
     guessed,
   }
@@ -80,13 +83,21 @@ fn version_lines(text: Str) -> List<VersionLine> {
 pub fn title(text: Str) -> Text {
   lines = stock.own_wording(text)
   first_line = lines.first_where(line => not line.trim_chars(decoration).is_blank())
-  whole = (field(text, title_fields) else first_line else "Untitled report").trim_chars(decoration)
+  written = hints.removed_from(text)
+  whole =
+    (field(written, title_fields) else first_line else "Untitled report").trim_chars(decoration)
   if whole.char_count() <= max_title_chars { return whole }
   "{whole.first_chars(max_title_chars).cut_last(' ').0}…"
 }
 
+// An error counts even in a heading, or in a log that's pasted under a signature.
+pub fn error_messages(text: Str) -> List<Text> {
+  written = hints.removed_from(text)
+  errors.messages(prose(written))
+}
+
 // The lines to search for a version or an error: all but the reporter's and the version's own.
-pub fn prose(text: Str) -> List<Str> {
+fn prose(text: Str) -> List<Str> {
   var lines = List<Str>()
   for line in text.lines() {
     if value_in(line, reporter_fields) is none and value_in(line, version_fields) is none {

@@ -2,6 +2,7 @@
 // It goes by one report alone. Wording that many reports share may well be one bug's, so how often
 // a line appears on the board counts for nothing.
 import ./fields { reporter_fields, value_in, version_fields }
+import ./hints
 import ./stock_phrases
 
 const wrapping = ascii_set("*_#->[]'\".,:!? \t")
@@ -18,8 +19,8 @@ type Kind =
 
 // The lines that describe the bug, each without its label or greeting.
 pub fn own_wording(text: Str) -> List<Text> {
-  written = without_hints(text)
-  lines = written.lines().filter(line => not line.is_blank())
+  written = hints.outside_comments(text).join("\n")
+  lines = written.lines().filter(line => not line.is_blank() and hints.before_example(line) is none)
   label_styles = repeated_styles(lines)
   var kept = List<Text>(), is_signature = false, is_particular = false
   for at, line in lines {
@@ -45,22 +46,6 @@ pub fn own_wording(text: Str) -> List<Text> {
   }
 
   kept
-}
-
-// Leaves out a form's comments and examples, whose errors are no more the reporter's than their
-// words are.
-pub fn without_hints(text: Str) -> Text {
-  var outside = "", rest = text
-  while rest.cut_text("<!--") is (before, some(comment))
-      and comment.cut_text("-->").1 is some(after) {
-    outside.add("{before}\n")
-    rest = after
-  }
-
-  outside.add(rest)
-  lines =
-    outside.lines().filter(line => not (line.contains("[e.g.") and line.trim().ends_with("]")))
-  lines.join("\n")
 }
 
 // `is_styled` says that the line is marked up as this report's labels are.

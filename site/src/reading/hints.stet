@@ -1,0 +1,38 @@
+// A form's hints are its comments and its "[e.g. …]" examples. A version, a name or an error in
+// one of them isn't the reporter's.
+
+const gaps = ascii_set(" \t\r")
+
+// The text as it would be if the form had no hints. Whether a version is stated depends on the line
+// above it, so a hint neither takes its label away nor leaves an empty line.
+pub fn removed_from(text: Str) -> Text {
+  var written = "", began_line = false
+  for at, piece in outside_comments(text) {
+    below = piece.trim_start_chars(gaps).strip_prefix("\n")
+    written.add(if began_line { below else piece } else { piece })
+
+    // Whether only spaces and other comments come before the next comment on its line.
+    trimmed = piece.trim_end_chars(gaps)
+    began_line = if trimmed.is_empty() { began_line or at == 0 } else { trimmed.ends_with("\n") }
+  }
+
+  written.lines().map(line => "{before_example(line) else line}").join("\n")
+}
+
+pub fn outside_comments(text: Str) -> List<Str> {
+  var pieces = List<Str>(), rest = text
+  while rest.cut_text("<!--") is (before, some(comment))
+      and comment.cut_text("-->").1 is some(after) {
+    pieces.push(before)
+    rest = after
+  }
+
+  pieces.push(rest)
+  pieces
+}
+
+// The start of a line that ends in an example, or none for any other line.
+pub fn before_example(line: Str) -> Str? {
+  (before, example) = line.cut_text("[e.g.")
+  if (try example).trim().ends_with("]") { before } else { none }
+}
