@@ -1,3 +1,4 @@
+import unicode
 import ../rules/board { Board }
 import ../rules/card { Card, Status }
 import ../rules/version { Version }
@@ -55,6 +56,26 @@ test version_read {
   "Browser: chrome\nVersion: 120\nI'm on 2.9.1"          => "guessed 2.9.1"
   "Version:\nI'm on 2.9.1"                               => "guessed 2.9.1"
   "Version: latest\nIt began in 2.8"                     => "none"
+}
+
+test "a no-break space, as in a mail or a web page, is read as any other space" {
+  text = each(
+    "App version: 2.9.1\nVersion: 121.0",
+    " - Browser: Firefox\n- Version: 121.0",
+    "**Version:** 2.10 beta",
+    "Reported by: Ana Ruiz <ana@x.org>\nI'm on 2.9",
+    "It fails with IOError: disk full",
+    "It says \"Disk full\"",
+    "Hi team,\nSent from my iPhone\n### Your plan\n### What broke\nIt hangs",
+    "Subject: ** It hangs",
+    "One\n --- \nTwo",
+  )
+  spaced = text.replace(" ", each("\u{a0}", "\u{202f}"))
+  (report, name, error) = all_read(spaced)
+  plain_error = error.map(message => unicode.nfkc(message))
+  expect (report, unicode.nfkc(name), plain_error) == all_read(text)
+  expect split(spaced).size == split(text).size
+  expect errors.signature(error else "") == errors.signature(plain_error else "")
 }
 
 type Number = older | newer | unreadable
