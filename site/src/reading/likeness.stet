@@ -1,7 +1,6 @@
 // How alike two reports are, going by their uncommon words and their error messages.
 import ./errors
 import ./pasted
-import ./stock
 import ./words
 
 // Shared words score from 0 to 1. A shared error adds enough to be suggested by itself.
@@ -29,7 +28,7 @@ pub type Index {
 
 fn Profile.new(id: Int, text: Str) -> Profile {
   var profile = Profile { id }
-  for line in stock.own_wording(text) {
+  for line in pasted.description(text) {
     for word in words.runs(line) {
       if words.stem(word) is some(stem) { _ = profile.words.get_or_insert(stem, word) }
     }

@@ -1,4 +1,5 @@
 // Turns pasted text into reports. It only reads: each report's text is kept as it came.
+import unicode
 import ../rules/card { Report }
 import ../rules/reporters { Reporter }
 import ../rules/version { Version }
@@ -17,7 +18,8 @@ const max_title_chars = 90
 pub fn split(text: Str) -> List<Text> {
   var pieces = List<Text>(), piece = ""
   for line in text.split_inclusive('\n') {
-    is_divider = line.trim().size >= 3 and line.trim().bytes.all(c => c == '-')
+    bare = unicode.trim(line)
+    is_divider = bare.size >= 3 and bare.bytes.all(c => c == '-')
     if is_divider { pieces.push(replace(edit piece, "")) } else { piece.add(line) }
   }
 
@@ -25,11 +27,22 @@ pub fn split(text: Str) -> List<Text> {
   pieces.filter(part => not part.is_blank())
 }
 
+// Mails and web pages have no-break spaces, and the code that reads lines knows only ASCII ones.
+fn with_plain_spaces(text: Str) -> Text {
+  unicode.split_where(text, c => c > '~' and c.is_space()).join(" ")
+}
+
+// The text to read fields and errors from.
+fn legible(text: Str) -> Text { hints.removed_from(with_plain_spaces(text)) }
+
+// The lines that describe the bug, without stock wording.
+pub fn description(text: Str) -> List<Text> { stock.own_wording(with_plain_spaces(text)) }
+
 // The report has no number until the board gives it one.
 pub fn read_report(text: Str) -> Report {
   claim result.text == text
 
-  written = hints.removed_from(text)
+  written = legible(text)
   (stated, guessed) = stated_or_guessed(written)
   Report {
     id: 0,
@@ -81,9 +94,9 @@ fn version_lines(text: Str) -> List<VersionLine> {
 }
 
 pub fn title(text: Str) -> Text {
-  lines = stock.own_wording(text)
+  lines = description(text)
   first_line = lines.first_where(line => not line.trim_chars(decoration).is_blank())
-  written = hints.removed_from(text)
+  written = legible(text)
   whole =
     (field(written, title_fields) else first_line else "Untitled report").trim_chars(decoration)
   if whole.char_count() <= max_title_chars { return whole }
@@ -92,7 +105,7 @@ pub fn title(text: Str) -> Text {
 
 // An error counts even in a heading, or in a log that's pasted under a signature.
 pub fn error_messages(text: Str) -> List<Text> {
-  written = hints.removed_from(text)
+  written = legible(text)
   errors.messages(prose(written))
 }
 

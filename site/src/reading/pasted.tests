@@ -1,4 +1,3 @@
-import unicode
 import ../rules/board { Board }
 import ../rules/card { Card, Status }
 import ../rules/version { Version }
@@ -71,11 +70,8 @@ test "a no-break space, as in a mail or a web page, is read as any other space" 
     "One\n --- \nTwo",
   )
   spaced = text.replace(" ", each("\u{a0}", "\u{202f}"))
-  (report, name, error) = all_read(spaced)
-  plain_error = error.map(message => unicode.nfkc(message))
-  expect (report, unicode.nfkc(name), plain_error) == all_read(text)
+  expect all_read(spaced) == all_read(text) and description(spaced) == description(text)
   expect split(spaced).size == split(text).size
-  expect errors.signature(error else "") == errors.signature(plain_error else "")
 }
 
 type Number = older | newer | unreadable
