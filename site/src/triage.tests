@@ -149,3 +149,17 @@ test "a card shows its reporter's error, and not the one in a form's comment" {
   add_report(tab, "<!-- Such as TypeError: x is undefined -->\nIt's stuck\nRangeError: too wide")
   expect on_card(tab, 18, ".error") == "RangeError: too wide"
 }
+
+test "another number on a version's line doesn't reopen a bug" {
+  set_time_limit(120s)
+  (line, badges) = each(
+    ("Version: 2.9.1/Chrome 120.0", fixed),
+    ("App version: 2.9.1(451) on iPhone 17.2", fixed),
+    ("Version: macOS Sonoma 14.2, Fieldnote 2.9.1", marked),
+    ("Version: older than 2.10", marked),
+  )
+  tab = open_tab("/")
+  add_report(tab, "Two copies of my notes\n{line}")
+  merge_cards(tab, 18, 4)
+  expect on_card(tab, 4, ".badge") == badges
+}
