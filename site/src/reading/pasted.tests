@@ -185,3 +185,39 @@ test "a form's hints make no difference to anything that's read from it" (form: 
 
   expect all_read(hinted) == all_read(bare)
 }
+
+// The ways to answer "Version:". `build` is what the reporter has, if the answer tells.
+table Answer  | words: Str                | build: Str  | is_clear: Bool {
+  bare        | "2.9.1"                   | "2.9.1"     | true
+  with_build  | "v2.9.1(451)"             | "2.9.1"     | true
+  beta        | "2.10 Beta 3"             | "2.10-beta" | true
+  named       | "Fieldnote for Mac 2.9.1" | "2.9.1"     | true
+  latest      | "the latest (2.9.1)"      | "2.9.1"     | true
+  joined      | "Fieldnote-2.9.1"         | "2.9.1"     | false
+  beta_first  | "Beta 2.10"               | "2.10-beta" | false
+  beta_apart  | "2.10 - public beta"      | "2.10-beta" | false
+  pre_release | "2.10 pre-release"        | ""          | false
+  series      | "2.9.x"                   | ""          | false
+  older       | "older than 2.10"         | ""          | false
+  less        | "< 2.10"                  | ""          | false
+  not_yet     | "not 2.10 yet"            | ""          | false
+  not_updated | "haven't got 2.10"        | ""          | false
+  example     | "(e.g. 2.10)"             | ""          | false
+  date        | "from 12.03.2026"         | ""          | false
+  system      | "macOS Sonoma 14.2"       | ""          | false
+}
+
+test "a version's line states the reporter's own build or nothing, whatever else is on it" {
+  answer = each(Answer.all)
+  aside = each("Chrome 120.0", "iPhone 17.2", "macOS Sonoma 14.2", "bought 12.03.2026")
+  joint = each(", ", ",", "/", " / ", "; ", " on ", " (")
+  own = Version.parse(answer.build)
+  for value in ["{answer.words}", answer.words + joint + aside, aside + joint + answer.words] {
+    stated = read_report("Version: {value}").stated
+    expect stated is none or stated == own
+    if answer.is_clear and value == answer.words { expect stated == own }
+    if answer is :bare | :with_build | :beta and value.starts_with(answer.words) {
+      expect stated == own
+    }
+  }
+}
