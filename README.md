@@ -31,6 +31,10 @@ Only a stated version reopens a bug or gets a fix refused.
   `Browser:`, `OS:` or `Device:` line.
 - If lines of equal standing disagree, the first is only a guess. 2.10 agrees with 2.10.0 but not
   with 2.10-beta, and a line with no number has no say.
+- A line that casts doubt on its own number gives only a guess. That's so if the number is a date,
+  if the line speaks of a beta and the number has no label, or if a word such as "older", "not" or
+  "macOS" leads up to it. It's also so if the number doesn't open the answer, and the line has
+  another that could be the app's.
 - Any other version that the page finds is a **guess**, and is shown as "2.10.1 (guess)". If there's
   one in a sentence and one under `Browser:`, the sentence's is the guess.
 - Where a guess would have reopened a bug, the forecast says that it stays closed until the version

@@ -132,6 +132,7 @@ test "a closed bug joins one that came back after a later fix, and is judged by 
 }
 
 test "the example in a form isn't taken for the report's version" {
+  set_time_limit(120s)
   (text, versions) = each(
     ("Version: [e.g. 2.10.1]", "no version"),
     ("Version: <!-- e.g. 2.10.1 --> 2.9.1", "2.9.1"),

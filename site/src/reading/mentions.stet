@@ -5,10 +5,17 @@ import ./errors
 
 const punctuation = ascii_set("()[]\"'`*,.;:!?")
 const digits_and_dots = ascii_set("0123456789.")
+const separators = ascii_set("(),;/")
 const early_builds: List<Text> = ["alpha", "beta", "rc", "preview", "nightly", "canary", "dev"]
 const signs_of_health: List<Text> = ["fixed", "worked", "works", "fine"]
 const cues: List<Text> = ["version", "release", "ver", "build", "app"]
 const prepositions: List<Text> = ["on", "in", "running", "using", "since"]
+
+// A number that comes after one of these may not be the version that the reporter has.
+const hedges: List<Text> = [
+  "<", "before", "below", "e.g", "earlier", "haven't", "haven’t", "not", "older", "pre", "prior",
+  "under",
+]
 
 const other_products: List<Text> = [
   "android", "browser", "chrome", "chromium", "debian", "driver", "edge", "electron", "fedora",
@@ -40,18 +47,51 @@ pub fn version_in(lines: [Str]) -> Version? {
   if found is [only] { only } else { none }
 }
 
+pub data Answer { number: Version, is_in_doubt: Bool }
+
 // Reads the value of a line such as "Version: Fieldnote 2.9 (Windows 10.0)".
-pub fn version_in_field(value: Str) -> Version? {
-  words = words_of(value)
+pub fn version_in_field(value: Str) -> Answer? {
+  words = value.split_in(separators).flat_map(part => words_of(part))
   for at in 0..words.size {
     number = number_at(words, at) else continue
 
     // Among other words, a number without a dot is likelier to be a build or a date.
     is_version = number.parts.size > 1 or (words.size == 1 and number.label.is_empty())
-    if is_version and not is_another_products(words, at) { return number }
+    if is_version and not is_another_products(words, at) {
+      return Answer { number, is_in_doubt: is_in_doubt(words, at, number) }
+    }
   }
 
   none
+}
+
+// Whether the rest of the line suggests that the number at `at` isn't the reporter's own build.
+fn is_in_doubt(words: [Text], at: Int, number: Version) -> Bool {
+  if number.parts is [1..=31, 1..=31, 2000..=2099] { return true }
+  if number.label.is_empty() and words.any(word => names_early_build(word)) { return true }
+  if at > 0 and has_rival(words, at) { return true }
+  for earlier, word in words[..at] {
+    // In "macOS Sonoma 14.2", the system's number is still to come.
+    is_unnumbered = other_products.has(word) and number_at(words, earlier + 1) is none
+    if is_unnumbered or hedges.has(word) { return true }
+  }
+
+  false
+}
+
+fn names_early_build(word: Str) -> Bool {
+  name = word.cut('-').0.trim_end_chars(digits_and_dots)
+  early_builds.has(name) or word is "pre-release" | "prerelease"
+}
+
+// Whether another word has a dotted number in it that could be the app's, as "2.9.x" has.
+fn has_rival(words: [Text], at: Int) -> Bool {
+  for other, word in words {
+    is_dotted = word.has('.') and word.bytes.any(c => c.is_digit())
+    if is_dotted and other != at and not is_another_products(words, other) { return true }
+  }
+
+  false
 }
 
 fn words_of(text: Str) -> List<Text> {

@@ -24,8 +24,8 @@ test "other numbers aren't taken for the version" {
 }
 
 test "a field may say more than the number" {
-  expect version_in_field("Fieldnote 2.9 (Windows 10.0)") == Version.parse("2.9")
-  expect version_in_field("3") == Version.parse("3")
+  expect version_in_field("Fieldnote 2.9 (Windows 10.0)")?.number == Version.parse("2.9")
+  expect version_in_field("3")?.number == Version.parse("3")
   expect version_in_field("Android 14") is none and version_in_field("the latest") is none
 }
 
@@ -34,6 +34,6 @@ test "a build's number or a date doesn't pass for a very new version" {
 }
 
 test "a beta doesn't pass for the finished release" {
-  expect version_in_field("2.10.0 Beta 3") == Version.parse("2.10.0-beta")
+  expect version_in_field("2.10.0 Beta 3")?.number == Version.parse("2.10.0-beta")
   expect version_in(["Seen in 2.10 (rc1)"]) == Version.parse("2.10-rc1")
 }

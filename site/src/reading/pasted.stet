@@ -55,22 +55,23 @@ pub fn read_report(text: Str) -> Report {
 
 // How surely a version's line is about the app. One under "Browser:" may well be the browser's.
 type Standing = of_app | plain | under_platform
-data VersionLine { standing: Standing, number: Version? }
+data VersionLine { standing: Standing, answer: mentions.Answer? }
 
 // Returns the version that the text states, or else the one to guess.
 fn stated_or_guessed(text: Str) -> (Version?, Version?) {
   lines = version_lines(text)
   for standing in [Standing.of_app, :plain] {
-    numbers = lines.filter(line => line.standing == standing).filter_map(line => line.number)
-    first = numbers.first() else continue
-    do_agree = numbers.all(other => other.is_same_build(first))
-    return if do_agree { (first, none) } else { (none, first) }
+    answers = lines.filter(line => line.standing == standing).filter_map(line => line.answer)
+    first = answers.first()?.number else continue
+    do_agree = answers.all(other => other.number.is_same_build(first))
+    is_sure = do_agree and answers.any(answer => not answer.is_in_doubt)
+    return if is_sure { (first, none) } else { (none, first) }
   }
 
   // After "Version: latest", a number in a sentence is likely to be some other release.
   has_own_line = lines.any(line => line.standing != :under_platform)
   if not has_own_line and mentions.version_in(prose(text)) is some(found) { return (none, found) }
-  (none, lines.filter_map(line => line.number).first())
+  (none, lines.filter_map(line => line.answer?.number).first())
 }
 
 fn version_lines(text: Str) -> List<VersionLine> {
@@ -87,7 +88,7 @@ fn version_lines(text: Str) -> List<VersionLine> {
       Standing.plain
     }
 
-    found.push(VersionLine { standing, number: mentions.version_in_field(value) })
+    found.push(VersionLine { standing, answer: mentions.version_in_field(value) })
   }
 
   found
