@@ -59,3 +59,8 @@ test "people who give their addresses are counted exactly, however they sign" (
 test "different names are different people, even beside an address" {
   expect people(["Ana", "Ana Ruiz", "Anna", "Bo <ana@x.org>"]).size == 4
 }
+
+test "someone who signs in Markdown isn't counted again" {
+  expect people(["ana@x.org", "[ana@x.org](mailto:ana@x.org)", "**ana@x.org**"]) == ["ana@x.org"]
+  expect people(["Ana <ana@x.org>", "Ana(ana@x.org)", "**Ana**"]) == ["Ana <ana@x.org>"]
+}
