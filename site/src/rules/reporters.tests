@@ -64,3 +64,17 @@ test "someone who signs in Markdown isn't counted again" {
   expect people(["ana@x.org", "[ana@x.org](mailto:ana@x.org)", "**ana@x.org**"]) == ["ana@x.org"]
   expect people(["Ana <ana@x.org>", "Ana(ana@x.org)", "**Ana**"]) == ["Ana <ana@x.org>"]
 }
+
+test "a signature gives the same name and address, whatever marks are around them" {
+  person = each(Person.all)
+  name = each("_", "\"_\"", "“_”", "**_**", "[_]").replace("_", person.called)
+  marks = each("<_>", "(_)", "`_`", "**_**", "(MAILTO:_)", "[_](mailto:_)", "<_<mailto:_>>")
+  address = marks.replace("_", person.address)
+  expect Reporter.parse(address) == Reporter { email: person.address }
+
+  expected = Reporter { name: person.called, email: person.address }
+  for gap in ["", " ", ",", " - "] {
+    expect Reporter.parse("{name}{gap}{address}") == expected
+    expect Reporter.parse("{address}{gap}{name}") == expected
+  }
+}
