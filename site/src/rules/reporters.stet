@@ -2,30 +2,55 @@
 import json { Json }
 import unicode
 
-const address_wrapping = ascii_set("<>()[]\"',;.")
-const name_wrapping = ascii_set("\"',- ")
+const link_prefix = "mailto:"
+const address_wrapping = ascii_set("'.")
 
 // Either field may be empty, but `parse` never leaves both so.
 pub data Reporter { name: Text = "", email: Text = "" }
 pub Reporter is Json
 
-// Reads "Ana Ruiz", "ana@example.com" or "Ana Ruiz <ana@example.com>".
+// Reads "Ana Ruiz", "ana@example.com" or "Ana Ruiz <ana@example.com>", with or without Markdown.
 pub fn Reporter.parse(signature: Str) -> Reporter? {
-  var names = List<Text>(), email = ""
-  spaced = signature.replace("<", " <")
-  for word in unicode.words(spaced) {
-    bare = word.trim_chars(address_wrapping)
-    if email.is_empty() and bare.has('@') and not bare.starts_with("@") {
-      email = bare.trim_prefix("mailto:")
-    } else {
-      names.push(word.trim_prefix("@"))
-    }
-  }
-
-  name = names.join(" ")
-  reporter = Reporter { name: name.trim_chars(name_wrapping), email }
+  email = address_in(signature) else ""
+  around = if email.is_empty() { List.filled(1, signature) } else { signature.split_text(email) }
+  name = around.map(part => name_in(part)).filter(part => not part.is_empty()).join(" ")
+  reporter = Reporter { name, email }
   if reporter.label().is_empty() { none } else { reporter }
 }
+
+fn is_mark(c: Char) -> Bool {
+  c.is_space() or c is '"' | '“' | '”' | '`' | '*' | ',' | ';' | ':'
+}
+
+fn is_opening(c: Char) -> Bool { c is '<' | '(' | '[' }
+
+fn is_closing(c: Char) -> Bool { c is '>' | ')' | ']' }
+
+fn address_in(signature: Str) -> Text? {
+  words = unicode.split_where(signature, c => is_mark(c) or is_opening(c) or is_closing(c))
+  bare = words.map(word => "{word.trim_chars(address_wrapping)}")
+  found = bare.filter(word => word.has('@') and not word.starts_with("@"))
+
+  // "Ana@Acme" is a name if there's a whole address beside it.
+  if found.first_where(word => word.cut('@').1?.has('.') == true) is some(whole) { return whole }
+  found.first()
+}
+
+// Reads the text on one side of an address, which may have that address's brackets at its ends.
+fn name_in(part: Str) -> Text {
+  unlinked = if part.lower_ascii().ends_with(link_prefix) {
+    part.first_bytes(part.size - link_prefix.size)
+  } else {
+    part
+  }
+
+  after = unicode.split_prefix_where(unlinked, c => is_gap(c) or is_closing(c) or c == '.').1
+  bare = unicode.split_suffix_where(after, c => is_gap(c) or is_opening(c)).0
+  name = bare.strip_prefix("[")?.strip_suffix("]") else bare
+  unicode.words(name).map(word => "{word.trim_prefix("@")}").join(" ")
+}
+
+fn is_gap(c: Char) -> Bool { is_mark(c) or c is '\'' | '-' }
 
 pub fn Reporter.label(self) -> Str {
   if @name.is_empty() { @email } else { @name }

@@ -78,3 +78,8 @@ test "a signature gives the same name and address, whatever marks are around the
     expect Reporter.parse("{address}{gap}{name}") == expected
   }
 }
+
+test "a name keeps its own marks" {
+  name = each("Ruiz, Ana", "Ana (Acme)", "Ana@Acme", "Ana Jr.", "builder[bot]", "Jo-Ann O'Neil")
+  expect Reporter.parse("{name} <o'neil@x.org>") == Reporter { name, email: "o'neil@x.org" }
+}
