@@ -97,3 +97,12 @@ test "reports are as alike, for the same reasons, whatever mail or form they cam
     }
   }
 }
+
+test "errors that have digits in them are neither missed nor mixed up" {
+  (first, second, alike) = each(
+    ("ERR_HTTP2_PROTOCOL_ERROR", "ERR_HTTP2_PROTOCOL_ERROR", true),
+    ("Win32Exception: denied", "S3Error: denied", false),
+    (`It says "12/03/2026 10:00"`, `It says "0x80070005 0x2"`, false),
+  )
+  expect like_the_first(["Saving dies\n{first}", "Backup halts\n{second}"]).has(1) == alike
+}
