@@ -106,3 +106,19 @@ test "errors that have digits in them are neither missed nor mixed up" {
   )
   expect like_the_first(["Saving dies\n{first}", "Backup halts\n{second}"]).has(1) == alike
 }
+
+const error_names: List<Text> = [
+  "IOError", "S3Error", "Utf8Error", "Win32Exception", "sqlite3.OperationalError", "ERR_NO_SPACE",
+  "ERR_HTTP2_PROTOCOL_ERROR", "ERR_1001", "ERR_1002",
+]
+
+test "two reports share an error just when it has the same name, whatever its particulars" {
+  (name, other_name) = (each(error_names), each(error_names))
+  for form in ["NAME", "NAME: DETAIL", "Uncaught NAME: no DETAIL", `It says "Got NAME at DETAIL"`] {
+    for (detail, other_detail) in [("0x7ffe", "0x1"), ("/a/IOError", "/b"), ("IMG_1", "IMG_2")] {
+      first = form.replace("NAME", name).replace("DETAIL", detail)
+      second = form.replace("NAME", other_name).replace("DETAIL", other_detail)
+      expect (index_of([first, second]).evidence(0, 1).error is not none) == (name == other_name)
+    }
+  }
+}
