@@ -14,7 +14,8 @@ pub fn message_in(line: Str) -> Text? {
   if straight.split('"').list() is [before, quoted, _, ..] {
     cue = before.lower_ascii()
     is_announced = quote_cues.any(word => cue.contains(word)) and quoted.trim().has(' ')
-    if is_announced or quoted.words().any(word => begins_error(word)) { return quoted }
+    is_error = is_announced or quoted.words().any(word => begins_error(word))
+    if is_error and not signature(quoted).is_empty() { return quoted }
   }
 
   words = line.words().list()
@@ -32,13 +33,15 @@ fn begins_error(word: Str) -> Bool {
 }
 
 // Paths, addresses and counts vary from one machine to the next, so they're left out. The number
-// in "status 413" is the error itself, so it stays.
+// in "status 413" is the error itself, so it stays, as does a name such as "S3Error" or "ERR_1001".
 pub fn signature(message: Str) -> Text {
-  folded = text_search.fold(message)
   var kept = List<Text>(), previous = ""
-  for word in folded.words() {
-    bare = word.trim_chars(punctuation)
-    varies = bare.bytes.any(c => c.is_digit() or c is '/' | '\\') and not number_cues.has(previous)
+  for word in message.words() {
+    folded = text_search.fold(word)
+    bare = folded.trim_chars(punctuation)
+    is_name = begins_error(word) and (bare.contains("err") or bare.ends_with("exception"))
+    is_particular = bare.bytes.any(c => (c.is_digit() and not is_name) or c is '/' | '\\')
+    varies = is_particular and not number_cues.has(previous)
     is_lead_in = kept.is_empty() and lead_ins.has(bare)
     if not (varies or is_lead_in or bare.is_empty()) { kept.push(bare) }
     previous = bare
