@@ -20,6 +20,18 @@ test "changes are undone and redone one at a time" {
   expect column(tab, "inbox") == "#18 #17 #16 #15 #14 #12"
 }
 
+test "giving a card the fix that it has doesn't offer to undo something else" {
+  tab = open_tab("/")
+  add_report(tab, "One")
+  expect tab.is_visible("Undo that")
+  in_sheet(tab, 4, () => {
+    tab.click("Change the fix")
+    tab.click("Mark as fixed")
+  })
+
+  expect tab.is_visible("#4 is in Fixed.") and not tab.is_visible("Undo that")
+}
+
 test "two tabs add to one board, and neither can undo the other's work" {
   (first, second) = (open_tab("/"), open_tab("/"))
   first.type("New reports", "One")
