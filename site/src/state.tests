@@ -138,7 +138,7 @@ fn headcount(expected: Model, id: Int) -> Text {
 
 fn expect_shown(tab: BrowserTab, session: Session) {
   expected = session.now
-  expect_same(json.decode<Board>(tab.stored(:unsent, "board") else ""), expected)
+  expect_same(saved_board(tab), expected)
   expect tab.is_disabled("Undo") == session.past.is_empty()
   expect tab.is_disabled("Redo") == session.future.is_empty()
   for stage in Stage.all {
@@ -171,5 +171,53 @@ test "what's shown and what's saved agree with a plain model all through a long 
     perform(tab, act, session.now)
     session.play(act)
     expect_shown(tab, session)
+  }
+}
+
+// A board with two cards in the inbox, and one that's fixed and has a guess merged into it.
+fn open_small_board() -> (BrowserTab, Session) {
+  tab = open_tab("/")
+  tab.store(:unsent, "board", json.encode(Board()))
+  var session = Session {}
+  for act in [
+    Act.add(:ana, :v2_8, false),
+    :add(:bo, :v2_9, true),
+    :add(:nobody, none, false),
+    :add(:nobody, none, false),
+    :close(1, :fixed, :v2_10),
+    :merge(2, 1),
+  ] {
+    perform(tab, act, session.now)
+    session.play(act)
+  }
+
+  (tab, session)
+}
+
+fn saved_board(tab: BrowserTab) -> Board {
+  json.decode<Board>(tab.stored(:unsent, "board") else "")
+}
+
+// Each kind of act that has a notice. Those that can be done twice are.
+const announced_acts: List<Act> = [
+  :add(:bo, none, false), :close(1, :fixed, :v2_11), :close(1, :fixed, :v2_11), :tell_apart(3, 4),
+  :tell_apart(4, 3), :confirm(2, :v2_9), :move(3, :fixing), :split_off(2), :merge(4, 3),
+  :separate(3), :delete(4),
+]
+
+test "a notice's Undo takes back just what the notice says" {
+  set_time_limit(300s)
+  (tab, start) = open_small_board()
+  var session = copy start
+  for act in announced_acts {
+    before = copy session.now
+    perform(tab, act, before)
+    session.play(act)
+    expect tab.is_visible("Undo that") == (session.now != before)
+    if session.now == before { continue }
+
+    tab.click("Undo that")
+    expect_same(saved_board(tab), before)
+    tab.click("Redo")
   }
 }
