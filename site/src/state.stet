@@ -12,6 +12,9 @@ const max_undo_steps = 50
 
 var history = History<Board>.new(max_steps: max_undo_steps)
 
+// False if the latest change left the board as it was, and so has no step in the history.
+var had_effect = false
+
 live saved =
   storage.slot("board", sample_board(), area: :unsent, on.outside_change: forget_history())
 
@@ -39,7 +42,8 @@ pub fn change<R: Owned, E>(make_change: pure fn(edit Board) -> R fails E) -> R f
     (was, made)
   })
 
-  if before != @board {
+  @had_effect = before != @board
+  if @had_effect {
     announce.stop()
     @history.record(before)
   }
@@ -51,7 +55,11 @@ pub fn change<R: Owned, E>(make_change: pure fn(edit Board) -> R fails E) -> R f
 pub action announce(message: Text, kind: toasts.Kind) {
   restart if running
 
-  if await toasts.show_with_button(message, "Undo that", kind: kind) { step_back() }
+  if not @had_effect {
+    toasts.show(message, kind: kind)
+  } else if await toasts.show_with_button(message, "Undo that", kind: kind) {
+    step_back()
+  }
 }
 
 fn step_back() {
