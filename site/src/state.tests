@@ -49,6 +49,17 @@ test "if the browser's storage is full, the page says so and still shows the rep
   expect column(tab, "inbox") == "#18 #17 #16 #15 #14 #12"
 }
 
+test "a tab that couldn't save doesn't erase another's reports with Undo" {
+  (first, second) = (open_tab("/"), open_tab("/"))
+  first.set_storage_full(true)
+  add_report(first, "Too large")
+  first.set_storage_full(false)
+  add_report(second, "Two")
+  first.click("Undo")
+  second.reload()
+  expect on_card(second, 18, "h3") == "Two"
+}
+
 fn paste_report(tab: BrowserTab, text: Str) {
   tab.paste("New reports", text)
   tab.click("Add 1 report")

@@ -119,6 +119,18 @@ test "saving a reporter doesn't take back the version that another tab gave mean
   expect other.texts(css("#report-18 .origin")) == ["Ana · 2.9.1"]
 }
 
+test "saving a version doesn't take back the reporter that another tab gave meanwhile" {
+  (tab, other) = (open_with_merged_guess(), open_tab("/"))
+  tab.click("Correct #18")
+  tab.type("Version", "2.9.1")
+  open_card(other, 4)
+  other.click("Correct #18")
+  other.type("Reporter", "Ana")
+  other.click("Save")
+  tab.click("Save")
+  expect other.texts(css("#report-18 .origin")) == ["Ana · 2.9.1"]
+}
+
 test "a closed bug joins one that came back after a later fix, and is judged by that fix" {
   tab = open_tab("/")
   compare(tab, 6, 3)
