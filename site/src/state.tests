@@ -232,3 +232,34 @@ test "a notice's Undo takes back just what the notice says" {
     tab.click("Redo")
   }
 }
+
+test "nothing that's done in a tab that has fallen behind erases what another tab saved" {
+  set_time_limit(300s)
+  cause = each("a failed save", "a missed event")
+  (tab, start) = open_small_board()
+  quiet_acts: List<Act> = [
+    :rename(1, "Mine"), :correct_reporter(1, :bo), :correct_version(1, :v2_9), :undo, :undo, :redo,
+  ]
+
+  if cause == "a failed save" {
+    tab.set_storage_full(true)
+    perform(tab, :rename(3, "Unsaved"), start.now)
+    tab.set_storage_full(false)
+  }
+
+  // Before each act, the other tab adds to a list that this one has no reason to touch.
+  var session = copy start, theirs = List<Int>()
+  for at, act in announced_acts + quiet_acts {
+    var newer = saved_board(tab)
+    newer.tell_apart(1, 100 + at)
+    theirs.push(100 + at)
+    tab.store(:unsent, "board", json.encode(newer), is_heard: cause != "a missed event")
+    if (act is :undo and tab.is_disabled("Undo")) or (act is :redo and tab.is_disabled("Redo")) {
+      continue
+    }
+
+    perform(tab, act, session.now)
+    session.play(act)
+    expect saved_board(tab).entries.get(1)?.unlike == theirs
+  }
+}
