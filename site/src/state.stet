@@ -62,9 +62,15 @@ pub action announce(message: Text, kind: toasts.Kind) {
   }
 }
 
+// A tab may not have heard of another's save. `set` would write over that, and `change` doesn't.
+fn restore(restored: Board) {
+  expected = copy @board
+  @saved.change(it => if it == expected { it = copy restored })
+}
+
 fn step_back() {
   var shown = copy @board
-  if @history.undo(edit shown) { @saved.set(shown) }
+  if @history.undo(edit shown) { restore(shown) }
 }
 
 pub fn undo_change() {
@@ -74,7 +80,7 @@ pub fn undo_change() {
 
 pub fn redo_change() {
   var shown = copy @board
-  if @history.redo(edit shown) { @saved.set(shown) }
+  if @history.redo(edit shown) { restore(shown) }
 }
 
 // Undoing past another tab's change would erase it.

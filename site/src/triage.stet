@@ -60,15 +60,12 @@ pub fn separate(id: Int) {
 
 pub fn rename(id: Int, title: Str) { state.change(it => it.rename(id, title.trim())) }
 
-pub fn correct(id: Int, reporter: Reporter?, seen_in: Version?) {
+// A field that's none wasn't typed in, and is left alone. A blank one says that nobody knows.
+pub fn correct(id: Int, signature: Text?, number: Text?) {
   state.change(it => {
-    it.correct_reporter(id, reporter)
-    it.state_version(id, seen_in)
+    if signature is some(typed) { it.correct_reporter(id, Reporter.parse(typed)) }
+    if number is some(typed) { it.state_version(id, Version.parse(typed)) }
   })
-}
-
-pub fn correct_reporter(id: Int, reporter: Reporter?) {
-  state.change(it => it.correct_reporter(id, reporter))
 }
 
 pub fn confirm(id: Int, guess: Version) {

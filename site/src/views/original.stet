@@ -1,7 +1,6 @@
 // One of a card's reports, as it was pasted.
 import icons { Icon }
 import ../rules/card { Card, Report }
-import ../rules/reporters { Reporter }
 import ../rules/version { Version, judge }
 import ../triage
 import ../wording
@@ -60,35 +59,37 @@ pub view Original(report: Report, bug: Card) {
 }
 
 view Correction(report: Report, on.done) {
-  var signature: Text = report.reporter?.signature() else ""
-  var number: Text = report.version()?.name() else ""
-
-  // The field starts with a guess in it, which saving mustn't confirm.
-  var was_number_typed = false
-  live is_valid = @number.is_blank() or Version.parse(@number) is not none
+  // Each is none until it's typed in, so saving confirms no guess and undoes no other tab's work.
+  var signature: Text? = none
+  var number: Text? = none
+  live is_valid = if @number is some(typed) {
+    typed.is_blank() or Version.parse(typed) is not none
+  } else {
+    true
+  }
 
   fn save() {
-    reporter = Reporter.parse(@signature)
-    if @was_number_typed {
-      triage.correct(report.id, reporter, Version.parse(@number))
-    } else {
-      triage.correct_reporter(report.id, reporter)
-    }
-
+    triage.correct(report.id, @signature, @number)
     on.done()
   }
 
   <form on.submit={if @is_valid { save() }}>
     <label>
-      "Reporter" <input autofocus placeholder="Name <address>" value={edit @signature}/>
+      "Reporter"
+      <input
+        autofocus
+        placeholder="Name <address>"
+        value={@signature else report.reporter?.signature() else ""}
+        on.input={@signature = value}
+      />
     </label>
     <label>
       "Version"
       <input
         placeholder="Unknown"
         aria-invalid={not @is_valid}
-        value={edit @number}
-        on.input={@was_number_typed = true}
+        value={@number else report.version()?.name() else ""}
+        on.input={@number = value}
       />
     </label>
     <div class="row">
