@@ -54,3 +54,17 @@ test "a thousand reports are counted and searched, though few are drawn" {
   tab.type("Search", "gadget0x")
   expect column(tab, "inbox") == "#18"
 }
+
+test "the browser asks before a reload just when something would be lost" {
+  set_time_limit(120s)
+  (is_added, is_full) = (each(true, false), each(true, false))
+  tab = open_tab("/")
+  tab.set_storage_full(is_full)
+  tab.type("New reports", "A long report")
+  if is_added { tab.click("Add 1 report") }
+  tab.reload()
+
+  was_kept = on_card(tab, 18, "h3") == "A long report"
+  expect was_kept == (is_added and not is_full)
+  expect tab.browser_messages().has("Leave site?") == not was_kept
+}
