@@ -29,8 +29,10 @@ test "a downloaded board opens in another browser" {
 }
 
 test "a file that isn't a board changes nothing" {
+  set_time_limit(120s)
+  text = each(`{"name": "x"}`, "hello", `{}`, `{"entries":[],"next_id":9223372036854775807}`)
   tab = open_tab("/")
-  tab.add_file("other.json", "application/json", each(`{"name": "x"}`, "hello").bytes)
+  tab.add_file("other.json", "application/json", text.bytes)
   tab.type(css("input[type=file]"), "other.json")
   expect tab.is_visible("other.json isn't a board that was downloaded from here.")
   expect tab.is_disabled("Undo")
