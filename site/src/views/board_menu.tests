@@ -65,3 +65,29 @@ test "a board that was saved or downloaded earlier opens with every card where i
   expect column(tab, "confirmed") == "#1" and column(tab, "verified") == "#3"
   expect tab.texts(css(".versions")) == ["2.9 – 2.10.1", "2.8"]
 }
+
+test "a file opens just if it has both of a download's parts, and then takes new reports" {
+  set_time_limit(300s)
+  tab = open_tab("/")
+  var files = 0
+  for entries in ["", `"entries":[]`] {
+    for next_id in [
+      none, some(Int.min_value()), some(0), some(1), some(1_000_000), some(Int.max_value()),
+    ] {
+      counter = if next_id is some(id) { "\"next_id\":{id}" } else { "" }
+      parts = ["{entries}", counter].filter(part => not part.is_empty())
+      files += 1
+      tab.add_file("{files}.json", "application/json", "\{{parts.join(",")}}".bytes)
+      tab.type(css("input[type=file]"), "{files}.json")
+      if parts.size == 2 and next_id is some(id) and id is 1 | 1_000_000 {
+        tab.click("Replace the board")
+        add_report(tab, "The first")
+        expect column(tab, "inbox") == "#{id}"
+      } else {
+        expect tab.is_visible("{files}.json isn't a board that was downloaded from here.")
+      }
+
+      tab.reload()
+    }
+  }
+}
