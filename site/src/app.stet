@@ -1,6 +1,8 @@
+import browser
 import widgets/dialog
 import widgets/toasts
 import widgets/tooltips
+import ./state
 import ./views/board_menu { SampleNotice }
 import ./views/carrying { Carried }
 import ./views/columns { Columns }
@@ -11,11 +13,19 @@ import ./views/intake
 import ./views/moving { FixQuestion }
 import ./views/top_bar { TopBar }
 
+// This doesn't use router.ask_before_leaving, which has dialog.confirm decline to open a board.
+fn guard_unsaved_work() {
+  window.on_beforeunload(leaving => if state.is_unsaved or intake.has_draft {
+    leaving.prevent_default()
+  })
+}
+
 view Page() {
   var query = ""
 
   <div
     class="app"
+    on.mount={guard_unsaved_work()}
     on.keydown={help.press(event)}
     on.paste={
       if not event.in_text_field {

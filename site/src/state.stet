@@ -1,5 +1,4 @@
 // The saved board, its history, and what follows from it.
-import router
 import storage
 import extra/undo { History }
 import widgets/toasts
@@ -22,14 +21,9 @@ live saved =
 pub live board = @saved.value
 pub live cards = @board.cards()
 pub live is_unreadable = @saved.is_unreadable
+pub live is_unsaved = @saved.has_failed
 pub live can_undo = @history.can_undo()
 pub live can_redo = @history.can_redo()
-
-task guard_unsaved_board {
-  run while @saved.has_failed
-
-  await router.ask_before_leaving("Your latest changes aren't saved. Leave anyway?")
-}
 
 pub fn card_with(report_id: Int) -> Card? { @board.card(try @board.card_of(report_id)) }
 

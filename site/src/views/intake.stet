@@ -1,5 +1,4 @@
 // The top of the inbox, where reports are pasted or dropped as files.
-import router
 import uploads
 import widgets/toasts
 import ../reading/pasted
@@ -10,14 +9,9 @@ const max_previews = 4
 
 var draft = ""
 var is_one_report = false
+pub live has_draft = not @draft.is_blank()
 live pieces = pasted.split(@draft)
 live texts: List<Text> = if @is_one_report and not @pieces.is_empty() { [@draft] } else { @pieces }
-
-task guard_draft {
-  run while not @draft.is_blank()
-
-  await router.ask_before_leaving("Leave without adding these reports?")
-}
 
 // Takes text that was pasted elsewhere on the page, and keeps whatever was there already.
 pub fn receive(text: Str) {
