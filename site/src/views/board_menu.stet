@@ -1,12 +1,12 @@
 // What's done to the board as a whole: downloading it, opening a file, and starting over.
 import browser
 import icons { Icon }
-import json
+import json { Json }
 import uploads
 import widgets/dialog
 import widgets/menus
 import widgets/toasts
-import ../rules/board { Board }
+import ../rules/board { Board, Entry }
 import ../sample { sample_board }
 import ../state
 
@@ -30,11 +30,21 @@ action replace_board(replacement: Board, question: Text) {
   state.change(it => it = copy replacement)
 }
 
+// A Board's fields have defaults, but a download has both. Its reports were counted up from 1, so
+// the next number is nowhere near the largest Int.
+data Outline { entries: Map<Int, Entry>, next_id: Int } where 1 <= next_id <= Int.max_value() / 2
+Outline is Json
+
+fn read_download(text: Str) -> Board? {
+  _ = try json.try_decode<Outline>(text)
+  json.decode_strict<Board>(text) catch _ { return none }
+}
+
 action open_file(file: File) {
   queue if running
 
   text = await Files.read_text(file)
-  opened = json.decode_strict<Board>(text else "") catch _ {
+  opened = read_download(text else "") else {
     toasts.show("{Files.name(file)} isn't a board that was downloaded from here.", kind: :error)
     return
   }
