@@ -17,6 +17,13 @@ pub fn Forecast.new(dropped: Card, target: Card) -> Forecast {
     if dropped.outlasts(target) { dropped.may_be_back() } else { target.may_be_back() }
   }
 
+  // Nor does it if a report that joins has no version, or has one that isn't before the fix.
+  claim if result.tone == :holds and after.status.fix is some(fix) {
+    every report in (if dropped.outlasts(target) { target } else { dropped }).reports {
+      report.version() is some(seen) and seen.is_before(fix)
+    }
+  }
+
   merged = combined(dropped, target)
   is_reversed = dropped.outlasts(target)
   survivor = if is_reversed { dropped } else { target }

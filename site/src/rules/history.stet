@@ -42,6 +42,11 @@ pub fn split_off_later(
   absorbed: Int,
   steps: [Step],
 ) -> Board? {
+  claim if before.card(dropped) is some(held) and before.card(target) is some(under) {
+    (result is not none)
+      == (dropped != target and absorbed == if held.outlasts(under) { target } else { dropped })
+  }
+
   claim if result is some(after) {
     after.has_card(absorbed) and is_intact(after, absorbed, before) and every id: Int {
       (after.card_of(id) == absorbed) == (before.card_of(id) == absorbed)
