@@ -22,6 +22,9 @@ A first visit shows a sample board, and "Start your own board" clears it.
   version, confirm a guessed version, or merge without dragging.
 - The top bar has search, undo, and a download of the board to open elsewhere. `?` lists the keys.
 
+The browser keeps about 5 MB. If a save fails, the page says so, and the board can still be
+downloaded. You're asked before you leave a board that isn't saved, or reports that aren't added.
+
 ## Stated and guessed versions
 
 Only a stated version reopens a bug or gets a fix refused.
@@ -48,7 +51,8 @@ Only a stated version reopens a bug or gets a fix refused.
 - The versions on a board that was saved or downloaded before there were guesses count as stated.
 
 The rule goes by those lines alone. So a browser's `Version:` is taken as stated if an empty line or
-another label, such as `Platform:`, is just above it. And the app's is only a guess under `OS:`.
+another label, such as `Platform:`, is just above it. And the app's is only a guess under `OS:`. The
+page doesn't know the app's name, so `Version: iPhone 17.2` states 17.2.
 
 ## Stock wording
 
@@ -83,9 +87,9 @@ version *has* a fix if its numbers are later, or if they're the same and so is i
 | A move does just what was asked | Any card can go to an open column. A fix is refused just when a version stated on the card has it, and is otherwise stored as given. An open card can't close without one. No other card changes, and a refused move changes nothing. | Reading the fix that's typed, and the reason that a refusal gives |
 | A guess isn't forgotten | A card with a fix is "May be back" just when a guess has that fix and no stated version does. That mark and "Back after" outlast a move that gives no new fix. A merge keeps a warning, unless the card gets a later fix or another build's, or joins one that's further along and shows no fix. | Telling which fields of a correction were typed in |
 | Nothing changes by the way | Only a move changes the stage and fix that a card was given, and only a correction changes a report. Renaming changes one title, "Not the same" rules out one pair, and correcting a reporter changes no version. | Leaving a ruled-out pair out of the suggestions |
-| The forecast is what happens | The card that it's worked out from has the merged card's number, title, reports, stage, fix, marks and count. It's colored as a reopening just when a closed card ends up open, and never as safe when the merge adds "May be back". | Its sentence, and which report that quotes |
+| The forecast is what happens | The card that it's worked out from has the merged card's number, title, reports, stage, fix, marks and count. It's colored as a reopening just when a closed card ends up open, and never as safe when the merge adds "May be back", or a report that isn't from before the fix. | Its sentence, and which report that quotes |
 | Versions compare by their numeric parts | The first part that differs decides, and a missing part is 0. The order never contradicts itself. | Reading "v2.10" as those numbers |
-| One reporter counts once per bug | A card's count is the number of different addresses on its reports, and of different names that never come with an address there. So writing again adds nobody, the order doesn't matter, and people with different addresses are all counted. | Reading a signature, and that two spellings are the same if only case or spacing differs |
+| One reporter counts once per bug | A card's count is the number of different addresses on its reports, and of different names that never come with an address there. So writing again with the same signature adds nobody, the order doesn't matter, and people with different addresses are all counted. | Reading a signature, and that two spellings are the same if only case or spacing differs |
 | Separating gives back each report unchanged | A report keeps the text that it's made from, and only deleting its card removes it. Every report is on just one card. A merged card that's split off has the title, stage and fix that it was given, and just the reports that it had, with their texts. That holds after any number of other steps, unless they renamed it, deleted it or took it apart. Corrections made meanwhile stay. "Separate all" gives each report its own card. | Cutting a paste at its dashes, reading a dropped file, saving, undo, and opening a download |
 
 The proofs stop at the page. That each control calls the right rule with the right card is only
@@ -111,6 +115,31 @@ the rules ask for one card's stage and the other's fix.
   kept, and every report is judged by its earlier fix, since only a stated version may reopen a bug,
   and only to Confirmed.
 
+These can also give an answer that a user wouldn't want.
+
+- **Should a label keep a report from reopening a bug?** Today neither 2.10.0+4512 nor 2.10.0-x64
+  reopens a bug fixed in 2.10.0, and 2.10 doesn't reopen one fixed in 2.10-beta. The card's face
+  shows no warning. Instead, only a report from a beta or the like could be "Can't tell".
+- **Should a merge close a card that someone is fixing?** Today it does, if the other card is closed
+  and no report states a version with its fix. The card could stay in Fixing instead.
+- **Should more lines make `Version:` a guess?** Under `Platform: macOS`, `Version: 14.2` is stated,
+  and reopens a bug. `Platform:` and `Operating system:` could count as `OS:` does, even across an
+  empty line.
+- **Is a line that casts doubt on its number a guess?** Today it is, so `Version: older than 2.10`
+  reopens nothing, but `Version: Fieldnote 2.10.1 (Qt 6.5)` needs confirming too.
+- **Should the line under a `### Version` heading be read?** Today such a form gives no version, so
+  its bug neither reopens nor says "May be back".
+- **Who sent a forwarded mail?** Today the first `From:` counts, so all that a help desk forwards
+  count as one reporter. The last could count instead.
+- **Is an error's name enough for a match?** Today the rest of its line has to match too, less its
+  numbers. So "ERR_NO_SPACE at login" misses "ERR_NO_SPACE when saving", and "HttpError: 413"
+  matches "HttpError: 500".
+- **Should a team add its own stock phrases?** Today unrelated mails that all have the subject
+  "Website contact form" can be suggested for each other.
+- **Should a saved board that can't be read be offered as a download?** Today the page says so and
+  shows the sample. The next change moves that text to the key "board.unread", which no control
+  reaches.
+
 ## Where the brief was silent
 
 - A report's version is judged when it's merged into a bug. A suggestion never merges by itself.
@@ -124,6 +153,7 @@ the rules ask for one card's stage and the other's fix.
 - Of two fixes, the later one counts, whether each card is closed, has come back or may be back. Its
   card then keeps its number and stage, even if the other is further along. But a closed card only
   gives way to one that's closed too, or that has come back and is in Confirmed.
+- Moving a closed card to an open column takes back its fix, unless it may be back.
 - Unsigned reports count as reports, but not as people.
 - The lists of filler words, error phrases and field names are English.
 
