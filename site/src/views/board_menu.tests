@@ -30,7 +30,16 @@ test "a downloaded board opens in another browser" {
 
 test "a file that isn't a board changes nothing" {
   set_time_limit(120s)
-  text = each(`{"name": "x"}`, "hello", `{}`, `{"entries":[],"next_id":9223372036854775807}`)
+  text = each(
+    `{"name": "x"}`,
+    "hello",
+    `{}`,
+    `{"entries":[],"next_id":9223372036854775807}`,
+    earlier_board.replace(
+      `[3,{"report":{"id":3`,
+      `[N,{"report":{"id":N`.replace("N", "{Int.min_value()}"),
+    ),
+  )
   tab = open_tab("/")
   tab.add_file("other.json", "application/json", text.bytes)
   tab.type(css("input[type=file]"), "other.json")
