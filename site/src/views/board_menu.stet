@@ -32,7 +32,9 @@ action replace_board(replacement: Board, question: Text) {
 
 // A Board's fields have defaults, but a download has both. Its reports were counted up from 1, so
 // the next number is nowhere near the largest Int.
-data Outline { entries: Map<Int, Entry>, next_id: Int } where 1 <= next_id <= Int.max_value() / 2
+data Outline { entries: Map<Int, Entry>, next_id: Int }
+  where 1 <= next_id <= Int.max_value() / 2 and entries.all((id, _) => id >= 1)
+
 Outline is Json
 
 fn read_download(text: Str) -> Board? {
