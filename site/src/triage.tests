@@ -1,4 +1,4 @@
-import test_tabs { BrowserTab, css, open_tab }
+import test_tabs { BrowserTab, css, open_tab, role }
 import ./helpers { add_report, column, compare, merge_cards, on_card, open_card }
 
 with test_tabs
@@ -175,4 +175,57 @@ test "another number on a version's line doesn't reopen a bug" {
   add_report(tab, "Two copies of my notes\n{line}")
   merge_cards(tab, 18, 4)
   expect on_card(tab, 4, ".badge") == badges
+}
+
+// #18 states the version, and is merged with #4.
+fn merge_version_into_4(tab: BrowserTab, seen_in: Str) {
+  add_report(tab, "Version: {seen_in}\nNotes double up")
+  merge_cards(tab, 18, 4)
+}
+
+// `button` is the one in the card's sheet that asks for a fix.
+fn type_fix(tab: BrowserTab, id: Int, button: Str, fix: Str) {
+  open_card(tab, id)
+  tab.click(role(:button, button))
+  tab.type("Fixed in", fix)
+  tab.click("Mark as fixed")
+  tab.click("Close")
+}
+
+test "a finished release reopens a bug that was fixed in it or in its beta" {
+  set_time_limit(120s)
+  (fix, seen_in) = each(("2.10.0", "2.10.0+4512"), ("2.10-beta", "2.10"))
+  tab = open_tab("/")
+  type_fix(tab, 4, "Change the fix", fix)
+  merge_version_into_4(tab, seen_in)
+  expect column(tab, "confirmed") == "#4 #6 #13 #11"
+  expect on_card(tab, 4, ".badge") == "Back after {fix} fix"
+}
+
+test "any other build of the fix's release can't tell" {
+  set_time_limit(120s)
+  (fix, seen_in) = each(
+    ("2.10.0", "2.10.0-rc1"),
+    ("2.10.0", "2.10.0-rc1+4512"),
+    ("2.10.0", "2.10.0-x64"),
+    ("2.10.0+4600", "2.10.0"),
+    ("2.10.0+4600", "2.10.0+4512"),
+  )
+  tab = open_tab("/")
+  type_fix(tab, 4, "Change the fix", fix)
+  merge_version_into_4(tab, seen_in)
+  expect column(tab, "fixed") == "#4" and on_card(tab, 4, ".badge") == "Fixed in {fix}"
+  open_card(tab, 4)
+  expect tab.texts(css("#report-18 .badge")) == ["Can't tell"]
+}
+
+test "a fix in a finished release is later than one in its beta" {
+  set_time_limit(120s)
+  (dropped, target) = each((4, 19), (19, 4))
+  tab = open_tab("/")
+  merge_version_into_4(tab, "2.10.0-beta")
+  add_report(tab, "Version: 2.9.0\nNotes double up")
+  type_fix(tab, 19, "Fixed", "2.10.0-beta")
+  merge_cards(tab, dropped, target)
+  expect column(tab, "fixed") == "#4" and on_card(tab, 4, ".badge") == fixed
 }
