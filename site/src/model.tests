@@ -2,15 +2,27 @@
 // none of the rules' functions: a merge is a link to a parent, and a version's order is a column.
 import ./rules/card { Stage }
 
-pub table Build | written: Str | rank: Int | is_beta: Bool {
-  v2_8          | "2.8"        | 1         | false
-  v2_9          | "2.9"        | 2         | false
-  v2_10_beta    | "2.10-beta"  | 3         | true
-  v2_10         | "2.10"       | 3         | false
-  v2_10_0       | "2.10.0"     | 3         | false
-  v2_11         | "2.11"       | 4         | false
-  v10           | "10.0"       | 5         | false
+type Label = bare | beta | numbered | platform
+
+pub table Build | written: Str  | rank: Int | label: Label {
+  v2_8          | "2.8"         | 1         | :bare
+  v2_9          | "2.9"         | 2         | :bare
+  v2_10_beta    | "2.10-beta"   | 3         | :beta
+  v2_10         | "2.10"        | 3         | :bare
+  v2_10_0       | "2.10.0"      | 3         | :bare
+  v2_10_4512    | "2.10.0+4512" | 3         | :numbered
+  v2_10_x64     | "2.10-x64"    | 3         | :platform
+  v2_11         | "2.11"        | 4         | :bare
+  v10           | "10.0"        | 5         | :bare
 }
+
+// These two are for builds that have the same numbers.
+table includes(seen: Label, fix: Label) -> Bool {
+  :bare or :numbered | :bare or :beta => true
+  _                  | _              => seen == fix
+}
+
+fn follows(fix: Label, other: Label) -> Bool { fix is :bare | :numbered and other == :beta }
 
 // `person` is who signed, if the signature is all there is to go by.
 pub table Signer | signature: Str    | person: Str {
@@ -59,7 +71,8 @@ fn Model.was_seen_with(self, id: Int, fix: Build?, is_guess: Bool) -> Bool {
   fixed = fix else return false
   builds = @notes_on(id).filter(note => note.is_guess == is_guess).filter_map(note => note.build)
   builds.any(
-    seen => seen.rank > fixed.rank or (seen.rank, seen.is_beta) == (fixed.rank, fixed.is_beta)
+    seen => seen.rank > fixed.rank
+      or (seen.rank == fixed.rank and includes(seen.label, fixed.label))
   )
 }
 
@@ -112,7 +125,7 @@ fn Model.wins_by_fix(self, id: Int, other: Int) -> Bool {
     if not @is_back(id) or @column(id) != :confirmed { return false }
   }
 
-  own.rank > theirs.rank
+  own.rank > theirs.rank or (own.rank == theirs.rank and follows(own.label, theirs.label))
 }
 
 fn Model.progress(self, id: Int) -> (Int, Bool, Bool) {

@@ -1,12 +1,11 @@
 // Finds the product's version in a report's sentences. Someone has to check each guess that
 // matters, so this gives up whenever there's doubt.
-import ../rules/version { Version }
+import ../rules/version { Version, early_builds }
 import ./errors
 
 const punctuation = ascii_set("()[]\"'`*,.;:!?")
 const digits_and_dots = ascii_set("0123456789.")
 const separators = ascii_set("(),;/")
-const early_builds: List<Text> = ["alpha", "beta", "rc", "preview", "nightly", "canary", "dev"]
 const signs_of_health: List<Text> = ["fixed", "worked", "works", "fine"]
 const cues: List<Text> = ["version", "release", "ver", "build", "app"]
 const prepositions: List<Text> = ["on", "in", "running", "using", "since"]

@@ -3,6 +3,9 @@ import json { Json }
 
 const digits_and_dots = ascii_set("0123456789.")
 const label_bytes = ascii_set_where(c => c is 'a'..='z' | '0'..='9' | '.' | '-' | '+')
+const letters = ascii_set_where(c => c is 'a'..='z')
+
+pub const early_builds: List<Text> = ["alpha", "beta", "rc", "preview", "nightly", "canary", "dev"]
 
 pub type Part = Int where it >= 0
 
@@ -45,6 +48,24 @@ pub fn Version.is_before(self, other: Version) -> Bool {
   false
 }
 
+// What a label says of a build. Nobody can tell whether "-x64" or "-hotfix" came before the
+// release.
+pub type Maturity = early | finished | unknown
+
+// A finished release has no label, or just a build number. Only a label's first word makes a build
+// early, since "-hotfix-beta" comes after the release.
+pub fn Version.maturity(self) -> Maturity {
+  if @label.is_empty() { return :finished }
+  if @label.strip_prefix("+") is some(number) {
+    is_number = not number.is_empty() and number.bytes.all(c => c.is_digit())
+    return if is_number { :finished } else { :unknown }
+  }
+
+  words = @label.trim_prefix("-")
+  first = words[..words.bytes.skip(0, letters)]
+  if early_builds.has(first) or first is "pre" | "prerelease" { :early } else { :unknown }
+}
+
 // 2.10 and 2.10.0 are one build, and 2.10-beta is another.
 pub fn Version.is_same_build(self, other: Version) -> Bool {
   not @is_before(other) and not other.is_before(self) and @label == other.label
@@ -65,10 +86,12 @@ proof fn ties_have_equal_parts(a: Version, b: Version, count: Size) {
 }
 
 // What the claims mean by a version that has a fix: a later one, or the fix's own build, however
-// its numbers are written.
+// its numbers are written. A finished release also has a fix with no label, and its early builds'.
 pub spec fn has_fix(seen_in: Version?, fix: Version) -> Bool {
-  seen_in is some(seen)
-    and (fix.is_before(seen) or (not seen.is_before(fix) and seen.label == fix.label))
+  seen = seen_in else return false
+  is_in_release = fix.label == "" or fix.maturity() == :early
+  is_in_build = seen.label == fix.label or (seen.maturity() == :finished and is_in_release)
+  fix.is_before(seen) or (not seen.is_before(fix) and is_in_build)
 }
 
 // What a report's version says about a fix.

@@ -34,3 +34,13 @@ test "a report is judged against the fix" {
   expect judge(v("2.10"), v("2.10-hotfix")) == :other_build
   expect judge(none, v("2.10")) == :no_version
 }
+
+test "a label says whether a build is early or finished, or else says nothing" {
+  (labels, expected) = each(
+    ("+4512 +0", Maturity.finished),
+    ("-beta -beta.2 rc1 -RC1+4512 -alpha-x64 -nightly.20270105 -pre-release", Maturity.early),
+    ("-x64 -4512 + +abc12 +4512-beta -device -hotfix -hotfix-beta", Maturity.unknown),
+  )
+  for label in labels.words() { expect v("2.10{label}").maturity() == expected }
+  expect v("2.10").maturity() == :finished
+}
