@@ -25,6 +25,18 @@ A first visit shows a sample board, and "Start your own board" clears it.
 The browser keeps about 5 MB. If a save fails, the page says so, and the board can still be
 downloaded. You're asked before you leave a board that isn't saved, or reports that aren't added.
 
+## Which versions have a fix
+
+A version *has* a fix if its numbers are later, or if they're the same and so is its label.
+
+- A **finished release** has no label, or just "+" and digits, as 2.10.0+4512 has. Where the numbers
+  are the same, it also has a fix that has no label or is an early build.
+- An **early build**'s label begins with the word alpha, beta, rc, pre, prerelease, preview, nightly,
+  canary or dev. As a fix, it's earlier than the finished release.
+- With any other two labels, the report is marked "Can't tell" and reopens nothing, and as fixes the
+  two tie. So it is with 2.10-rc1 or 2.10-x64 against a fix in 2.10, and with 2.10 or 2.10+4700
+  against one in 2.10+4600. A report with no version is "Can't tell" too.
+
 ## Stated and guessed versions
 
 Only a stated version reopens a bug or gets a fix refused.
@@ -35,9 +47,9 @@ Only a stated version reopens a bug or gets a fix refused.
 - If lines of equal standing disagree, the first is only a guess. 2.10 agrees with 2.10.0 but not
   with 2.10-beta, and a line with no number has no say.
 - A line that casts doubt on its own number gives only a guess. That's so if the number is a date,
-  if the line speaks of a beta and the number has no label, or if a word such as "older", "not" or
-  "macOS" leads up to it. It's also so if the number doesn't open the answer, and the line has
-  another that could be the app's.
+  if the line speaks of a beta and the number is a finished release's, or if a word such as "older",
+  "not" or "macOS" leads up to it. It's also so if the number doesn't open the answer, and the line
+  has another that could be the app's.
 - Any other version that the page finds is a **guess**, and is shown as "2.10.1 (guess)". If there's
   one in a sentence and one under `Browser:`, the sentence's is the guess.
 - Where a guess would have reopened a bug, the forecast says that it stays closed until the version
@@ -77,8 +89,7 @@ don't. A card that was titled by a label before this rule keeps that title until
 
 ## The rules that it keeps
 
-Most of the proofs are in site/src/rules. They cover every board, for calls that return. Below, a
-version *has* a fix if its numbers are later, or if they're the same and so is its label.
+Most of the proofs are in site/src/rules. They cover every board, for calls that return.
 
 | Rule | Proved | Only tested |
 |-|-|-|
@@ -117,9 +128,6 @@ the rules ask for one card's stage and the other's fix.
 
 These can also give an answer that a user wouldn't want.
 
-- **Should a label keep a report from reopening a bug?** Today neither 2.10.0+4512 nor 2.10.0-x64
-  reopens a bug fixed in 2.10.0, and 2.10 doesn't reopen one fixed in 2.10-beta. The card's face
-  shows no warning. Instead, only a report from a beta or the like could be "Can't tell".
 - **Should a merge close a card that someone is fixing?** Today it does, if the other card is closed
   and no report states a version with its fix. The card could stay in Fixing instead.
 - **Should more lines make `Version:` a guess?** Under `Platform: macOS`, `Version: 14.2` is stated,
@@ -143,11 +151,9 @@ These can also give an answer that a user wouldn't want.
 ## Where the brief was silent
 
 - A report's version is judged when it's merged into a bug. A suggestion never merges by itself.
-- A report with no version reopens nothing. Nor does 2.10-beta against a fix in 2.10, since the
-  numbers can't say which came first. Both are marked "Can't tell".
 - Reopening is worked out from a card's reports, so splitting off or correcting the report that
   reopened a bug closes it again, unless someone has moved the card since.
-- A fix is refused if a report on the card states that version or a later one.
+- A fix is refused if a report on the card states a version that has it.
 - In a merge, the card that's further along keeps its number and stage, whichever was dragged. In
   one column, a card that came back or may be back counts as further along.
 - Of two fixes, the later one counts, whether each card is closed, has come back or may be back. Its

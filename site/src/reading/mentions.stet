@@ -67,7 +67,7 @@ pub fn version_in_field(value: Str) -> Answer? {
 // Whether the rest of the line suggests that the number at `at` isn't the reporter's own build.
 fn is_in_doubt(words: [Text], at: Int, number: Version) -> Bool {
   if number.parts is [1..=31, 1..=31, 2000..=2099] { return true }
-  if number.label.is_empty() and words.any(word => names_early_build(word)) { return true }
+  if number.maturity() == :finished and words.any(word => names_early_build(word)) { return true }
   if at > 0 and has_rival(words, at) { return true }
   for earlier, word in words[..at] {
     // In "macOS Sonoma 14.2", the system's number is still to come.

@@ -196,6 +196,8 @@ table Answer  | words: Str                | build: Str  | is_clear: Bool {
   joined      | "Fieldnote-2.9.1"         | "2.9.1"     | false
   beta_first  | "Beta 2.10"               | "2.10-beta" | false
   beta_apart  | "2.10 - public beta"      | "2.10-beta" | false
+  numbered    | "2.10+4512"               | "2.10+4512" | true
+  beta_number | "Beta 2.10+4512"          | ""          | false
   pre_release | "2.10 pre-release"        | ""          | false
   series      | "2.9.x"                   | ""          | false
   older       | "older than 2.10"         | ""          | false

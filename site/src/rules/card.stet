@@ -113,8 +113,8 @@ pub fn Card.reporters(self) -> List<Reporter> {
 // fixes, the later one is the one that has to hold.
 pub fn Card.outlasts(self, target: Card) -> Bool {
   if @shown_fix() is some(own) and target.shown_fix() is some(other) {
-    if other.is_before(own) and @can_take_over(target) { return true }
-    if own.is_before(other) and target.can_take_over(self) { return false }
+    if other.is_earlier_fix(own) and @can_take_over(target) { return true }
+    if own.is_earlier_fix(other) and target.can_take_over(self) { return false }
   }
 
   if @stage() != target.stage() { return Int(@stage()) > Int(target.stage()) }

@@ -66,6 +66,13 @@ pub fn Version.maturity(self) -> Maturity {
   if early_builds.has(first) or first is "pre" | "prerelease" { :early } else { :unknown }
 }
 
+// The order of fixes. It's that of the numbers, and then a finished release follows its early
+// builds.
+pub fn Version.is_earlier_fix(self, other: Version) -> Bool {
+  @is_before(other)
+    or (not other.is_before(self) and @maturity() == :early and other.maturity() == :finished)
+}
+
 // 2.10 and 2.10.0 are one build, and 2.10-beta is another.
 pub fn Version.is_same_build(self, other: Version) -> Bool {
   not @is_before(other) and not other.is_before(self) and @label == other.label
@@ -98,7 +105,7 @@ pub spec fn has_fix(seen_in: Version?, fix: Version) -> Bool {
 pub type Verdict =
   | old_release
   | came_back
-  // The numbers are the same and the labels aren't, so either build may be the earlier one.
+  // The numbers are the same, and the labels don't show that this build has the fix.
   | other_build
   | no_version
 
@@ -110,5 +117,7 @@ pub fn judge(seen_in: Version?, fix: Version) -> Verdict {
 
   seen = seen_in else return :no_version
   if seen.is_before(fix) { return :old_release }
-  if fix.is_before(seen) or seen.label == fix.label { :came_back } else { :other_build }
+  if fix.is_before(seen) or seen.label == fix.label { return :came_back }
+  is_released = fix.label.is_empty() or fix.maturity() == :early
+  if is_released and seen.maturity() == :finished { :came_back } else { :other_build }
 }

@@ -32,6 +32,10 @@ test "a report is judged against the fix" {
   expect judge(v("2.11-beta"), v("2.10")) == :came_back
   expect judge(v("2.10-beta"), v("2.10")) == :other_build
   expect judge(v("2.10"), v("2.10-hotfix")) == :other_build
+  expect judge(v("2.10+4512"), v("2.10.0")) == :came_back
+  expect judge(v("2.10+4512"), v("2.10-rc1+4400")) == :came_back
+  expect judge(v("2.10+4700"), v("2.10+4600")) == :other_build
+  expect judge(v("2.10-rc1"), v("2.10-beta")) == :other_build
   expect judge(none, v("2.10")) == :no_version
 }
 
