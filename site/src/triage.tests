@@ -229,3 +229,74 @@ test "a fix in a finished release is later than one in its beta" {
   merge_cards(tab, dropped, target)
   expect column(tab, "fixed") == "#4" and on_card(tab, 4, ".badge") == fixed
 }
+
+const back_after_6 = "Back after 2.9.1 fix"
+
+fn merge_either_way(tab: BrowserTab, id: Int, other_id: Int, is_reversed: Bool) {
+  if is_reversed { merge_cards(tab, other_id, id) } else { merge_cards(tab, id, other_id) }
+}
+
+fn click_in_sheet(tab: BrowserTab, id: Int, button: Str) {
+  open_card(tab, id)
+  tab.click(role(:button, button))
+  tab.click("Close")
+}
+
+test "a card in Fixing takes on a warning, until the card that brought it is split off" {
+  set_time_limit(120s)
+  tab = open_tab("/")
+  merge_either_way(tab, 6, 8, each(false, true))
+  expect column(tab, "fixing") == "#8" and on_card(tab, 8, ".badge") == back_after_6
+  tab.reload()
+  expect column(tab, "fixing") == "#8" and on_card(tab, 8, ".badge") == back_after_6
+  click_in_sheet(tab, 8, "Confirmed")
+  expect on_card(tab, 8, ".badge") == back_after_6
+
+  click_in_sheet(tab, 8, "Split off #6")
+  expect column(tab, "confirmed") == "#8 #6 #13 #11" and on_card(tab, 8, ".badge") == ""
+  expect on_card(tab, 6, ".badge") == back_after_6
+  expect on_card(tab, 6, ".headcount") == "2 reporters in 2 reports"
+}
+
+test "a card stays in Fixing when it reopens a closed one, and a typed fix replaces that one's" {
+  set_time_limit(120s)
+  is_reversed = each(false, true)
+  tab = open_tab("/")
+  click_in_sheet(tab, 6, "Fixing")
+  merge_either_way(tab, 6, 3, is_reversed)
+  expect column(tab, "fixing") == "#6 #8"
+  expect on_card(tab, 6, ".badge") == back_after_6
+  click_in_sheet(tab, 6, "Split off #3")
+  expect column(tab, "verified") == "#1 #3" and on_card(tab, 3, ".badge") == "Fixed in 2.8.0"
+
+  if is_reversed { compare(tab, 8, 4) } else { compare(tab, 4, 8) }
+  expect tab.texts(css(".comparison .tone-reopens"))
+    == ["#4 reopens and joins #8 in Fixing: 2.10.0 already has the 2.10.0 fix."]
+  tab.click("Yes, merge them")
+  tab.click("Close")
+  expect column(tab, "fixing") == "#8 #6" and on_card(tab, 8, ".badge") == back
+
+  type_fix(tab, 8, "Fixed", "2.11")
+  click_in_sheet(tab, 8, "Split off #4")
+  expect column(tab, "fixed") == "#8 #4"
+  expect on_card(tab, 8, ".badge") == "Fixed in 2.11" and on_card(tab, 4, ".badge") == fixed
+}
+
+test "a card in Fixing takes on a doubt, unless the fix holds and closes it" {
+  set_time_limit(180s)
+  (is_moved, is_reversed) = (each(true, false), each(false, true))
+  tab = open_with_merged_guess()
+  if is_moved { tab.click(role(:button, "Confirmed")) }
+  tab.click("Close")
+  add_report(tab, "Version: 2.9.0\nNotes double up")
+  click_in_sheet(tab, 19, "Fixing")
+  merge_either_way(tab, 19, 4, is_reversed)
+  if is_moved {
+    expect column(tab, "fixing") == "#19 #8" and on_card(tab, 19, ".badge") == "May be back"
+    click_in_sheet(tab, 19, "Confirm 2.10.1 for #18")
+    expect column(tab, "fixing") == "#19 #8" and on_card(tab, 19, ".badge") == back
+  } else {
+    expect column(tab, "fixing") == "#8" and column(tab, "fixed") == "#4"
+    expect on_card(tab, 4, ".badge") == marked
+  }
+}
