@@ -43,6 +43,8 @@ pub data Note {
   is_guess: Bool,
   stage: Stage = :inbox,
   fix: Build? = none,
+  // The reports whose fixes it has taken on. The last one's is the one that it's judged by.
+  lenders: List<Int> = [],
   parent: Int? = none,
   unlike: List<Int> = [],
 }
@@ -76,12 +78,16 @@ fn Model.was_seen_with(self, id: Int, fix: Build?, is_guess: Bool) -> Bool {
   )
 }
 
+fn Model.fix_owner(self, id: Int) -> Int { @note(id).lenders.last() else id }
+
+fn Model.fix(self, id: Int) -> Build? { @note(@fix_owner(id)).fix }
+
 pub fn Model.refuses(self, id: Int, fix: Build?) -> Bool { @was_seen_with(id, fix, false) }
 
-pub fn Model.is_back(self, id: Int) -> Bool { @refuses(id, @note(id).fix) }
+pub fn Model.is_back(self, id: Int) -> Bool { @refuses(id, @fix(id)) }
 
 pub fn Model.may_be_back(self, id: Int) -> Bool {
-  not @is_back(id) and @was_seen_with(id, @note(id).fix, true)
+  not @is_back(id) and @was_seen_with(id, @fix(id), true)
 }
 
 pub fn Model.column(self, id: Int) -> Stage {
@@ -91,7 +97,7 @@ pub fn Model.column(self, id: Int) -> Stage {
 pub fn Model.is_closed(self, id: Int) -> Bool { @column(id) is :fixed | :verified }
 
 pub fn Model.shown_fix(self, id: Int) -> Build? {
-  if @is_closed(id) or @is_back(id) or @may_be_back(id) { @note(id).fix } else { none }
+  if @is_closed(id) or @is_back(id) or @may_be_back(id) { @fix(id) } else { none }
 }
 
 pub fn text_of(id: Int, signer: Signer, build: Build?, is_guess: Bool) -> Text {
@@ -119,13 +125,17 @@ pub fn Model.add(edit self, signer: Signer, build: Build?, is_guess: Bool) {
   @next_id += 1
 }
 
+fn is_later(fix: Build?, other_fix: Build?) -> Bool {
+  (some(own), some(theirs)) = (fix, other_fix) else return false
+  own.rank > theirs.rank or (own.rank == theirs.rank and follows(own.label, theirs.label))
+}
+
 fn Model.wins_by_fix(self, id: Int, other: Int) -> Bool {
-  (some(own), some(theirs)) = (@shown_fix(id), @shown_fix(other)) else return false
   if @is_closed(other) and not @is_closed(id) {
     if not @is_back(id) or @column(id) != :confirmed { return false }
   }
 
-  own.rank > theirs.rank or (own.rank == theirs.rank and follows(own.label, theirs.label))
+  is_later(@shown_fix(id), @shown_fix(other))
 }
 
 fn Model.progress(self, id: Int) -> (Int, Bool, Bool) {
@@ -133,17 +143,38 @@ fn Model.progress(self, id: Int) -> (Int, Bool, Bool) {
 }
 
 pub fn Model.merge(edit self, dropped: Int, target: Int) {
-  if (@wins_by_fix(dropped, target), @progress(dropped))
-      > (@wins_by_fix(target, dropped), @progress(target)) {
-    @note(target).parent = dropped
-  } else {
-    @note(dropped).parent = target
+  // A trial merge tells whether the bug stays closed, and settles ties.
+  is_reversed = (@wins_by_fix(dropped, target), @progress(dropped))
+    > (@wins_by_fix(target, dropped), @progress(target))
+  (first, second) = if is_reversed { (dropped, target) } else { (target, dropped) }
+  var trial = copy self
+  trial.note(second).parent = first
+  if trial.is_closed(first) {
+    @note(second).parent = first
+    return
   }
+
+  (ahead, behind) = (@shown_fix(first), @shown_fix(second))
+  judge = if is_later(behind, ahead) or (ahead is none and behind is not none) { second } else { first }
+  kept = if [first, second].filter(id => @column(id) == :fixing) is [only] { only } else { judge }
+  joining = if kept == first { second } else { first }
+  if @shown_fix(joining) is some(fix) {
+    lender = @fix_owner(joining)
+    if judge == joining {
+      @note(kept).lenders.push(lender)
+    } else if @note(kept).fix is none or is_later(fix, @note(kept).fix) {
+      next = @note(kept).lenders.find_where(id => not is_later(fix, @note(id).fix))
+      if next is some(at) { @note(kept).lenders.insert(at, lender) }
+    }
+  }
+
+  @note(joining).parent = kept
 }
 
 pub fn Model.move(edit self, id: Int, stage: Stage) {
   if stage is not (:fixed | :verified) and not @is_back(id) and not @may_be_back(id) {
     @note(id).fix = none
+    @note(id).lenders = []
   }
 
   @note(id).stage = stage
@@ -153,10 +184,18 @@ pub fn Model.close(edit self, id: Int, stage: Stage, fix: Build) {
   if @refuses(id, fix) { return }
   @note(id).stage = stage
   @note(id).fix = fix
+  @note(id).lenders = []
+}
+
+pub fn Model.split_off(edit self, id: Int) {
+  @note(id).parent = none
+  for note in @notes.values() {
+    @note(note.id).lenders = note.lenders.filter(lender => @card_of(lender) == @card_of(note.id))
+  }
 }
 
 pub fn Model.separate(edit self, id: Int) {
-  for note in @notes_on(id) { @note(note.id).parent = none }
+  for note in @notes_on(id) { @split_off(note.id) }
 }
 
 pub fn Model.delete(edit self, id: Int) {

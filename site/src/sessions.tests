@@ -98,7 +98,7 @@ pub fn Session.play(edit self, act: Act) {
     :merge(dropped, target) => @now.merge(dropped, target)
     :move(id, stage) => @now.move(id, stage)
     :close(id, stage, fix) => @now.close(id, stage, fix)
-    :split_off(id) => @now.note(id).parent = none
+    :split_off(id) => @now.split_off(id)
     :separate(id) => @now.separate(id)
     :delete(id) => @now.delete(id)
     :rename(id, title) => @now.note(id).title = title

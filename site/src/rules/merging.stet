@@ -12,9 +12,12 @@ spec fn keeps_place_of(merged: Card, bug: Card) -> Bool {
   merged.id == bug.id and merged.title == bug.title and merged.status == bug.status
 }
 
-// Whether the card has a fix that's later than this one, or is another build of the same release.
+// Whether the card shows a fix that's no earlier than this one, and isn't the same build.
 spec fn has_another_fix(merged: Card, fix: Version) -> Bool {
-  merged.status.fix is some(kept) and not kept.is_before(fix) and not kept.is_same_build(fix)
+  shows_a_fix(merged)
+    and merged.status.fix is some(kept)
+    and not kept.is_earlier_fix(fix)
+    and not kept.is_same_build(fix)
 }
 
 pub proof fn the_later_fix_counts(
@@ -78,11 +81,19 @@ pub proof fn two_open_cards_stay_open(a: Card, b: Card, merged: Card) {
   claim not merged.stage().is_closed
 }
 
-// A warning goes only for another fix, or on an open card that's further along and shows no fix.
+// Only a fix that holds takes a card away from whoever is fixing it.
+pub proof fn work_stays_in_fixing(worked_on: Card, other: Card, merged: Card) {
+  require combined(worked_on, other) == merged or combined(other, worked_on) == merged
+  require worked_on.stage() == :fixing
+  claim merged.stage() == :fixing or merged.stage().is_closed
+  claim if merged.stage() == :fixing and other.stage() != :fixing {
+    merged.id == worked_on.id and merged.title == worked_on.title
+  }
+}
+
 pub proof fn a_warning_is_kept(marked: Card, fix: Version, other: Card, merged: Card) {
   require combined(marked, other) == merged or combined(other, marked) == merged
   require marked.status.fix == fix
-  require shows_a_fix(other) or Int(other.stage()) <= Int(marked.stage())
   require not has_another_fix(merged, fix)
   claim if marked.has_come_back() { merged.has_come_back() }
   claim if marked.may_be_back() { merged.may_be_back() or merged.has_come_back() }
