@@ -37,6 +37,23 @@ A version *has* a fix if its numbers are later, or if they're the same and so is
   two tie. So it is with 2.10-rc1 or 2.10-x64 against a fix in 2.10, and with 2.10 or 2.10+4700
   against one in 2.10+4600. A report with no version is "Can't tell" too.
 
+## What a merge does
+
+It makes no difference which card is dragged, except that the one underneath wins a full tie.
+
+- **A fix that holds keeps the bug closed,** and closes even a card in Fixing. That's the closed
+  card's fix, or the later one if both are closed, and it holds unless a report states a version
+  that has it. That card keeps its number, title and column.
+- **Otherwise the merged card is open,** and is judged by the later of the fixes that the two cards
+  showed, or by the only one. "Fixed in", "Back after" and "May be back" each show a fix.
+- If just one of the two was in Fixing, that one keeps its number, title and column. Otherwise the
+  card with that fix does, and goes to Confirmed if it was closed.
+- Where two fixes tie, or there are none, the card that's further along counts. In one column, a
+  card that came back is further along.
+- A fix that a card took on leaves when the card that brought it is split off, even after a move.
+  The card then has its own again, or the latest that another of its merges brought. A fix that's
+  typed replaces them all.
+
 ## Stated and guessed versions
 
 Only a stated version reopens a bug or gets a fix refused.
@@ -55,9 +72,8 @@ Only a stated version reopens a bug or gets a fix refused.
 - Where a guess would have reopened a bug, the forecast says that it stays closed until the version
   is confirmed, and the card says **May be back**. Like reopening, that's worked out from the card's
   reports. So it also shows where a fix is entered despite a guess, and stays when the card is
-  moved. It goes when the report is confirmed, corrected or split off, when the card gets a later
-  fix, or when a stated version shows that the bug is back. "Open questions" has a merge that
-  hides it.
+  moved. It goes when the report is confirmed, corrected or split off, when the card gets
+  another fix, or when a stated version shows that the bug is back.
 - A report's **Confirm** button makes its guess stated, and can be undone. So does typing in the
   Version field of a correction. Correcting only the reporter confirms nothing.
 - The versions on a board that was saved or downloaded before there were guesses count as stated.
@@ -115,21 +131,8 @@ what's shown and what's saved.
 
 ## Open questions
 
-A merged card has one card's stage and fix, so that a split can give both cards back. In two cases,
-the rules ask for one card's stage and the other's fix.
+These can give an answer that a user wouldn't want.
 
-- **Should a card in Fixing take on the fix of a card that came back?** Today an open card that's
-  further along and shows no fix is kept as it is. So the other's "Back after" or "May be back" is
-  out of sight until it's split off. Its reports are still judged against the next fix.
-- **Should a later fix count if its card was moved to an open column, and the other is closed?**
-  Today it does only if that card has come back and is in Confirmed. Otherwise the closed card is
-  kept, and every report is judged by its earlier fix, since only a stated version may reopen a bug,
-  and only to Confirmed.
-
-These can also give an answer that a user wouldn't want.
-
-- **Should a merge close a card that someone is fixing?** Today it does, if the other card is closed
-  and no report states a version with its fix. The card could stay in Fixing instead.
 - **Should more lines make `Version:` a guess?** Under `Platform: macOS`, `Version: 14.2` is stated,
   and reopens a bug. `Platform:` and `Operating system:` could count as `OS:` does, even across an
   empty line.
@@ -154,11 +157,6 @@ These can also give an answer that a user wouldn't want.
 - Reopening is worked out from a card's reports, so splitting off or correcting the report that
   reopened a bug closes it again, unless someone has moved the card since.
 - A fix is refused if a report on the card states a version that has it.
-- In a merge, the card that's further along keeps its number and stage, whichever was dragged. In
-  one column, a card that came back or may be back counts as further along.
-- Of two fixes, the later one counts, whether each card is closed, has come back or may be back. Its
-  card then keeps its number and stage, even if the other is further along. But a closed card only
-  gives way to one that's closed too, or that has come back and is in Confirmed.
 - Moving a closed card to an open column takes back its fix, unless it may be back.
 - Unsigned reports count as reports, but not as people.
 - The lists of filler words, error phrases and field names are English.

@@ -1,5 +1,5 @@
 // Says what merging two cards would do, and why.
-import ./rules/card { Card, combined }
+import ./rules/card { Card, Report, combined }
 import ./rules/version { Verdict, Version, judge }
 import ./wording
 
@@ -29,11 +29,8 @@ pub fn Forecast.new(dropped: Card, target: Card) -> Forecast {
   survivor = if is_reversed { dropped } else { target }
   joining = if is_reversed { target } else { dropped }
   if survivor.standing_fix() is some(fix) { return against_fix(survivor, fix, joining) }
-  if joining.stage().is_closed and survivor.status.fix is some(fix) {
-    return Forecast {
-      tone: :reopens,
-      sentence: "#{joining.id} reopens and joins #{merged.id}, which is back after the later {fix.name()} fix.",
-    }
+  if joining.standing_fix() is some(fix) {
+    return Forecast { tone: :reopens, sentence: reopens_and_joins(joining, fix, survivor, merged) }
   }
 
   has_overlap = merged.reporters().size < dropped.reporters().size + target.reporters().size
@@ -42,6 +39,17 @@ pub fn Forecast.new(dropped: Card, target: Card) -> Forecast {
     tone: :plain,
     sentence: "#{joining.id} joins #{merged.id} in {merged.stage().label}.{note}",
   }
+}
+
+fn reopens_and_joins(closed: Card, fix: Version, open: Card, merged: Card) -> Text {
+  joins = "#{closed.id} reopens and joins #{open.id}"
+  if merged.status.fix is some(later) and later != fix {
+    is_or_may_be = if merged.has_come_back() { "is" } else { "may be" }
+    return "{joins}, which {is_or_may_be} back after the later {later.name()} fix."
+  }
+
+  seen = wording.seen_in(most_telling(open, fix))
+  "{joins} in {open.stage().label}: {seen} already has the {fix.name()} fix."
 }
 
 // Of several reports, the one that says most about the fix is quoted.
@@ -54,9 +62,13 @@ table weight(verdict: Verdict, is_guess: Bool) -> Int {
   :old_release | false => 0
 }
 
-fn against_fix(closed: Card, fix: Version, joining: Card) -> Forecast {
-  telling = joining.reports.max_by(it => weight(judge(it.version(), fix), it.guessed is not none))
+fn most_telling(bug: Card, fix: Version) -> Report {
+  bug.reports.max_by(it => weight(judge(it.version(), fix), it.guessed is not none))
     else panic("a card has a report")
+}
+
+fn against_fix(closed: Card, fix: Version, joining: Card) -> Forecast {
+  telling = most_telling(joining, fix)
   seen = wording.seen_in(telling)
   the_fix = "the {fix.name()} fix"
   stays = "#{closed.id} stays {closed.stage().name}"

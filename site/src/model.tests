@@ -155,7 +155,12 @@ pub fn Model.merge(edit self, dropped: Int, target: Int) {
   }
 
   (ahead, behind) = (@shown_fix(first), @shown_fix(second))
-  judge = if is_later(behind, ahead) or (ahead is none and behind is not none) { second } else { first }
+  judge = if is_later(behind, ahead) or (ahead is none and behind is not none) {
+    second
+  } else {
+    first
+  }
+
   kept = if [first, second].filter(id => @column(id) == :fixing) is [only] { only } else { judge }
   joining = if kept == first { second } else { first }
   if @shown_fix(joining) is some(fix) {

@@ -1,9 +1,12 @@
-// The board keeps every report by itself. A merge only notes which card a report has joined, so
-// there's nothing to rebuild when the cards are separated.
+// The board keeps every report by itself. A merge only notes which card a report has joined, and
+// which fix came with it, so there's nothing to rebuild when the cards are separated.
 import json { Json }
-import ./card { Card, Report, Stage, Status, is_new, is_old }
+import ./card { Card, Report, Stage, Status, combined, is_new, is_old }
 import ./reporters { Reporter }
 import ./version { Version }
+
+// A fix that came to a card in a merge. It was first given to the card of the report `from`.
+pub data TakenFix { fix: Version, from: Int }
 
 // A report, with the title and status of its own card. Those lie unused while it's merged.
 pub data Entry {
@@ -14,14 +17,28 @@ pub data Entry {
   joined: List<Int> = [],
   // The reports that someone has said are of a different bug.
   unlike: List<Int> = [],
+  // The last of these stands in for the card's own fix, and the others wait for it to be split off.
+  taken: List<TakenFix> = [],
+}
+
+pub fn Entry.shown_status(self) -> Status {
+  if @taken.last() is some(last) { Status { ..@status, fix: last.fix } } else { @status }
+}
+
+// What a card has taken on once another has brought it a fix, which may be the one that `counts`.
+fn Entry.taken_with(self, brought: TakenFix, counts: Bool) -> List<TakenFix> {
+  if counts { return @taken + [brought] }
+
+  // A card's own fix is never split off, so one that's no later has nothing to wait for.
+  if @status.fix is some(own) and not own.is_earlier_fix(brought.fix) { return @taken }
+  at = @taken.find_where(other => not other.fix.is_earlier_fix(brought.fix)) else return @taken
+  @taken[..at] + [brought] + @taken[at..]
 }
 
 pub fn Entry.card_id(self) -> Int { @joined.last() else @report.id }
 
 // Whether a report goes along when the card `id` is split off.
-pub spec fn goes_with(entry: Entry, id: Int) -> Bool {
-  entry.report.id == id or entry.joined.has(id)
-}
+pub fn goes_with(entry: Entry, id: Int) -> Bool { entry.report.id == id or entry.joined.has(id) }
 
 // How many of its merges a report keeps when the card `id` is split off.
 pub fn Entry.merges_below(self, id: Int) -> Int {
@@ -43,6 +60,12 @@ pub type Board { pub readonly entries: Map<Int, Entry> = Map(), next_id: Int = 1
       @entries.get(entry.joined[at]) is some(host) and host.joined == entry.joined[at + 1..]
     }
   }
+  // A card only has a fix that it took on while the card that brought it is still merged with it.
+  claim every id, entry in @entries {
+    every taken in entry.taken {
+      @entries.get(taken.from) is some(lender) and lender.joined.has(id)
+    }
+  }
   // Nothing changes a report's text, and only deleting a card takes a report away.
   claim every method except [delete] { keeps_texts(old @entries, @entries) }
   // No report appears by itself, and a deleted one's number isn't given out again.
@@ -50,9 +73,13 @@ pub type Board { pub readonly entries: Map<Int, Entry> = Map(), next_id: Int = 1
     every id, _ in @entries { (old @entries).has(id) }
   }
   claim every method { @next_id >= old @next_id }
-  // Whatever methods are added, only a person's move or correction decides where a bug stands.
+  // Whatever methods are added, only a person's move, merge, split or correction decides where a
+  // bug stands.
   claim every method except [delete, move] {
     every id, was in old @entries { @entries.get(id)?.status == was.status }
+  }
+  claim every method except [delete, move, merge, split_off, separate] {
+    every id, was in old @entries { @entries.get(id)?.taken == was.taken }
   }
   claim every method except [delete, correct_reporter, state_version] {
     every id, was in old @entries { @entries.get(id)?.report == was.report }
@@ -84,7 +111,7 @@ pub fn Board.card(self, id: Int) -> Card? {
   claim if result is some(found) {
     found.id == id
       and found.title == @entries.get(id)?.title
-      and found.status == @entries.get(id)?.status
+      and found.status == @entries.get(id)?.shown_status()
       and every report in found.reports { @entries.get(report.id)?.report == report }
   }
 
@@ -97,7 +124,7 @@ pub fn Board.card(self, id: Int) -> Card? {
     if entry.card_id() == id { reports.push(entry.report) }
   }
 
-  Card { id, title: lead.title, status: lead.status, reports }
+  Card { id, title: lead.title, status: lead.shown_status(), reports }
 }
 
 pub fn Board.cards(self) -> List<Card> {
@@ -140,7 +167,8 @@ pub fn Board.merge(edit self, dropped: Int, target: Int) -> ignorable Int? {
     absorbed = if kept == target { dropped } else { target }
     every id, was in old @entries {
       @entries.get(id) is some(now)
-        and now == Entry { ..was, joined: now.joined }
+        and now == Entry { ..was, joined: now.joined, taken: now.taken }
+        and (id == kept or now.taken == was.taken)
         and if was.card_id() == absorbed {
           now.joined == was.joined + [kept]
         } else {
@@ -150,10 +178,18 @@ pub fn Board.merge(edit self, dropped: Int, target: Int) -> ignorable Int? {
   }
 
   if dropped == target { return none }
-  is_reversed = (try @card(dropped)).outlasts(try @card(target))
+  (held, under) = (try @card(dropped), try @card(target))
+  is_reversed = held.outlasts(under)
   (joining, survivor) = if is_reversed { (target, dropped) } else { (dropped, target) }
+  shown = if is_reversed { under.shown_fix() } else { held.shown_fix() }
+  from = @entries.get(joining)?.taken.last()?.from else joining
   for _, edit entry in @entries {
     if entry.card_id() == joining { entry.joined.push(survivor) }
+  }
+
+  if shown is some(fix) and edit @entries.get(survivor) is some(lead) {
+    counts = lead.shown_status() != combined(held, under).status
+    lead.taken = lead.taken_with(TakenFix { fix, from }, counts)
   }
 
   survivor
@@ -164,7 +200,7 @@ pub fn Board.split_off(edit self, id: Int) {
   claim @has_card(id) == (old @entries).has(id)
   claim every other, was in old @entries {
     @entries.get(other) is some(now)
-      and now == Entry { ..was, joined: now.joined }
+      and now == Entry { ..was, joined: now.joined, taken: now.taken }
       and now.joined == was.joined[..was.merges_below(id)]
   }
 
@@ -179,7 +215,14 @@ pub fn Board.split_off(edit self, id: Int) {
     }
   }
 
-  for _, edit entry in @entries { entry.joined.truncate(entry.merges_below(id)) }
+  leaving = Set.of(
+    @entries.keys().filter(other => @entries.get(other) is some(entry) and goes_with(entry, id))
+  )
+  for other, edit entry in @entries {
+    if not leaving.has(other) { entry.taken.retain(taken => not leaving.has(taken.from)) }
+    entry.joined.truncate(entry.merges_below(id))
+  }
+
   prove every other, was in old @entries {
     @entries.get(other) is some(now) and now.joined == was.joined[..was.merges_below(id)]
   }
@@ -192,11 +235,15 @@ pub fn Board.split_off(edit self, id: Int) {
 // Gives each of a card's reports its own card again.
 pub fn Board.separate(edit self, card_id: Int) {
   claim every id, was in old @entries {
-    @entries.get(id) == if was.card_id() == card_id { Entry { ..was, joined: [] } } else { was }
+    @entries.get(id)
+      == if was.card_id() == card_id { Entry { ..was, joined: [], taken: [] } } else { was }
   }
 
   for _, edit entry in @entries {
-    if entry.card_id() == card_id { entry.joined.clear() }
+    if entry.card_id() == card_id {
+      entry.joined.clear()
+      entry.taken.clear()
+    }
   }
 }
 
@@ -231,7 +278,8 @@ pub fn Board.move(edit self, id: Int, stage: Stage, fix: Version? = none) {
   // Nothing changes but this card's status.
   claim every other, was in old @entries {
     @entries.get(other) is some(now)
-      and now == if other == id { Entry { ..was, status: now.status } } else { was }
+      and now
+        == if other == id { Entry { ..was, status: now.status, taken: now.taken } } else { was }
   }
 
   claim if succeeds and old @card(id) is some(bug) and @card(id) is some(moved) {
@@ -251,7 +299,14 @@ pub fn Board.move(edit self, id: Int, stage: Stage, fix: Version? = none) {
 
   found = @card(id) else fail Refusal.no_such_card
   status = status_after_move(found, stage, fix)
-  if edit @entries.get(id) is some(entry) { entry.status = status }
+  edit entry = @entries.get(id) else panic("a card has an entry")
+  if status.fix is not none and not stage.is_closed {
+    // A fix that's only remembered doesn't become the card's own, so it can still be split off.
+    entry.status.stage = stage
+  } else {
+    entry.status = status
+    entry.taken.clear()
+  }
 }
 
 spec fn can_close(bug: Card, new_fix: Version?) -> Bool {

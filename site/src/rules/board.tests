@@ -107,3 +107,66 @@ test "a report from before the later of two fixes doesn't keep the bug open" {
   board.split_off(3)
   expect board.stage_of(kept) == :fixed
 }
+
+// Each of #1, #2 and #3 is back after the fix that's its title. #4 and #5 are in Fixing.
+fn three_returns() -> Board {
+  var board = board_of(["2.8", "2.9", "2.10", "d", "e"])
+  for id in 1..=3 {
+    board.move(id, :fixed, fix: Version.parse(board.card(id)?.title else ""))
+    board.state_version(id, Version.parse("3.0"))
+  }
+
+  for id in 4..=5 { board.move(id, :fixing) }
+  board
+}
+
+fn Board.fix_of(self, id: Int) -> Text { @card(id)?.shown_fix()?.name() else "" }
+
+test "a card in Fixing has the latest fix that's still merged with it, whatever the order" {
+  orders: List<List<Int>> = [[1, 2, 3], [1, 3, 2], [2, 1, 3], [2, 3, 1], [3, 1, 2], [3, 2, 1]]
+  (merges, splits) = (each(orders), each(orders))
+  var board = three_returns()
+  for id in merges { board.merge(id, 4) }
+  for at, id in splits {
+    expect board.fix_of(4) == three_returns().fix_of(splits[at..].max() else 0)
+    board.split_off(id)
+  }
+
+  expect board == three_returns()
+}
+
+test "a card gets its own fix back, and not an earlier one, when a later one is split off" {
+  var board = three_returns()
+  board.move(2, :fixing)
+  board.merge(3, 2)
+  board.merge(1, 2)
+  board.move(2, :inbox)
+  expect board.fix_of(2) == "2.10"
+  if each(true, false) { board.split_off(3) } else { board.separate(2) }
+  expect board.fix_of(2) == "2.9" and board.stage_of(2) == :inbox
+}
+
+test "a fix that was passed on leaves with either card that carried it" {
+  var board = three_returns()
+  board.state_version(5, Version.parse("3.0"))
+  board.merge(3, 4)
+  board.move(4, :confirmed)
+  expect board.merge(5, 4) == 5 and board.fix_of(5) == "2.10"
+
+  (id, left_on_4) = each((3, ""), (4, "2.10"))
+  board.split_off(id)
+  expect board.card(5)?.status == Status { stage: :fixing }
+  board.split_off(4)
+  expect board.fix_of(4) == left_on_4
+}
+
+test "a fix that a card no longer shows gives way to an earlier one, and is there after a split" {
+  var board = three_returns()
+  board.move(3, :fixing)
+  board.state_version(3, none)
+  before = copy board
+  board.merge(1, 3)
+  expect board.fix_of(3) == "2.8"
+  board.split_off(1)
+  expect board == before
+}

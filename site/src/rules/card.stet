@@ -108,31 +108,55 @@ pub fn Card.reporters(self) -> List<Reporter> {
   reporters.distinct(@reports.filter_map(report => report.reporter))
 }
 
-// Whether this card keeps its number, title and status when it's dropped on `target`. The card
-// that's further along does, so that a drag in the wrong direction can't lose a fix. Between two
-// fixes, the later one is the one that has to hold.
-pub fn Card.outlasts(self, target: Card) -> Bool {
-  if @shown_fix() is some(own) and target.shown_fix() is some(other) {
-    if other.is_earlier_fix(own) and @can_take_over(target) { return true }
-    if own.is_earlier_fix(other) and target.can_take_over(self) { return false }
+// Whether this card is closed, and would stay so with the other's reports on it.
+fn Card.holds_against(self, other: Card) -> Bool {
+  @standing_fix() is some(fix) and not other.reports.any(report => report.disproves(fix))
+}
+
+// Whether this card's fix is the one that counts when it's dropped on `target`. The later of those
+// that they show does, or the only one. A tie goes to the card that's further along.
+fn Card.overrules(self, target: Card) -> Bool {
+  match (@shown_fix(), target.shown_fix()) {
+    (some(own), some(other)) => {
+      if other.is_earlier_fix(own) and @can_take_over(target) { return true }
+      if own.is_earlier_fix(other) and target.can_take_over(self) { return false }
+    }
+    (some(_), none) => return true
+    (none, some(_)) => return false
+    (none, none) => {}
   }
 
   if @stage() != target.stage() { return Int(@stage()) > Int(target.stage()) }
-  if @has_come_back() != target.has_come_back() { return @has_come_back() }
-  @shown_fix() is not none and target.shown_fix() is none
+  @has_come_back() and not target.has_come_back()
 }
 
-// Only a stated version reopens a closed bug, and then it goes to Confirmed.
+// Only a stated version reopens a closed bug, so an open card's later fix isn't enough.
 fn Card.can_take_over(self, other: Card) -> Bool {
-  not other.stage().is_closed or @stage().is_closed or (@stage() == :confirmed and @has_come_back())
+  @stage().is_closed or not other.holds_against(self)
+}
+
+fn Card.stays_in_fixing(self, other: Card) -> Bool {
+  @stage() == :fixing and other.stage() != :fixing and not other.holds_against(self)
+}
+
+// Whether this card keeps its number, title and stage when it's dropped on `target`. One that
+// someone is fixing does, unless the merge closes it. Otherwise the one whose fix counts does.
+pub fn Card.outlasts(self, target: Card) -> Bool {
+  @stays_in_fixing(target) or (@overrules(target) and not target.stays_in_fixing(self))
 }
 
 // The card that dropping `dropped` on `target` would make.
 pub fn combined(dropped: Card, target: Card) -> Card {
+  spec kept = if dropped.outlasts(target) { dropped } else { target }
   claim is_permutation(result.reports, target.reports + dropped.reports)
-  claim result
-    == Card { ..if dropped.outlasts(target) { dropped } else { target }, reports: result.reports }
+  claim result.id == kept.id and result.title == kept.title
+  claim result.status.stage == kept.status.stage
 
   survivor = if dropped.outlasts(target) { dropped } else { target }
-  Card { ..survivor, reports: (target.reports + dropped.reports).sorted_by(report => report.id) }
+  fix = if dropped.overrules(target) { dropped.status.fix } else { target.status.fix }
+  Card {
+    ..survivor,
+    status: Status { ..survivor.status, fix },
+    reports: (target.reports + dropped.reports).sorted_by(report => report.id),
+  }
 }

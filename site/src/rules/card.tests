@@ -50,7 +50,9 @@ fn with_guess(id: Int, stage: Stage, fix: Str, guess: Str) -> Card {
 
 test "of two bugs that came back, the one with the later fix counts" {
   stage = each(Stage.verified, Stage.confirmed, Stage.fixing)
-  expect outcome(card(1, stage, "2.8", "2.9"), card(2, :fixed, "2.10", "2.11")) == (2, :confirmed)
+  (early, late) = (card(1, stage, "2.8", "2.9"), card(2, :fixed, "2.10", "2.11"))
+  expect outcome(early, late) == if stage == :fixing { (1, :fixing) } else { (2, :confirmed) }
+  expect combined(early, late).status.fix == late.status.fix
 }
 
 test "a bug that may be back remembers its fix when it meets a card in its column" {
@@ -65,4 +67,19 @@ test "a guess against a later fix doesn't reopen a closed bug" {
 
 test "a fix that an open card no longer shows has no say" {
   expect outcome(card(1, :fixed, "2.8", "2.9"), card(2, :inbox, "2.10", "2.7")) == (1, :confirmed)
+}
+
+test "outside Fixing, the card with the only fix keeps its place, even if it's further back" {
+  expect outcome(card(1, :inbox, "2.8", "2.9"), card(2, :confirmed, "", "2.7")) == (1, :inbox)
+}
+
+test "once a closed bug is reopened, a later fix that's only in doubt counts" {
+  doubted = with_guess(2, :inbox, "2.10", "2.11")
+  late = Card { ..doubted, reports: doubted.reports + card(3, :inbox, "", "2.9").reports }
+  closed = card(1, :verified, "2.8", "2.7")
+  expect outcome(closed, late) == (2, :inbox) and combined(closed, late).may_be_back()
+}
+
+test "of two cards in Fixing, the one with the later fix keeps its place" {
+  expect outcome(card(1, :fixing, "2.8", "2.9"), card(2, :fixing, "2.10", "2.11")) == (2, :fixing)
 }

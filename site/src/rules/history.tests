@@ -6,7 +6,8 @@ import ../sample { sample_board }
 import ../sessions { Act, Session, draw, expect_same }
 
 test "a card comes back after its host is given a fix, merged, renamed and split off" {
-  before = sample_board()
+  var before = sample_board()
+  before.move(8, :confirmed)
   steps: List<Step> = [
     :move(4, :verified, Version.parse("2.11")),
     :move(3, :fixed, Version.parse("3.0")),
