@@ -109,15 +109,17 @@ Most of the proofs are in site/src/rules. They cover every board, for calls that
 
 | Rule | Proved | Only tested |
 |-|-|-|
-| An old report never reopens a bug | A fixed or verified card goes to Confirmed just when one of its reports states a version that has its fix. Merged with any other card, in either direction, it stays closed if every report states a version before its fix or states none, whatever was guessed. Merged with an open card that states a version with its fix, it goes to Confirmed. | Finding the version in a report's text, and telling whether it's stated |
-| Of two fixes, the later one counts | The card with the later fix keeps its number, title and fix, whether each is closed, has come back or may be back, with the one exception under "Open questions". A closed card's fix never gives way to an earlier one. Otherwise the card in the further column is kept. Merging two open cards closes nothing. | Which card is kept when both are in one column, and neither fix is later |
+| An old report never reopens a bug | A fixed or verified card goes to Confirmed just when one of its reports states a version that has its fix. Merged with any other card, in either direction, it stays closed if every report states a version before its fix or states none, whatever was guessed. Merged with an open card, it reopens just when that card states a version with its fix. | Finding the version in a report's text, telling whether it's stated, and telling from a label whether a build is early or finished |
+| Of two fixes, the later one counts | A merged card has the later of the fixes that the two showed, or the only one, except that an open card's fix never displaces one that holds. In a tie it has that of the card in the further column. That fix's card keeps its number, title and column, or goes to Confirmed if it's reopened, unless the next rule applies. Merging two open cards closes nothing. | Which card is kept when both are in one column, and neither fix is later |
+| Work stays in Fixing | A card in Fixing stays there unless a fix that holds closes it. It then keeps its number and title too, unless both were in Fixing. | |
+| A fix that was taken on leaves with its card | A card has such a fix only while the report that it came from is merged with it, and a split takes away just those whose reports leave. A move to an open column never makes it the card's own, and a typed fix replaces it. | Which report it's noted as coming from, and which fix takes its place when several merges brought one |
 | A move does just what was asked | Any card can go to an open column. A fix is refused just when a version stated on the card has it, and is otherwise stored as given. An open card can't close without one. No other card changes, and a refused move changes nothing. | Reading the fix that's typed, and the reason that a refusal gives |
-| A guess isn't forgotten | A card with a fix is "May be back" just when a guess has that fix and no stated version does. That mark and "Back after" outlast a move that gives no new fix. A merge keeps a warning, unless the card gets a later fix or another build's, or joins one that's further along and shows no fix. | Telling which fields of a correction were typed in |
-| Nothing changes by the way | Only a move changes the stage and fix that a card was given, and only a correction changes a report. Renaming changes one title, "Not the same" rules out one pair, and correcting a reporter changes no version. | Leaving a ruled-out pair out of the suggestions |
+| A guess isn't forgotten | A card with a fix is "May be back" just when a guess has that fix and no stated version does. That mark and "Back after" outlast a move that gives no new fix. A merge never hides either, unless the card then shows another fix that's no earlier, or a stated version turns the doubt into "Back after". | Telling which fields of a correction were typed in |
+| Nothing changes by the way | Only a move changes the stage and fix that a card was given, only a move, a merge or a split changes the fixes that it took on, and only a correction changes a report. Renaming changes one title, "Not the same" rules out one pair, and correcting a reporter changes no version. | Leaving a ruled-out pair out of the suggestions |
 | The forecast is what happens | The card that it's worked out from has the merged card's number, title, reports, stage, fix, marks and count. It's colored as a reopening just when a closed card ends up open, and never as safe when the merge adds "May be back", or a report that isn't from before the fix. | Its sentence, and which report that quotes |
 | Versions compare by their numeric parts | The first part that differs decides, and a missing part is 0. The order never contradicts itself. | Reading "v2.10" as those numbers |
 | One reporter counts once per bug | A card's count is the number of different addresses on its reports, and of different names that never come with an address there. So writing again with the same signature adds nobody, the order doesn't matter, and people with different addresses are all counted. | Reading a signature, and that two spellings are the same if only case or spacing differs |
-| Separating gives back each report unchanged | A report keeps the text that it's made from, and only deleting its card removes it. Every report is on just one card. A merged card that's split off has the title, stage and fix that it was given, and just the reports that it had, with their texts. That holds after any number of other steps, unless they renamed it, deleted it or took it apart. Corrections made meanwhile stay. "Separate all" gives each report its own card. | Cutting a paste at its dashes, reading a dropped file, saving, undo, and opening a download |
+| Separating gives back each report unchanged | A report keeps the text that it's made from, and only deleting its card removes it. Every report is on just one card. Splitting two cards that were just merged gives both back exactly as they were. A merged card that's split off later has the title, stage and fixes that it had, and just its reports, with their texts. That holds after any number of other steps, unless they renamed it, deleted it or took it apart. Corrections made meanwhile stay. "Separate all" gives each report its own card. | Cutting a paste at its dashes, reading a dropped file, saving, undo, and opening a download |
 
 The proofs stop at the page. That each control calls the right rule with the right card is only
 tested. So are the suggestions, stock wording, the dragging, the order of the cards and all that the

@@ -1,7 +1,7 @@
 // The board keeps every report by itself. A merge only notes which card a report has joined, and
 // which fix came with it, so there's nothing to rebuild when the cards are separated.
 import json { Json }
-import ./card { Card, Report, Stage, Status, combined, is_new, is_old }
+import ./card { Card, Report, Stage, Status, combined_status, is_new, is_old }
 import ./reporters { Reporter }
 import ./version { Version }
 
@@ -25,8 +25,15 @@ pub fn Entry.shown_status(self) -> Status {
   if @taken.last() is some(last) { Status { ..@status, fix: last.fix } } else { @status }
 }
 
+// The report whose card was first given the fix that this card has.
+pub fn Entry.fix_owner(self) -> Int { @taken.last()?.from else @report.id }
+
 // What a card has taken on once another has brought it a fix, which may be the one that `counts`.
 fn Entry.taken_with(self, brought: TakenFix, counts: Bool) -> List<TakenFix> {
+  claim every taken in result { taken == brought or @taken.has(taken) }
+  claim result.last() == if counts { brought } else { @taken.last() }
+  claim result.filter(it => it.from != brought.from) == @taken.filter(it => it.from != brought.from)
+
   if counts { return @taken + [brought] }
 
   // A card's own fix is never split off, so one that's no later has nothing to wait for.
@@ -78,7 +85,7 @@ pub type Board { pub readonly entries: Map<Int, Entry> = Map(), next_id: Int = 1
   claim every method except [delete, move] {
     every id, was in old @entries { @entries.get(id)?.status == was.status }
   }
-  claim every method except [delete, move, merge, split_off, separate] {
+  claim every method except [delete, move, merge, take_on, split_off, give_back_fixes, separate] {
     every id, was in old @entries { @entries.get(id)?.taken == was.taken }
   }
   claim every method except [delete, correct_reporter, state_version] {
@@ -90,6 +97,47 @@ pub Board is Json
 spec fn keeps_texts(before: Map<Int, Entry>, after: Map<Int, Entry>) -> Bool {
   every id, was in before {
     after.get(id) is some(now) and now.report.text == was.report.text
+  }
+}
+
+// What a split at `id` means for a card, and for a report that brought it a fix.
+pub proof fn a_lender_follows_its_host(bugs: Board, host: Entry, taken: TakenFix, id: Int) {
+  require bugs.entries.get(host.report.id) == host and host.taken.has(taken)
+  claim bugs.entries.get(taken.from) is some(lender) and lender.card_id() == host.card_id()
+  claim if bugs.entries.get(taken.from) is some(lender) and goes_with(host, id) {
+    lender.joined[..lender.merges_below(id)].has(host.report.id)
+  }
+
+  claim if bugs.entries.get(taken.from) is some(lender) and goes_with(lender, id) {
+    goes_with(host, id)
+      or (bugs.entries.get(id) is some(split) and split.joined.has(host.report.id))
+  }
+
+  if bugs.entries.get(taken.from) is some(lender)
+      and lender.joined.find(host.report.id) is some(at) {
+    prove host.joined == lender.joined[at + 1..]
+  }
+}
+
+pub proof fn the_fix_owner_is_on_the_card(bugs: Board, id: Int) {
+  require bugs.has_card(id)
+  claim bugs.card_of(bugs.entries[id].fix_owner()) == id
+
+  if bugs.entries[id].taken.last() is some(last) {
+    a_lender_follows_its_host(bugs, bugs.entries[id], last, id)
+  }
+}
+
+pub proof fn a_split_elsewhere_takes_no_fix(bugs: Board, host: Entry, id: Int) {
+  require bugs.entries.get(host.report.id) == host
+  require not (bugs.entries.get(id) is some(split) and split.joined.has(host.report.id))
+  claim taken_after_split(bugs.entries, host, id) == host.taken
+
+  prove every taken in host.taken {
+    bugs.entries.get(taken.from) is some(lender)
+      and (goes_with(host, id) or not goes_with(lender, id))
+  } by {
+    a_lender_follows_its_host(bugs, host, taken, id)
   }
 }
 
@@ -177,22 +225,60 @@ pub fn Board.merge(edit self, dropped: Int, target: Int) -> ignorable Int? {
     }
   }
 
+  claim if result is some(kept)
+      and old @card(dropped) is some(held)
+      and old @card(target) is some(under) {
+    @entries.get(kept)?.shown_status() == combined_status(held, under)
+  }
+
+  // All that the kept card can gain is the other's fix.
+  claim if result is some(kept)
+      and (old @entries).get(kept) is some(was)
+      and (old @entries).get(if kept == target { dropped } else { target }) is some(absorbed) {
+    @entries.get(kept)?.taken.filter(it => it.from != absorbed.fix_owner())
+      == was.taken.filter(it => it.from != absorbed.fix_owner())
+  }
+
   if dropped == target { return none }
   (held, under) = (try @card(dropped), try @card(target))
   is_reversed = held.outlasts(under)
   (joining, survivor) = if is_reversed { (target, dropped) } else { (dropped, target) }
-  shown = if is_reversed { under.shown_fix() } else { held.shown_fix() }
-  from = @entries.get(joining)?.taken.last()?.from else joining
-  for _, edit entry in @entries {
-    if entry.card_id() == joining { entry.joined.push(survivor) }
-  }
-
-  if shown is some(fix) and edit @entries.get(survivor) is some(lead) {
-    counts = lead.shown_status() != combined(held, under).status
-    lead.taken = lead.taken_with(TakenFix { fix, from }, counts)
+  from = @entries[joining].fix_owner()
+  proof the_fix_owner_is_on_the_card(self, joining)
+  @join(joining, survivor)
+  if (if is_reversed { under.shown_fix() } else { held.shown_fix() }) is some(fix) {
+    counts = @entries[survivor].shown_status() != combined_status(held, under)
+    @take_on(survivor, TakenFix { fix, from }, counts)
   }
 
   survivor
+}
+
+fn Board.join(edit self, joining: Int, survivor: Int) {
+  proved require joining != survivor and @has_card(survivor) and @has_card(joining)
+  claim every id, was in old @entries {
+    @entries.get(id) is some(now)
+      and now == Entry { ..was, joined: now.joined }
+      and if was.card_id() == joining {
+        now.joined == was.joined + [survivor]
+      } else {
+        now.joined == was.joined
+      }
+  }
+
+  for _, edit entry in @entries {
+    if entry.card_id() == joining { entry.joined.push(survivor) }
+  }
+}
+
+fn Board.take_on(edit self, id: Int, brought: TakenFix, counts: Bool) {
+  proved require @entries.get(brought.from) is some(lender) and lender.joined.has(id)
+  claim every other, was in old @entries {
+    @entries.get(other)
+      == if other == id { Entry { ..was, taken: was.taken_with(brought, counts) } } else { was }
+  }
+
+  if edit @entries.get(id) is some(entry) { entry.taken = entry.taken_with(brought, counts) }
 }
 
 // Undoes the merge that took this card off the board. It comes back with the reports that it had.
@@ -205,9 +291,15 @@ pub fn Board.split_off(edit self, id: Int) {
   }
 
   claim every other, was in old @entries {
+    @entries.get(other)?.taken == taken_after_split(old @entries, was, id)
+  }
+
+  claim every other, was in old @entries {
     @card_of(other) == if goes_with(was, id) { id } else { was.card_id() }
   }
 
+  @give_back_fixes(id)
+  spec before = @entries
   prove every _, entry in @entries {
     every at in 0..entry.merges_below(id) {
       @entries.get(entry.joined[at]) is some(host)
@@ -215,21 +307,40 @@ pub fn Board.split_off(edit self, id: Int) {
     }
   }
 
-  leaving = Set.of(
-    @entries.keys().filter(other => @entries.get(other) is some(entry) and goes_with(entry, id))
-  )
-  for other, edit entry in @entries {
-    if not leaving.has(other) { entry.taken.retain(taken => not leaving.has(taken.from)) }
-    entry.joined.truncate(entry.merges_below(id))
-  }
-
-  prove every other, was in old @entries {
+  for _, edit entry in @entries { entry.joined.truncate(entry.merges_below(id)) }
+  prove every other, was in before {
     @entries.get(other) is some(now) and now.joined == was.joined[..was.merges_below(id)]
   }
 
   prove every other, now in @entries {
-    (old @entries).get(other) is some(was) and now.joined == was.joined[..was.merges_below(id)]
+    before.get(other) is some(was)
+      and now.joined == was.joined[..was.merges_below(id)]
+      and now.taken == was.taken
   }
+}
+
+// A fix leaves a card just when the report that it came from does.
+pub fn taken_after_split(entries: Map<Int, Entry>, host: Entry, id: Int) -> List<TakenFix> {
+  if goes_with(host, id) { return host.taken }
+  host.taken.filter(taken => entries.get(taken.from) is some(lender) and not goes_with(lender, id))
+}
+
+fn Board.give_back_fixes(edit self, id: Int) {
+  claim every other, was in old @entries {
+    @entries.get(other) == Entry { ..was, taken: taken_after_split(old @entries, was, id) }
+  }
+
+  claim every other, host in @entries {
+    every taken in host.taken {
+      @entries.get(taken.from) is some(lender)
+        and lender.joined[..lender.merges_below(id)].has(other)
+    }
+  } by {
+    a_lender_follows_its_host(self, host, taken, id)
+  }
+
+  before = copy @entries
+  for _, edit entry in @entries { entry.taken = taken_after_split(before, entry, id) }
 }
 
 // Gives each of a card's reports its own card again.
@@ -250,6 +361,12 @@ pub fn Board.separate(edit self, card_id: Int) {
 pub fn Board.delete(edit self, card_id: Int) {
   claim every id, was in old @entries {
     if was.card_id() == card_id { not @entries.has(id) } else { @entries.get(id) == was }
+  }
+
+  prove every _, entry in @entries {
+    every taken in entry.taken { @card_of(taken.from) == entry.card_id() }
+  } by {
+    a_lender_follows_its_host(self, entry, taken, card_id)
   }
 
   @entries.retain((_, entry) => entry.card_id() != card_id)
@@ -290,6 +407,15 @@ pub fn Board.move(edit self, id: Int, stage: Stage, fix: Version? = none) {
         moved.status.fix
           == if bug.has_come_back() or bug.may_be_back() { bug.status.fix } else { none }
       }
+  }
+
+  // A fix that was taken on never becomes the card's own, and one that's typed replaces it.
+  claim if succeeds and (old @entries).get(id) is some(was) and @entries.get(id) is some(now) {
+    if stage.is_closed or now.shown_status().fix is none {
+      now.taken.is_empty()
+    } else {
+      now.taken == was.taken and now.status.fix == was.status.fix
+    }
   }
 
   // Only a new fix can hide that a bug came back, or that it may have.

@@ -145,18 +145,21 @@ pub fn Card.outlasts(self, target: Card) -> Bool {
   @stays_in_fixing(target) or (@overrules(target) and not target.stays_in_fixing(self))
 }
 
+// A merged card may have one card's stage and the other's fix.
+pub fn combined_status(dropped: Card, target: Card) -> Status {
+  Status {
+    stage: if dropped.outlasts(target) { dropped.status.stage } else { target.status.stage },
+    fix: if dropped.overrules(target) { dropped.status.fix } else { target.status.fix },
+  }
+}
+
 // The card that dropping `dropped` on `target` would make.
 pub fn combined(dropped: Card, target: Card) -> Card {
   spec kept = if dropped.outlasts(target) { dropped } else { target }
   claim is_permutation(result.reports, target.reports + dropped.reports)
-  claim result.id == kept.id and result.title == kept.title
-  claim result.status.stage == kept.status.stage
+  claim result == Card { ..kept, status: combined_status(dropped, target), reports: result.reports }
 
   survivor = if dropped.outlasts(target) { dropped } else { target }
-  fix = if dropped.overrules(target) { dropped.status.fix } else { target.status.fix }
-  Card {
-    ..survivor,
-    status: Status { ..survivor.status, fix },
-    reports: (target.reports + dropped.reports).sorted_by(report => report.id),
-  }
+  reports = (target.reports + dropped.reports).sorted_by(report => report.id)
+  Card { ..survivor, status: combined_status(dropped, target), reports }
 }

@@ -80,12 +80,13 @@ pub fn split_off_later(
   bugs
 }
 
-// The card has its own title and status, and just the reports that it had, with their texts.
+// The card has its own title, status and fixes, and just the reports that it had, with their texts.
 spec fn is_intact(now: Board, id: Int, before: Board) -> Bool {
   now.entries.get(id) is some(lead)
     and before.entries.get(id) is some(was)
     and lead.title == was.title
     and lead.status == was.status
+    and lead.taken == was.taken
     and every other: Int {
       text_with(now, id, other)
         == if before.card_of(other) == id { before.entries.get(other)?.report.text } else { none }
@@ -114,6 +115,7 @@ fn take_other_step(edit bugs: Board, step: Step, absorbed: Int) {
     and (old bugs).entries.get(absorbed) is some(was)
     and now.title == was.title
     and now.status == was.status
+    and now.taken == was.taken
     and not now.joined.is_empty()
   claim every other: Int {
     text_with(bugs, absorbed, other) == text_with(old bugs, absorbed, other)
@@ -121,6 +123,10 @@ fn take_other_step(edit bugs: Board, step: Step, absorbed: Int) {
 
   prove every _, entry in bugs.entries {
     if goes_with(entry, absorbed) { bugs.card_of(absorbed) == entry.card_id() }
+  }
+
+  proof if step is :split_off(id) and not is_aimed_at(bugs, step, absorbed) {
+    board.a_split_elsewhere_takes_no_fix(bugs, bugs.entries[absorbed], id)
   }
 
   if not is_aimed_at(bugs, step, absorbed) { take_step(edit bugs, step) }

@@ -9,7 +9,28 @@ spec fn shows_a_fix(bug: Card) -> Bool {
 }
 
 spec fn keeps_place_of(merged: Card, bug: Card) -> Bool {
-  merged.id == bug.id and merged.title == bug.title and merged.status == bug.status
+  merged.id == bug.id and merged.title == bug.title and merged.status.stage == bug.status.stage
+}
+
+// Whether the card is closed, and none of the other's reports states a version that has its fix.
+spec fn holds(bug: Card, other: Card) -> Bool {
+  bug.stage().is_closed
+    and bug.status.fix is some(fix)
+    and every report in other.reports { not is_new(report, fix) }
+}
+
+// The merged card has `judge`'s fix. It has its place too, unless the other alone was in Fixing and
+// that fix doesn't hold.
+spec fn is_judged_by(merged: Card, judge: Card, other: Card) -> Bool {
+  is_worked_on = other.stage() == :fixing and judge.stage() != :fixing and not holds(judge, other)
+  merged.status.fix == judge.status.fix
+    and if is_worked_on {
+      keeps_place_of(merged, other) and merged.stage() == :fixing
+    } else {
+      is_reopened = judge.stage().is_closed and not holds(judge, other)
+      keeps_place_of(merged, judge)
+        and merged.stage() == if is_reopened { :confirmed } else { judge.stage() }
+    }
 }
 
 // Whether the card shows a fix that's no earlier than this one, and isn't the same build.
@@ -20,6 +41,13 @@ spec fn has_another_fix(merged: Card, fix: Version) -> Bool {
     and not kept.is_same_build(fix)
 }
 
+pub proof fn a_fix_that_holds_keeps_a_bug_closed(closed: Card, open: Card, merged: Card) {
+  require combined(closed, open) == merged or combined(open, closed) == merged
+  require closed.stage().is_closed and not open.stage().is_closed
+  claim merged.stage().is_closed == holds(closed, open)
+  claim if holds(closed, open) { is_judged_by(merged, closed, open) }
+}
+
 pub proof fn the_later_fix_counts(
   early: Card,
   early_fix: Version,
@@ -28,25 +56,13 @@ pub proof fn the_later_fix_counts(
   merged: Card,
 ) {
   require combined(early, late) == merged or combined(late, early) == merged
-  require early_fix.is_before(late_fix)
+  require early_fix.is_earlier_fix(late_fix)
   require shows_a_fix(early) and early.status.fix == early_fix
   require shows_a_fix(late) and late.status.fix == late_fix
-  claim if not early.stage().is_closed
-      or late.stage().is_closed
-      or (late.has_come_back() and late.stage() == :confirmed) {
-    keeps_place_of(merged, late)
+  claim if holds(early, late) and not late.stage().is_closed {
+    is_judged_by(merged, early, late)
   } else {
-    keeps_place_of(merged, early)
-  }
-
-  // Reports from before the later fix don't reopen it, even if they reopened the earlier one.
-  claim if late.stage().is_closed {
-    merged.stage()
-      == if any report in early.reports { is_new(report, late_fix) } {
-        :confirmed
-      } else {
-        late.stage()
-      }
+    is_judged_by(merged, late, early)
   }
 
   claim if early.stage().is_closed and late.stage().is_closed { merged.stage() == late.stage() }
@@ -54,22 +70,31 @@ pub proof fn the_later_fix_counts(
   fixes_carry_forward(early, early_fix, late_fix)
 }
 
+pub proof fn the_only_fix_counts(with_fix: Card, without: Card, merged: Card) {
+  require combined(with_fix, without) == merged or combined(without, with_fix) == merged
+  require shows_a_fix(with_fix) and not shows_a_fix(without)
+  claim is_judged_by(merged, with_fix, without)
+}
+
 pub proof fn otherwise_the_card_further_along_counts(ahead: Card, behind: Card, merged: Card) {
   require combined(ahead, behind) == merged or combined(behind, ahead) == merged
   require Int(ahead.stage()) > Int(behind.stage())
-  require if shows_a_fix(ahead) and shows_a_fix(behind) {
-    ahead.status.fix is some(own) and behind.status.fix is some(other) and not own.is_before(other)
+  require if shows_a_fix(behind) {
+    shows_a_fix(ahead)
+      and ahead.status.fix is some(own)
+      and behind.status.fix is some(other)
+      and not own.is_earlier_fix(other)
   }
 
-  claim keeps_place_of(merged, ahead)
+  claim is_judged_by(merged, ahead, behind)
 }
 
 // The rest are about harm, and hold for any two cards.
 pub proof fn an_old_report_reopens_nothing(closed: Card, fix: Version, other: Card, merged: Card) {
   require combined(closed, other) == merged or combined(other, closed) == merged
   require closed.standing_fix() == fix
-  claim merged.status.fix is some(kept) and not kept.is_before(fix)
-  claim merged.stage().is_closed or (merged.stage() == :confirmed and merged.has_come_back())
+  claim merged.status.fix is some(kept) and not kept.is_earlier_fix(fix)
+  claim merged.stage().is_closed or merged.has_come_back() or merged.may_be_back()
   claim if every report in merged.reports { is_old(report, fix) } { merged.stage().is_closed }
 
   if merged.status.fix is some(kept) { fixes_carry_forward(merged, fix, kept) }
@@ -114,7 +139,7 @@ proof fn fixes_carry_forward(bug: Card, early: Version, late: Version) {
 spec fn carries_forward(seen_in: Version?, early: Version, late: Version) -> Bool {
   seen = seen_in else return true
   if not has_fix(seen_in, late) or late.is_before(early) { return true }
-  is_other_build = not early.is_before(late) and early.label != late.label
+  is_other_build = not early.is_earlier_fix(late) and early.label != late.label
   not seen.is_before(early) and (has_fix(seen_in, early) or is_other_build)
 }
 

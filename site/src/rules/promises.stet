@@ -1,5 +1,5 @@
 // The rules that span several calls, proved for every board.
-import ./board { Board }
+import ./board { Board, Entry, goes_with, taken_after_split }
 import ./card { Card, combined, is_new, is_old }
 import ./reporters
 import ./version { Version }
@@ -30,14 +30,97 @@ pub proof fn a_merge_can_be_undone(
   require after_split(merged, absorbed) == some(after)
   claim every id, was in before.entries { after.entries.get(id) == was }
 
+  kept = if absorbed == dropped { target } else { dropped }
+  prove has_joined(before, merged, absorbed, kept)
+  a_split_undoes_the_join(before, merged, absorbed, kept)
+  a_split_takes_back_the_fix(before, merged, absorbed, kept)
+  prove every id, was in before.entries {
+    merged.entries.get(id) is some(now)
+      and Entry { ..now, joined: was.joined, taken: was.taken } == was
+  }
+
+  prove every id, now in merged.entries {
+    after.entries.get(id) is some(last)
+      and last == Entry { ..now, joined: last.joined, taken: last.taken }
+  }
+
+  prove every id, was in before.entries { after.entries.get(id)?.taken == was.taken }
+  prove every id, was in before.entries { after.entries.get(id)?.joined == was.joined }
+}
+
+spec fn has_joined(before: Board, merged: Board, absorbed: Int, kept: Int) -> Bool {
+  absorbed != kept
+    and before.has_card(absorbed)
+    and before.has_card(kept)
+    and every id, was in before.entries {
+      merged.entries.get(id) is some(now)
+        and (id == kept or now.taken == was.taken)
+        and if was.card_id() == absorbed {
+          now.joined == was.joined + [kept]
+        } else {
+          now.joined == was.joined
+        }
+    }
+}
+
+proof fn a_split_undoes_the_join(before: Board, merged: Board, absorbed: Int, kept: Int) {
+  require has_joined(before, merged, absorbed, kept)
+  claim merged.entries.get(absorbed) is some(lead) and lead.joined == [kept]
+  claim every id, was in before.entries {
+    merged.entries.get(id) is some(now) and now.joined[..now.merges_below(absorbed)] == was.joined
+  }
+
+  claim every id, was in before.entries {
+    merged.entries.get(id) is some(now) and goes_with(now, absorbed) == (was.card_id() == absorbed)
+  }
+
   // A card that's on the board can only be the last one that a report joined.
   prove every _, entry in before.entries {
     every at in 0..entry.joined.size - 1 { entry.joined[at] != absorbed }
   }
 
+  prove every _, entry in before.entries {
+    goes_with(entry, absorbed) == (entry.card_id() == absorbed)
+  }
+
   prove every id, was in before.entries {
     merged.entries.get(id) is some(now) and now.merges_below(absorbed) == was.joined.size
   }
+}
+
+proof fn a_split_takes_back_the_fix(before: Board, merged: Board, absorbed: Int, kept: Int) {
+  spec owner = before.entries[absorbed].fix_owner()
+  spec was = before.entries[kept]
+  spec now = merged.entries[kept]
+
+  require has_joined(before, merged, absorbed, kept)
+  require now.taken.filter(it => it.from != owner) == was.taken.filter(it => it.from != owner)
+
+  claim every id, entry in before.entries {
+    merged.entries.get(id) is some(host)
+      and taken_after_split(merged.entries, host, absorbed) == entry.taken
+  } by {
+    if id != kept {
+      board.a_split_elsewhere_takes_no_fix(merged, merged.entries[id], absorbed)
+    }
+  }
+
+  a_split_undoes_the_join(before, merged, absorbed, kept)
+  board.the_fix_owner_is_on_the_card(before, absorbed)
+  prove every taken in was.taken { before.card_of(taken.from) == kept } by {
+    board.a_lender_follows_its_host(before, was, taken, absorbed)
+  }
+
+  prove every taken in was.taken { taken.from != owner }
+  prove now.taken.filter(it => it.from != owner) == was.taken
+  prove every taken in now.taken { taken.from == owner or was.taken.has(taken) }
+  prove every taken in now.taken {
+    merged.entries.get(taken.from) is some(lender)
+      and goes_with(lender, absorbed) == (taken.from == owner)
+  }
+
+  prove not goes_with(now, absorbed)
+  prove taken_after_split(merged.entries, now, absorbed) == was.taken
 }
 
 // A forecast is made from `combined`, and that's the card that the board then has.
@@ -60,7 +143,7 @@ pub proof fn a_merge_makes_the_combined_card(
   claim merged.reporters().size == expected.reporters().size
 
   survivor = if dropped.outlasts(target) { dropped } else { target }
-  prove merged.status == survivor.status and merged.title == survivor.title
+  prove merged.status == expected.status and merged.title == survivor.title
   prove every report in merged.reports { dropped.reports.has(report) or target.reports.has(report) }
   prove every report in dropped.reports { merged.reports.has(report) }
   prove every report in target.reports { merged.reports.has(report) }
@@ -96,20 +179,8 @@ pub proof fn versions_decide_reopening(
   require before.card(open.id) == open and not open.stage().is_closed
   require card_after_merge(before, open.id, closed.id) == merged
     or card_after_merge(before, closed.id, open.id) == merged
+  claim merged.stage().is_closed == every report in open.reports { not is_new(report, fix) }
   claim if every report in open.reports { is_old(report, fix) } { merged.stage() == closed.stage() }
-  claim if any report in open.reports { is_new(report, fix) } { merged.stage() == :confirmed }
-
-  is_back = open.has_come_back()
-    and open.stage() == :confirmed
-    and open.status.fix is some(later)
-    and fix.is_before(later)
-  prove closed.outlasts(open) == not is_back and open.outlasts(closed) == is_back
-  prove merged.status == if is_back { open.status } else { closed.status }
-  prove every report in open.reports {
-    if open.status.fix is some(later) and fix.is_before(later) and is_new(report, later) {
-      not is_old(report, fix)
-    }
-  }
 
   prove every report in merged.reports { open.reports.has(report) or closed.reports.has(report) }
   prove every report in open.reports { merged.reports.has(report) }
