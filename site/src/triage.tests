@@ -300,3 +300,26 @@ test "a card in Fixing takes on a doubt, unless the fix holds and closes it" {
     expect on_card(tab, 4, ".badge") == marked
   }
 }
+
+test "the answer under a form's heading or bold label is its version" {
+  set_time_limit(120s)
+  (text, versions, badges) = each(
+    ("### What happened?\n\nNotes double up\n\n### Version\n\n2.10.1", "2.10.1", back),
+    ("Notes double up\n**App version**\n2.10.1", "2.10.1", back),
+    (
+      "### What happened?\n\nNotes double up\n\n### OS\n\nmacOS\n\n### Version\n\n14.2",
+      "14.2 (guess)",
+      marked,
+    ),
+    (
+      "### What happened?\n\nNotes double up. I'm on 2.10.1.\n\n### Version\n\n_No response_",
+      "2.10.1 (guess)",
+      marked,
+    ),
+  )
+  tab = open_tab("/")
+  add_report(tab, text)
+  expect on_card(tab, 18, ".versions") == versions and on_card(tab, 18, "h3").starts_with("Notes")
+  merge_cards(tab, 18, 4)
+  expect on_card(tab, 4, ".badge") == badges
+}
