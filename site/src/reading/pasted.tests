@@ -223,3 +223,36 @@ test "a version's line states the reporter's own build or nothing, whatever else
     }
   }
 }
+
+table Markup      | opening: Str | closing: Str {
+  heading         | "### "       | ""
+  closed_heading  | "## "        | " ##"
+  bold            | "**"         | "**"
+  bold_with_colon | "**"         | ":**"
+  bold_item       | "- **"       | "**:"
+  underscored     | "__"         | "__"
+}
+
+type Reply = given | given_at_length | left_out | no_response
+type Sections = List<(Question, Markup, Reply, Bool)> where it.size <= 5
+
+test "a form gives the same version with its answers under its labels as beside them" (
+  sections: Sections,
+) {
+  var beside = "It's stuck\n", under = "It's stuck\n"
+  for (question, markup, reply, is_spaced) in sections {
+    name = question.label.trim_chars(decoration).trim_suffix(":")
+    gap = if is_spaced { "\r\n \r\n" } else { "\n" }
+    answer = if reply is :given | :given_at_length { question.answer } else { "" }
+    beside.add("{name}: {answer}\n")
+    under.add("{markup.opening}{name}{markup.closing}{gap}")
+    under.add(match reply {
+      :given => "{answer}{gap}"
+      :given_at_length => "{answer}\nand so on{gap}"
+      :left_out => ""
+      :no_response => "_No response_{gap}"
+    })
+  }
+
+  expect version_read(under) == version_read(beside)
+}
