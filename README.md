@@ -61,6 +61,9 @@ Only a stated version reopens a bug or gets a fix refused.
 - A version is **stated** if a person typed or confirmed it, or if it's on an `App version:` line.
   Failing those, it's stated on a `Version:` or `Release:` line, unless the line just above is a
   `Browser:`, `OS:` or `Device:` line.
+- A heading or a bold label, with its answer on the next line that isn't empty, counts as the line
+  `Label: answer`, directly under the label before it, answered or not. It gives nothing if that next
+  line is another label, an unticked box or a form's phrase such as "No response".
 - If lines of equal standing disagree, the first is only a guess. 2.10 agrees with 2.10.0 but not
   with 2.10-beta, and a line with no number has no say.
 - A line that casts doubt on its own number gives only a guess. That's so if the number is a date,
@@ -140,8 +143,6 @@ These can give an answer that a user wouldn't want.
   empty line.
 - **Is a line that casts doubt on its number a guess?** Today it is, so `Version: older than 2.10`
   reopens nothing, but `Version: Fieldnote 2.10.1 (Qt 6.5)` needs confirming too.
-- **Should the line under a `### Version` heading be read?** Today such a form gives no version, so
-  its bug neither reopens nor says "May be back".
 - **Who sent a forwarded mail?** Today the first `From:` counts, so all that a help desk forwards
   count as one reporter. The last could count instead.
 - **Is an error's name enough for a match?** Today the rest of its line has to match too, less its

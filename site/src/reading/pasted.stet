@@ -8,6 +8,7 @@ import ./fields {
   app_version_fields, decoration, field, platform_fields, reporter_fields, title_fields, value_in,
   version_fields,
 }
+import ./forms
 import ./hints
 import ./mentions
 import ./stock
@@ -59,7 +60,8 @@ data VersionLine { standing: Standing, answer: mentions.Answer? }
 
 // Returns the version that the text states, or else the one to guess.
 fn stated_or_guessed(text: Str) -> (Version?, Version?) {
-  lines = version_lines(text)
+  all_lines = forms.lines_of(text)
+  lines = version_lines(all_lines)
   for standing in [Standing.of_app, :plain] {
     answers = lines.filter(line => line.standing == standing).filter_map(line => line.answer)
     first = answers.first()?.number else continue
@@ -70,19 +72,19 @@ fn stated_or_guessed(text: Str) -> (Version?, Version?) {
 
   // After "Version: latest", a number in a sentence is likely to be some other release.
   has_own_line = lines.any(line => line.standing != :under_platform)
-  if not has_own_line and mentions.version_in(prose(text)) is some(found) { return (none, found) }
+  joined = all_lines.map(line => line.text).join("\n")
+  if not has_own_line and mentions.version_in(prose(joined)) is some(found) { return (none, found) }
   (none, lines.filter_map(line => line.answer?.number).first())
 }
 
-fn version_lines(text: Str) -> List<VersionLine> {
-  lines = text.lines()
+fn version_lines(lines: [forms.Line]) -> List<VersionLine> {
   var found = List<VersionLine>()
-  for at, line in lines {
-    value = value_in(line, version_fields) else continue
+  for line in lines {
+    value = value_in(line.text, version_fields) else continue
     if value.is_empty() { continue }
-    standing = if value_in(line, app_version_fields) is not none {
+    standing = if value_in(line.text, app_version_fields) is not none {
       Standing.of_app
-    } else if at > 0 and value_in(lines[at - 1], platform_fields) is not none {
+    } else if value_in(line.above, platform_fields) is not none {
       Standing.under_platform
     } else {
       Standing.plain

@@ -57,6 +57,26 @@ test version_read {
   "Version: latest\nIt began in 2.8"                     => "none"
 }
 
+test "a label takes only its own answer, and hides nothing else" {
+  (text, expected) = each(
+    ("### Version\n<!-- e.g. 3.0 -->\n\n**2.9.1**", "stated 2.9.1"),
+    ("### Version\n\nolder than 2.10", "guessed 2.10"),
+    ("### Which version are you using?\n\n2.9.1", "guessed 2.9.1"),
+    ("### Environment\n\nVersion: 2.9.1", "stated 2.9.1"),
+    ("### Environment\nBrowser: Chrome\n\n### Version\n120.0", "guessed 120.0"),
+    ("### Browser\n\nVersion: 120.0", "guessed 120.0"),
+    ("### Browser\nChrome\nVersion: 120.0", "guessed 120.0"),
+    ("### OS\nmacOS\n### Version\nv14.2\n### Details\nI'm on 2.9.1", "guessed 2.9.1"),
+    ("### Platform\nmacOS\n### Version\n14.2", "stated 14.2"),
+    ("## TypeError at export\n\nI'm on 2.9.1", "guessed 2.9.1"),
+    ("**Version:**\nDevice: iPhone 17.2", "none"),
+    ("**Version**\n**Device** iPhone 17.2", "none"),
+    ("### Version\n- [ ] 3.0\n- [ ] 2.9", "none"),
+    ("It hangs\n### Version\n", "none"),
+  )
+  expect version_read(text) == expected
+}
+
 test "a no-break space, as in a mail or a web page, is read as any other space" {
   text = each(
     "App version: 2.9.1\nVersion: 121.0",

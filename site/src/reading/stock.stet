@@ -73,7 +73,7 @@ fn kind_of(line: Str, next: Str, is_styled: Bool) -> Kind {
 }
 
 // The form in which a line is looked up among the phrases.
-fn plain(line: Str) -> Text {
+pub fn plain(line: Str) -> Text {
   unnumbered = line.trim().trim_start_chars(digits)
   unnumbered.trim_chars(wrapping).lower_ascii().replace("behaviour", "behavior")
 }
@@ -117,7 +117,7 @@ fn is_sign_off(line: Str) -> Bool {
 fn is_name(text: Str) -> Bool { text.words().all(word => word[0] is not 'a'..='z') }
 
 // The marks of a heading or a bold label, such as "###" or "**". It's empty for any other line.
-fn style_of(line: Str) -> Text {
+pub fn style_of(line: Str) -> Text {
   (head, after_colon) = line.trim().trim_prefix("- ").cut(':')
   marks = head.cut(' ').0
   if marks.bytes.all(c => c == '#') { return marks }
