@@ -323,3 +323,20 @@ test "the answer under a form's heading or bold label is its version" {
   merge_cards(tab, 18, 4)
   expect on_card(tab, 4, ".badge") == badges
 }
+
+fn passed_on(prefix: Str, sender: Str) -> Text {
+  "From: Help Desk <help@example.com>\nSubject: {prefix} Export hangs\n-----Original Message-----\nFrom: {sender}\nExport hangs"
+}
+
+test "a forwarded mail counts as its first sender's, and a reply doesn't" {
+  (first, second, headcount, initials) = each(
+    ("Fwd:", "FW:", "2 reporters in 2 reports", "ML | JW"),
+    ("RE:", "RE:", "1 reporter in 2 reports", "HD"),
+  )
+  tab = open_tab("/")
+  add_report(tab, passed_on(first, "Mara Lindqvist <mara@example.com>"))
+  add_report(tab, passed_on(second, "Jonas Weber <jonas@example.com>"))
+  merge_cards(tab, 19, 18)
+  expect on_card(tab, 18, ".headcount") == headcount
+  expect on_card(tab, 18, ".people [title]") == initials
+}
