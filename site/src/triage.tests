@@ -328,7 +328,7 @@ fn passed_on(prefix: Str, sender: Str) -> Text {
   "From: Help Desk <help@example.com>\nSubject: {prefix} Export hangs\n-----Original Message-----\nFrom: {sender}\nExport hangs"
 }
 
-test "a forwarded mail counts as its first sender's, and a reply doesn't" {
+test "a forwarded mail counts as its writer's, and a reply doesn't" {
   (first, second, headcount, initials) = each(
     ("Fwd:", "FW:", "2 reporters in 2 reports", "ML | JW"),
     ("RE:", "RE:", "1 reporter in 2 reports", "HD"),

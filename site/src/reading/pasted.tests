@@ -276,3 +276,38 @@ test "a form gives the same version with its answers under its labels as beside 
 
   expect version_read(under) == version_read(beside)
 }
+
+table Subject | line: Str                       | is_forward: Bool {
+  fwd         | "Subject: Fwd: It hangs"        | true
+  upper       | "SUBJECT: FW:It hangs"          | true
+  bold        | "**Subject:** fw: Re: It hangs" | true
+  reply       | "Subject: Re: Fwd: It hangs"    | false
+  firmware    | "Subject: FW update hangs"      | false
+  summary     | "Summary: Fwd: is added twice"  | false
+}
+
+type MailLine = from(is_quoted: Bool) | subject(Subject) | reported_by | sentence
+type Mail = List<MailLine> where it.size <= 6
+
+test "a mail is from its second sender just when its first subject says that it's forwarded" (
+  mail: Mail,
+) {
+  var text = "From: Desk\n", senders = List<Text>(), subjects = List<Subject>()
+  for at, line in mail {
+    match line {
+      :from(is_quoted) => {
+        text.add("{if is_quoted { "> " } else { "" }}From: Sender{at}\r\n")
+        senders.push("Sender{at}")
+      }
+      :subject(subject) => {
+        text.add("{subject.line}\n")
+        if subject != :summary { subjects.push(subject) }
+      }
+      :reported_by => text.add("Reported by: Someone\n")
+      :sentence => text.add("Fwd: it came from: Bo\n")
+    }
+  }
+
+  expected = if subjects.first()?.is_forward == true { senders.first() else "Desk" } else { "Desk" }
+  expect read_report(text).reporter?.name == expected
+}
