@@ -14,6 +14,8 @@ A first visit shows a sample board, and "Start your own board" clears it.
 
 - **Paste** reports anywhere on the page, with a line of `---` between them, or drop text files on
   the inbox's field. `From:`, `Version:` and `Subject:` lines are read, and "I'm on 2.9" is a guess.
+  If the first subject begins "Fwd:" or "FW:", in any case, the reporter is the second `From:`, if
+  there is one, even if it's quoted with `>`.
 - **Merge** by dropping one card on another, or with a suggestion's button. A suggestion gives the
   uncommon words or the error that the two share, and says what merging them would do.
 - **Move** a card by dragging it to a column, or with its arrow. Fixed and Verified ask which
@@ -143,8 +145,6 @@ These can give an answer that a user wouldn't want.
   empty line.
 - **Is a line that casts doubt on its number a guess?** Today it is, so `Version: older than 2.10`
   reopens nothing, but `Version: Fieldnote 2.10.1 (Qt 6.5)` needs confirming too.
-- **Who sent a forwarded mail?** Today the first `From:` counts, so all that a help desk forwards
-  count as one reporter. The last could count instead.
 - **Is an error's name enough for a match?** Today the rest of its line has to match too, less its
   numbers. So "ERR_NO_SPACE at login" misses "ERR_NO_SPACE when saving", and "HttpError: 413"
   matches "HttpError: 500".

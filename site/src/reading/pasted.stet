@@ -14,6 +14,7 @@ import ./mentions
 import ./stock
 
 const max_title_chars = 90
+const quoting = ascii_set("> ")
 
 // A line of three or more dashes parts one report from the next.
 pub fn split(text: Str) -> List<Text> {
@@ -45,13 +46,21 @@ pub fn read_report(text: Str) -> Report {
 
   written = legible(text)
   (stated, guessed) = stated_or_guessed(written)
-  Report {
-    id: 0,
-    text,
-    reporter: Reporter.parse(field(written, reporter_fields) else ""),
-    stated,
-    guessed,
-  }
+  Report { id: 0, text, reporter: reporter_in(written), stated, guessed }
+}
+
+fn reporter_in(text: Str) -> Reporter? {
+  if forwarded_sender(text) is some(sender) { return sender }
+  Reporter.parse(field(text, reporter_fields) else "")
+}
+
+// A forwarded mail's first "From:" is whoever passed it on. Some mail apps quote the second with
+// ">".
+fn forwarded_sender(text: Str) -> Reporter? {
+  subject = (try field(text, ["subject"])).lower_ascii()
+  if not subject.starts_with("fwd:") and not subject.starts_with("fw:") { return none }
+  senders = text.lines().filter_map(line => value_in(line.trim_start_chars(quoting), ["from"]))
+  Reporter.parse(try senders.get(1))
 }
 
 // How surely a version's line is about the app. One under "Browser:" may well be the browser's.

@@ -15,6 +15,10 @@ test "the fields of an email or a form are read, and the text is kept" {
   expect title(text) == "No sound"
 }
 
+test "a forwarded mail whose second sender is blank is still its first's" {
+  expect read_report("From: Bo\nSubject: Fwd: It hangs\nFrom:\nFrom: Ana").reporter?.name == "Bo"
+}
+
 test "a bare report is titled by its first line" {
   expect title("From: Bo\n\n## It crashes\nOften.") == "It crashes"
   expect title("Version: 2") == "Untitled report"
