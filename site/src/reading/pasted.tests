@@ -25,6 +25,11 @@ test "a bare report is titled by its first line" {
   expect title("é ".repeat(60)) == "{"é ".repeat(44)}é…"
 }
 
+test "a title keeps a # of its own, and loses a heading's" {
+  expect title("No highlighting for C#") == "No highlighting for C#"
+  expect title("## Export hangs ##") == "Export hangs"
+}
+
 test "dashes part reports, and empty parts are dropped" {
   expect split("---\n a\n\n-----\r\n\n---\nb -- c\n--\n") == [" a\n\n", "b -- c\n--\n"]
 }
