@@ -30,6 +30,22 @@ test "a title keeps a # of its own, and loses a heading's" {
   expect title("## Export hangs ##") == "Export hangs"
 }
 
+test "a title is what its reporter wrote, however it's marked up" {
+  written = each("It hangs", "No colors for C#", "F# and C# fail", "Can't open #12", "Can't type #")
+  shape = each(
+    "X",
+    "X \r\nOften",
+    "Subject: X",
+    "**X**",
+    "- X",
+    "## X ##",
+    "# X #",
+    "### Title: X ###",
+    "**Title:** X",
+  )
+  expect title(shape.replace("X", written)) == written
+}
+
 test "dashes part reports, and empty parts are dropped" {
   expect split("---\n a\n\n-----\r\n\n---\nb -- c\n--\n") == [" a\n\n", "b -- c\n--\n"]
 }
