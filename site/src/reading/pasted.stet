@@ -110,9 +110,21 @@ pub fn title(text: Str) -> Text {
   first_line = lines.first_where(line => not line.trim_chars(decoration).is_blank())
   written = legible(text)
   whole =
-    (field(written, title_fields) else first_line else "Untitled report").trim_chars(decoration)
+    without_marks(field(written, title_fields) else first_line else "Untitled report", written)
   if whole.char_count() <= max_title_chars { return whole }
   "{whole.first_chars(max_title_chars).cut_last(' ').0}…"
+}
+
+// Takes the Markdown off a title that was found in `text`. A single "#" at its end is its own, as
+// in "C#", unless it closes a heading.
+fn without_marks(marked: Str, text: Str) -> Text {
+  opened = marked.trim_start_chars(decoration)
+  is_heading = text.lines().any(line => line.trim().starts_with("#") and line.contains(opened))
+  unclosed = if is_heading { opened.trim_end().trim_suffix(" #") } else { opened }
+  bare = unclosed.trim_end_chars(decoration)
+  marks = unclosed[bare.size..]
+  own = ["#", " #"].first_where(it => marks.starts_with(it) and not marks.starts_with("{it}#"))
+  "{bare}{own else ""}"
 }
 
 // An error counts even in a heading, or in a log that's pasted under a signature.
