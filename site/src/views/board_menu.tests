@@ -1,4 +1,4 @@
-import test_tabs { css, open_tab }
+import test_tabs { BrowserTab, css, open_tab }
 import ../helpers { add_report, column }
 
 with test_tabs
@@ -51,6 +51,20 @@ test "the page says so if the saved board is damaged" {
   tab = open_tab("/")
   tab.store(:unsent, "board", "[")
   expect tab.has_text(css(".notice"), "can't be read")
+}
+
+fn downloaded(tab: BrowserTab) -> List<Text> { tab.downloads().map(file => file.body.utf8_lossy()) }
+
+test "a board that can't be read is offered as a file, also after a change and a reload" {
+  tab = open_tab("/")
+  tab.store(:unsent, "board", "[")
+  tab.reload()
+  expect tab.has_text(css(".notice"), "can't be read")
+  tab.click("Download its text")
+  add_report(tab, "One")
+  tab.reload()
+  tab.click("Download its text")
+  expect downloaded(tab) == ["[", "["]
 }
 
 // As it was saved before there were guesses. #2's version is from a sentence, and reopened #1.
