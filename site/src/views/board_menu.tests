@@ -67,6 +67,39 @@ test "a board that can't be read is offered as a file, also after a change and a
   expect downloaded(tab) == ["[", "["]
 }
 
+test "every board that couldn't be read can be downloaded exactly, whatever is done afterwards" {
+  set_time_limit(300s)
+  then = each("nothing", "a change", "a failed save", "a new board", "another tab's change")
+  (first, second) = (" \{\"é💥\":\r\n\t", earlier_board.replace(`"joined":[1]`, `"joined":[7]`))
+  tab = open_tab("/")
+  tab.click("More")
+  expect tab.is_visible("Empty the board") and not tab.is_visible("Download what couldn't be read")
+  tab.press("escape")
+  tab.store(:unsent, "board", first)
+  add_report(tab, "One")
+  tab.store(:unsent, "board", second)
+
+  tab.set_storage_full(then == "a failed save")
+  match then {
+    "a change" | "a failed save" => add_report(tab, "Two")
+    "another tab's change" => add_report(open_tab("/"), "Two")
+    "a new board" => {
+      tab.click("More")
+      tab.click("Empty the board")
+      tab.click("Replace the board")
+    }
+    else => {}
+  }
+
+  for _ in 0..2 {
+    tab.click("More")
+    tab.click("Download what couldn't be read")
+    tab.reload()
+  }
+
+  expect downloaded(tab) == [first, second, first, second]
+}
+
 // As it was saved before there were guesses. #2's version is from a sentence, and reopened #1.
 const earlier_board = `{"entries":[`
   + `[1,{"report":{"id":1,"text":"Version: 2.9\nCopies","version":{"parts":[2,9],"label":""}},"title":"Copies","status":{"stage":"fixed","fix":{"parts":[2,10],"label":""}},"joined":[],"unlike":[]}],`
