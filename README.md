@@ -26,6 +26,8 @@ A first visit shows a sample board, and "Start your own board" clears it.
 
 The browser keeps about 5 MB. If a save fails, the page says so, and the board can still be
 downloaded. You're asked before you leave a board that isn't saved, or reports that aren't added.
+If a saved board can't be read, the page says so and shows the sample. That board's exact text can be
+downloaded from the notice, and from the "More" menu for as long as the browser keeps it.
 
 ## Which versions have a fix
 
@@ -150,9 +152,6 @@ These can give an answer that a user wouldn't want.
   matches "HttpError: 500".
 - **Should a team add its own stock phrases?** Today unrelated mails that all have the subject
   "Website contact form" can be suggested for each other.
-- **Should a saved board that can't be read be offered as a download?** Today the page says so and
-  shows the sample. The next change moves that text to the key "board.unread", which no control
-  reaches.
 
 ## Where the brief was silent
 

@@ -9,6 +9,7 @@ import ./rules/card { Card }
 import ./sample { sample_board }
 
 const max_undo_steps = 50
+const board_key = "board"
 
 var history = History<Board>.new(max_steps: max_undo_steps)
 
@@ -16,7 +17,7 @@ var history = History<Board>.new(max_steps: max_undo_steps)
 var had_effect = false
 
 live saved =
-  storage.slot("board", sample_board(), area: :unsent, on.outside_change: forget_history())
+  storage.slot(board_key, sample_board(), area: :unsent, on.outside_change: forget_history())
 
 pub live board = @saved.value
 pub live cards = @board.cards()
@@ -24,6 +25,24 @@ pub live is_unreadable = @saved.is_unreadable
 pub live is_unsaved = @saved.has_failed
 pub live can_undo = @history.can_undo()
 pub live can_redo = @history.can_redo()
+
+// The exact text of each saved board that couldn't be read.
+pub var unread_boards = List<Text>()
+
+live other_tabs = storage.watch(board_key, on.outside_change: find_unread_boards())
+
+task follow_unread_boards {
+  restart on @is_unreadable
+
+  find_unread_boards()
+}
+
+// Before it saves over such a text, the slot copies it to "board.unread", then "board.unread.2"…
+fn find_unread_boards() {
+  var keys = Storage.keys(:unsent).filter(name => name.starts_with("{board_key}.unread"))
+  if @is_unreadable { keys.push(board_key) }
+  @unread_boards = keys.filter_map(name => Storage.get(:unsent, name))
+}
 
 pub fn card_with(report_id: Int) -> Card? { @board.card(try @board.card_of(report_id)) }
 

@@ -58,6 +58,12 @@ fn download() {
   Files.download(File([json.encode(state.board)], "bug-board.json"))
 }
 
+fn download_unread() {
+  for at, text in state.unread_boards {
+    Files.download(File([text], "unreadable-board-{at + 1}.json"))
+  }
+}
+
 fn start_empty() { replace_board(Board(), "Start an empty board?") }
 
 pub view BoardMenu() {
@@ -74,6 +80,9 @@ pub view BoardMenu() {
   <menus.Menu class="ghost icon" aria-label="More">
     view label() { <Icon name={icons.ellipsis}/> }
     <menus.MenuItem on.click={download()}>"Download this board"</menus.MenuItem>
+    if not state.unread_boards.is_empty() {
+      <menus.MenuItem on.click={download_unread()}>"Download what couldn't be read"</menus.MenuItem>
+    }
     <menus.MenuItem on.click={start_empty()}>"Empty the board"</menus.MenuItem>
     <menus.MenuItem on.click={replace_board(sample_board(), "Load the sample?")}>
       "Load the sample"
@@ -82,11 +91,16 @@ pub view BoardMenu() {
 }
 
 pub view SampleNotice() {
-  if state.is_unreadable {
+  live is_sample = state.board.entries.get(1)?.report.text == sample_opening
+
+  // Once the sample has made way for another board, only the menu offers the text.
+  if state.is_unreadable or (@is_sample and not state.unread_boards.is_empty()) {
     <p class="notice danger" role="alert">
-      "The board that's saved in this browser can't be read, so this is the sample."
+      "A board that was saved in this browser can't be read, so this is the sample. "
+      <button class="link" on.click={download_unread()}>"Download its text"</button>
     </p>
-  } else if state.board.entries.get(1)?.report.text == sample_opening {
+  }
+  if @is_sample and not state.is_unreadable {
     <p class="notice">
       <b>"This is a sample."</b>
       " Drag a report from the inbox onto the bug that it looks like, and its version decides whether a fixed bug reopens. "
