@@ -23,6 +23,7 @@ A first visit shows a sample board, and "Start your own board" clears it.
 - **Open** a card to read its reports, split one off, separate them all, correct a reporter or a
   version, confirm a guessed version, or merge without dragging.
 - The top bar has search, undo, and a download of the board to open elsewhere. `?` lists the keys.
+  Except on a phone, it also counts the bugs that came back, and those that may be back.
 
 The browser keeps about 5 MB. If a save fails, the page says so, and the board can still be
 downloaded. You're asked before you leave a board that isn't saved, or reports that aren't added.

@@ -340,3 +340,19 @@ test "a forwarded mail counts as its writer's, and a reply doesn't" {
   expect on_card(tab, 18, ".headcount") == headcount
   expect on_card(tab, 18, ".people [title]") == initials
 }
+
+// #4 may be back, and has five releases on its line.
+fn open_with_five_releases() -> BrowserTab {
+  tab = open_tab("/")
+  tab.click("Merge #16 with #4")
+  add_report(tab, with_guess)
+  merge_cards(tab, 18, 4)
+  tab
+}
+
+test "the top bar counts the bugs that may be back, until they have come back" {
+  tab = open_with_five_releases()
+  expect tab.texts(css(".totals")) == ["18 reports on 11 cards · 1 came back · 1 may be back"]
+  click_in_sheet(tab, 4, "Confirm 2.10.1 for #18")
+  expect tab.texts(css(".totals")) == ["18 reports on 11 cards · 2 came back"]
+}

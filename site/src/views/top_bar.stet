@@ -6,6 +6,7 @@ import ./help
 pub view TopBar(edit query: Text) {
   live reports = state.board.entries.size.with_noun("report", "reports")
   live returned = state.cards.count(bug => bug.has_come_back())
+  live doubted = state.cards.count(bug => bug.may_be_back())
 
   <header>
     <img src="/icon.svg" alt="" width="30" height="30"/>
@@ -15,6 +16,9 @@ pub view TopBar(edit query: Text) {
         "{@reports} on {state.cards.size.with_noun("card", "cards")}"
         if @returned > 0 {
           <span class="wide-only">" · " <span class="danger">"{@returned} came back"</span></span>
+        }
+        if @doubted > 0 {
+          <span class="wide-only">" · " <span class="warning">"{@doubted} may be back"</span></span>
         }
       </p>
     </hgroup>
