@@ -1,5 +1,5 @@
-import test_tabs { BrowserTab, css, open_tab, role }
-import ./helpers { add_report, column, compare, merge_cards, on_card, open_card }
+import test_tabs { BrowserTab, css, open_tab, role, wait }
+import ./helpers { add_report, column, compare, is_inside, merge_cards, on_card, open_card }
 
 with test_tabs
 
@@ -355,4 +355,15 @@ test "the top bar counts the bugs that may be back, until they have come back" {
   expect tab.texts(css(".totals")) == ["18 reports on 11 cards · 1 came back · 1 may be back"]
   click_in_sheet(tab, 4, "Confirm 2.10.1 for #18")
   expect tab.texts(css(".totals")) == ["18 reports on 11 cards · 2 came back"]
+}
+
+test "a card that may be back opens with its Confirm button and its newest release in view" {
+  (width, height) = each((1440, 900), (390, 800))
+  tab = open_with_five_releases()
+  tab.resize(width, height)
+  open_card(tab, 4)
+  wait(1s)
+  expect is_inside(tab, "Confirm 2.10.1 for #18", css("dialog"))
+  expect is_inside(tab, css(".release", text: "2.10.1"), role(:list, "Reports by release"))
+  expect is_inside(tab, role(:list, "Reports by release"), css("dialog"))
 }
