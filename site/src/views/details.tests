@@ -1,7 +1,9 @@
 import json
-import test_tabs { css, open_tab, role }
-import ../helpers { add_report, column, on_card, open_card }
+import test_tabs { css, open_tab, role, wait }
+import ../helpers { add_report, column, is_inside, on_card, open_card }
+import ../reading/pasted { read_report }
 import ../rules/board { Board }
+import ../rules/version { Version }
 
 with test_tabs
 
@@ -66,4 +68,34 @@ test "a deleted card comes back with Undo, and its sheet doesn't" {
   expect tab.texts(css(".totals")) == ["14 reports on 11 cards · 1 came back"]
   tab.click("Undo that")
   expect column(tab, "fixing") == "#8" and tab.count(css("dialog")) == 0
+}
+
+// #1 is fixed in 3.0, and has long reports from `releases` older versions, and then a guess of 3.1.
+fn crowded_board(releases: Int, reports_each: Int) -> Board {
+  var bugs = Board()
+  for at in 0..releases * reports_each {
+    bugs.add(read_report("Version: 2.{at % releases}\n{"It hangs\n".repeat(12)}"), "It hangs")
+  }
+
+  bugs.add(read_report("I'm on 3.1\n{"It hangs\n".repeat(80)}"), "It hangs")
+  bugs.move(1, :fixed, fix: Version.parse("3.0"))
+  for id in 2..=bugs.entries.size { bugs.merge(id, 1) }
+  bugs
+}
+
+test "however many reports a card has, it opens on what needs confirming and its newest release" {
+  set_time_limit(180s)
+  (width, height) = each((1440, 900), (390, 800), (800, 390))
+  tab = open_tab("/")
+  tab.resize(width, height)
+  for (releases, reports_each) in [(1, 1), (15, 1), (5, 30)] {
+    tab.store(:unsent, "board", json.encode(crowded_board(releases, reports_each)))
+    open_card(tab, 1)
+    wait(1s)
+    newest = css(".release", text: "3.1")
+    expect is_inside(tab, "Confirm 3.1 for #{releases * reports_each + 1}", css("dialog"))
+    expect is_inside(tab, newest, css("dialog"))
+      and is_inside(tab, newest, role(:list, "Reports by release"))
+    tab.press("escape")
+  }
 }
