@@ -21,7 +21,8 @@ A first visit shows a sample board, and "Start your own board" clears it.
 - **Move** a card by dragging it to a column, or with its arrow. Fixed and Verified ask which
   version carries the fix.
 - **Open** a card to read its reports, split one off, separate them all, correct a reporter or a
-  version, confirm a guessed version, or merge without dragging.
+  version, confirm a guessed version, or merge without dragging. A card that may be back opens with
+  the reports that need confirming first, and a long line of releases opens at its newest end.
 - The top bar has search, undo, and a download of the board to open elsewhere. `?` lists the keys.
   Except on a phone, it also counts the bugs that came back, and those that may be back.
 

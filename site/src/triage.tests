@@ -364,6 +364,6 @@ test "a card that may be back opens with its Confirm button and its newest relea
   open_card(tab, 4)
   wait(1s)
   expect is_inside(tab, "Confirm 2.10.1 for #18", css("dialog"))
-  expect is_inside(tab, css(".release", text: "2.10.1"), role(:list, "Reports by release"))
-  expect is_inside(tab, role(:list, "Reports by release"), css("dialog"))
+  expect is_inside(tab, css(".release", text: "2.10.1"), css(".release-line"))
+  expect is_inside(tab, css(".release-line"), css("dialog"))
 }

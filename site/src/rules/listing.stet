@@ -1,6 +1,6 @@
-// Which cards a column shows, and in what order.
+// Which cards a column shows, and the order of those and of their reports.
 import text_search
-import ./card { Card, Stage }
+import ./card { Card, Report, Stage }
 
 // The inbox has its newest report on top. Other columns lead with the bug that hit most people.
 pub fn column(cards: [Card], stage: Stage, query: Str) -> List<Card> {
@@ -12,6 +12,17 @@ pub fn column(cards: [Card], stage: Stage, query: Str) -> List<Card> {
 fn rank(ranked: Card, stage: Stage) -> (Int, Int) {
   newest = ranked.reports.map(report => report.id).max() else ranked.id
   (if stage == :inbox { 0 } else { -ranked.reporters().size }, -newest)
+}
+
+// A card that may be back leads with the reports that need confirming.
+pub fn reports(bug: Card) -> List<Report> {
+  claim is_permutation(result, bug.reports)
+
+  if bug.may_be_back() and bug.status.fix is some(fix) {
+    return bug.reports.sorted_by(report => not report.may_disprove(fix))
+  }
+
+  bug.reports
 }
 
 // "#12" finds the card that report 12 is on. Any other word has to be somewhere on the card.
@@ -29,6 +40,6 @@ fn has_word(searched: Card, word: Str) -> Bool {
 }
 
 // A corrected reporter or version isn't in the report's own text.
-fn searchable(report: card.Report) -> Text {
+fn searchable(report: Report) -> Text {
   "{report.text} {report.reporter?.signature() else ""} {report.version()?.name() else ""}"
 }

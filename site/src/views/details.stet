@@ -2,6 +2,7 @@
 import icons { Icon }
 import widgets/dialog
 import ../rules/card { Card, Stage }
+import ../rules/listing
 import ../state
 import ../triage
 import ./card_face { FixBadge, People }
@@ -107,6 +108,16 @@ view Stages(bug: Card) {
 }
 
 view Reports(bug: Card) {
+  live listed = listing.reports(bug)
+
+  // A long title or a crowded line of releases can push even the first report out of view.
+  task show_what_needs_confirming {
+    restart on bug.id
+
+    await next_draw()
+    if bug.may_be_back() { Window.scroll_into_view("confirm-{@listed[0].id}") }
+  }
+
   <section tabindex="-1">
     <div class="row">
       <h3><People bug={bug}/></h3>
@@ -116,6 +127,6 @@ view Reports(bug: Card) {
         </button>
       }
     </div>
-    for report in bug.reports { <Original report={report} bug={bug}/> }
+    for report in @listed { <Original report={report} bug={bug}/> }
   </section>
 }

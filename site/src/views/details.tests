@@ -94,8 +94,7 @@ test "however many reports a card has, it opens on what needs confirming and its
     wait(1s)
     newest = css(".release", text: "3.1")
     expect is_inside(tab, "Confirm 3.1 for #{releases * reports_each + 1}", css("dialog"))
-    expect is_inside(tab, newest, css("dialog"))
-      and is_inside(tab, newest, role(:list, "Reports by release"))
+    expect is_inside(tab, newest, css("dialog")) and is_inside(tab, newest, css(".release-line"))
     tab.press("escape")
   }
 }

@@ -13,6 +13,7 @@ article { display: block; border-radius: 10px; background: var(--paper); box-sha
 }
 
 .tools { display: flex; margin-inline-start: auto }
+.tools > button { scroll-margin-block: 4rem }
 
 form {
   display: grid;

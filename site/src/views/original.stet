@@ -25,6 +25,7 @@ pub view Original(report: Report, bug: Card) {
       <span class="tools">
         if report.guessed is some(guess) {
           <button
+            id="confirm-{report.id}"
             class="small"
             aria-label="Confirm {guess.name()} for #{report.id}"
             on.click={triage.confirm(report.id, guess)}

@@ -1,21 +1,24 @@
-.releases {
+/* A reversed row starts out scrolled to its end, which has the newest release. */
+.release-line {
   display: flex;
   flex: none;
-  padding: 16px 12px 10px;
+  flex-direction: row-reverse;
   border-radius: 10px;
   background: var(--paper);
   box-shadow: 0 0 0 1px var(--border);
-  list-style: none;
   overflow-x: auto;
 }
+
+.releases { display: flex; flex: 1; margin: 0; padding: 16px 12px 10px; list-style: none }
 
 li {
   --before: var(--input);
   --after: var(--input);
   display: grid;
-  flex: 1 0 4.5rem;
+  flex: 1 0 0;
   grid-template-rows: 1fr auto auto;
   gap: 4px;
+  min-width: min-content;
   margin: 0;
   text-align: center;
 }
@@ -24,6 +27,7 @@ li {
 .carries-fix { --before: var(--input) }
 
 .track {
+  min-width: 3.5rem;
   height: 14px;
   background:
     radial-gradient(circle, var(--after) 5px, transparent 6px),
