@@ -301,6 +301,18 @@ test "a card in Fixing takes on a doubt, unless the fix holds and closes it" {
   }
 }
 
+test "a closed bug that's reopened joins one that may be back after a later fix" {
+  tab = open_with_merged_guess()
+  tab.click(role(:button, "Inbox"))
+  tab.click("Close")
+  compare(tab, 3, 4)
+  expect tab.texts(css(".comparison .tone-reopens"))
+    == ["#3 reopens and joins #4, which may be back after the later 2.10.0 fix."]
+  tab.click("Yes, merge them")
+  tab.click("Close")
+  expect column(tab, "inbox").starts_with("#4 ") and on_card(tab, 4, ".badge") == "May be back"
+}
+
 test "the answer under a form's heading or bold label is its version" {
   set_time_limit(120s)
   (text, versions, badges) = each(

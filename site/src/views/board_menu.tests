@@ -1,5 +1,5 @@
 import test_tabs { BrowserTab, css, open_tab }
-import ../helpers { add_report, column }
+import ../helpers { add_report, column, merge_cards, on_card, open_card }
 
 with test_tabs
 
@@ -26,6 +26,22 @@ test "a downloaded board opens in another browser" {
   other.type(css("input[type=file]"), "board.json")
   other.click("Replace the board")
   expect column(other, "confirmed") == "#1 #6 #13 #11"
+}
+
+test "a fix that was taken on is downloaded too, and still leaves with its card" {
+  tab = open_tab("/")
+  merge_cards(tab, 6, 8)
+  tab.click("More")
+  tab.click("Download this board")
+  other = open_tab("/", browser: "laptop")
+  other.add_file("board.json", "application/json", tab.downloads()[0].body)
+  other.type(css("input[type=file]"), "board.json")
+  other.click("Replace the board")
+  expect on_card(other, 8, ".badge") == "Back after 2.9.1 fix"
+  open_card(other, 8)
+  other.click("Split off #6")
+  other.click("Close")
+  expect on_card(other, 8, ".badge") == ""
 }
 
 test "a file that isn't a board changes nothing" {
@@ -120,6 +136,19 @@ test "a board that was saved or downloaded earlier opens with every card where i
 
   expect column(tab, "confirmed") == "#1" and column(tab, "verified") == "#3"
   expect tab.texts(css(".versions")) == ["2.9 – 2.10.1", "2.8"]
+}
+
+test "an earlier board's reports aren't read again, and only a build number moves a card" {
+  (label, fixed, confirmed) = each(("+4512", "", "#1"), ("-x64", "#1", ""))
+  saved = earlier_board
+    .replace(`"parts":[2,10,1],"label":""`, "\"parts\":[2,10,0],\"label\":\"{label}\"")
+    .replace(`Version: 2.8\nStuck`, `### Version\n3.0\nSubject: Fwd: C#\nFrom: Bo\nFrom: Ana`)
+  tab = open_tab("/")
+  tab.store(:unsent, "board", saved)
+  tab.reload()
+  expect column(tab, "fixed") == fixed and column(tab, "confirmed") == confirmed
+  expect column(tab, "verified") == "#3" and on_card(tab, 3, ".headcount") == "Unsigned"
+  expect on_card(tab, 3, "h3") == "Stuck" and on_card(tab, 3, ".versions") == "2.8"
 }
 
 test "a file opens just if it has both of a download's parts, and then takes new reports" {
