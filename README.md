@@ -81,15 +81,11 @@ Only a stated version reopens a bug or gets a fix refused.
 - Where a guess would have reopened a bug, the forecast says that it stays closed until the version
   is confirmed, and the card says **May be back**. Like reopening, that's worked out from the card's
   reports. So it also shows where a fix is entered despite a guess, and stays when the card is
-  moved. It goes when the report is confirmed, corrected or split off, when the card gets
-  another fix, or when a stated version shows that the bug is back.
+  moved. It goes when the report is confirmed, corrected or split off, when the card gets another
+  fix, or when a stated version shows that the bug is back.
 - A report's **Confirm** button makes its guess stated, and can be undone. So does typing in the
   Version field of a correction. Correcting only the reporter confirms nothing.
 - The versions on a board that was saved or downloaded before there were guesses count as stated.
-
-The rule goes by those lines alone. So a browser's `Version:` is taken as stated if an empty line or
-another label, such as `Platform:`, is just above it. And the app's is only a guess under `OS:`. The
-page doesn't know the app's name, so `Version: iPhone 17.2` states 17.2.
 
 ## Stock wording
 
@@ -119,8 +115,8 @@ Most of the proofs are in site/src/rules. They cover every board, for calls that
 | Rule | Proved | Only tested |
 |-|-|-|
 | An old report never reopens a bug | A fixed or verified card goes to Confirmed just when one of its reports states a version that has its fix. Merged with any other card, in either direction, it stays closed if every report states a version before its fix or states none, whatever was guessed. Merged with an open card, it reopens just when that card states a version with its fix. | Finding the version in a report's text, telling whether it's stated, and telling from a label whether a build is early or finished |
-| Of two fixes, the later one counts | A merged card has the later of the fixes that the two showed, or the only one, except that an open card's fix never displaces one that holds. In a tie it has that of the card in the further column. That fix's card keeps its number, title and column, or goes to Confirmed if it's reopened, unless the next rule applies. Merging two open cards closes nothing. | Which card is kept when both are in one column, and neither fix is later |
-| Work stays in Fixing | A card in Fixing stays there unless a fix that holds closes it. It then keeps its number and title too, unless both were in Fixing. | |
+| Of two fixes, the later one counts | A merged card has the later of the fixes that the two showed, or the only one, except that an open card's fix never displaces one that holds. In a tie it has that of the card in the further column. That fix's card keeps its number, title and column, or goes to Confirmed if it's reopened, unless the next rule applies. A closed card's fix never gives way to an earlier one, and merging two open cards closes nothing. | That a finished release's fix is later than its early builds'. Which card is kept when both are in one column, and neither fix is later |
+| Work stays in Fixing | A card in Fixing stays there unless a fix that holds closes it. If it stays, it keeps its number and title too, unless both were in Fixing. | |
 | A fix that was taken on leaves with its card | A card has such a fix only while the report that it came from is merged with it, and a split takes away just those whose reports leave. A move to an open column never makes it the card's own, and a typed fix replaces it. | Which report it's noted as coming from, and which fix takes its place when several merges brought one |
 | A move does just what was asked | Any card can go to an open column. A fix is refused just when a version stated on the card has it, and is otherwise stored as given. An open card can't close without one. No other card changes, and a refused move changes nothing. | Reading the fix that's typed, and the reason that a refusal gives |
 | A guess isn't forgotten | A card with a fix is "May be back" just when a guess has that fix and no stated version does. That mark and "Back after" outlast a move that gives no new fix. A merge never hides either, unless the card then shows another fix that's no earlier, or a stated version turns the doubt into "Back after". | Telling which fields of a correction were typed in |
@@ -140,20 +136,22 @@ step. They mix merges, moves, corrections, splits and deletions with saving, und
 120 steps is also played through the page, with reloads, a download and a second tab, and checks
 what's shown and what's saved.
 
-## Open questions
+## Limits
 
-These can give an answer that a user wouldn't want.
-
-- **Should more lines make `Version:` a guess?** Under `Platform: macOS`, `Version: 14.2` is stated,
-  and reopens a bug. `Platform:` and `Operating system:` could count as `OS:` does, even across an
-  empty line.
-- **Is a line that casts doubt on its number a guess?** Today it is, so `Version: older than 2.10`
-  reopens nothing, but `Version: Fieldnote 2.10.1 (Qt 6.5)` needs confirming too.
-- **Is an error's name enough for a match?** Today the rest of its line has to match too, less its
-  numbers. So "ERR_NO_SPACE at login" misses "ERR_NO_SPACE when saving", and "HttpError: 413"
-  matches "HttpError: 500".
-- **Should a team add its own stock phrases?** Today unrelated mails that all have the subject
-  "Website contact form" can be suggested for each other.
+- Only `Browser:`, `OS:` and `Device:` make the `Version:` under them a guess. So a system's version
+  is stated if an empty line or another label, such as `Platform:`, is just above it. And the app's
+  is only a guess under `OS:`.
+- The page doesn't know the app's name. So `Version: iPhone 17.2` states 17.2, and
+  `Version: Fieldnote 2.10.1 (Qt 6.5)` needs confirming.
+- Two errors match only if the rest of their lines do too, less their numbers. So "ERR_NO_SPACE at
+  login" misses "ERR_NO_SPACE when saving", and "HttpError: 413" matches "HttpError: 500".
+- A team can't add its own stock phrases. So unrelated mails that all have the subject "Website
+  contact form" can be suggested for each other.
+- A saved or downloaded board's reports aren't read again, and its merges aren't made again. A
+  version, reporter or title that was misread stays until it's corrected. A warning that a merge hid
+  before cards took on fixes shows once the two are split and merged again.
+- A board that can't be read keeps its room in the browser. If it's too large to be copied aside,
+  it's left where it is, and the page says that changes can't be saved.
 
 ## Where the brief was silent
 
@@ -162,6 +160,7 @@ These can give an answer that a user wouldn't want.
   reopened a bug closes it again, unless someone has moved the card since.
 - A fix is refused if a report on the card states a version that has it.
 - Moving a closed card to an open column takes back its fix, unless it may be back.
+- A title keeps a single "#" at its end, as in "C#", unless that closes a Markdown heading.
 - Unsigned reports count as reports, but not as people.
 - The lists of filler words, error phrases and field names are English.
 
