@@ -33,6 +33,8 @@ pub fn merge_cards(tab: BrowserTab, id: Int, other_id: Int) {
 // Whether all of an element is inside another's box, so that it shows without scrolling that one.
 pub fn is_inside(tab: BrowserTab, target: Str, frame: Str) -> Bool {
   (inner, outer) = (tab.bounding_box(target), tab.bounding_box(frame))
-  inner.x >= outer.x and inner.x + inner.width <= outer.x + outer.width
-    and inner.y >= outer.y and inner.y + inner.height <= outer.y + outer.height
+  inner.x >= outer.x
+    and inner.x + inner.width <= outer.x + outer.width
+    and inner.y >= outer.y
+    and inner.y + inner.height <= outer.y + outer.height
 }

@@ -161,9 +161,14 @@ fn expect_shown(tab: BrowserTab, session: Session) {
     expect column(tab, stage.name) == ids.reversed().map(id => "#{id}").join(" ")
   }
 
-  (back, doubted) = (expected.cards().count(id => expected.is_back(id)), expected.cards().count(id => expected.may_be_back(id)))
-  expect tab.texts(css(".totals .danger")).join("") == if back > 0 { "{back} came back" } else { "" }
-  expect tab.texts(css(".totals .warning")).join("") == if doubted > 0 { "{doubted} may be back" } else { "" }
+  (back, doubted) = (
+    expected.cards().count(id => expected.is_back(id)),
+    expected.cards().count(id => expected.may_be_back(id)),
+  )
+  expect tab.texts(css(".totals .danger")).join("")
+    == if back > 0 { "{back} came back" } else { "" }
+  expect tab.texts(css(".totals .warning")).join("")
+    == if doubted > 0 { "{doubted} may be back" } else { "" }
 
   for id in expected.cards() {
     expect on_card(tab, id, ".facts .badge") == badges(expected, id)
