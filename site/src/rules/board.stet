@@ -112,33 +112,17 @@ pub proof fn a_lender_follows_its_host(bugs: Board, host: Entry, taken: TakenFix
     goes_with(host, id)
       or (bugs.entries.get(id) is some(split) and split.joined.has(host.report.id))
   }
-
-  if bugs.entries.get(taken.from) is some(lender)
-      and lender.joined.find(host.report.id) is some(at) {
-    prove host.joined == lender.joined[at + 1..]
-  }
 }
 
 pub proof fn the_fix_owner_is_on_the_card(bugs: Board, id: Int) {
   require bugs.has_card(id)
   claim bugs.card_of(bugs.entries[id].fix_owner()) == id
-
-  if bugs.entries[id].taken.last() is some(last) {
-    a_lender_follows_its_host(bugs, bugs.entries[id], last, id)
-  }
 }
 
 pub proof fn a_split_elsewhere_takes_no_fix(bugs: Board, host: Entry, id: Int) {
   require bugs.entries.get(host.report.id) == host
   require not (bugs.entries.get(id) is some(split) and split.joined.has(host.report.id))
   claim taken_after_split(bugs.entries, host, id) == host.taken
-
-  prove every taken in host.taken {
-    bugs.entries.get(taken.from) is some(lender)
-      and (goes_with(host, id) or not goes_with(lender, id))
-  } by {
-    a_lender_follows_its_host(bugs, host, taken, id)
-  }
 }
 
 pub fn Board.new() -> Board { Board {} }

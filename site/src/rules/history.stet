@@ -76,7 +76,13 @@ pub fn split_off_later(
     take_other_step(edit bugs, step, absorbed)
   }
 
+  spec merged = bugs
   bugs.split_off(absorbed)
+  prove bugs.entries.get(absorbed)?.taken == merged.entries.get(absorbed)?.taken
+  prove every id: Int {
+    text_with(bugs, absorbed, id) == text_with(merged, absorbed, id)
+  }
+
   bugs
 }
 

@@ -78,14 +78,6 @@ proof fn a_split_undoes_the_join(before: Board, merged: Board, absorbed: Int, ke
   prove every _, entry in before.entries {
     every at in 0..entry.joined.size - 1 { entry.joined[at] != absorbed }
   }
-
-  prove every _, entry in before.entries {
-    goes_with(entry, absorbed) == (entry.card_id() == absorbed)
-  }
-
-  prove every id, was in before.entries {
-    merged.entries.get(id) is some(now) and now.merges_below(absorbed) == was.joined.size
-  }
 }
 
 proof fn a_split_takes_back_the_fix(before: Board, merged: Board, absorbed: Int, kept: Int) {
@@ -142,8 +134,6 @@ pub proof fn a_merge_makes_the_combined_card(
   claim merged.may_be_back() == expected.may_be_back()
   claim merged.reporters().size == expected.reporters().size
 
-  survivor = if dropped.outlasts(target) { dropped } else { target }
-  prove merged.status == expected.status and merged.title == survivor.title
   prove every report in merged.reports { dropped.reports.has(report) or target.reports.has(report) }
   prove every report in dropped.reports { merged.reports.has(report) }
   prove every report in target.reports { merged.reports.has(report) }
