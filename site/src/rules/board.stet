@@ -45,7 +45,9 @@ fn Entry.taken_with(self, brought: TakenFix, counts: Bool) -> List<TakenFix> {
 pub fn Entry.card_id(self) -> Int { @joined.last() else @report.id }
 
 // Whether a report goes along when the card `id` is split off.
-pub fn goes_with(entry: Entry, id: Int) -> Bool { entry.report.id == id or entry.joined.has(id) }
+pub spec fn goes_with(entry: Entry, id: Int) -> Bool {
+  entry.report.id == id or entry.joined.has(id)
+}
 
 // How many of its merges a report keeps when the card `id` is split off.
 pub fn Entry.merges_below(self, id: Int) -> Int {
@@ -123,6 +125,19 @@ pub proof fn a_split_elsewhere_takes_no_fix(bugs: Board, host: Entry, id: Int) {
   require bugs.entries.get(host.report.id) == host
   require not (bugs.entries.get(id) is some(split) and split.joined.has(host.report.id))
   claim taken_after_split(bugs.entries, host, id) == host.taken
+}
+
+proof fn a_split_keeps_the_fixes_that_stay(bugs: Board, host: Entry, id: Int) {
+  require bugs.entries.get(host.report.id) == host
+  claim fixes_kept(bugs.entries, host, id) == taken_after_split(bugs.entries, host, id)
+
+  prove every taken in host.taken {
+    bugs.entries.get(taken.from) is some(lender)
+      and lender.joined[..lender.merges_below(id)].has(host.report.id)
+        == (goes_with(host, id) or not goes_with(lender, id))
+  } by {
+    a_lender_follows_its_host(bugs, host, taken, id)
+  }
 }
 
 pub fn Board.new() -> Board { Board {} }
@@ -304,7 +319,7 @@ pub fn Board.split_off(edit self, id: Int) {
 }
 
 // A fix leaves a card just when the report that it came from does.
-pub fn taken_after_split(entries: Map<Int, Entry>, host: Entry, id: Int) -> List<TakenFix> {
+pub spec fn taken_after_split(entries: Map<Int, Entry>, host: Entry, id: Int) -> List<TakenFix> {
   if goes_with(host, id) { return host.taken }
   host.taken.filter(taken => entries.get(taken.from) is some(lender) and not goes_with(lender, id))
 }
@@ -323,8 +338,21 @@ fn Board.give_back_fixes(edit self, id: Int) {
     a_lender_follows_its_host(self, host, taken, id)
   }
 
+  prove every _, host in @entries {
+    fixes_kept(@entries, host, id) == taken_after_split(@entries, host, id)
+  } by {
+    a_split_keeps_the_fixes_that_stay(self, host, id)
+  }
+
   before = copy @entries
-  for _, edit entry in @entries { entry.taken = taken_after_split(before, entry, id) }
+  for _, edit entry in @entries { entry.taken = fixes_kept(before, entry, id) }
+}
+
+fn fixes_kept(entries: Map<Int, Entry>, host: Entry, id: Int) -> List<TakenFix> {
+  host.taken.filter(
+    taken => entries.get(taken.from) is some(lender)
+      and lender.joined[..lender.merges_below(id)].has(host.report.id)
+  )
 }
 
 // Gives each of a card's reports its own card again.
