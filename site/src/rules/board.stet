@@ -135,8 +135,6 @@ proof fn a_split_keeps_the_fixes_that_stay(bugs: Board, host: Entry, id: Int) {
     bugs.entries.get(taken.from) is some(lender)
       and lender.joined[..lender.merges_below(id)].has(host.report.id)
         == (goes_with(host, id) or not goes_with(lender, id))
-  } by {
-    a_lender_follows_its_host(bugs, host, taken, id)
   }
 }
 

@@ -62,14 +62,6 @@ pub fn split_off_later(
     every at in 0..entry.joined.size - 1 { entry.joined[at] != absorbed }
   }
 
-  prove every _, entry in before.entries {
-    goes_with(entry, absorbed) == (entry.card_id() == absorbed)
-  }
-
-  prove every id, was in before.entries {
-    bugs.entries.get(id) is some(now) and goes_with(now, absorbed) == goes_with(was, absorbed)
-  }
-
   for step in steps {
     invariant is_intact(bugs, absorbed, before) and not bugs.has_card(absorbed)
 

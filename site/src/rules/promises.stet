@@ -99,20 +99,14 @@ proof fn a_split_takes_back_the_fix(before: Board, merged: Board, absorbed: Int,
 
   a_split_undoes_the_join(before, merged, absorbed, kept)
   board.the_fix_owner_is_on_the_card(before, absorbed)
-  prove every taken in was.taken { before.card_of(taken.from) == kept } by {
-    board.a_lender_follows_its_host(before, was, taken, absorbed)
-  }
+  prove every taken in was.taken { before.card_of(taken.from) == kept }
 
   prove every taken in was.taken { taken.from != owner }
   prove now.taken.filter(it => it.from != owner) == was.taken
-  prove every taken in now.taken { taken.from == owner or was.taken.has(taken) }
   prove every taken in now.taken {
     merged.entries.get(taken.from) is some(lender)
       and goes_with(lender, absorbed) == (taken.from == owner)
   }
-
-  prove not goes_with(now, absorbed)
-  prove taken_after_split(merged.entries, now, absorbed) == was.taken
 }
 
 // A forecast is made from `combined`, and that's the card that the board then has.
