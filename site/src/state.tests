@@ -182,16 +182,20 @@ test "what's shown and what's saved agree with a plain model all through a long 
   tab.resize(1440, 3600)
   tab.store(:unsent, "board", json.encode(Board()))
 
-  // A browser is too slow for many sessions, so this is one that has every kind of act.
-  acts = draw(24, 120)
+  // A browser is too slow for many sessions, so this is one that has every kind of act, and in
+  // which a card takes on a fix.
+  acts = draw(38, 120)
   expect Set.of(acts.map(act => "{"{act}".cut('(').0}")).size == 18
 
-  var session = Session {}
+  var session = Session {}, took_on_a_fix = false
   for act in acts {
     perform(tab, act, session.now)
     session.play(act)
     expect_shown(tab, session)
+    if session.now.notes.any((_, note) => not note.lenders.is_empty()) { took_on_a_fix = true }
   }
+
+  expect took_on_a_fix
 }
 
 // A board with two cards in the inbox, and one that's fixed and has a guess merged into it.
