@@ -170,3 +170,17 @@ test "a fix that a card no longer shows gives way to an earlier one, and is ther
   board.split_off(1)
   expect board == before
 }
+
+test "a fix leaves with the card that brought it, even if its host once had the same one" {
+  var board = three_returns()
+  board.move(4, :fixed, fix: Version.parse("2.10"))
+  board.state_version(4, Version.parse("3.0"))
+  board.move(4, :fixing)
+  board.state_version(4, none)
+  board.merge(3, 4)
+  board.move(4, :confirmed)
+  board.state_version(5, Version.parse("3.0"))
+  expect board.merge(4, 5) == 5 and board.fix_of(5) == "2.10"
+  board.split_off(3)
+  expect board.fix_of(5) == ""
+}
