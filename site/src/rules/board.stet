@@ -244,7 +244,7 @@ pub fn Board.merge(edit self, dropped: Int, target: Int) -> ignorable Int? {
   proof the_fix_owner_is_on_the_card(self, joining)
   @join(joining, survivor)
   if (if is_reversed { under.shown_fix() } else { held.shown_fix() }) is some(fix) {
-    counts = @entries[survivor].shown_status() != combined_status(held, under)
+    counts = held.overrules(under) != is_reversed  // The card that joins has the fix that counts.
     @take_on(survivor, TakenFix { fix, from }, counts)
   }
 

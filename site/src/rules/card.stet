@@ -115,7 +115,7 @@ fn Card.holds_against(self, other: Card) -> Bool {
 
 // Whether this card's fix is the one that counts when it's dropped on `target`. The later of those
 // that they show does, or the only one. A tie goes to the card that's further along.
-fn Card.overrules(self, target: Card) -> Bool {
+pub fn Card.overrules(self, target: Card) -> Bool {
   match (@shown_fix(), target.shown_fix()) {
     (some(own), some(other)) => {
       if other.is_earlier_fix(own) and @can_take_over(target) { return true }
