@@ -242,12 +242,15 @@ pub fn Board.merge(edit self, dropped: Int, target: Int) -> ignorable Int? {
   (joining, survivor) = if is_reversed { (target, dropped) } else { (dropped, target) }
   from = @entries[joining].fix_owner()
   proof the_fix_owner_is_on_the_card(self, joining)
+  spec had = @entries[survivor].taken
   @join(joining, survivor)
+  prove @entries[survivor].taken == had
   if (if is_reversed { under.shown_fix() } else { held.shown_fix() }) is some(fix) {
     counts = held.overrules(under) != is_reversed  // The card that joins has the fix that counts.
     @take_on(survivor, TakenFix { fix, from }, counts)
   }
 
+  prove @entries[survivor].taken.filter(it => it.from != from) == had.filter(it => it.from != from)
   survivor
 }
 

@@ -45,6 +45,10 @@ pub proof fn a_merge_can_be_undone(
   }
 
   prove every id, was in before.entries { after.entries.get(id)?.taken == was.taken }
+  prove every id, now in merged.entries {
+    after.entries.get(id) is some(last) and last.joined == now.joined[..now.merges_below(absorbed)]
+  }
+
   prove every id, was in before.entries { after.entries.get(id)?.joined == was.joined }
 }
 
