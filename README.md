@@ -23,6 +23,8 @@ A first visit shows a sample board, and "Start your own board" clears it.
 - **Open** a card to read its reports, split one off, separate them all, correct a reporter or a
   version, confirm a guessed version, or merge without dragging. A card that may be back opens with
   the reports that need confirming first, and a long line of releases opens at its newest end.
+- **Reply** from a card's sheet, or from the list behind the top bar's count of replies owed. Copy a
+  group's addresses into Bcc, copy its message, and mark it as sent. The page sends nothing itself.
 - The top bar has search, undo, and a download of the board to open elsewhere. `?` lists the keys.
   Except on a phone, it also counts the bugs that came back, and those that may be back.
 
@@ -86,6 +88,33 @@ Only a stated version reopens a bug or gets a fix refused.
 - A report's **Confirm** button makes its guess stated, and can be undone. So does typing in the
   Version field of a correction. Correcting only the reporter confirms nothing.
 - The versions on a board that was saved or downloaded before there were guesses count as stated.
+
+## Replies
+
+People are told apart as in a card's count, and each is due one reply at most on a card.
+
+| The card is in | Reply | It's due to |
+|-|-|-|
+| Fixed or Verified, even if it may be back | Please update | Whoever gives a version there, and only ones that are "Before the fix", stated or guessed |
+| | Which version? | Everyone else |
+| Any other column | Not fixed | Whoever has a last reply there, or a report that's "Despite the fix" |
+
+- A reply that's due is **owed** unless it's the same as that person's last reply on the card: of one
+  kind, and naming the same fix or none. 2.10 and 2.10.0 are one fix, but 2.10-beta and 2.10+4512 are
+  others. The title makes no difference. A message has the card's title and fix as they are now.
+- **Marking** a reply notes it on each of that person's reports on the card, and is one step to undo.
+  A note goes with its report through merges and splits, and is saved and downloaded with it.
+  Earlier boards open with nothing sent.
+- A person's **last reply** is the most recently marked of those on their reports on the card, and
+  each of those reports shows it. A note counts only for the address that it was marked for, whatever
+  its case. So correcting an address makes the reply owed again, and correcting it back doesn't.
+- People without an address are never owed anything. Where one is due a reply, the sheet names them
+  under "No address". Unsigned reports are left out.
+- Addresses are copied once each, as first written on the card, in the order of the people's first
+  reports. Copying marks nothing, and the page says so if it fails.
+- "Mark all as sent" marks the groups from the top of its list down. So if two of those cards are
+  merged later, the reply on the one with the higher number is the more recent.
+- A marking covers the people and the reply that were shown, whatever another tab has saved since.
 
 ## Stock wording
 
