@@ -1,5 +1,6 @@
 // A card is one bug: its reports, and how far its fix has come.
 import json { Json }
+import ./reply { Sent }
 import ./reporters { Reporter, people_among }
 import ./version { Version, has_fix, judge }
 
@@ -11,6 +12,8 @@ pub data Report {
   // Only a stated version can reopen a bug or get a fix refused.
   stated: Version? = none,
   guessed: Version? = none,
+  // The latest reply that was marked on this report, for each address that it has had one for.
+  sent: List<Sent> = [],
 } where stated is none or guessed is none
 
 // Older boards have just a "version", which counts as stated.

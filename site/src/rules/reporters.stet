@@ -61,13 +61,15 @@ pub fn Reporter.signature(self) -> Text {
 }
 
 // A signature without the differences of case and spacing that don't make another person.
-fn Reporter.folded(self) -> Reporter {
+pub fn Reporter.folded(self) -> Reporter {
   Reporter { name: unicode.name_key(@name), email: unicode.name_key(@email) }
 }
 
+pub fn Reporter.gives_address(self) -> Bool { not unicode.name_key(@email).is_empty() }
+
 // A person is known by their address. A bare name takes the address that it has on another of the
 // bug's reports, if there is one.
-fn identity(signed: Reporter, everyone: [Reporter]) -> Text {
+pub fn identity(signed: Reporter, everyone: [Reporter]) -> Text {
   if not signed.email.is_empty() { return signed.email }
   namesake = everyone.first_where(other => other.name == signed.name and not other.email.is_empty())
   if namesake is some(found) { found.email } else { signed.name }
