@@ -1,0 +1,71 @@
+// Who is owed which reply on a card.
+import ./card { Card, Status }
+import ./people { Person, people_on }
+import ./reply { Kind, Reply }
+import ./version { Version, judge }
+
+// The people who are owed one reply on one card.
+pub data Group { card_id: Int, title: Text, reply: Reply, people: List<Person> }
+
+// The column that the card is in now, which a report may have changed, and its fix.
+fn standing(bug: Card) -> Status { Status { stage: bug.stage(), fix: bug.status.fix } }
+
+fn due(person: Person, status: Status) -> Reply? {
+  if status.stage.is_closed and status.fix is some(fix) {
+    kind: Kind = if is_behind(person, fix) { :please_update } else { :which_version }
+    return Reply { kind, fix }
+  }
+
+  saw_it_return = status.fix is some(fix) and person.reports.any(report => report.disproves(fix))
+  if saw_it_return or person.last_reply() is not none { Reply { kind: :not_fixed } } else { none }
+}
+
+fn is_behind(person: Person, fix: Version) -> Bool {
+  person.reports.any(report => judge(report.version(), fix) == :old_release)
+    and person.reports.all(report => judge(report.version(), fix) is :old_release | :no_version)
+}
+
+fn is_owed(person: Person, status: Status, reply: Reply) -> Bool {
+  person.has_address()
+    and due(person, status) == reply
+    and not (person.last_reply() is some(last) and last.is_same(reply))
+}
+
+// There's a group for each kind of reply that someone is owed.
+pub fn groups(bug: Card) -> List<Group> {
+  (everyone, status) = (people_on(bug), standing(bug))
+  possible = replies_for(status).map(reply => Group {
+    card_id: bug.id,
+    title: bug.title,
+    reply,
+    people: everyone.filter(person => is_owed(person, status, reply)),
+  })
+
+  possible.filter(group => not group.people.is_empty())
+}
+
+fn replies_for(status: Status) -> List<Reply> {
+  if not status.stage.is_closed { return [Reply { kind: :not_fixed }] }
+  [Reply { kind: :please_update, fix: status.fix }, Reply { kind: :which_version, fix: status.fix }]
+}
+
+pub fn count(listed: [Group]) -> Int { listed.sum(group => group.people.size) }
+
+// Those who are due a reply, and have no address to send it to.
+pub fn unreachable(bug: Card) -> List<Person> {
+  status = standing(bug)
+  people_on(bug).filter(person => not person.has_address() and due(person, status) is not none)
+}
+
+pub fn Group.addresses(self) -> Text { @people.map(person => person.reporter().email).join(", ") }
+
+pub fn Group.message(self) -> Text {
+  fix = @reply.fix else return "\"{@title}\" isn't fixed after all. We'll write again when it is."
+  request = if @reply.kind == :please_update {
+    "Please update to that version or a later one."
+  } else {
+    "If you still see it, please tell us exactly which version you have."
+  }
+
+  "We fixed \"{@title}\" in version {fix.name()}. {request}"
+}
