@@ -1,6 +1,7 @@
 // A slow, plain board, written from README.md, for drawn histories to be compared with. It uses
 // none of the rules' functions: a merge is a link to a parent, and a version's order is a column.
 import ./rules/card { Stage }
+import ./rules/reply { Kind }
 
 type Label = bare | beta | numbered | platform
 
@@ -24,15 +25,22 @@ table includes(seen: Label, fix: Label) -> Bool {
 
 fn follows(fix: Label, other: Label) -> Bool { fix is :bare | :numbered and other == :beta }
 
-// `person` is who signed, if the signature is all there is to go by.
-pub table Signer | signature: Str    | person: Str {
-  nobody         | ""                | ""
-  ana            | "Ana <ana@x.org>" | "Ana of x"
-  ana_by_address | "ANA@x.org"       | "Ana of x"
-  other_ana      | "Ana <ana@y.org>" | "Ana of y"
-  some_ana       | "ana"             | "an Ana"
-  bo             | "Bo"              | "Bo"
+fn has(seen: Build, fix: Build) -> Bool {
+  seen.rank > fix.rank or (seen.rank == fix.rank and includes(seen.label, fix.label))
 }
+
+// `person` is who signed, if the signature is all there is to go by.
+pub table Signer | signature: Str | person: Str | address: Str {
+  nobody | "" | "" | ""
+  ana | "Ana <ana@x.org>" | "Ana of x" | "ana@x.org"
+  ana_by_address | "ANA@x.org" | "Ana of x" | "ANA@x.org"
+  other_ana | "Ana <ana@y.org>" | "Ana of y" | "ana@y.org"
+  some_ana | "ana" | "an Ana" | ""
+  bo | "Bo" | "Bo" | ""
+}
+
+// A reply that was marked as sent. `reports` has the reports that it's noted on.
+data Letter { person: Text, kind: Kind, fix: Build?, reports: List<Int> }
 
 pub data Note {
   id: Int,
@@ -49,7 +57,8 @@ pub data Note {
   unlike: List<Int> = [],
 }
 
-pub data Model { notes: Map<Int, Note> = Map(), next_id: Int = 1 }
+// The letters are in the order that they were marked, and none is ever taken out.
+pub data Model { notes: Map<Int, Note> = Map(), next_id: Int = 1, letters: List<Letter> = [] }
 
 pub fn Model.note(self, id: Int) -> edit Note { @notes.get(id) else panic("no such report") }
 
@@ -72,10 +81,7 @@ pub fn Model.people(self, id: Int) -> Int {
 fn Model.was_seen_with(self, id: Int, fix: Build?, is_guess: Bool) -> Bool {
   fixed = fix else return false
   builds = @notes_on(id).filter(note => note.is_guess == is_guess).filter_map(note => note.build)
-  builds.any(
-    seen => seen.rank > fixed.rank
-      or (seen.rank == fixed.rank and includes(seen.label, fixed.label))
-  )
+  builds.any(seen => has(seen, fixed))
 }
 
 fn Model.fix_owner(self, id: Int) -> Int { @note(id).lenders.last() else id }
@@ -206,4 +212,93 @@ pub fn Model.separate(edit self, id: Int) {
 pub fn Model.delete(edit self, id: Int) {
   gone = @notes_on(id)
   @notes.retain((_, note) => not gone.has(note))
+}
+
+fn Model.author(self, note: Note) -> Text {
+  if note.signer != :some_ana { return note.signer.person }
+  namesake = @notes_on(@card_of(note.id)).first_where(other => other.signer is :ana | :other_ana)
+  (namesake?.signer else note.signer).person
+}
+
+fn Model.authors(self, id: Int) -> List<Text> {
+  var found = List<Text>()
+  for note in @notes_on(id) {
+    if note.signer != :nobody { found.push_unique(@author(note)) }
+  }
+
+  found
+}
+
+fn Model.notes_by(self, id: Int, person: Str) -> List<Note> {
+  @notes_on(id).filter(note => @author(note) == person)
+}
+
+fn Model.address(self, id: Int, person: Str) -> Text {
+  @notes_by(id, person).first_where(note => note.signer.address != "")?.signer.address else ""
+}
+
+fn Model.last_letter(self, id: Int, person: Str) -> Letter? {
+  theirs = @notes_by(id, person)
+  @letters.last_where(it => it.person == person and theirs.any(note => it.reports.has(note.id)))
+}
+
+fn Model.due(self, id: Int, person: Str) -> Kind? {
+  theirs = @notes_by(id, person)
+  if @is_closed(id) and @fix(id) is some(fix) {
+    newest = theirs.filter_map(note => note.build?.rank).max() else return Kind.which_version
+    return if newest < fix.rank { Kind.please_update } else { Kind.which_version }
+  }
+
+  is_despite_the_fix = @fix(id) is some(fix) and theirs.any(
+    note => not note.is_guess and note.build is some(seen) and has(seen, fix)
+  )
+  if is_despite_the_fix or @last_letter(id, person) is not none { Kind.not_fixed } else { none }
+}
+
+fn Model.named_fix(self, id: Int) -> Build? {
+  if @is_closed(id) { @fix(id) } else { none }
+}
+
+fn Model.people_owed(self, id: Int, kind: Kind) -> List<Text> {
+  fix = @named_fix(id)
+  @authors(id).filter(person => {
+    has_had_it = @last_letter(id, person) is some(last)
+      and (last.kind, last.fix?.rank, last.fix?.label) == (kind, fix?.rank, fix?.label)
+    @address(id, person) != "" and @due(id, person) == kind and not has_had_it
+  })
+}
+
+pub fn Model.addresses_owed(self, id: Int, kind: Kind) -> List<Text> {
+  @people_owed(id, kind).map(person => @address(id, person))
+}
+
+pub fn Model.kinds_owed(self, id: Int) -> List<Kind> {
+  Kind.all.filter(kind => not @people_owed(id, kind).is_empty())
+}
+
+pub fn Model.replies_owed(self, id: Int) -> Int {
+  Kind.all.sum(kind => @people_owed(id, kind).size)
+}
+
+pub fn Model.unreachable(self, id: Int) -> Int {
+  @authors(id).count(person => @address(id, person) == "" and @due(id, person) is not none)
+}
+
+// The last reply of a report's reporter, as its kind and the fix that it named.
+pub fn Model.last_reply(self, note: Note) -> (Kind, Text)? {
+  last = try @last_letter(@card_of(note.id), @author(note))
+  (last.kind, last.fix?.written else "")
+}
+
+pub fn Model.mark(edit self, id: Int, kind: Kind) {
+  for person in @people_owed(id, kind) {
+    reports = @notes_by(id, person).map(note => note.id)
+    @letters.push(Letter { person, kind, fix: @named_fix(id), reports })
+  }
+}
+
+pub fn Model.mark_all(edit self) {
+  for id in @cards() {
+    for kind in Kind.all { @mark(id, kind) }
+  }
 }

@@ -2,7 +2,10 @@
 import random
 import ./model { Build, Model, Signer }
 import ./rules/board { Board }
-import ./rules/card { Stage }
+import ./rules/card { Card, Stage }
+import ./rules/owed
+import ./rules/people { people_on }
+import ./rules/reply { Kind }
 
 const max_reports = 9
 const max_undo_steps = 50
@@ -153,5 +156,16 @@ pub fn expect_same(bugs: Board, expected: Model) {
     expect bug.has_come_back() == expected.is_back(bug.id)
     expect bug.may_be_back() == expected.may_be_back(bug.id)
     expect bug.reporters().size == expected.people(bug.id)
+    expect_same_replies(bug, expected)
+  }
+}
+
+fn expect_same_replies(bug: Card, expected: Model) {
+  expect owed.groups(bug).map(group => (group.reply.kind, group.addresses()))
+    == expected.kinds_owed(bug.id).map(kind => (kind, expected.addresses_owed(bug.id, kind).join(", ")))
+  expect owed.unreachable(bug).size == expected.unreachable(bug.id)
+  for person in people_on(bug) {
+    last = person.last_reply().map(it => (it.kind, it.fix?.name() else ""))
+    for report in person.reports { expect last == expected.last_reply(expected.note(report.id)) }
   }
 }

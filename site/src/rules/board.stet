@@ -2,6 +2,7 @@
 // which fix came with it, so there's nothing to rebuild when the cards are separated.
 import json { Json }
 import ./card { Card, Report, Stage, Status, combined_status, is_new, is_old }
+import ./reply { Sent }
 import ./reporters { Reporter }
 import ./version { Version }
 
@@ -91,7 +92,13 @@ pub type Board { pub readonly entries: Map<Int, Entry> = Map(), next_id: Int = 1
     every id, was in old @entries { @entries.get(id)?.taken == was.taken }
   }
   claim every method except [delete, correct_reporter, state_version] {
-    every id, was in old @entries { @entries.get(id)?.report == was.report }
+    every id, was in old @entries {
+      @entries.get(id) is some(now) and now.report == Report { ..was.report, sent: now.report.sent }
+    }
+  }
+  // Only a marking changes what's noted on a report, so its notes go wherever it goes.
+  claim every method except [delete, note_sent] {
+    every id, was in old @entries { @entries.get(id)?.report.sent == was.report.sent }
   }
 
 pub Board is Json
@@ -517,4 +524,33 @@ pub fn Board.tell_apart(edit self, id: Int, other_id: Int) {
 
   if edit @entries.get(id) is some(entry) { entry.unlike.push_unique(other_id) }
   if edit @entries.get(other_id) is some(entry) { entry.unlike.push_unique(id) }
+}
+
+// The order of the latest marking that's noted anywhere, or 0 if there's none.
+pub fn Board.last_marking(self) -> Int {
+  claim every _, entry in @entries {
+    every note in entry.report.sent { note.order <= result }
+  }
+
+  var latest = 0
+  for _, entry in @entries {
+    for note in entry.report.sent { latest = max(latest, note.order) }
+  }
+
+  latest
+}
+
+// The note takes the place of the report's earlier one for that address.
+pub fn Board.note_sent(edit self, id: Int, note: Sent) {
+  claim every other, was in old @entries {
+    sent = was.report.sent.filter(it => it.address != note.address) + [note]
+    @entries.get(other) is some(now)
+      and now == Entry { ..was, report: Report { ..was.report, sent: now.report.sent } }
+      and now.report.sent == if other == id { sent } else { was.report.sent }
+  }
+
+  if edit @entries.get(id) is some(entry) {
+    entry.report.sent.retain(it => it.address != note.address)
+    entry.report.sent.push(note)
+  }
 }

@@ -1,6 +1,7 @@
 // A merge can be undone however much has happened since. The page doesn't use this file.
 import ./board { Board, goes_with }
 import ./card { Report, Stage }
+import ./reply { Sent }
 import ./reporters { Reporter }
 import ./version { Version }
 
@@ -16,6 +17,7 @@ pub type Step =
   | correct_reporter(id: Int, reporter: Reporter?)
   | state_version(id: Int, stated: Version?)
   | tell_apart(id: Int, other_id: Int)
+  | note_sent(id: Int, note: Sent)
 
 // A step that's refused does nothing.
 pub fn take_step(edit bugs: Board, step: Step) {
@@ -30,6 +32,7 @@ pub fn take_step(edit bugs: Board, step: Step) {
     :correct_reporter(id, reporter) => bugs.correct_reporter(id, reporter)
     :state_version(id, stated) => bugs.state_version(id, stated)
     :tell_apart(id, other_id) => bugs.tell_apart(id, other_id)
+    :note_sent(id, note) => bugs.note_sent(id, note)
   }
 }
 

@@ -1,7 +1,8 @@
 // Who is owed which reply on a card.
+import ./board { Board }
 import ./card { Card, Status }
 import ./people { Person, people_on }
-import ./reply { Kind, Reply }
+import ./reply { Kind, Reply, Sent }
 import ./version { Version, judge }
 
 // The people who are owed one reply on one card.
@@ -49,12 +50,28 @@ fn replies_for(status: Status) -> List<Reply> {
   [Reply { kind: :please_update, fix: status.fix }, Reply { kind: :which_version, fix: status.fix }]
 }
 
+pub fn groups_by_card(cards: [Card]) -> List<Group> {
+  cards.flat_map(bug => groups(bug)).sorted_by(group => group.card_id)
+}
+
 pub fn count(listed: [Group]) -> Int { listed.sum(group => group.people.size) }
 
 // Those who are due a reply, and have no address to send it to.
 pub fn unreachable(bug: Card) -> List<Person> {
   status = standing(bug)
   people_on(bug).filter(person => not person.has_address() and due(person, status) is not none)
+}
+
+// Takes the groups as they were shown, and doesn't work them out again. Another tab may have
+// changed the board since, and its newcomers haven't been written to.
+pub fn mark_sent(edit bugs: Board, marked: [Group]) {
+  latest = bugs.last_marking()
+  for at, group in marked {
+    for person in group.people {
+      note = Sent { reply: copy group.reply, address: person.identity, order: latest + at + 1 }
+      for report in person.reports { bugs.note_sent(report.id, note) }
+    }
+  }
 }
 
 pub fn Group.addresses(self) -> Text { @people.map(person => person.reporter().email).join(", ") }

@@ -1,6 +1,7 @@
 import ../reading/pasted { read_report }
+import ../sample { sample_board }
 import ./card { Stage }
-import ./reply { Sent }
+import ./reporters { Reporter }
 
 fn card(stage: Stage, fix: Str, texts: [Str]) -> Card {
   Card {
@@ -73,4 +74,43 @@ test "each message has the card's title, and its fix as it was typed" {
   ]
   expect groups(card(:fixed, "2.9", texts)).map(group => group.message())
     == [`"It's "stuck"" isn't fixed after all. We'll write again when it is.`]
+}
+
+fn mark_all(edit bugs: Board) {
+  listed = groups_by_card(bugs.cards())
+  mark_sent(edit bugs, listed)
+}
+
+fn summary_of(bugs: Board, id: Int) -> Text { summary(bugs.card(id) else panic("no such card")) }
+
+test "a note counts again once its address is corrected back" {
+  var bugs = sample_board()
+  mark_all(edit bugs)
+  bugs.correct_reporter(5, Reporter.parse("aiko@example.com"))
+  expect summary_of(bugs, 4) == "Please update aiko@example.com"
+  mark_all(edit bugs)
+  bugs.correct_reporter(5, Reporter.parse("Aiko@example.org"))
+  expect summary_of(bugs, 4) == ""
+}
+
+test "of two replies that were marked together, the one on the higher card is the later" {
+  var bugs = sample_board()
+  bugs.correct_reporter(7, Reporter.parse("jonas@example.com"))
+  bugs.state_version(7, Version.parse("2.9.5"))
+  mark_all(edit bugs)
+
+  // Jonas heard "Please update" on #4, and then "Not fixed" on #6.
+  expect bugs.merge(6, 4) == 4
+  expect summary_of(bugs, 4) == "Please update jonas@example.com, dele@example.net"
+}
+
+test "a marking covers just who was shown, and the reply that they were shown for" {
+  var bugs = sample_board()
+  shown = groups_by_card(bugs.cards())
+  bugs.merge(16, 4)
+  bugs.move(3, :fixing)
+  bugs.delete(1)
+  mark_sent(edit bugs, shown)
+  expect summary_of(bugs, 4) == "Please update owen@example.org"
+  expect summary_of(bugs, 3) == "Not fixed priya@example.net"
 }
