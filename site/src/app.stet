@@ -2,6 +2,7 @@ import browser
 import widgets/dialog
 import widgets/toasts
 import widgets/tooltips
+import ./copying { BrowserClipboard, Copying }
 import ./state
 import ./views/board_menu { SampleNotice }
 import ./views/carrying { Carried }
@@ -12,6 +13,8 @@ import ./views/help { Help }
 import ./views/intake
 import ./views/moving { FixQuestion }
 import ./views/top_bar { TopBar }
+
+with Copying = BrowserClipboard {}
 
 // This doesn't use router.ask_before_leaving, which has dialog.confirm decline to open a board.
 fn guard_unsaved_work() {

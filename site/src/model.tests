@@ -30,13 +30,13 @@ fn has(seen: Build, fix: Build) -> Bool {
 }
 
 // `person` is who signed, if the signature is all there is to go by.
-pub table Signer | signature: Str | person: Str | address: Str {
-  nobody | "" | "" | ""
-  ana | "Ana <ana@x.org>" | "Ana of x" | "ana@x.org"
-  ana_by_address | "ANA@x.org" | "Ana of x" | "ANA@x.org"
-  other_ana | "Ana <ana@y.org>" | "Ana of y" | "ana@y.org"
-  some_ana | "ana" | "an Ana" | ""
-  bo | "Bo" | "Bo" | ""
+pub table Signer | signature: Str    | person: Str | address: Str {
+  nobody         | ""                | ""          | ""
+  ana            | "Ana <ana@x.org>" | "Ana of x"  | "ana@x.org"
+  ana_by_address | "ANA@x.org"       | "Ana of x"  | "ANA@x.org"
+  other_ana      | "Ana <ana@y.org>" | "Ana of y"  | "ana@y.org"
+  some_ana       | "ana"             | "an Ana"    | ""
+  bo             | "Bo"              | "Bo"        | ""
 }
 
 // A reply that was marked as sent. `reports` has the reports that it's noted on.
@@ -249,9 +249,8 @@ fn Model.due(self, id: Int, person: Str) -> Kind? {
     return if newest < fix.rank { Kind.please_update } else { Kind.which_version }
   }
 
-  is_despite_the_fix = @fix(id) is some(fix) and theirs.any(
-    note => not note.is_guess and note.build is some(seen) and has(seen, fix)
-  )
+  is_despite_the_fix = @fix(id) is some(fix)
+    and theirs.any(note => not note.is_guess and note.build is some(seen) and has(seen, fix))
   if is_despite_the_fix or @last_letter(id, person) is not none { Kind.not_fixed } else { none }
 }
 

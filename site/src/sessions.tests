@@ -5,7 +5,6 @@ import ./rules/board { Board }
 import ./rules/card { Card, Stage }
 import ./rules/owed
 import ./rules/people { people_on }
-import ./rules/reply { Kind }
 
 const max_reports = 9
 const max_undo_steps = 50
@@ -162,7 +161,8 @@ pub fn expect_same(bugs: Board, expected: Model) {
 
 fn expect_same_replies(bug: Card, expected: Model) {
   expect owed.groups(bug).map(group => (group.reply.kind, group.addresses()))
-    == expected.kinds_owed(bug.id).map(kind => (kind, expected.addresses_owed(bug.id, kind).join(", ")))
+    == expected.kinds_owed(bug.id)
+      .map(kind => (kind, expected.addresses_owed(bug.id, kind).join(", ")))
   expect owed.unreachable(bug).size == expected.unreachable(bug.id)
   for person in people_on(bug) {
     last = person.last_reply().map(it => (it.kind, it.fix?.name() else ""))

@@ -2,6 +2,7 @@
 import ./forecast { Forecast }
 import ./reading/pasted
 import ./rules/card { Stage }
+import ./rules/owed { Group }
 import ./rules/reporters { Reporter }
 import ./rules/version { Version }
 import ./state
@@ -73,6 +74,11 @@ pub fn confirm(id: Int, guess: Version) {
   bug = state.card_with(id) else return
   spotlight(bug.id)
   state.announce("#{id} is from {guess.name()}, and its card is in {bug.stage().label}.", :info)
+}
+
+pub fn mark_sent(groups: [Group]) {
+  state.change(it => owed.mark_sent(edit it, groups))
+  state.announce("Marked {owed.count(groups).with_noun("reply", "replies")} as sent.", :success)
 }
 
 pub fn delete(id: Int) {

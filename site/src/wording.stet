@@ -1,6 +1,8 @@
 // The sentences that the page says about cards.
 import ./reading/pasted
 import ./rules/card { Card, Report }
+import ./rules/people { Person }
+import ./rules/reply { Reply }
 import ./rules/version { Version }
 
 // Unsigned reports could be anyone's, so they're never counted as people.
@@ -34,4 +36,15 @@ pub fn first_error(bug: Card) -> Text? {
 
 pub fn origin(report: Report) -> Text {
   "{report.reporter?.label() else "Unsigned"} · {seen_in(report)}"
+}
+
+pub fn replies_owed(count: Int) -> Text { "{count.with_noun("reply", "replies")} owed" }
+
+pub fn signatures(listed: [Person]) -> Text {
+  listed.map(person => person.reporter().signature()).join(", ")
+}
+
+pub fn sent(last: Reply) -> Text {
+  fix = last.fix else return "Sent: {last.kind.label}"
+  "Sent: {last.kind.label} ({fix.name()})"
 }

@@ -36,3 +36,14 @@ pub fn Person.last_reply(self) -> Reply? {
   notes = @reports.flat_map(report => report.sent).filter(note => note.address == @identity)
   notes.max_by(note => note.order)?.reply
 }
+
+// Each report's reporter's last reply, by the report's number.
+pub fn last_replies(bug: Card) -> Map<Int, Reply> {
+  var found = Map<Int, Reply>()
+  for person in people_on(bug) {
+    last = person.last_reply() else continue
+    for report in person.reports { found[report.id] = copy last }
+  }
+
+  found
+}

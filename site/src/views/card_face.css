@@ -74,6 +74,8 @@ h3 button { font: inherit; text-align: start; pointer-events: none }
 }
 
 .card-number { font-weight: 600 }
+.owed { display: flex; align-items: center; gap: 4px; color: var(--ring); font-weight: 600 }
+.owed :global(svg) { width: 1.1em; height: 1.1em }
 .versions { font: 0.72rem var(--mono) }
 
 .people { display: flex; align-items: center; gap: 2px; padding-inline-end: 22px }

@@ -2,6 +2,7 @@
 import avatar { Avatar }
 import icons { Icon }
 import ../rules/card { Card }
+import ../rules/owed
 import ../wording
 import ./carrying
 import ./details
@@ -32,6 +33,8 @@ pub view CardFace(bug: Card) {
 }
 
 view Summary(bug: Card) {
+  live replies = owed.count(owed.groups(bug))
+
   <div
     class="summary"
     on.pointerdown={carrying.press(bug.id, event.handle)}
@@ -46,6 +49,9 @@ view Summary(bug: Card) {
       <span class="card-number">"#{bug.id}"</span>
       <span class="versions">{wording.version_range(bug)}</span>
       <FixBadge bug={bug}/>
+      if @replies > 0 {
+        <span class="owed"><Icon name={icons.mail}/>{wording.replies_owed(@replies)}</span>
+      }
       <People bug={bug}/>
     </p>
   </div>

@@ -3,6 +3,7 @@ import icons { Icon }
 import widgets/dialog
 import ../rules/card { Card, Stage }
 import ../rules/listing
+import ../rules/people
 import ../state
 import ../triage
 import ./card_face { FixBadge, People }
@@ -10,6 +11,7 @@ import ./merge_picker { MergePicker }
 import ./moving
 import ./original { Original }
 import ./release_line { ReleaseLine }
+import ./replies { CardReplies, LinkToReplies }
 import ./suggestions { Suggestions }
 
 // This is a report's number, so that the sheet follows it if its card is merged.
@@ -31,6 +33,7 @@ pub view Details() {
   <dialog.Sheet side={:right} class="details" aria-label="Card #{bug.id}" on.close={@opened = none}>
     <Heading key={bug.id} bug={bug}/>
     <Stages bug={bug}/>
+    <CardReplies bug={bug}/>
     <ReleaseLine bug={bug}/>
     <Reports bug={bug}/>
     <section tabindex="-1">
@@ -109,6 +112,7 @@ view Stages(bug: Card) {
 
 view Reports(bug: Card) {
   live listed = listing.reports(bug)
+  live last_replies = people.last_replies(bug)
 
   // A long title or a crowded line of releases can push even the first report out of view.
   task show_what_needs_confirming {
@@ -121,12 +125,16 @@ view Reports(bug: Card) {
   <section tabindex="-1">
     <div class="row">
       <h3><People bug={bug}/></h3>
+      // Such a card opens here, which can leave its replies out of view above.
+      if bug.may_be_back() { <LinkToReplies bug={bug}/> }
       if bug.reports.size > 1 {
         <button class="small end" on.click={triage.separate(bug.id)}>
           <Icon name={icons.split}/>"Separate all"
         </button>
       }
     </div>
-    for report in @listed { <Original report={report} bug={bug}/> }
+    for report in @listed {
+      <Original report={report} bug={bug} last_reply={@last_replies.get(report.id)}/>
+    }
   </section>
 }

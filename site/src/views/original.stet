@@ -1,11 +1,12 @@
 // One of a card's reports, as it was pasted.
 import icons { Icon }
 import ../rules/card { Card, Report }
+import ../rules/reply { Reply }
 import ../rules/version { Version, judge }
 import ../triage
 import ../wording
 
-pub view Original(report: Report, bug: Card) {
+pub view Original(report: Report, bug: Card, last_reply: Reply?) {
   var is_correcting = false
 
   <article id="report-{report.id}">
@@ -22,6 +23,7 @@ pub view Original(report: Report, bug: Card) {
           :other_build | :no_version => <span class="badge warning">"Can't tell"</span>
         }
       }
+      if last_reply is some(last) { <span class="sent muted">{wording.sent(last)}</span> }
       <span class="tools">
         if report.guessed is some(guess) {
           <button
