@@ -12,6 +12,7 @@ import ./views/details { Details }
 import ./views/help { Help }
 import ./views/intake
 import ./views/moving { FixQuestion }
+import ./views/reply_list { ReplyList }
 import ./views/top_bar { TopBar }
 
 with Copying = BrowserClipboard {}
@@ -42,6 +43,7 @@ view Page() {
     <Columns query={edit @query}/>
     <Carried/>
     <Details/>
+    <ReplyList/>
     <Comparison/>
     <FixQuestion/>
     <Help/>

@@ -38,3 +38,17 @@ pub fn is_inside(tab: BrowserTab, target: Str, frame: Str) -> Bool {
     and inner.y >= outer.y
     and inner.y + inner.height <= outer.y + outer.height
 }
+
+// What the top bar says of the replies, as in "6 replies owed".
+pub fn total_owed(tab: BrowserTab) -> Text { tab.texts(css("#replies-owed")).join(" | ") }
+
+pub fn in_reply_list(tab: BrowserTab, steps: fn()) {
+  tab.click(css("#replies-owed"))
+  steps()
+  tab.click("Close")
+}
+
+// One of the buttons of a group such as "Please update on #4".
+pub fn group_button(group: Str, label: Str) -> Text {
+  css("[aria-label='{group}'] button", text: label)
+}

@@ -6,6 +6,7 @@ import ./reading/duplicates { Suggestion }
 import ./reading/likeness { Index }
 import ./rules/board { Board }
 import ./rules/card { Card }
+import ./rules/owed
 import ./sample { sample_board }
 
 const max_undo_steps = 50
@@ -21,6 +22,7 @@ live saved =
 
 pub live board = @saved.value
 pub live cards = @board.cards()
+pub live owed_groups = owed.groups_by_card(@cards)
 pub live is_unreadable = @saved.is_unreadable
 pub live is_unsaved = @saved.has_failed
 pub live can_undo = @history.can_undo()

@@ -59,6 +59,10 @@ pub view Help() {
       <b>"A guess"</b>
       " is a version that was read from a sentence, or from a doubtful line. It reopens nothing until you open its card and confirm it."
     </p>
+    <p>
+      <b>"Replies"</b>
+      " are owed to a fixed bug's reporters: \"Please update\" if they only gave older versions, and otherwise \"Which version?\". If it's open again, those who were told, or who saw it come back, are owed \"Not fixed\". Open a card, or the count in the top bar, and copy a group's message and its addresses, which go in Bcc. Send it from your own mail, and then mark it as sent."
+    </p>
     <shortcuts.Sheet commands={commands}/>
     <p class="muted">"The board is saved in this browser, and is sent nowhere."</p>
     <footer><button class="primary" on.click={@is_open = false}>"Got it"</button></footer>

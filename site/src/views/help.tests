@@ -1,4 +1,4 @@
-import test_tabs { open_tab }
+import test_tabs { open_tab, role }
 import ../helpers { column }
 
 with test_tabs
@@ -21,4 +21,12 @@ test "the help's example is read as it says" {
   tab.click("Got it")
   tab.type("New reports", example)
   expect tab.is_visible("Ana Ruiz · 2.10.1") and tab.is_visible("Unsigned · 2.9 (guess)")
+}
+
+test "the help explains replies" {
+  tab = open_tab("/")
+  tab.click("Help")
+  for words in ["Please update", "Which version?", "Not fixed", "Bcc", "mark it as sent"] {
+    expect tab.has_text(role(:dialog), words)
+  }
 }

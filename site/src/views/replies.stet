@@ -6,7 +6,7 @@ import ../rules/owed { Group }
 import ../triage
 import ../wording
 
-const bcc_advice = "Put the addresses in Bcc, so that nobody sees the others'."
+pub const bcc_advice = "Put the addresses in Bcc, so that nobody sees the others'."
 
 pub view CardReplies(bug: Card) {
   live groups = owed.groups(bug)
@@ -58,7 +58,7 @@ action copy_out(text: Text, done: Text) {
   }
 }
 
-view ReplyGroup(group: Group) {
+pub view ReplyGroup(group: Group) {
   label = group.reply.kind.label
   addresses = group.people.size.with_noun("address", "addresses")
 

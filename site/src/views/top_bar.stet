@@ -1,7 +1,10 @@
 import icons { Icon }
+import ../rules/owed
 import ../state
+import ../wording
 import ./board_menu { BoardMenu }
 import ./help
+import ./reply_list
 
 pub view TopBar(edit query: Text) {
   live reports = state.board.entries.size.with_noun("report", "reports")
@@ -22,14 +25,19 @@ pub view TopBar(edit query: Text) {
         }
       </p>
     </hgroup>
-    <input
-      id="search"
-      class="search"
-      type="search"
-      aria-label="Search"
-      placeholder="Search words, people or #12"
-      value={edit @query}
-    />
+    <div class="finders">
+      <input
+        id="search"
+        class="search"
+        type="search"
+        aria-label="Search"
+        placeholder="Search words, people or #12"
+        value={edit @query}
+      />
+      <button id="replies-owed" aria-haspopup="dialog" on.click={reply_list.open()}>
+        <Icon name={icons.mail}/>{wording.replies_owed(owed.count(state.owed_groups))}
+      </button>
+    </div>
     <button
       class="ghost icon"
       aria-label="Undo"
