@@ -17,6 +17,12 @@ pub fn add_report(tab: BrowserTab, text: Str) {
 
 pub fn open_card(tab: BrowserTab, id: Int) { tab.press_in(css("#card-{id} h3 button"), "enter") }
 
+pub fn in_sheet(tab: BrowserTab, id: Int, steps: fn()) {
+  open_card(tab, id)
+  steps()
+  tab.click("Close")
+}
+
 // Opens the comparison of any two cards, whether or not they're suggested for each other.
 pub fn compare(tab: BrowserTab, id: Int, other_id: Int) {
   open_card(tab, id)

@@ -1,6 +1,6 @@
 import json
 import test_tabs { BrowserTab, css, open_tab, role, wait }
-import ./helpers { add_report, column, compare, merge_cards, on_card, open_card }
+import ./helpers { add_report, column, compare, in_sheet, merge_cards, on_card, open_card }
 import ./model { Model, text_of }
 import ./rules/card { Stage }
 import ./sessions { Act, Session, draw, expect_same }
@@ -63,12 +63,6 @@ test "a tab that couldn't save doesn't erase another's reports with Undo" {
 fn paste_report(tab: BrowserTab, text: Str) {
   tab.paste("New reports", text)
   tab.click("Add 1 report")
-}
-
-fn in_sheet(tab: BrowserTab, id: Int, steps: fn()) {
-  open_card(tab, id)
-  steps()
-  tab.click("Close")
 }
 
 fn correct(tab: BrowserTab, now: Model, id: Int, field: Str, typed: Str) {
