@@ -5,6 +5,7 @@ import ./rules/board { Board }
 import ./rules/card { Card, Stage }
 import ./rules/owed
 import ./rules/people { people_on }
+import ./rules/reply { Kind }
 
 const max_reports = 9
 const max_undo_steps = 50
@@ -23,6 +24,8 @@ pub type Act =
   | correct_version(id: Int, build: Build?)
   | confirm(id: Int, build: Build)
   | tell_apart(id: Int, other_id: Int)
+  | mark(id: Int, kind: Kind)
+  | mark_all
   | undo
   | redo
   | reload
@@ -62,7 +65,7 @@ fn Session.propose(self, edit rng: random.Rng) -> Act? {
   (id, other) = (one_of(edit rng, @now.cards()), one_of(edit rng, @now.cards()))
   note = one_of(edit rng, @now.notes.values())
   can_move = stage != @now.column(id) and (@now.is_closed(id) or not stage.is_closed)
-  match rng.below(50) {
+  match rng.below(60) {
     0..=2 if @now.notes.size < max_reports => addition
     3 if @now.notes.size < max_reports => :add_in_another_tab
     4..=11 if id != other => :merge(id, other)
@@ -81,6 +84,8 @@ fn Session.propose(self, edit rng: random.Rng) -> Act? {
     47 => :reload
     48 => :download
     49 if @downloaded is not none => :open_download
+    50..=57 if @now.replies_owed(id) > 0 => :mark(id, one_of(edit rng, @now.kinds_owed(id)))
+    58..=59 if @now.cards().any(it => @now.replies_owed(it) > 0) => :mark_all
     // There's seldom anything to redo, so it gets the turns that the others pass up.
     else => if @future.is_empty() {
       none
@@ -114,6 +119,8 @@ pub fn Session.play(edit self, act: Act) {
       @now.note(id).unlike.push_unique(other_id)
       @now.note(other_id).unlike.push_unique(id)
     }
+    :mark(id, kind) => @now.mark(id, kind)
+    :mark_all => @now.mark_all()
     :undo => @now = @past.pop() else panic("nothing to undo")
     :redo => @now = @future.pop() else panic("nothing to redo")
     :reload => {}

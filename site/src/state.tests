@@ -1,8 +1,12 @@
 import json
 import test_tabs { BrowserTab, css, open_tab, role, wait }
-import ./helpers { add_report, column, compare, in_sheet, merge_cards, on_card, open_card }
+import ./helpers {
+  add_report, column, compare, group_button, in_reply_list, in_sheet, merge_cards, on_card,
+  open_card, total_owed,
+}
 import ./model { Model, text_of }
 import ./rules/card { Stage }
+import ./rules/reply { Kind }
 import ./sessions { Act, Session, draw, expect_same }
 
 with test_tabs
@@ -110,6 +114,9 @@ fn perform(tab: BrowserTab, act: Act, now: Model) {
       tab.click("No, they differ")
       tab.click("Close")
     }
+    :mark(id, kind) =>
+      in_sheet(tab, id, () => tab.click(group_button("{kind.label} on #{id}", "Mark as sent")))
+    :mark_all => in_reply_list(tab, () => tab.click("Mark all as sent"))
     :undo => tab.click("Undo")
     :redo => tab.click("Redo")
     :reload => tab.reload()
@@ -163,8 +170,13 @@ fn expect_shown(tab: BrowserTab, session: Session) {
     == if back > 0 { "{back} came back" } else { "" }
   expect tab.texts(css(".totals .warning")).join("")
     == if doubted > 0 { "{doubted} may be back" } else { "" }
+  total = expected.cards().sum(id => expected.replies_owed(id))
+  expect total_owed(tab) == "{total.with_noun("reply", "replies")} owed"
 
   for id in expected.cards() {
+    replies = expected.replies_owed(id)
+    expect on_card(tab, id, ".owed")
+      == if replies > 0 { "{replies.with_noun("reply", "replies")} owed" } else { "" }
     expect on_card(tab, id, ".facts .badge") == badges(expected, id)
     expect on_card(tab, id, ".headcount") == headcount(expected, id)
   }
@@ -176,10 +188,11 @@ test "what's shown and what's saved agree with a plain model all through a long 
   tab.resize(1440, 3600)
   tab.store(:unsent, "board", json.encode(Board()))
 
-  // A browser is too slow for many sessions, so this is one that has every kind of act, and in
-  // which a card takes on a fix.
-  acts = draw(38, 120)
-  expect Set.of(acts.map(act => "{"{act}".cut('(').0}")).size == 18
+  // A browser is too slow for many sessions, so this is one that has every kind of act and of
+  // reply, and in which a card takes on a fix.
+  acts = draw(56, 120)
+  expect Set.of(acts.map(act => "{"{act}".cut('(').0}")).size == 20
+  expect Kind.all.all(kind => acts.any(act => act is :mark(_, marked) and marked == kind))
 
   var session = Session {}, took_on_a_fix = false
   for act in acts {
@@ -219,7 +232,7 @@ fn saved_board(tab: BrowserTab) -> Board {
 // Each kind of act that has a notice. Those that can be done twice are.
 const announced_acts: List<Act> = [
   :add(:bo, none, false), :close(1, :fixed, :v2_11), :close(1, :fixed, :v2_11), :tell_apart(3, 4),
-  :tell_apart(4, 3), :confirm(2, :v2_9), :move(3, :fixing), :split_off(2), :merge(4, 3),
+  :tell_apart(4, 3), :confirm(2, :v2_9), :mark_all, :move(3, :fixing), :split_off(2), :merge(4, 3),
   :separate(3), :delete(4),
 ]
 

@@ -4,6 +4,7 @@ import ../model { Build, Signer, text_of }
 import ../reading/pasted
 import ../sample { sample_board }
 import ../sessions { Act, Session, draw, expect_same }
+import ./owed
 
 test "a card comes back after its host is given a fix, merged, renamed and split off" {
   var before = sample_board()
@@ -41,7 +42,8 @@ fn step_for(act: Act, next_id: Int) -> Step {
     :correct_version(id, build) => :state_version(id, version_of(build))
     :confirm(id, build) => :state_version(id, version_of(build))
     :tell_apart(id, other_id) => :tell_apart(id, other_id)
-    :undo | :redo | :reload | :download | :open_download => panic("not a method of Board")
+    :mark(_, _) | :mark_all | :undo | :redo | :reload | :download | :open_download =>
+      panic("not a method of Board")
   }
 }
 
@@ -55,6 +57,15 @@ test "the board agrees with a plain model all through a long history" (seed: u32
       :reload => bugs = json.decode<Board>(json.encode(bugs))
       :download => file = json.encode(bugs)
       :open_download => undone.change(edit bugs, it => it = json.decode_strict<Board>(file))
+      :mark(id, kind) => {
+        shown =
+          owed.groups_by_card(bugs.cards()).filter(it => it.card_id == id and it.reply.kind == kind)
+        undone.change(edit bugs, it => owed.mark_sent(edit it, shown))
+      }
+      :mark_all => {
+        shown = owed.groups_by_card(bugs.cards())
+        undone.change(edit bugs, it => owed.mark_sent(edit it, shown))
+      }
       else => undone.change(edit bugs, it => take_step(edit it, step_for(act, session.now.next_id)))
     }
 
