@@ -30,10 +30,12 @@ action replace_board(replacement: Board, question: Text) {
   state.change(it => it = copy replacement)
 }
 
-// A Board's fields have defaults, but a download has both. Its reports were counted up from 1, so
-// the next number is nowhere near the largest Int.
+// A Board's fields have defaults, but a download has both. Its reports and its markings were
+// counted up from 1, so the next of each is nowhere near the largest Int.
 data Outline { entries: Map<Int, Entry>, next_id: Int }
-  where 1 <= next_id <= Int.max_value() / 2 and entries.all((id, _) => id >= 1)
+  where 1 <= next_id <= Int.max_value() / 2
+    and entries.all((id, _) => id >= 1)
+    and entries.all((_, entry) => entry.report.sent.all(note => note.order <= Int.max_value() / 2))
 
 Outline is Json
 

@@ -44,6 +44,19 @@ test "a fix that was taken on is downloaded too, and still leaves with its card"
   expect on_card(other, 8, ".badge") == ""
 }
 
+fn board_with_note(note: Str) -> Text {
+  earlier_board.replace(`{"id":3,`, "\{\"id\":3,\"sent\":[{note}],")
+}
+
+test "a file with a sound note opens" {
+  text = board_with_note(`{"reply":{"kind":"not_fixed"},"address":"a@x.org","order":1}`)
+  tab = open_tab("/")
+  tab.add_file("board.json", "application/json", text.bytes)
+  tab.type(css("input[type=file]"), "board.json")
+  tab.click("Replace the board")
+  expect column(tab, "verified") == "#3"
+}
+
 test "a file that isn't a board changes nothing" {
   set_time_limit(120s)
   text = each(
@@ -51,6 +64,10 @@ test "a file that isn't a board changes nothing" {
     "hello",
     `{}`,
     `{"entries":[],"next_id":9223372036854775807}`,
+    board_with_note(
+      `{"reply":{"kind":"not_fixed"},"address":"a@x.org","order":9223372036854775807}`
+    ),
+    board_with_note(`{"reply":{"kind":"please_update"},"address":"a@x.org","order":1}`),
     earlier_board.replace(
       `[3,{"report":{"id":3`,
       `[N,{"report":{"id":N`.replace("N", "{Int.min_value()}"),
