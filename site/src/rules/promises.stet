@@ -132,11 +132,16 @@ pub proof fn a_merge_makes_the_combined_card(
   claim merged.may_be_back() == expected.may_be_back()
   claim merged.reporters().size == expected.reporters().size
 
-  prove every report in merged.reports { dropped.reports.has(report) or target.reports.has(report) }
-  prove every report in dropped.reports { merged.reports.has(report) }
-  prove every report in target.reports { merged.reports.has(report) }
-
+  a_merge_pools_the_reports(before, dropped, target, merged)
   the_order_of_reports_is_ignored(merged, expected)
+}
+
+proof fn a_merge_pools_the_reports(before: Board, dropped: Card, target: Card, merged: Card) {
+  require before.card(dropped.id) == dropped and before.card(target.id) == target
+  require card_after_merge(before, dropped.id, target.id) == merged
+  claim every report in merged.reports { dropped.reports.has(report) or target.reports.has(report) }
+  claim every report in dropped.reports { merged.reports.has(report) }
+  claim every report in target.reports { merged.reports.has(report) }
 }
 
 proof fn the_order_of_reports_is_ignored(a: Card, b: Card) {
@@ -170,8 +175,11 @@ pub proof fn versions_decide_reopening(
   claim merged.stage().is_closed == every report in open.reports { not is_new(report, fix) }
   claim if every report in open.reports { is_old(report, fix) } { merged.stage() == closed.stage() }
 
-  prove every report in merged.reports { open.reports.has(report) or closed.reports.has(report) }
-  prove every report in open.reports { merged.reports.has(report) }
+  if card_after_merge(before, open.id, closed.id) == merged {
+    a_merge_pools_the_reports(before, open, closed, merged)
+  } else {
+    a_merge_pools_the_reports(before, closed, open, merged)
+  }
 }
 
 spec fn card_after_merge(before: Board, dropped: Int, target: Int) -> Card? {
