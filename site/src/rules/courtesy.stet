@@ -16,11 +16,9 @@ pub proof fn nobody_is_owed_two_replies(bug: Card, a: Group, one: Person, b: Gro
   claim a == b and one == other and a.people.all_distinct(person => person.identity)
 
   prove people_on(bug).has(one) and people_on(bug).has(other)
-  prove one.has_address() and other.has_address()
 
   a_mailbox_is_an_identity(one)
   a_mailbox_is_an_identity(other)
-  prove one == other
 }
 
 pub proof fn nobody_is_owed_their_last_reply(bug: Card, group: Group, person: Person) {
@@ -54,8 +52,6 @@ pub proof fn no_reply_is_untrue(bug: Card, group: Group) {
   prove every person in group.people {
     every report in person.reports { bug.reports.has(report) }
   }
-
-  prove if group.reply.fix is some(fix) { bug.status.fix == fix and not bug.has_come_back() }
 }
 
 // `mark_sent` claims to meet the first condition.

@@ -120,6 +120,8 @@ fn take_other_step(edit bugs: Board, step: Step, absorbed: Int) {
     and not now.joined.is_empty()
   claim every other: Int {
     text_with(bugs, absorbed, other) == text_with(old bugs, absorbed, other)
+  } by {
+    cases step
   }
 
   prove every _, entry in bugs.entries {

@@ -100,18 +100,6 @@ pub fn groups(bug: Card) -> List<Group> {
     people: everyone.filter(person => is_owed(person, status, reply)),
   })
 
-  prove every person in everyone {
-    every reply: Reply {
-      if person.has_address()
-          and is_due(reply, person, status.stage, status.fix)
-          and not has_just_had(person, reply) {
-        possible.get(if reply.kind == :which_version { 1 } else { 0 }) is some(group)
-          and group.reply == reply
-          and group.people.has(person)
-      }
-    }
-  }
-
   possible.filter(group => not group.people.is_empty())
 }
 

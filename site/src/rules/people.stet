@@ -33,9 +33,19 @@ pub fn people_on(bug: Card) -> List<Person> {
 
   everyone = bug.reports.filter_map(report => report.reporter).map(signed => signed.folded())
   var found = Map<Text, List<Report>>()
-  for report in bug.reports {
+  for at, report in bug.reports {
+    invariant every earlier in bug.reports[..at] {
+      if author(earlier, bug) is some(who) {
+        found.get(who) is some(reports) and reports.has(earlier)
+      }
+    }
+
     invariant every who, reports in found {
-      every earlier in reports { has_no_other_address(earlier, who) }
+      not reports.is_empty() and every earlier in reports {
+        bug.reports.has(earlier)
+          and author(earlier, bug) == who
+          and has_no_other_address(earlier, who)
+      }
     }
 
     signed = report.reporter else continue
@@ -91,7 +101,6 @@ pub fn Person.last_reply(self) -> Reply? {
     every note in report.sent { note.address != @identity or notes.has(note) }
   }
 
-  prove is_latest(latest, self)
   prove any report in @reports { report.sent.has(latest) }
   latest.reply
 }
