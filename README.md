@@ -149,7 +149,11 @@ Most of the proofs are in site/src/rules. They cover every board, for calls that
 | A fix that was taken on leaves with its card | A card has such a fix only while the report that it came from is merged with it, and a split takes away just those whose reports leave. A move to an open column never makes it the card's own, and a typed fix replaces it. | Which report it's noted as coming from, and which fix takes its place when several merges brought one |
 | A move does just what was asked | Any card can go to an open column. A fix is refused just when a version stated on the card has it, and is otherwise stored as given. An open card can't close without one. No other card changes, and a refused move changes nothing. | Reading the fix that's typed, and the reason that a refusal gives |
 | A guess isn't forgotten | A card with a fix is "May be back" just when a guess has that fix and no stated version does. That mark and "Back after" outlast a move that gives no new fix. A merge never hides either, unless the card then shows another fix that's no earlier, or a stated version turns the doubt into "Back after". | Telling which fields of a correction were typed in |
-| Nothing changes by the way | Only a move changes the stage and fix that a card was given, only a move, a merge or a split changes the fixes that it took on, and only a correction changes a report. Renaming changes one title, "Not the same" rules out one pair, and correcting a reporter changes no version. | Leaving a ruled-out pair out of the suggestions |
+| Nothing changes by the way | Only a move changes the stage and fix that a card was given, only a move, a merge or a split changes the fixes that it took on, only a correction changes a report's reporter or version, and only a marking changes its notes. Renaming changes one title, "Not the same" rules out one pair, and correcting a reporter changes no version. | Leaving a ruled-out pair out of the suggestions |
+| Just the right people are owed a reply | A card's groups have just those of its people who have an address, and are due that reply by the table above, and didn't have the same one last. Each signed report is one person's. A last reply is the most recent of the notes for that address on that person's reports. "We fixed" is owed only on a closed card, with its fix, and never to someone who stated a version there that has it. | Which address a bare name takes, the order of the people, the messages, the text that's copied, "No address", and the counts |
+| Nobody is written to twice | On one card, an address is in one group at most, and once, and never in the group for its last reply. | That two addresses are the same if only their case differs |
+| Nobody is left thinking that it's fixed | While a card is open, everyone whose last reply there said that it was fixed is owed "Not fixed". | |
+| Marking changes only the notes | It changes no report's text, reporter or version, and no card's title, column, fix or merges. | That it notes the reply on the right reports, as the most recent, so that it's no longer owed |
 | The forecast is what happens | The card that it's worked out from has the merged card's number, title, reports, stage, fix, marks and count. It's colored as a reopening just when a closed card ends up open, and never as safe when the merge adds "May be back", or a report that isn't from before the fix. | Its sentence, and which report that quotes |
 | Versions compare by their numeric parts | The first part that differs decides, and a missing part is 0. The order never contradicts itself. | Reading "v2.10" as those numbers |
 | One reporter counts once per bug | A card's count is the number of different addresses on its reports, and of different names that never come with an address there. So writing again with the same signature adds nobody, the order doesn't matter, and people with different addresses are all counted. | Reading a signature, and that two spellings are the same if only case or spacing differs |
@@ -161,9 +165,9 @@ page draws. A saved or downloaded board is checked as it's read, and refused if 
 together.
 
 Drawn histories of 300 steps compare the board with a plain model, site/src/model.tests, after each
-step. They mix merges, moves, corrections, splits and deletions with saving, undo and redo. One of
-120 steps is also played through the page, with reloads, a download and a second tab, and checks
-what's shown and what's saved.
+step. They mix merges, moves, corrections, splits, deletions and markings with saving, undo and
+redo. One of 120 steps is also played through the page, with reloads, a download and a second tab,
+and checks what's shown and what's saved.
 
 ## Limits
 
@@ -179,6 +183,8 @@ what's shown and what's saved.
 - A saved or downloaded board's reports aren't read again, and its merges aren't made again. A
   version, reporter or title that was misread stays until it's corrected. A warning that a merge hid
   before cards took on fixes shows once the two are split and merged again.
+- The page knows only of the replies that are noted on a card's own reports. So a report that joined
+  after a marking, and is then split off, has no last reply, and deleting a card forgets its replies.
 - A board that can't be read keeps its room in the browser. If it's too large to be copied aside,
   it's left where it is, and the page says that changes can't be saved.
 
@@ -200,5 +206,6 @@ combobox, extra/undo and extra/sortable/dragging. It leaves these:
 
 - extra/sortable's board drops a card between two others, and here one is dropped on another.
 - extra/diff_view marks what differs, and a comparison here marks what's shared.
+- extra/data_table is for rows with columns, and the list of replies is of messages with buttons.
 - extra/code_view is for source code, and a report is mostly prose.
 - widgets/tabs would show one column at a time on a phone, so a card couldn't be dragged across.
