@@ -116,6 +116,30 @@ People are told apart as in a card's count, and each is due one reply at most on
   merged later, the reply on the one with the higher number is the more recent.
 - A marking covers the people and the reply that were shown, whatever another tab has saved since.
 
+## Quoted mail
+
+An answer often quotes our own mail. Two shapes are **quoted mail**:
+
+- A line that begins "On ", has a time such as 10:12 and ends "wrote:", even if it's wrapped onto two
+  lines. With it goes every later line that begins with ">", or all below it if none does.
+- A line "-----Original Message-----", and all below it.
+
+A forward has none, and nor has a report that would be blank without it. A forward is told by its
+first subject, as above, but a subject inside the quoted mail doesn't make it one. A line that begins
+"On " or ">" isn't the second half of a wrapped line, unless it's just "> wrote:". So "On my phone
+too", directly above the quoted mail, stays the reporter's.
+
+- Quoted mail gives a new report no reporter, title or version, stated or guessed. Its lines are read
+  as empty ones.
+- While a report is alone on its card, its quoted mail is shown, is searched, and counts in
+  suggestions.
+- On a card with several reports, it's **cut** from all of them, and each says "Quoted mail cut"
+  under its other lines. What's cut isn't in the sheet, a comparison or a search. It isn't the error
+  on the card's face, and no longer makes two cards look alike.
+- Cards that were merged before this rule are cut too, and keep their titles, reporters and versions.
+- **Cutting doesn't erase.** Separating has to give back each report with its text unchanged, so the
+  whole text is still saved and downloaded. A report that's alone on a card again is shown whole.
+
 ## Stock wording
 
 Wording that comes with a mail or a form doesn't make two reports alike, isn't given as a reason,
@@ -171,6 +195,10 @@ and checks what's shown and what's saved.
 
 ## Limits
 
+- No other shape is quoted mail. So ">" lines by themselves, "On Monday Bo wrote:" with no time,
+  another language's wording, and a bare block of `From:` and `Sent:` lines are read as the
+  reporter's words, and aren't cut. And what a reporter writes below "-----Original Message-----", or
+  below an "On … wrote:" with no ">" after it, is taken for quoted mail.
 - Only `Browser:`, `OS:` and `Device:` make the `Version:` under them a guess. So a system's version
   is stated if an empty line or another label, such as `Platform:`, is just above it. And the app's
   is only a guess under `OS:`.
