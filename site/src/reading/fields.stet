@@ -1,4 +1,6 @@
 // The lines of a report that read "Name: value", with or without Markdown around the name.
+import unicode
+import ./hints
 
 pub const decoration = ascii_set("*_#- \t")
 pub const reporter_fields: List<Text> = ["from", "reporter", "reported by"]
@@ -6,6 +8,14 @@ pub const app_version_fields: List<Text> = ["app version"]
 pub const version_fields: List<Text> = app_version_fields + ["version", "release"]
 pub const platform_fields: List<Text> = ["browser", "os", "device"]
 pub const title_fields: List<Text> = ["subject", "title", "summary"]
+
+// Mails and web pages have no-break spaces, and the code that reads lines knows only ASCII ones.
+pub fn with_plain_spaces(text: Str) -> Text {
+  unicode.split_where(text, c => c > '~' and c.is_space()).join(" ")
+}
+
+// The text to read fields and errors from.
+pub fn legible(text: Str) -> Text { hints.removed_from(with_plain_spaces(text)) }
 
 pub fn field(text: Str, names: [Text]) -> Str? {
   for line in text.lines() {
@@ -19,4 +29,9 @@ pub fn value_in(line: Str, names: [Text]) -> Str? {
   (name, value) = line.cut(':')
   if not names.has(name.trim_chars(decoration).lower_ascii()) { return none }
   (try value).trim_start_chars(decoration).trim()
+}
+
+pub fn is_forward(text: Str) -> Bool {
+  subject = (field(text, ["subject"]) else "").lower_ascii()
+  subject.starts_with("fwd:") or subject.starts_with("fw:")
 }

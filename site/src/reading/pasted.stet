@@ -5,11 +5,10 @@ import ../rules/reporters { Reporter }
 import ../rules/version { Version }
 import ./errors
 import ./fields {
-  app_version_fields, decoration, field, platform_fields, reporter_fields, title_fields, value_in,
-  version_fields,
+  app_version_fields, decoration, field, is_forward, legible, platform_fields, reporter_fields,
+  title_fields, value_in, version_fields, with_plain_spaces,
 }
 import ./forms
-import ./hints
 import ./mentions
 import ./stock
 
@@ -28,14 +27,6 @@ pub fn split(text: Str) -> List<Text> {
   pieces.push(piece)
   pieces.filter(part => not part.is_blank())
 }
-
-// Mails and web pages have no-break spaces, and the code that reads lines knows only ASCII ones.
-fn with_plain_spaces(text: Str) -> Text {
-  unicode.split_where(text, c => c > '~' and c.is_space()).join(" ")
-}
-
-// The text to read fields and errors from.
-fn legible(text: Str) -> Text { hints.removed_from(with_plain_spaces(text)) }
 
 // The lines that describe the bug, without stock wording.
 pub fn description(text: Str) -> List<Text> { stock.own_wording(with_plain_spaces(text)) }
@@ -57,8 +48,7 @@ fn reporter_in(text: Str) -> Reporter? {
 // A forwarded mail's first "From:" is whoever passed it on. Some mail apps quote the second with
 // ">".
 fn forwarded_sender(text: Str) -> Reporter? {
-  subject = (try field(text, ["subject"])).lower_ascii()
-  if not subject.starts_with("fwd:") and not subject.starts_with("fw:") { return none }
+  if not is_forward(text) { return none }
   senders = text.lines().filter_map(line => value_in(line.trim_start_chars(quoting), ["from"]))
   Reporter.parse(try senders.get(1))
 }
