@@ -10,6 +10,7 @@ import ./fields {
 }
 import ./forms
 import ./mentions
+import ./quoted
 import ./stock
 
 const max_title_chars = 90
@@ -35,7 +36,7 @@ pub fn description(text: Str) -> List<Text> { stock.own_wording(with_plain_space
 pub fn read_report(text: Str) -> Report {
   claim result.text == text
 
-  written = legible(text)
+  written = legible(quoted.blanked_in(text))
   (stated, guessed) = stated_or_guessed(written)
   Report { id: 0, text, reporter: reporter_in(written), stated, guessed }
 }
@@ -96,9 +97,10 @@ fn version_lines(lines: [forms.Line]) -> List<VersionLine> {
 }
 
 pub fn title(text: Str) -> Text {
-  lines = description(text)
+  own = quoted.blanked_in(text)
+  lines = description(own)
   first_line = lines.first_where(line => not line.trim_chars(decoration).is_blank())
-  written = legible(text)
+  written = legible(own)
   whole =
     without_marks(field(written, title_fields) else first_line else "Untitled report", written)
   if whole.char_count() <= max_title_chars { return whole }

@@ -336,3 +336,38 @@ test "a mail is from its second sender just when its first subject says that it'
   expected = if subjects.first()?.is_forward == true { senders.first() else "Desk" } else { "Desk" }
   expect read_report(text).reporter?.name == expected
 }
+
+table Quoting | opening: Str                             | margin: Str {
+  angled      | "On Thu at 10:12, Us wrote:"             | "> "
+  flush       | "On Thu at 10:12, Us wrote:"             | ""
+  wrapped     | "On Thu at 10:12, Us\n<us@x.org> wrote:" | "> "
+  original    | "-----Original Message-----"             | ""
+}
+
+fn as_quoted(text: Str, style: Quoting) -> Text {
+  "\n{style.opening}\n{text.lines().map(line => "{style.margin}{line}\n").join("")}"
+}
+
+test "quoted mail gives no reporter, title or version, whatever it says" (
+  own: Lines,
+  theirs: Lines,
+  style: Quoting,
+  is_signed: Bool,
+) {
+  written = "{if is_signed { "From: Ana" } else { "Hi team," }}\n{text_of(own)}"
+  ours = "From: Us\nSubject: Fwd: Your report\nFrom: Bo\nFixed. I'm on 3.1.\n{text_of(theirs)}"
+  answer = written + as_quoted(ours, style)
+  expect read_report(answer) == Report { ..read_report(written), text: answer }
+  expect title(answer) == title(written)
+}
+
+test "what's written below or between quoted lines is read where it stands" {
+  (above, below, expected) = each(
+    ("Hi", "Version: 2.9.1", "stated 2.9.1"),
+    ("Hi", "I'm on 2.9.1\n> It's in version 3.0", "guessed 2.9.1"),
+    ("OS: iOS", "Version: 2.9.1", "stated 2.9.1"),
+    ("Hi", "OS: iOS\nVersion: 17.2", "guessed 17.2"),
+    ("### Version", "> 3.0", "none"),
+  )
+  expect version_read(above + as_quoted("It's in version 3.0", :angled) + below) == expected
+}

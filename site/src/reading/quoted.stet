@@ -11,6 +11,13 @@ data Line { text: Str, is_quoted: Bool }
 // The text less its quoted lines, or none if it has no quoted mail.
 pub fn cut_from(text: Str) -> Text? { own_text(try lines_of(text)) }
 
+// The text with an empty line for each quoted one, so that no two lines become neighbors. That
+// matters to a "Version:" with an "OS:" somewhere above it.
+pub fn blanked_in(text: Str) -> Text {
+  lines = lines_of(text) else return text
+  lines.map(line => if line.is_quoted { "\n" } else { "{line.text}" }).join("")
+}
+
 fn own_text(lines: [Line]) -> Text {
   lines.filter(line => not line.is_quoted).map(line => "{line.text}").join("")
 }
