@@ -1,6 +1,11 @@
 // Follows reporters' answers, which quote our mail, from the inbox onto the sample's cards.
+import json
 import test_tabs { BrowserTab, css, open_tab }
-import ./helpers { on_card }
+import ./helpers { column, compare, group_button, in_sheet, merge_cards, on_card, open_card }
+import ./rules/card { Report }
+import ./rules/reporters { Reporter }
+import ./rules/version { Version }
+import ./sample { sample_board }
 
 with test_tabs
 
@@ -26,6 +31,16 @@ fn open_with(texts: [Str]) -> BrowserTab {
   tab
 }
 
+// What a card's sheet shows of a report, and any note of a cut. A tab gives a line break as a
+// space.
+fn shown(tab: BrowserTab, card_id: Int, id: Int) -> Text {
+  var parts = List<Text>()
+  in_sheet(tab, card_id, () => parts = tab.texts(css("#report-{id} :is(pre, .cut)")))
+  parts.join(" | ")
+}
+
+fn in_one_line(text: Str) -> Text { text.replace("\n", " ") }
+
 test "a new answer has only its own reporter, title and version, and looks like the bug it quotes" {
   (text, title, origin) = each(
     (old_version, "Re: Your report", "kim@example.com · 2.9.4 (guess)"),
@@ -36,6 +51,114 @@ test "a new answer has only its own reporter, title and version, and looks like 
   )
   tab = open_with([text])
   expect on_card(tab, 18, "h3") == title and on_card(tab, 18, ".lookalike b") == "#4"
-  helpers.open_card(tab, 18)
+  expect shown(tab, 18, 18) == in_one_line(text)
+  open_card(tab, 18)
   expect tab.texts(css("#report-18 .origin")) == [origin]
+}
+
+test "a merged answer is cut, also after a reload, and is owed the reply for its own version" {
+  (text, said, owed) = each(
+    (
+      old_version,
+      "I'm on 2.9.4.",
+      "Please update: jonas@example.com, aiko@example.org, kim@example.com",
+    ),
+    (thanks, "Thanks, I'll look.", "Which version?: kim@example.com"),
+  )
+  tab = open_with([text])
+  tab.click("Merge #18 with #4")
+  for _ in 0..2 {
+    expect shown(tab, 4, 18)
+      == "From: kim@example.com Subject: Re: Your report {said} | Quoted mail cut"
+    tab.reload()
+  }
+
+  expect column(tab, "fixed") == "#4" and on_card(tab, 4, ".badge") == "Fixed in 2.10.0"
+  (kind, addresses) = owed.cut_text(": ")
+  open_card(tab, 4)
+  tab.press_in(group_button("{kind} on #4", "Copy addresses"), "enter")
+  expect tab.copied() == addresses
+}
+
+test "an answer without its headers isn't ours, and its quoted version reopens nothing" {
+  tab = open_with([headless])
+  tab.click("Merge #18 with #4")
+  expect shown(tab, 4, 18) == "Still doubling | Quoted mail cut"
+  expect column(tab, "fixed") == "#4" and on_card(tab, 4, ".badge") == "Fixed in 2.10.0"
+  expect on_card(tab, 4, ".headcount") == "2 reporters in 3 reports"
+  expect on_card(tab, 4, ".owed") == "2 replies owed"
+}
+
+test "what's written below the quoted mail stays, and can reopen the bug" {
+  tab = open_with([written_below])
+  tab.click("Merge #18 with #4")
+  expect on_card(tab, 4, ".badge") == "Back after 2.10.0 fix"
+  expect shown(tab, 4, 18)
+    == "From: jonas@example.com Version: 2.10.1 Still doubling | Quoted mail cut"
+}
+
+test "a forward, a report that's all quotation and a quoted log are read and shown whole" {
+  original = "-----Original Message-----\nFrom: lee@example.com\nVersion: 2.9.4\nNotes double up"
+  texts: List<Text> = [
+    "From: desk@example.com\nSubject: Fwd: Notes double up\n{original}",
+    original,
+    "From: lee@example.com\nVersion: 2.9.4\nOn Monday the log wrote:\n> revision 12 is behind",
+  ]
+  tab = open_with(texts.map(text => text[..]))
+  for at, text in texts {
+    merge_cards(tab, 18 + at, 4)
+    expect shown(tab, 4, 18 + at) == in_one_line(text)
+    in_sheet(tab, 4, () => {
+      expect tab.texts(css("#report-{18 + at} .origin")) == ["lee@example.com · 2.9.4"]
+    })
+  }
+}
+
+test "two answers that are merged with each other are both cut, in a comparison too" {
+  (dropped, target) = each((18, 19), (19, 18))
+  tab = open_with([old_version, unmarked])
+  compare(tab, target, 4)
+  expect tab.has_text(css(".comparison"), "Fieldnote") and tab.count(css(".cut")) == 0
+  tab.click("Decide later")
+  tab.click("Close")
+
+  merge_cards(tab, dropped, target)
+  kim = "From: kim@example.com Subject: Re: Your report I'm on 2.9.4. | Quoted mail cut"
+  lee = "From: lee@example.com I'm on 2.9.4. | Quoted mail cut"
+  expect shown(tab, target, 18) == kim and shown(tab, target, 19) == lee
+  compare(tab, target, 4)
+  side = tab.texts(css(".comparison .stage-inbox :is(pre, .cut)"))
+  expect side.join(" | ") == if target == 18 { kim } else { lee }
+}
+
+test "separating gives back each answer whole, also from a board that was saved while it was cut" {
+  tab = open_with([old_version, unmarked])
+  merge_cards(tab, 19, 18)
+  match each("Undo", "Split off #19", "Separate all") {
+    "Undo" => tab.click("Undo")
+    button => {
+      tab.reload()
+      in_sheet(tab, 18, () => tab.click(button))
+    }
+  }
+
+  expect shown(tab, 18, 18) == in_one_line(old_version)
+  expect shown(tab, 19, 19) == in_one_line(unmarked)
+}
+
+test "a card that was merged earlier is cut, and keeps what was read from its quoted mail" {
+  var earlier = sample_board()
+  (reporter, guessed) = (Reporter.parse("kim@example.com"), Version.parse("2.10.0"))
+  earlier.add(Report { id: 0, text: thanks, reporter, guessed }, "Re: Your report")
+  earlier.merge(18, 4)
+  tab = open_tab("/")
+  tab.add_file("board.json", "application/json", json.encode(earlier).bytes)
+  tab.type(css("header input[type=file]"), "board.json")
+  tab.click("Replace the board")
+
+  expect shown(tab, 4, 18)
+    == "From: kim@example.com Subject: Re: Your report Thanks, I'll look. | Quoted mail cut"
+  expect on_card(tab, 4, ".badge") == "Fixed in 2.10.0 | May be back"
+  open_card(tab, 4)
+  expect tab.texts(css("#report-18 .origin")) == ["kim@example.com · 2.10.0 (guess)"]
 }

@@ -1,5 +1,6 @@
 // Finds the earlier mail that an answer quotes.
 import unicode
+import ../rules/card { Card, Report }
 import ./fields { is_forward, legible, with_plain_spaces }
 
 const original_message = "-----Original Message-----"
@@ -8,8 +9,20 @@ const not_in_a_time = ascii_set_where(c => c is not ('0'..='9' | ':' | '.'))
 // The text has its line break, so a report's lines together are all of it.
 data Line { text: Str, is_quoted: Bool }
 
+pub data Excerpt { text: Text, is_cut: Bool }
+
+// What a card shows of one of its reports. The cut is worked out and never stored, since separating
+// has to give back each report with its text unchanged.
+pub fn excerpt(bug: Card, report: Report) -> Excerpt {
+  if bug.reports.size > 1 and cut_from(report.text) is some(text) {
+    return Excerpt { text, is_cut: true }
+  }
+
+  Excerpt { text: report.text, is_cut: false }
+}
+
 // The text less its quoted lines, or none if it has no quoted mail.
-pub fn cut_from(text: Str) -> Text? { own_text(try lines_of(text)) }
+fn cut_from(text: Str) -> Text? { own_text(try lines_of(text)) }
 
 // The text with an empty line for each quoted one, so that no two lines become neighbors. That
 // matters to a "Version:" with an "OS:" somewhere above it.

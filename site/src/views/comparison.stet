@@ -1,9 +1,11 @@
 // Two reports side by side, with the words that they share marked.
 import widgets/dialog
+import ../reading/quoted
 import ../reading/words
 import ../rules/card { Card }
 import ../state
 import ../triage
+import ./original { CutNote }
 import ./suggestions { Outcome }
 
 // The numbers of the two reports.
@@ -57,6 +59,7 @@ pub view Comparison() {
 
 view Side(bug: Card, report_id: Int, shared: [Text]) {
   report = bug.reports.first_where(it => it.id == report_id) else return
+  excerpt = quoted.excerpt(bug, report)
 
   <div class="side-of stage-{bug.stage().name}">
     <h3>
@@ -66,9 +69,10 @@ view Side(bug: Card, report_id: Int, shared: [Text]) {
       }
     </h3>
     <pre class="verbatim">
-      for at, piece in words.mark(report.text, shared) key at {
+      for at, piece in words.mark(excerpt.text, shared) key at {
         if piece.is_marked { <mark>{piece.text}</mark> } else { {piece.text} }
       }
     </pre>
+    if excerpt.is_cut { <CutNote/> }
   </div>
 }

@@ -15,6 +15,8 @@ article { display: block; border-radius: 10px; background: var(--paper); box-sha
 .tools { display: flex; margin-inline-start: auto }
 .tools > button { scroll-margin-block: 4rem }
 
+.cut { margin: 0; padding: 0 12px 12px; font-size: 0.78rem; font-style: italic }
+
 form {
   display: grid;
   grid-template-columns: minmax(0, 2fr) minmax(0, 1fr);

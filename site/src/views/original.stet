@@ -1,5 +1,6 @@
-// One of a card's reports, as it was pasted.
+// One of a card's reports, as it was pasted, less any quoted mail that's cut.
 import icons { Icon }
+import ../reading/quoted
 import ../rules/card { Card, Report }
 import ../rules/reply { Reply }
 import ../rules/version { Version, judge }
@@ -8,6 +9,7 @@ import ../wording
 
 pub view Original(report: Report, bug: Card, last_reply: Reply?) {
   var is_correcting = false
+  live excerpt = quoted.excerpt(bug, report)
 
   <article id="report-{report.id}">
     <div class="byline">
@@ -57,9 +59,12 @@ pub view Original(report: Report, bug: Card, last_reply: Reply?) {
     if @is_correcting {
       <Correction key={report.id} report={report} on.done={@is_correcting = false}/>
     }
-    <pre class="verbatim">{report.text}</pre>
+    <pre class="verbatim">{@excerpt.text}</pre>
+    if @excerpt.is_cut { <CutNote/> }
   </article>
 }
+
+pub view CutNote() { <p class="cut muted">"Quoted mail cut"</p> }
 
 view Correction(report: Report, on.done) {
   // Each is none until it's typed in, so saving confirms no guess and undoes no other tab's work.
