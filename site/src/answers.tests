@@ -162,3 +162,39 @@ test "a card that was merged earlier is cut, and keeps what was read from its qu
   open_card(tab, 4)
   expect tab.texts(css("#report-18 .origin")) == ["kim@example.com · 2.10.0 (guess)"]
 }
+
+fn found_by(tab: BrowserTab, query: Str) -> Text {
+  tab.type("Search", query)
+  found = tab.texts(css(".card-number")).join(" ")
+  tab.type("Search", "")
+  found
+}
+
+test "a search finds quoted mail only while its report is alone on a card" {
+  tab = open_with([unmarked])
+  expect found_by(tab, "Fieldnote") == "#18"
+  tab.click("Merge #18 with #4")
+  expect found_by(tab, "Fieldnote") == "" and found_by(tab, "lee I'm") == "#4"
+  in_sheet(tab, 4, () => tab.click("Split off #18"))
+  expect found_by(tab, "Fieldnote") == "#18"
+}
+
+test "what's cut isn't a card's error, or a reason to suggest it" {
+  tab = open_with(["Any news?\n{on}\n> You saw SyncConflictError: revision 7 is behind remote"])
+  expect on_card(tab, 18, ".error") == "SyncConflictError: revision 7 is behind remote"
+  expect on_card(tab, 18, ".same-error") == "same error"
+  merge_cards(tab, 18, 12)
+  expect on_card(tab, 12, ".error") == "" and on_card(tab, 12, ".suggestion") == ""
+  open_card(tab, 12)
+  expect not tab.has_text(css("dialog"), "SyncConflictError")
+}
+
+test "a new answer looks like the bug that it quotes, and not like an earlier answer's card" {
+  about_sign_in = unmarked.replace(
+    "Sync makes a second copy of notes edited offline",
+    "Sign-in loops back to the welcome screen",
+  )
+  tab = open_with([old_version, about_sign_in])
+  merge_cards(tab, 18, 4)
+  expect on_card(tab, 19, ".lookalike b") == "#3"
+}

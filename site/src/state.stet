@@ -48,8 +48,8 @@ fn find_unread_boards() {
 
 pub fn card_with(report_id: Int) -> Card? { @board.card(try @board.card_of(report_id)) }
 
-// The index follows the texts alone, so a merge or a move doesn't rebuild it.
-live texts = duplicates.texts_of(@board)
+// The index follows the texts alone, so only a merge that cuts one rebuilds it, and no move does.
+live texts = duplicates.texts_of(@cards)
 pub live index = Index(@texts)
 
 pub fn suggestions(subject: Card) -> List<Suggestion> {

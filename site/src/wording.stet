@@ -1,5 +1,6 @@
 // The sentences that the page says about cards.
 import ./reading/pasted
+import ./reading/quoted
 import ./rules/card { Card, Report }
 import ./rules/people { Person }
 import ./rules/reply { Reply }
@@ -31,7 +32,7 @@ fn version_among(reports: [Report], number: Version) -> Text {
 }
 
 pub fn first_error(bug: Card) -> Text? {
-  bug.reports.flat_map(report => pasted.error_messages(report.text)).first()
+  bug.reports.flat_map(report => pasted.error_messages(quoted.excerpt(bug, report).text)).first()
 }
 
 pub fn origin(report: Report) -> Text {

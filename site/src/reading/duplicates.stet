@@ -2,14 +2,18 @@
 import ../rules/board { Board }
 import ../rules/card { Card }
 import ./likeness { Evidence, Index }
+import ./quoted
 
 const max_suggestions = 3
 
 // The evidence is that of the two cards' closest reports.
 pub data Suggestion { key card_id: Int, own_report: Int, other_report: Int, evidence: Evidence }
 
-pub fn texts_of(board: Board) -> List<(Int, Text)> {
-  board.entries.map((id, entry) => (id, entry.report.text))
+// What's cut is left out, since nobody could see why it made two cards look alike.
+pub fn texts_of(cards: [Card]) -> List<(Int, Text)> {
+  cards
+    .flat_map(bug => bug.reports.map(report => (report.id, quoted.excerpt(bug, report).text)))
+    .sorted_by(((id, _)) => id)
 }
 
 // The likeliest comes first. `index` has to be made from this board's texts.

@@ -2,7 +2,7 @@ import ../sample { sample_board }
 
 fn suggested(board: Board, id: Int) -> List<Int> {
   subject = board.card(id) else panic("no such card")
-  suggest(board, Index(texts_of(board)), subject).map(suggestion => suggestion.card_id)
+  suggest(board, Index(texts_of(board.cards())), subject).map(suggestion => suggestion.card_id)
 }
 
 test "each duplicate in the sample's inbox is matched with its bug, and with nothing else" {

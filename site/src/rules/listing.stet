@@ -1,5 +1,6 @@
 // Which cards a column shows, and the order of those and of their reports.
 import text_search
+import ../reading/quoted
 import ./card { Card, Report, Stage }
 
 // The inbox has its newest report on top. Other columns lead with the bug that hit most people.
@@ -36,10 +37,11 @@ fn has_word(searched: Card, word: Str) -> Bool {
   }
 
   text_search.contains(searched.title, word)
-    or searched.reports.any(report => text_search.contains(searchable(report), word))
+    or searched.reports.any(report => text_search.contains(searchable(searched, report), word))
 }
 
 // A corrected reporter or version isn't in the report's own text.
-fn searchable(report: Report) -> Text {
-  "{report.text} {report.reporter?.signature() else ""} {report.version()?.name() else ""}"
+fn searchable(bug: Card, report: Report) -> Text {
+  shown = quoted.excerpt(bug, report).text
+  "{shown} {report.reporter?.signature() else ""} {report.version()?.name() else ""}"
 }
