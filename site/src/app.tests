@@ -1,5 +1,6 @@
 import test_tabs { becomes_true, css, open_tab }
 import ./helpers { column, on_card }
+import ./rules/card { Stage }
 
 with test_tabs
 
@@ -38,6 +39,27 @@ test "on a phone, the page fits and each column is a tap away" {
   expect not tab.overflows_horizontally(css("html"))
   tab.click("Go to Verified")
   expect becomes_true(2s, () => tab.bounding_box(css("#column-verified")).x < 100.0)
+}
+
+// A test can't read a button's color, but its height includes the colored line along its top.
+test "wherever the column buttons show, they're laid out as on a phone" {
+  tab = open_tab("/")
+  buttons = Stage.all.map(stage => "Go to {stage.label}")
+  tab.resize(390, 800)
+  height = tab.bounding_box(buttons[0]).height
+  for width in [390, 641, 700, 768] {
+    tab.resize(width, 800)
+    boxes = buttons.map(button => tab.bounding_box(button))
+    expect boxes[0].x == 12.0 and (boxes[4].x + boxes[4].width).round() == F64(width - 12)
+    for at in 1..boxes.size {
+      expect (boxes[at].x - boxes[at - 1].x - boxes[at - 1].width).round() == 4.0
+    }
+
+    expect boxes.all(box => box.height == height)
+  }
+
+  tab.resize(769, 800)
+  expect not tab.is_visible("Go to Inbox")
 }
 
 test "random clicking and typing breaks nothing" {

@@ -46,6 +46,10 @@ ul { margin: 0; padding: 0; list-style: none }
 @media (max-width: 640px) {
   main { grid-template-columns: repeat(5, 84vw); padding: 0 12px 8px }
   section { scroll-margin-inline: 8vw }
+}
+
+/* The look shows `narrow-only` up to this width. */
+@media (max-width: 48rem) {
   nav { display: flex; gap: 4px; padding: 0 12px }
   nav button { display: block; flex: 1; padding: 10px 0 12px; border-top: 3px solid var(--stage); border-radius: 0; font-size: 0.78rem; text-align: center }
 }

@@ -52,7 +52,7 @@ pub view Intake(on.add) {
       <textarea
         id="intake"
         aria-label="New reports"
-        placeholder="Paste reports here, or drop text files. Put --- between two reports."
+        placeholder="Paste reports here, or drop text files.\nPut --- between two reports."
         value={edit @draft}
         on.keydown={if event.key == "Enter" and (event.ctrl or event.meta) { submit() }}
       ></textarea>

@@ -61,3 +61,8 @@ test "a file, or a paste that's kept whole, is saved exactly as it came" {
   saved = json.decode<Board>(tab.stored(:unsent, "board") else "")
   expect saved.entries.get(18)?.report.text == text
 }
+
+test "the hint's dashes are near the start of a line, so no width breaks them" {
+  hint = open_tab("/").attribute("New reports", "placeholder") else ""
+  expect hint.lines() == ["Paste reports here, or drop text files.", "Put --- between two reports."]
+}
