@@ -106,6 +106,20 @@ pub fn Model.shown_fix(self, id: Int) -> Build? {
   if @is_closed(id) or @is_back(id) or @may_be_back(id) { @fix(id) } else { none }
 }
 
+// Two reports in three are answers. What they quote would sign them, and reopen any bug.
+fn quoted_mail(id: Int) -> Text {
+  match id % 3 {
+    0 => "On Thu at 10:12, Us wrote:\n> We fixed it in version 11.0.\n"
+    1 => "-----Original Message-----\nFrom: us@x.org\nApp version: 11.0\n"
+    else => ""
+  }
+}
+
+pub fn Model.shown_text(self, id: Int) -> Text {
+  is_merged = @notes_on(@card_of(id)).size > 1
+  if is_merged { @note(id).text.trim_suffix(quoted_mail(id)) } else { @note(id).text }
+}
+
 pub fn text_of(id: Int, signer: Signer, build: Build?, is_guess: Bool) -> Text {
   var text = "Subject: Bug{id}\n"
   if signer != :nobody { text.add("From: {signer.signature}\n") }
@@ -113,7 +127,7 @@ pub fn text_of(id: Int, signer: Signer, build: Build?, is_guess: Bool) -> Text {
     text.add("{if is_guess { "I'm on" } else { "Version:" }} {seen.written}\n")
   }
 
-  text + "\n\t<b>\"é\\n\" 💥  \n"
+  text + "\n\t<b>\"é\\n\" 💥  \n" + quoted_mail(id)
 }
 
 pub fn Model.add(edit self, signer: Signer, build: Build?, is_guess: Bool) {

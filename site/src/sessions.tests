@@ -1,6 +1,7 @@
 // Draws the things that a person does in a long session, and says what the board should be by then.
 import random
 import ./model { Build, Model, Signer }
+import ./reading/quoted
 import ./rules/board { Board }
 import ./rules/card { Card, Stage }
 import ./rules/owed
@@ -163,6 +164,10 @@ pub fn expect_same(bugs: Board, expected: Model) {
     expect bug.may_be_back() == expected.may_be_back(bug.id)
     expect bug.reporters().size == expected.people(bug.id)
     expect_same_replies(bug, expected)
+    for report in bug.reports {
+      text = expected.shown_text(report.id)
+      expect quoted.excerpt(bug, report) == quoted.Excerpt { text, is_cut: text != report.text }
+    }
   }
 }
 
