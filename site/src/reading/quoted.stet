@@ -37,7 +37,7 @@ fn own_text(lines: [Line]) -> Text {
 
 // Returns none if the text has no quoted mail.
 fn lines_of(text: Str) -> List<Line>? {
-  // Most reports stop here, and a search asks about each merged one at every key.
+  // Most reports stop here, and each merged one is asked about whenever the board changes.
   if not text.contains("wrote:") and not text.contains("-----Original") { return none }
 
   written = text.split_inclusive('\n')

@@ -37,11 +37,16 @@ fn has_word(searched: Card, word: Str) -> Bool {
   }
 
   text_search.contains(searched.title, word)
-    or searched.reports.any(report => text_search.contains(searchable(searched, report), word))
+    or searched.reports.any(report => shows_word(searched, report, word))
+}
+
+// Working out the cut is slower than searching, so it waits until the whole text has the word.
+fn shows_word(bug: Card, report: Report, word: Str) -> Bool {
+  text_search.contains(searchable(report, report.text), word)
+    and text_search.contains(searchable(report, quoted.excerpt(bug, report).text), word)
 }
 
 // A corrected reporter or version isn't in the report's own text.
-fn searchable(bug: Card, report: Report) -> Text {
-  shown = quoted.excerpt(bug, report).text
-  "{shown} {report.reporter?.signature() else ""} {report.version()?.name() else ""}"
+fn searchable(report: Report, text: Str) -> Text {
+  "{text} {report.reporter?.signature() else ""} {report.version()?.name() else ""}"
 }
