@@ -41,6 +41,15 @@ pub fn read_report(text: Str) -> Report {
   Report { id: 0, text, reporter: reporter_in(written), stated, guessed }
 }
 
+// Whatever two reports quote, they're read alike if they're the same outside their quoted mail.
+pub proof fn quoted_mail_has_no_say(text: Str, other: Str) {
+  require quoted.blanked_in(text) == quoted.blanked_in(other)
+  claim read_report(text).reporter == read_report(other).reporter
+  claim read_report(text).stated == read_report(other).stated
+  claim read_report(text).guessed == read_report(other).guessed
+  claim title(text) == title(other)
+}
+
 fn reporter_in(text: Str) -> Reporter? {
   if forwarded_sender(text) is some(sender) { return sender }
   Reporter.parse(field(text, reporter_fields) else "")

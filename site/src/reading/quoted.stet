@@ -14,6 +14,9 @@ pub data Excerpt { text: Text, is_cut: Bool }
 // What a card shows of one of its reports. The cut is worked out and never stored, since separating
 // has to give back each report with its text unchanged.
 pub fn excerpt(bug: Card, report: Report) -> Excerpt {
+  claim result.is_cut == (bug.reports.size > 1 and lines_of(report.text) is not none)
+  claim result.text == if result.is_cut { cut_from(report.text) } else { report.text }
+
   if bug.reports.size > 1 and cut_from(report.text) is some(text) {
     return Excerpt { text, is_cut: true }
   }
@@ -37,6 +40,16 @@ fn own_text(lines: [Line]) -> Text {
 
 // Returns none if the text has no quoted mail.
 fn lines_of(text: Str) -> List<Line>? {
+  spec all = text.split_inclusive('\n')
+  claim if result is some(found) {
+    found.size == all.size and every at in 0..all.size {
+      found[at].text == all[at] and found[at].is_quoted == is_quoted_mail(all, at)
+    }
+  }
+
+  // No report is cut down to nothing.
+  claim if result is some(found) { not unicode.trim(own_text(found)).is_empty() }
+
   // Most reports stop here, and each merged one is asked about whenever the board changes.
   if not text.contains("wrote:") and not text.contains("-----Original") { return none }
 
@@ -48,11 +61,37 @@ fn lines_of(text: Str) -> List<Line>? {
   if unicode.trim(own).is_empty() or is_forward(legible(own)) { none } else { lines }
 }
 
+// The rule as README.md gives it, for a report that isn't a forward and has words of its own.
+spec fn is_quoted_mail(lines: [Str], at: Int) -> Bool {
+  any from in 0..=at { takes_rest(lines, from) or takes_line(lines, from, at) }
+}
+
+spec fn takes_rest(lines: [Str], from: Int) -> Bool {
+  size = opening_size(lines, from)
+  is_original_message(lines[from])
+    or (size > 0 and every later in from + size..lines.size { not lines[later].starts_with(">") })
+}
+
+spec fn takes_line(lines: [Str], from: Int, at: Int) -> Bool {
+  size = opening_size(lines, from)
+  size > 0 and (at < from + size or lines[at].starts_with(">"))
+}
+
 // Whether each line is quoted mail, going by the shapes alone.
 fn marks_of(lines: [Str]) -> List<Bool> {
+  claim result.size == lines.size
+  claim every at in 0..lines.size { result[at] == is_quoted_mail(lines, at) }
+
   last_angled = lines.find_last_where(line => line.starts_with(">")) else -1
   var marks = List<Bool>(), opening_end = 0, takes_all = false
   for at, line in lines {
+    invariant marks.size == at
+      and every done in 0..at { marks[done] == is_quoted_mail(lines, done) }
+    invariant takes_all == any from in 0..at { takes_rest(lines, from) }
+    invariant (opening_end > 0) == any from in 0..at { opening_size(lines, from) > 0 }
+    invariant opening_end <= at + 1
+    invariant (opening_end > at) == (at > 0 and opening_size(lines, at - 1) == 2)
+
     size = opening_size(lines, at)
     if size > 0 { opening_end = at + size }
     if is_original_message(line) or (size > 0 and last_angled < opening_end) { takes_all = true }
@@ -62,12 +101,29 @@ fn marks_of(lines: [Str]) -> List<Bool> {
   marks
 }
 
+// The harm would be to cut a reporter's words. They stay if they're above anything that could open
+// quoted mail, or among its ">" lines.
+pub proof fn own_words_stay(lines: [Str], at: Int) {
+  require 0 <= at < lines.size
+  require every above in 0..=at { not lines[above].contains("-----Original") }
+  claim if every above in 0..=at { not lines[above].starts_with("On") } { not marks_of(lines)[at] }
+  claim if not lines[at].starts_with(">")
+      and not lines[at].starts_with("On")
+      and (at == 0 or not lines[at - 1].starts_with("On"))
+      and any below in at + 1..lines.size { lines[below].starts_with(">") } {
+    not marks_of(lines)[at]
+  }
+}
+
 fn is_original_message(line: Str) -> Bool {
   line.contains("-----Original") and with_plain_spaces(line).trim() == original_message
 }
 
 // How many lines an "On … wrote:" takes up from `at` on, or 0 if none begins there.
 fn opening_size(lines: [Str], at: Int) -> Int {
+  require 0 <= at < lines.size
+  claim 0 <= result <= 2
+
   if not lines[at].starts_with("On") { return 0 }
   first = with_plain_spaces(lines[at])
   if is_opening(first) { return 1 }
