@@ -163,7 +163,8 @@ don't. A card that was titled by a label before this rule keeps that title until
 
 ## The rules that it keeps
 
-Most of the proofs are in site/src/rules. They cover every board, for calls that return.
+Most of the proofs are in site/src/rules, and those about quoted mail are in site/src/reading. They
+cover every board, for calls that return.
 
 | Rule | Proved | Only tested |
 |-|-|-|
@@ -181,6 +182,8 @@ Most of the proofs are in site/src/rules. They cover every board, for calls that
 | The forecast is what happens | The card that it's worked out from has the merged card's number, title, reports, stage, fix, marks and count. It's colored as a reopening just when a closed card ends up open, and never as safe when the merge adds "May be back", or a report that isn't from before the fix. | Its sentence, and which report that quotes |
 | Versions compare by their numeric parts | The first part that differs decides, and a missing part is 0. The order never contradicts itself. | Reading "v2.10" as those numbers |
 | One reporter counts once per bug | A card's count is the number of different addresses on its reports, and of different names that never come with an address there. So writing again with the same signature adds nobody, the order doesn't matter, and people with different addresses are all counted. | Reading a signature, and that two spellings are the same if only case or spacing differs |
+| A quoted version reopens nothing | Two reports that are the same once their quoted lines are emptied get the same reporter, title and version, stated or guessed. | Finding those lines, as in the next row, and emptying them |
+| Only quoted mail is cut | Where a report has quoted mail, that's just its opening lines and the lines that go with them, and never all that it says. A line above every opening isn't part of it. Nor is an ordinary line with a ">" line below it, unless it's under "-----Original Message-----" or could be half of an "On … wrote:". A report is cut just when it has quoted mail and shares its card, and is otherwise left whole. | Telling an opening line, its time and its wrapping, telling a forward, that no quoted mail is missed, joining the lines that stay, and that the sheet, comparison, search and suggestions use the cut text |
 | Separating gives back each report unchanged | A report keeps the text that it's made from, and only deleting its card removes it. Every report is on just one card. Splitting two cards that were just merged gives both back exactly as they were. A merged card that's split off later has the title, stage and fixes that it had, and just its reports, with their texts. That holds after any number of other steps, unless they renamed it, deleted it or took it apart. Corrections made meanwhile stay. "Separate all" gives each report its own card. | Cutting a paste at its dashes, reading a dropped file, saving, undo, and opening a download |
 
 The proofs stop at the page. That each control calls the right rule with the right card is only
@@ -190,8 +193,8 @@ together.
 
 Drawn histories of 300 steps compare the board with a plain model, site/src/model.tests, after each
 step. They mix merges, moves, corrections, splits, deletions and markings with saving, undo and
-redo. One of 120 steps is also played through the page, with reloads, a download and a second tab,
-and checks what's shown and what's saved.
+redo, and most of their reports quote a mail. One of 120 steps is also played through the page, with
+reloads, a download and a second tab, and checks what's shown and what's saved.
 
 ## Limits
 
