@@ -163,33 +163,37 @@ don't. A card that was titled by a label before this rule keeps that title until
 
 ## The rules that it keeps
 
-Most of the proofs are in site/src/rules, and those about quoted mail are in site/src/reading. They
-cover every board, for calls that return.
+The proofs hold for any board, but don't rule out a crash or a hang. Most are in site/src/rules, and
+those about quoted mail are in site/src/reading. All of the rules share three gaps:
+
+- **Reading a report is only tested:** finding its reporter and its version, and telling whether that
+  version is stated. The proofs take those as they were read. So a misread line can still reopen a
+  bug, count someone twice or send a reply to the wrong address. REVIEWS.md has examples.
+- **Saving, undo and replacing the board are only tested.** The proofs are about steps on one board,
+  such as a merge or a move. A saved or downloaded board is checked as it's read, and refused if its
+  merges don't fit together.
+- **The page is only tested:** that each control calls the right rule with the right card, the
+  suggestions, stock wording, the dragging, the order of the cards and all that's drawn.
 
 | Rule | Proved | Only tested |
 |-|-|-|
-| An old report never reopens a bug | A fixed or verified card goes to Confirmed just when one of its reports states a version that has its fix. Merged with any other card, in either direction, it stays closed if every report states a version before its fix or states none, whatever was guessed. Merged with an open card, it reopens just when that card states a version with its fix. | Finding the version in a report's text, telling whether it's stated, and telling from a label whether a build is early or finished |
-| Of two fixes, the later one counts | A merged card has the later of the fixes that the two showed, or the only one, except that an open card's fix never displaces one that holds. In a tie it has that of the card in the further column. That fix's card keeps its number, title and column, or goes to Confirmed if it's reopened, unless the next rule applies. A closed card's fix never gives way to an earlier one, and merging two open cards closes nothing. | That a finished release's fix is later than its early builds'. Which card is kept when both are in one column, and neither fix is later |
+| An old report never reopens a bug | A fixed or verified card goes to Confirmed just when one of its reports states a version that has its fix. Merged with any other card, in either direction, it stays closed if every report states a version before its fix or states none, whatever was guessed. Merged with an open card, it reopens just when that card states a version with its fix. | Telling from a label whether a build is early or finished |
+| Of two fixes, the later one counts | A merged card has the later of the fixes that the two showed, or the only one. But an open card's fix never displaces one that holds. In a tie, the card that's further right wins. The card whose fix counts keeps its number, title and column, or goes to Confirmed if it's reopened, unless the next rule applies. A closed card's fix never gives way to an earlier one, and merging two open cards closes nothing. | That a finished release's fix is later than its early builds'. Which card is kept when both are in one column, and neither fix is later |
 | Work stays in Fixing | A card in Fixing stays there unless a fix that holds closes it. If it stays, it keeps its number and title too, unless both were in Fixing. | |
-| A fix that was taken on leaves with its card | A card has such a fix only while the report that it came from is merged with it, and a split takes away just those whose reports leave. A move to an open column never makes it the card's own, and a typed fix replaces it. | Which report it's noted as coming from, and which fix takes its place when several merges brought one |
+| A fix that came in a merge leaves with its card | A card has such a fix only while the report that it came from is on the card. A split takes away just the fixes whose reports leave. A move to an open column never makes it the card's own, and a typed fix replaces it. | Which report it's noted as coming from, and which fix takes its place when several merges brought one |
 | A move does just what was asked | Any card can go to an open column. A fix is refused just when a version stated on the card has it, and is otherwise stored as given. An open card can't close without one. No other card changes, and a refused move changes nothing. | Reading the fix that's typed, and the reason that a refusal gives |
-| A guess isn't forgotten | A card with a fix is "May be back" just when a guess has that fix and no stated version does. That mark and "Back after" outlast a move that gives no new fix. A merge never hides either, unless the card then shows another fix that's no earlier, or a stated version turns the doubt into "Back after". | Telling which fields of a correction were typed in |
-| Nothing changes by the way | Only a move changes the stage and fix that a card was given, only a move, a merge or a split changes the fixes that it took on, only a correction changes a report's reporter or version, and only a marking changes its notes. Renaming changes one title, "Not the same" rules out one pair, and correcting a reporter changes no version. | Leaving a ruled-out pair out of the suggestions |
-| Just the right people are owed a reply | A card's groups have just those of its people who have an address, and are due that reply by the table above, and didn't have the same one last. Each signed report is one person's. A last reply is the most recent of the notes for that address on that person's reports. "We fixed" is owed only on a closed card, with its fix, and never to someone who stated a version there that has it. | Which address a bare name takes, the order of the people, the messages, the text that's copied, "No address", and the counts |
-| Nobody is written to twice | On one card, an address is in one group at most, and once, and never in the group for its last reply. | That two addresses are the same if only their case differs |
-| Nobody is left thinking that it's fixed | While a card is open, everyone whose last reply there said that it was fixed is owed "Not fixed". | |
+| A guess isn't forgotten | A card with a fix is "May be back" just when a guess has that fix and no stated version does. That mark and "Back after" outlast a move that gives no new fix. A merge never hides either, unless the card then shows another fix that's no earlier, or a stated version turns the doubt into "Back after". That isn't proved of a split, which can hide the mark of a card that stays merged. | Telling which fields of a correction were typed in |
+| Nothing changes by the way | Only a move changes the column and fix that a card was given. Only a move, a merge or a split changes the fixes that came to it in merges. Only a correction changes a report's reporter or version, and only a marking changes its notes of replies. Renaming changes one title, "Not the same" rules out one pair, and correcting a reporter changes no version. | Leaving a ruled-out pair out of the suggestions |
+| Just the right people are owed a reply | Someone is owed a reply just when they have an address, it's due by the table under "Replies", and it isn't the same as their last. Each signed report is one person's. A last reply is the most recent of the notes for that address on that person's reports. "We fixed" is owed only on a closed card, with its fix, and never to someone who stated a version there that has it. | Which address a bare name takes, the order of the people, the messages, the text that's copied, "No address", and the counts |
+| Nobody is written to twice about one card | An address is listed at most once among a card's replies, and never for the reply that's noted as its last. | That two addresses are the same if only their case differs, and that marking notes the reply |
+| Nobody is left thinking that it's fixed | While a card is open, everyone whose last reply there said that it was fixed is owed "Not fixed". That covers just the replies that are noted on the card's reports, for the address that the person has now. | |
 | Marking changes only the notes | It changes no report's text, reporter or version, and no card's title, column, fix or merges. | That it notes the reply on the right reports, as the most recent, so that it's no longer owed |
-| The forecast is what happens | The card that it's worked out from has the merged card's number, title, reports, stage, fix, marks and count. It's colored as a reopening just when a closed card ends up open, and never as safe when the merge adds "May be back", or a report that isn't from before the fix. | Its sentence, and which report that quotes |
+| The forecast is what happens | It's worked out from the very card that the merge would make, with the same number, title, reports, column, fix, marks and count. It's colored as a reopening just when a closed card ends up open, and never as safe when the merge adds "May be back", or a report that isn't from before the fix. | Its sentence, and which report that quotes |
 | Versions compare by their numeric parts | The first part that differs decides, and a missing part is 0. The order never contradicts itself. | Reading "v2.10" as those numbers |
-| One reporter counts once per bug | A card's count is the number of different addresses on its reports, and of different names that never come with an address there. So writing again with the same signature adds nobody, the order doesn't matter, and people with different addresses are all counted. | Reading a signature, and that two spellings are the same if only case or spacing differs |
-| A quoted version reopens nothing | Two reports that are the same once their quoted lines are emptied get the same reporter, title and version, stated or guessed. | Finding those lines, as in the next row, and emptying them |
-| Only quoted mail is cut | Where a report has quoted mail, that's just its opening lines and the lines that go with them, and never all that it says. A line above every opening isn't part of it. Nor is an ordinary line with a ">" line below it, unless it's under "-----Original Message-----" or could be half of an "On … wrote:". A report is cut just when it has quoted mail and shares its card, and is otherwise left whole. | Telling an opening line, its time and its wrapping, telling a forward, that no quoted mail is missed, joining the lines that stay, and that the sheet, comparison, search and suggestions use the cut text |
-| Separating gives back each report unchanged | A report keeps the text that it's made from, and only deleting its card removes it. Every report is on just one card. Splitting two cards that were just merged gives both back exactly as they were. A merged card that's split off later has the title, stage and fixes that it had, and just its reports, with their texts. That holds after any number of other steps, unless they renamed it, deleted it or took it apart. Corrections made meanwhile stay. "Separate all" gives each report its own card. | Cutting a paste at its dashes, reading a dropped file, saving, undo, and opening a download |
-
-The proofs stop at the page. That each control calls the right rule with the right card is only
-tested. So are the suggestions, stock wording, the dragging, the order of the cards and all that the
-page draws. A saved or downloaded board is checked as it's read, and refused if its merges don't fit
-together.
+| One reporter counts once per bug | A card's count is the number of different addresses on its reports, and of different names that never come with an address there. So writing again with the same signature adds nobody, the order doesn't matter, and people with different addresses are all counted. | That two spellings are the same if only case or spacing differs |
+| A quoted version reopens nothing | A new report's reporter, title and version, stated or guessed, come only from the text that's left by the step that empties quoted lines. | That this step really finds and empties the quoted mail. So this rule rests mostly on tests, and only for the two shapes under "Quoted mail" |
+| Only quoted mail is cut | A report is cut just when quoted mail is found in it and it shares its card. What's picked to cut is the lines taken for "On … wrote:" or "-----Original Message-----", and those that go with them under "Quoted mail". That's never the whole report, and never a line above the first that begins "On" or has "-----Original". | Recognizing those two lines, so that no quoted mail is missed and no reporter's line is taken for one. Also telling a forward, joining the lines that stay, and that the sheet, comparison, search and suggestions use the cut text |
+| Separating gives back each report unchanged | A report keeps the text that it's made from, and only deleting its card removes it. Every report is on just one card. Splitting two cards that were just merged gives both back exactly as they were. A card that's split off later has the title and fixes that it had, the column that it was put in, and just its own reports. That holds whatever was done in between, unless it was renamed, deleted or taken apart. Corrections made meanwhile stay. "Separate all" gives each report its own card. | Cutting a paste at its dashes, and reading a dropped file |
 
 Drawn histories of 300 steps compare the board with a plain model, site/src/model.tests, after each
 step. They mix merges, moves, corrections, splits, deletions and markings with saving, undo and
