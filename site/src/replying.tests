@@ -244,3 +244,41 @@ test "a tab that has fallen behind marks only those whom it shows" {
   in_reply_list(tab, () => tab.click("Mark all as sent"))
   expect owed(tab) == ["Please update on #4: owen@example.org"]
 }
+
+// #18 has these lines, and is merged with #4.
+fn open_with_report_on_4(lines: Str) -> BrowserTab {
+  tab = open_tab("/")
+  add_report(tab, "{lines}\nNotes double up")
+  merge_cards(tab, 18, 4)
+  tab
+}
+
+test "a version among other words reopens nothing, and changes no reply, until it's confirmed" {
+  set_time_limit(180s)
+  answer = each(
+    "didn't update to 2.10.0 yet",
+    "can't install 2.10.0",
+    "2.10.0 won't install",
+    "Fieldnote 2.10.0",
+  )
+  tab = open_with_report_on_4("From: kim@example.com\nVersion: {answer}")
+  expect column(tab, "fixed") == "#4"
+  expect on_card(tab, 4, ".badge") == "Fixed in 2.10.0 | May be back"
+  expect owed(tab).filter(group => group.contains("#4"))
+    == ["Please update on #4: {jonas_and_aiko}", "Which version? on #4: kim@example.com"]
+
+  in_sheet(tab, 4, () => {
+    expect tab.texts(css("#report-18 .origin")) == ["kim@example.com · 2.10.0 (guess)"]
+    tab.click("Confirm 2.10.0 for #18")
+  })
+
+  expect column(tab, "confirmed") == "#4 #6 #13 #11"
+  expect on_card(tab, 4, ".badge") == "Back after 2.10.0 fix"
+}
+
+test "an old version among other words is a guess that's owed an update" {
+  tab = open_with_report_on_4("From: kim@example.com\nVersion: 2.9.4 on macOS 14.2")
+  expect on_card(tab, 4, ".versions") == "2.9.0 – 2.9.4 (guess)"
+  expect column(tab, "fixed") == "#4" and on_card(tab, 4, ".badge") == "Fixed in 2.10.0"
+  expect owed(tab).has("Please update on #4: {jonas_and_aiko}, kim@example.com")
+}

@@ -1,6 +1,7 @@
 import ../rules/board { Board }
 import ../rules/card { Card, Status }
 import ../rules/version { Version }
+import ../sample { sample_board }
 import ../wording
 
 test "the fields of an email or a form are read, and the text is kept" {
@@ -191,6 +192,27 @@ test "a report reopens a bug, or gets a fix refused, just when it states a newer
     expect merged.card(known)?.stage() == :fixed
     expect bugs.move(fresh, :fixed, fix: fix) succeeds
   }
+}
+
+// A report's version, and what becomes of #4, which is fixed in 2.10.0, when the two are merged.
+fn merged_with_4(lines: Str) -> Text {
+  report = read_report("From: kim@example.com\n{lines}\nNotes double up")
+  var sample = sample_board()
+  sample.merge(sample.add(report, ""), 4)
+  bug = sample.card(4) else panic("#4 keeps its number")
+  "{wording.seen_in(report)}: {bug.stage().label}{if bug.may_be_back() { ", may be back" } else { "" }}"
+}
+
+test merged_with_4 {
+  "Version: 2.10.1"        => "2.10.1: Confirmed"
+  "Version: v2.10.1."      => "2.10.1: Confirmed"
+  "Version: **2.10.1**"    => "2.10.1: Confirmed"
+  "Version: _2.10.1_"      => "2.10.1: Confirmed"
+  "Version: 2.10.1 (4512)" => "2.10.1: Confirmed"
+  "Version: 2.10.0+4512"   => "2.10.0+4512: Confirmed"
+  "Version: 07.01.2027"    => "7.1.2027 (guess): Fixed, may be back"
+  "Version: latest"        => "no version: Fixed"
+  "Version: Android 14"    => "no version: Fixed"
 }
 
 // All that the page reads from a report's text.
