@@ -291,6 +291,61 @@ test "a version's line states the reporter's own build or nothing, whatever else
   }
 }
 
+// The ways to write a version's line, with X for its answer.
+table Asked | shape: Str {
+  app       | "App version: X"
+  listed    | "- **Version:** X \r"
+  release   | "__Release__:X"
+  closed    | "## Version: X ##"
+  under     | "### App version\n\nX"
+}
+
+// The ways to write a version with nothing else, with X for the version.
+table Dress    | shape: Str {
+  bare         | "X"
+  with_v       | "vX."
+  bold         | "**X**"
+  bold_stop    | "**X.**"
+  italic       | "_X_."
+  code         | "`X`"
+  built        | "X (4512)"
+  built_closer | "__X__(4512)."
+  bold_built   | "**X (4512)**"
+}
+
+table Build | name: Str {
+  short     | "2.10"
+  long      | "2.10.0.1"
+  numbered  | "2.10.1+4512"
+  early     | "3.0-rc1"
+}
+
+// The ways to put a word, W, beside an answer.
+table Beside | shape: Str {
+  before     | "W X"
+  after      | "X W"
+  after_mark | "X, W"
+  bracketed  | "X (W)"
+  in_build   | "X (W 4512)"
+  around     | "W: X - W"
+}
+
+test "a line states its version just when that's all that it says, whatever the other word is" (
+  asked: Asked,
+  dress: Dress,
+  build: Build,
+  beside: Beside,
+  drawn: Text,
+) {
+  answer = dress.shape.replace("X", build.name)
+  expect version_read(asked.shape.replace("X", answer)) == "stated {build.name}"
+
+  letters = unicode.split_where(drawn, c => not unicode.is_letter(c)).join("")
+  word = if letters.is_empty() { "won't" } else { letters }
+  wordy = beside.shape.replace("X", answer).replace("W", word)
+  expect read_report(asked.shape.replace("X", wordy)).stated is none
+}
+
 table Markup      | opening: Str | closing: Str {
   heading         | "### "       | ""
   closed_heading  | "## "        | " ##"
