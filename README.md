@@ -66,18 +66,17 @@ It makes no difference which card is dragged, except that the one underneath win
 
 Only a stated version reopens a bug or gets a fix refused.
 
-- A version is **stated** if a person typed or confirmed it, or if it's on an `App version:` line.
-  Failing those, it's stated on a `Version:` or `Release:` line, unless the line just above is a
-  `Browser:`, `OS:` or `Device:` line.
+- A version is **stated** if a person typed or confirmed it, or if it's the whole answer of an
+  `App version:` line. If no such line gives a version, the whole answer of a `Version:` or `Release:`
+  line is stated, unless the line just above is a `Browser:`, `OS:` or `Device:` line.
+- A **whole answer** may have the Markdown marks `*`, `_`, `` ` `` and `#`, a closing full stop, and a
+  build's digits in round brackets, as "**2.10.1** (4512)." has. With anything else, even the app's name
+  or the "beta" of "2.11 beta", the version is a guess. So is a date such as 07.01.2027.
 - A heading or a bold label, with its answer on the next line that isn't empty, counts as the line
   `Label: answer`, directly under the label before it, answered or not. It gives nothing if that next
   line is another label, an unticked box or a form's phrase such as "No response".
 - If lines of equal standing disagree, the first is only a guess. 2.10 agrees with 2.10.0 but not
   with 2.10-beta, and a line with no number has no say.
-- A line that casts doubt on its own number gives only a guess. That's so if the number is a date,
-  if the line speaks of a beta and the number is a finished release's, or if a word such as "older",
-  "not" or "macOS" leads up to it. It's also so if the number doesn't open the answer, and the line
-  has another that could be the app's.
 - Any other version that the page finds is a **guess**, and is shown as "2.10.1 (guess)". If there's
   one in a sentence and one under `Browser:`, the sentence's is the guess.
 - Where a guess would have reopened a bug, the forecast says that it stays closed until the version
@@ -209,8 +208,8 @@ reloads, a download and a second tab, and checks what's shown and what's saved.
 - Only `Browser:`, `OS:` and `Device:` make the `Version:` under them a guess. So a system's version
   is stated if an empty line or another label, such as `Platform:`, is just above it. And the app's
   is only a guess under `OS:`.
-- The page doesn't know the app's name. So `Version: iPhone 17.2` states 17.2, and
-  `Version: Fieldnote 2.10.1 (Qt 6.5)` needs confirming.
+- A lone date or build number can still be stated, as in `Version: 2027.01.07` or `Version: 4512`. So
+  can a `version: 3` in a sample of code.
 - Two errors match only if the rest of their lines do too, less their numbers. So "ERR_NO_SPACE at
   login" misses "ERR_NO_SPACE when saving", and "HttpError: 413" matches "HttpError: 500".
 - A team can't add its own stock phrases. So unrelated mails that all have the subject "Website

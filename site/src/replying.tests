@@ -4,6 +4,9 @@ import test_tabs { BrowserTab, css, open_tab, role }
 import ./helpers {
   add_report, column, group_button, in_reply_list, in_sheet, merge_cards, on_card, total_owed,
 }
+import ./rules/card { Report }
+import ./rules/reporters { Reporter }
+import ./rules/version { Version }
 import ./sample { sample_board }
 
 with test_tabs
@@ -281,4 +284,24 @@ test "an old version among other words is a guess that's owed an update" {
   expect on_card(tab, 4, ".versions") == "2.9.0 – 2.9.4 (guess)"
   expect column(tab, "fixed") == "#4" and on_card(tab, 4, ".badge") == "Fixed in 2.10.0"
   expect owed(tab).has("Please update on #4: {jonas_and_aiko}, kim@example.com")
+}
+
+test "an earlier board still states a version that would now be a guess, until it's corrected" {
+  set_time_limit(120s)
+  text = "From: kim@example.com\nVersion: didn't update to 2.10.0 yet\nNotes double up"
+  as_read = Report {
+    id: 0,
+    text,
+    reporter: Reporter { email: "kim@example.com" },
+    stated: Version.parse("2.10.0"),
+  }
+
+  var earlier = sample_board()
+  earlier.merge(earlier.add(as_read, "Notes double up"), 4)
+  tab = open_tab("/")
+  open_file(tab, json.encode(earlier).bytes)
+  expect column(tab, "confirmed") == "#4 #6 #13 #11"
+  expect on_card(tab, 4, ".versions") == "2.9.0 – 2.10.0"
+  correct_on_4(tab, 18, "Version", "2.9.4")
+  expect column(tab, "fixed") == "#4"
 }

@@ -5,16 +5,11 @@ import ./errors
 
 const punctuation = ascii_set("()[]\"'`*,.;:!?")
 const digits_and_dots = ascii_set("0123456789.")
+const markdown = ascii_set("*_`# \t")
 const separators = ascii_set("(),;/")
 const signs_of_health: List<Text> = ["fixed", "worked", "works", "fine"]
 const cues: List<Text> = ["version", "release", "ver", "build", "app"]
 const prepositions: List<Text> = ["on", "in", "running", "using", "since"]
-
-// A number that comes after one of these may not be the version that the reporter has.
-const hedges: List<Text> = [
-  "<", "before", "below", "e.g", "earlier", "haven't", "haven’t", "not", "older", "pre", "prior",
-  "under",
-]
 
 const other_products: List<Text> = [
   "android", "browser", "chrome", "chromium", "debian", "driver", "edge", "electron", "fedora",
@@ -48,49 +43,42 @@ pub fn version_in(lines: [Str]) -> Version? {
 
 pub data Answer { number: Version, is_in_doubt: Bool }
 
-// Reads the value of a line such as "Version: Fieldnote 2.9 (Windows 10.0)".
+// Reads the value of a line such as "Version: Fieldnote 2.9 (Windows 10.0)". Any other word could
+// be saying that the reporter doesn't have that version, so it's in doubt unless it stands alone.
 pub fn version_in_field(value: Str) -> Answer? {
-  words = value.split_in(separators).flat_map(part => words_of(part))
+  if lone_version(value) is some(number) {
+    return Answer { number, is_in_doubt: number.parts is [1..=31, 1..=31, 2000..=2099] }
+  }
+
+  Answer { number: try likeliest_in(value), is_in_doubt: true }
+}
+
+// The version that's all of an answer, but for Markdown, a build such as "(4512)" and a full stop.
+pub fn lone_version(answer: Str) -> Version? {
+  sentence = answer.trim_chars(markdown).trim_suffix(".").trim_end_chars(markdown)
+  (head, build) = sentence.cut('(')
+  if build is some(rest) and not is_number(try rest.strip_suffix(")")) { return none }
+  bare = head.trim_end_chars(markdown)
+  number = try Version.parse(bare)
+
+  // "2026-01-05" and "64-bit" have the shape of a number and its label.
+  is_version = number.parts.size > 1 or number.label.is_empty()
+  if is_version and not bare.ends_with(".") { number } else { none }
+}
+
+fn is_number(text: Str) -> Bool { not text.is_empty() and text.bytes.all(c => c.is_digit()) }
+
+fn likeliest_in(answer: Str) -> Version? {
+  words = answer.split_in(separators).flat_map(part => words_of(part))
   for at in 0..words.size {
     number = number_at(words, at) else continue
 
     // Among other words, a number without a dot is likelier to be a build or a date.
     is_version = number.parts.size > 1 or (words.size == 1 and number.label.is_empty())
-    if is_version and not is_another_products(words, at) {
-      return Answer { number, is_in_doubt: is_in_doubt(words, at, number) }
-    }
+    if is_version and not is_another_products(words, at) { return number }
   }
 
   none
-}
-
-// Whether the rest of the line suggests that the number at `at` isn't the reporter's own build.
-fn is_in_doubt(words: [Text], at: Int, number: Version) -> Bool {
-  if number.parts is [1..=31, 1..=31, 2000..=2099] { return true }
-  if number.maturity() == :finished and words.any(word => names_early_build(word)) { return true }
-  if at > 0 and has_rival(words, at) { return true }
-  for earlier, word in words[..at] {
-    // In "macOS Sonoma 14.2", the system's number is still to come.
-    is_unnumbered = other_products.has(word) and number_at(words, earlier + 1) is none
-    if is_unnumbered or hedges.has(word) { return true }
-  }
-
-  false
-}
-
-fn names_early_build(word: Str) -> Bool {
-  name = word.cut('-').0.trim_end_chars(digits_and_dots)
-  early_builds.has(name) or word is "pre-release" | "prerelease"
-}
-
-// Whether another word has a dotted number in it that could be the app's, as "2.9.x" has.
-fn has_rival(words: [Text], at: Int) -> Bool {
-  for other, word in words {
-    is_dotted = word.has('.') and word.bytes.any(c => c.is_digit())
-    if is_dotted and other != at and not is_another_products(words, other) { return true }
-  }
-
-  false
 }
 
 fn words_of(text: Str) -> List<Text> {

@@ -81,6 +81,13 @@ test version_read {
   "Browser: chrome\nVersion: 120\nI'm on 2.9.1"          => "guessed 2.9.1"
   "Version:\nI'm on 2.9.1"                               => "guessed 2.9.1"
   "Version: latest\nIt began in 2.8"                     => "none"
+  "Version: 2.11 beta"                                   => "guessed 2.11-beta"
+  "Version: 2.10.1?"                                     => "guessed 2.10.1"
+  "Version: 2.11-beta..."                                => "guessed 2.11-beta"
+  "Version: 2.10.1 (2.9.4)"                              => "guessed 2.10.1"
+  "Version: _07.01.2027_"                                => "guessed 7.1.2027"
+  "Version: Fieldnote 2.10.1\nRelease: 2.10.1"           => "stated 2.10.1"
+  "App version: Fieldnote 2.10.1\nVersion: 2.10.1"       => "guessed 2.10.1"
 }
 
 test "a label takes only its own answer, and hides nothing else" {
@@ -282,11 +289,12 @@ test "a version's line states the reporter's own build or nothing, whatever else
   joint = each(", ", ",", "/", " / ", "; ", " on ", " (")
   own = Version.parse(answer.build)
   for value in ["{answer.words}", answer.words + joint + aside, aside + joint + answer.words] {
-    stated = read_report("Version: {value}").stated
-    expect stated is none or stated == own
-    if answer.is_clear and value == answer.words { expect stated == own }
+    report = read_report("Version: {value}")
+    is_whole = answer is :bare | :with_build | :numbered and value == answer.words
+    expect report.stated == if is_whole { own } else { none }
+    if answer.is_clear and value == answer.words { expect report.version() == own }
     if answer is :bare | :with_build | :beta and value.starts_with(answer.words) {
-      expect stated == own
+      expect report.version() == own
     }
   }
 }

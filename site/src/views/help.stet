@@ -57,7 +57,7 @@ pub view Help() {
     </p>
     <p>
       <b>"A guess"</b>
-      " is a version that was read from a sentence, or from a doubtful line. It reopens nothing until you open its card and confirm it."
+      " is a version that was read from a sentence, or from a line that has other words or is doubtful. It reopens nothing until you open its card and confirm it."
     </p>
     <p>
       <b>"Replies"</b>
