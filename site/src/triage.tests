@@ -170,6 +170,7 @@ test "another number on a version's line doesn't reopen a bug" {
     ("App version: 2.9.1(451) on iPhone 17.2", fixed),
     ("Version: macOS Sonoma 14.2, Fieldnote 2.9.1", marked),
     ("Version: older than 2.10", marked),
+    ("App version: Android 2.10.1", marked),
   )
   tab = open_tab("/")
   add_report(tab, "Two copies of my notes\n{line}")

@@ -222,6 +222,21 @@ test merged_with_4 {
   "Version: Android 14"    => "no version: Fixed"
 }
 
+test "a returning bug is marked though its version has a platform or a name in front" {
+  line = each(
+    "App version: Android 2.10.1",
+    "App version: iOS 2.10.1",
+    "Version: Windows app 2.10.1",
+    "Version: Ver.2.10.1",
+    "Version: Fieldnote-2.10.1",
+  )
+  expect merged_with_4(line) == "2.10.1 (guess): Fixed, may be back"
+}
+
+test "the app's line outranks a plain one though it has a platform in front" {
+  expect merged_with_4("App version: Android 2.9.1\nVersion: 14") == "2.9.1 (guess): Fixed"
+}
+
 // All that the page reads from a report's text.
 fn all_read(text: Str) -> (Report, Text, Text?) {
   report = read_report(text)
