@@ -369,6 +369,42 @@ test "a line states its version just when that's all that it says, whatever the 
   expect read_report(asked.shape.replace("X", wordy)).stated is none
 }
 
+// What may stand before a number, and what may stand after it.
+type Leads = List<Lead> where it.size <= 3
+
+table Lead  | text: Str {
+  platform  | "Android "
+  system    | "macOS version "
+  undotted  | "Windows 11, "
+  joined    | "Fieldnote-"
+  shortened | "Ver."
+  letters   | "app"
+  sign      | "~"
+  ticked    | "[x] "
+  japanese  | "バージョン"
+}
+
+table Trail | text: Str {
+  nothing   | ""
+  series    | ".x"
+  file      | "_setup.exe"
+  japanese  | "です"
+  system    | " on iOS 17.2"
+  example   | " [e.g. 3.0]"
+}
+
+test "an answer with a dotted number always gives a version, whatever is around it" (
+  asked: Asked,
+  leads: Leads,
+  parts: (u8, u8),
+  trail: Trail,
+) {
+  (lead, number) = (leads.map(it => it.text).join(""), "{parts.0}.{parts.1}")
+  line = asked.shape.trim_suffix(" ##").replace("X", "{lead}{number}{trail.text}")
+  is_whole = leads.is_empty() and trail is :nothing | :example
+  expect version_read(line) == "{if is_whole { "stated" } else { "guessed" }} {number}"
+}
+
 table Markup      | opening: Str | closing: Str {
   heading         | "### "       | ""
   closed_heading  | "## "        | " ##"
