@@ -72,6 +72,9 @@ Only a stated version reopens a bug or gets a fix refused.
 - A **whole answer** may have the Markdown marks `*`, `_`, `` ` `` and `#`, a closing full stop, and a
   build's digits in round brackets, as "**2.10.1** (4512)." has. With anything else, even the app's name
   or the "beta" of "2.11 beta", the version is a guess. So is a date such as 07.01.2027.
+- Each of those three lines **always gives a version** if its answer has a dotted number. That's the
+  first one that's a word of its own and isn't right after a system's or a browser's name, or else
+  just the first. So "Android 2.10.1" and "Fieldnote-2.10.1" both give "2.10.1 (guess)".
 - A heading or a bold label, with its answer on the next line that isn't empty, counts as the line
   `Label: answer`, directly under the label before it, answered or not. It gives nothing if that next
   line is another label, an unticked box or a form's phrase such as "No response".

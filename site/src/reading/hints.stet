@@ -1,6 +1,7 @@
 // A form's hints are its comments and its "[e.g. …]" examples. A version, a name or an error in
 // one of them isn't the reporter's.
 
+const example_opening = "[e.g."
 const gaps = ascii_set(" \t\r")
 
 // The text as it would be if the form had no hints. Whether a version is stated depends on the line
@@ -33,6 +34,12 @@ pub fn outside_comments(text: Str) -> List<Str> {
 
 // The start of a line that ends in an example, or none for any other line.
 pub fn before_example(line: Str) -> Str? {
-  (before, example) = line.cut_text("[e.g.")
+  (before, example) = line.cut_text(example_opening)
   if (try example).trim().ends_with("]") { before } else { none }
+}
+
+// The line less its examples, even those that have something after them.
+pub fn outside_examples(line: Str) -> Text {
+  pieces = line.split_text(example_opening)
+  "{pieces[0]} {pieces[1..].map(piece => "{piece.cut(']').1 else piece}").join(" ")}"
 }

@@ -1,10 +1,12 @@
-// Finds the product's version in a report's sentences. Someone has to check each guess that
-// matters, so this gives up whenever there's doubt.
+// Finds the product's version in a report's sentences, or in the answer on a version's line.
+import unicode
 import ../rules/version { Version, early_builds }
 import ./errors
+import ./hints
 
 const punctuation = ascii_set("()[]\"'`*,.;:!?")
 const digits_and_dots = ascii_set("0123456789.")
+const not_in_a_number = ascii_set_where(c => c is not ('0'..='9' | '.'))
 const markdown = ascii_set("*_`# \t")
 const separators = ascii_set("(),;/")
 const signs_of_health: List<Text> = ["fixed", "worked", "works", "fine"]
@@ -21,7 +23,8 @@ const units: List<Text> = [
   "days", "gb", "hours", "kb", "mb", "minutes", "ms", "s", "sec", "seconds", "times",
 ]
 
-// Returns the one version that these lines mention.
+// Returns the one version that these lines mention. Someone has to check each guess that matters,
+// so this gives up whenever there's doubt.
 pub fn version_in(lines: [Str]) -> Version? {
   var found = List<Version>()
   for line in lines {
@@ -50,7 +53,8 @@ pub fn version_in_field(value: Str) -> Answer? {
     return Answer { number, is_in_doubt: number.parts is [1..=31, 1..=31, 2000..=2099] }
   }
 
-  Answer { number: try likeliest_in(value), is_in_doubt: true }
+  number = likeliest_in(value) else try first_dotted_in(value)
+  Answer { number, is_in_doubt: true }
 }
 
 // The version that's all of an answer, but for Markdown, a build such as "(4512)" and a full stop.
@@ -76,6 +80,26 @@ fn likeliest_in(answer: Str) -> Version? {
     // Among other words, a number without a dot is likelier to be a build or a date.
     is_version = number.parts.size > 1 or (words.size == 1 and number.label.is_empty())
     if is_version and not is_another_products(words, at) { return number }
+  }
+
+  none
+}
+
+// Finds one even in "Android 2.10", "Fieldnote-2.10-beta" or "2.10.x", with any label that it has.
+fn first_dotted_in(answer: Str) -> Version? {
+  lowered = hints.outside_examples(answer).lower_ascii()
+  words = unicode
+    .split_where(lowered, c => c is not ('a'..='z' | '0'..='9' | '.' | '-' | '+'))
+    .flat_map(word => words_of(word.replace("..", " ")))
+
+  for at, word in words {
+    for run in word.split_in(not_in_a_number) {
+      digits = run.trim_chars(punctuation)
+      number = Version.parse(digits) else continue
+      if number.parts.size < 2 { continue }
+      labeled = "{digits}{word.cut_text(digits).1 else ""}"
+      return number_at([labeled, word_at(words, at + 1)], 0) else number
+    }
   }
 
   none

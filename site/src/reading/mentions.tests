@@ -37,3 +37,16 @@ test "a beta doesn't pass for the finished release" {
   expect version_in_field("2.10.0 Beta 3")?.number == Version.parse("2.10.0-beta")
   expect version_in(["Seen in 2.10 (rc1)"]) == Version.parse("2.10-rc1")
 }
+
+test "a field's first dotted number is the last resort, and keeps its label" {
+  (value, expected) = each(
+    ("Android 14.2, Fieldnote 2.9", "2.9"),
+    ("Android 14.2, Fieldnote-2.9", "14.2"),
+    ("iOS 2.10.0 Beta 3", "2.10.0-beta"),
+    ("Fieldnote-2.10.0-rc1.", "2.10.0-rc1"),
+    ("Fieldnote_2.10.0+4512_x64", "2.10.0+4512"),
+    ("win32-2.10.1.dmg", "2.10.1"),
+    ("1...2.9", "2.9"),
+  )
+  expect version_in_field(value)?.number == Version.parse(expected)
+}

@@ -81,6 +81,8 @@ test version_read {
   "Browser: chrome\nVersion: 120\nI'm on 2.9.1"          => "guessed 2.9.1"
   "Version:\nI'm on 2.9.1"                               => "guessed 2.9.1"
   "Version: latest\nIt began in 2.8"                     => "none"
+  "Version: _[e.g. 3.0]_"                                => "none"
+  "Version: [e.g. iOS 8.1] Android 2.9.1"                => "guessed 2.9.1"
   "Version: 2.11 beta"                                   => "guessed 2.11-beta"
   "Version: 2.10.1?"                                     => "guessed 2.10.1"
   "Version: 2.11-beta..."                                => "guessed 2.11-beta"
