@@ -1,5 +1,5 @@
 import test_tabs { BrowserTab, css, open_tab }
-import ../helpers { add_report, column, on_card, open_card }
+import ../helpers { add_report, column, in_sheet, on_card, open_card }
 
 with test_tabs
 
@@ -140,4 +140,57 @@ test "a mail's or a form's own wording neither suggests a duplicate nor hides on
 test "reports that are the same word for word each suggest another" {
   tab = open_with_only(List.filled(6, five_bugs[4]))
   expect tab.texts(css(".lookalike b")) == ["#1", "#1", "#1", "#1", "#1", "#2"]
+}
+
+const picture = "![image](https://github.com/user-attachments/assets/1f0c-ID)"
+
+const unrelated: List<Text> = [
+  "Stylus strokes lag badly", "Sidebar forgets its width", "Tags cannot contain emoji",
+  "Invoice shows the wrong currency", "Evernote import hangs halfway",
+]
+
+// Pastes those five as #18 to #22. In `shape`, X stands for the words and ID for a picture's id.
+fn open_with_unrelated(shape: Str) -> BrowserTab {
+  texts = List.filled_by(5, at => shape.replace("X", unrelated[at]).replace("ID", "a{at}"))
+  tab = open_tab("/")
+  tab.paste("New reports", texts.join("\n---\n"))
+  tab.click("Add 5 reports")
+  tab
+}
+
+test "a screenshot makes no reports alike, and hides no duplicate" {
+  set_time_limit(120s)
+  shown = each(
+    picture,
+    `<img width="1200" height="800" alt="Image" src="https://github.com/user-attachments/assets/1f0c-ID" />`,
+    "https://imgur.com/a/x1yz",
+  )
+  tab = open_with_unrelated("X{each("\n", " ")}{shown}")
+  expect [18, 19, 20, 21, 22].map(id => on_card(tab, id, ".lookalike b")) == ["", "#12", "", "", ""]
+  expect on_card(tab, 19, ".reasons > *") == "Sidebar | forgets | width"
+}
+
+test "a screenshot is still found by a search, and shown in its sheet" {
+  set_time_limit(120s)
+  tab = open_with_unrelated("X\n{picture}")
+  tab.type(css("#search"), "github")
+  expect column(tab, "inbox") == "#22 #21 #20 #19 #18"
+  for at, words in unrelated {
+    in_sheet(tab, 18 + at, () => {
+      expect tab.texts(css("dialog pre")) == ["{words} {picture.replace("ID", "a{at}")}"]
+      expect tab.texts(css("dialog .lookalike b")).join(" ") == if at == 1 { "#12" } else { "" }
+    })
+  }
+}
+
+test "a screenshot isn't a title, but a title keeps its web address" {
+  with_address = "Sidebar forgets its width, see https://example.com/a"
+  (text, title) = each(
+    ("{picture}\nSidebar forgets its width", "Sidebar forgets its width"),
+    (with_address, with_address),
+  )
+  tab = open_tab("/")
+  tab.paste("New reports", text)
+  tab.click("Add 1 report")
+  expect on_card(tab, 18, "h3") == title and on_card(tab, 18, ".lookalike b") == "#12"
 }
