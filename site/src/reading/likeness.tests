@@ -98,6 +98,69 @@ test "reports are as alike, for the same reasons, whatever mail or form they cam
   }
 }
 
+table Link  | text: Str {
+  address   | "https://imgur.com/gallery/x1yz"
+  shouted   | "HTTP://Example.com/one,two:three?four[]=five|six"
+  wiki      | "(https://ja.wikipedia.org/wiki/Notes_(software)_東京都)"
+  angled    | "<https://github.com/fieldnote/issues>"
+  picture   | "![Screen shot: main window. Dark [large] copy](shots/main_(1).png \"Taken today\")"
+  referred  | "![Screen shot][first upload]"
+  linked    | "[![build status](https://github.com/badge.svg)](https://github.com/fieldnote)"
+  tag       | `<img width="1200" height="800" alt="Image" src="https://github.com/assets/1f0c" />`
+  odd_tag   | "<IMG alt='Menu > Export dialog' src=shots/menu.png loading=lazy>"
+  split_tag | "<img width=1200\r\n  height=800 alt=Image\r\n  src=shots/menu.png>"
+}
+
+type Place = line_above | line_below | before_each_line | after_each_line | between_words
+
+// An error's line is left as it is, since whatever is on it is part of the error.
+fn with_link(report: (Opening, Bug, Closing), link: Link, place: Place) -> Text {
+  (opening, bug, closing) = report
+  (first_line, error) = bug.description.cut('\n')
+  said = match place {
+    :line_below => "{first_line}\n{link.text}"
+    :between_words => first_line.replace(" ", " {link.text} ")
+    else => "{first_line}"
+  }
+
+  lines = "{opening.text}{said}\n{error else ""}{closing.text}".lines().map(line => match place {
+    :before_each_line if not line.is_blank() and line != error => "{link.text} {line}"
+    :after_each_line if not line.is_blank() and line != error => "{line} {link.text}"
+    else => "{line}"
+  })
+
+  "{if place == :line_above { link.text } else { "" }}\n{lines.join("\n")}"
+}
+
+test "reports are as alike, for the same reasons, wherever they have pictures or web addresses" (
+  sent: Sent,
+  link: Link,
+  place: Place,
+) {
+  texts = sent.map(report => with_link(report, link, place))
+  linked = index_of(texts.map(text => text[..]))
+  bare = index_of(sent.map(((_, bug, _)) => bug.description))
+  for id, (_, bug, _) in sent {
+    expect linked.neighbors(id) == bare.neighbors(id)
+    for other in 0..id {
+      expect linked.evidence(id, other) == bare.evidence(id, other)
+    }
+
+    if place is :line_above | :line_below {
+      expect pasted.title(texts[id]) == bug.description.cut('\n').0
+    }
+  }
+}
+
+test "a picture or a web address is never a title by itself, and stays in one that has words" {
+  link = each(Link.all.filter(it => it != :split_tag)).text
+  shape = each("X", "Subject: X", "- **X**", "Description: X", "Hi team, X", "## X\n## Steps")
+  expect pasted.title("{shape.replace("X", link)}\nIt hangs") == "It hangs"
+  for written in ["Tags hang {link}", "{link} hangs", "See {link} hang"] {
+    expect pasted.title(shape.replace("X", written)) == pasted.title("Title: {written}")
+  }
+}
+
 test "errors that have digits in them are neither missed nor mixed up" {
   (first, second, alike) = each(
     ("ERR_HTTP2_PROTOCOL_ERROR", "ERR_HTTP2_PROTOCOL_ERROR", true),
