@@ -155,8 +155,14 @@ one of these shapes, and never for being common on the board, so copies of one r
   or their setup, such as `Email:` or `OS:`. Headings and bold lines are labels too if two or more
   are marked alike, but for an opening one that reads as a title. A label's answer counts.
 
-An error counts even in a label or a signature. A form's comment or `[e.g. …]` example counts for
-nothing: no error, version, reporter or title is read from it.
+A **picture**, in Markdown or as an `<img>` tag, and a **web address** that begins "http://" or
+"https://" are stock too, wherever they stand in a line. The rest of the line counts as it would
+without them, and so does a link's text. A line or a subject that has them and no other letter or
+digit isn't a title. Any other title keeps them.
+
+An error counts even in a label or a signature, and is matched with all that's on the rest of its
+line, pictures included. A form's comment or `[e.g. …]` example counts for nothing: no error,
+version, reporter or title is read from it.
 
 The phrases are a fixed English list, in site/src/reading/stock_phrases.stet. So a form's own plain
 labels and instructions, a subject that every mail has, and a footer with no sign-off still count as

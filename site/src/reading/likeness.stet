@@ -29,7 +29,7 @@ pub type Index {
 fn Profile.new(id: Int, text: Str) -> Profile {
   var profile = Profile { id }
   for line in pasted.description(text) {
-    for word in words.runs(line) {
+    for word in words.runs(line.words) {
       if words.stem(word) is some(stem) { _ = profile.words.get_or_insert(stem, word) }
     }
   }

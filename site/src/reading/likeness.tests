@@ -113,7 +113,6 @@ table Link  | text: Str {
 
 type Place = line_above | line_below | before_each_line | after_each_line | between_words
 
-// An error's line is left as it is, since whatever is on it is part of the error.
 fn with_link(report: (Opening, Bug, Closing), link: Link, place: Place) -> Text {
   (opening, bug, closing) = report
   (first_line, error) = bug.description.cut('\n')
@@ -123,13 +122,26 @@ fn with_link(report: (Opening, Bug, Closing), link: Link, place: Place) -> Text 
     else => "{first_line}"
   }
 
-  lines = "{opening.text}{said}\n{error else ""}{closing.text}".lines().map(line => match place {
-    :before_each_line if not line.is_blank() and line != error => "{link.text} {line}"
-    :after_each_line if not line.is_blank() and line != error => "{line} {link.text}"
-    else => "{line}"
-  })
+  var text = if place == :line_above { "{link.text}\n" } else { "" }
+  for line in "{opening.text}{said}\n{error else ""}{closing.text}".lines() {
+    // A link can be part of an error, as can any quoted words that come after "message".
+    is_spared = line.is_blank() or line == error or line.contains("Forwarded message")
+    text.add(match place {
+      :before_each_line if not is_spared => "{link.text} {line}\n"
+      :after_each_line if not is_spared => "{line} {link.text}\n"
+      else => "{line}\n"
+    })
+  }
 
-  "{if place == :line_above { link.text } else { "" }}\n{lines.join("\n")}"
+  text
+}
+
+test "an error is matched with the pictures and web addresses that are in it" {
+  (line, shared) = each(
+    ("IOError: no reply from https://x.org/sync", "IOError: no reply from https://x.org/sync"),
+    (`The dialog: <img alt="Disk full" src="a.png">`, "Disk full"),
+  )
+  expect index_of(["Saving dies\n{line}", "Backup halts\n{line}"]).evidence(0, 1).error == shared
 }
 
 test "reports are as alike, for the same reasons, wherever they have pictures or web addresses" (
@@ -156,7 +168,7 @@ test "a picture or a web address is never a title by itself, and stays in one th
   link = each(Link.all.filter(it => it != :split_tag)).text
   shape = each("X", "Subject: X", "- **X**", "Description: X", "Hi team, X", "## X\n## Steps")
   expect pasted.title("{shape.replace("X", link)}\nIt hangs") == "It hangs"
-  for written in ["Tags hang {link}", "{link} hangs", "See {link} hang"] {
+  for written in ["Tags hang {link}", "{link} hangs tags", "See {link} hang"] {
     expect pasted.title(shape.replace("X", written)) == pasted.title("Title: {written}")
   }
 }

@@ -9,9 +9,10 @@ import ./fields {
   title_fields, value_in, version_fields, with_plain_spaces,
 }
 import ./forms
+import ./links
 import ./mentions
 import ./quoted
-import ./stock
+import ./stock { Wording }
 
 const max_title_chars = 90
 const quoting = ascii_set("> ")
@@ -30,7 +31,7 @@ pub fn split(text: Str) -> List<Text> {
 }
 
 // The lines that describe the bug, without stock wording.
-pub fn description(text: Str) -> List<Text> { stock.own_wording(with_plain_spaces(text)) }
+pub fn description(text: Str) -> List<Wording> { stock.own_wording(with_plain_spaces(text)) }
 
 // The report has no number until the board gives it one.
 pub fn read_report(text: Str) -> Report {
@@ -107,11 +108,14 @@ fn version_lines(lines: [forms.Line]) -> List<VersionLine> {
 
 pub fn title(text: Str) -> Text {
   own = quoted.blanked_in(text)
-  lines = description(own)
+  lines = description(own).map(line => line.written.lines().join(" "))
   first_line = lines.first_where(line => not line.trim_chars(decoration).is_blank())
   written = legible(own)
-  whole =
-    without_marks(field(written, title_fields) else first_line else "Untitled report", written)
+  subject = written.lines()
+    .filter_map(line => value_in(line, title_fields))
+    .first_where(it => not it.is_empty() and not links.are_all_of(it, links.blanked_in(it)))
+
+  whole = without_marks(subject else first_line else "Untitled report", written)
   if whole.char_count() <= max_title_chars { return whole }
   "{whole.first_chars(max_title_chars).cut_last(' ').0}…"
 }

@@ -1,8 +1,9 @@
 // Tells what a reporter wrote about the bug from the wording that came with their mail or form.
 // It goes by one report alone. Wording that many reports share may well be one bug's, so how often
 // a line appears on the board counts for nothing.
-import ./fields { reporter_fields, value_in, version_fields }
+import ./fields { decoration, reporter_fields, value_in, version_fields }
 import ./hints
+import ./links
 import ./stock_phrases
 
 const wrapping = ascii_set("*_#->[]'\".,:!? \t")
@@ -17,35 +18,74 @@ type Kind =
   | begins_signature
   | sentence(Str)
 
+// `words` is what was written, with its pictures and web addresses blanked.
+pub data Wording { written: Text, words: Text }
+
 // The lines that describe the bug, each without its label or greeting.
-pub fn own_wording(text: Str) -> List<Text> {
-  written = hints.outside_comments(text).join("\n")
-  lines = written.lines().filter(line => not line.is_blank() and hints.before_example(line) is none)
-  label_styles = repeated_styles(lines)
-  var kept = List<Text>(), is_signature = false, is_particular = false
-  for at, line in lines {
-    is_styled = label_styles.has(style_of(line)) and (not kept.is_empty() or is_asking(line))
-    kind = kind_of(line, lines.get(at + 1) else "", is_styled)
+pub fn own_wording(text: Str) -> List<Wording> {
+  lines = lines_of(text)
+  label_styles = repeated_styles(lines.map(line => line.words[..]))
+  worded = lines.filter(line => not line.words.is_blank())
+  var kept = List<Wording>(), is_signature = false, is_particular = false, next = 0
+  for line in lines {
+    // A line of links may be a label's answer, and otherwise counts as an empty one.
+    if line.words.is_blank() {
+      is_particular = false
+      continue
+    }
+
+    next += 1
+    is_styled =
+      label_styles.has(style_of(line.words)) and (not kept.is_empty() or is_asking(line.words))
+    kind = kind_of(line.words, worded.get(next)?.words else "", is_styled)
     match kind {
       :stock | :over_particular => {}
       :begins_signature => is_signature = true
       :label(answer) => {
         is_signature = false
-        if not answer.is_blank() { kept.push(answer) }
+        if line.ending(answer) is some(part) { kept.push(part) }
       }
-      :sentence(said) => if not (is_signature or is_particular) { kept.push(said) }
+      :sentence(_) if is_signature or is_particular => {}
+      :sentence(said) => if line.ending(said) is some(part) { kept.push(part) }
     }
 
     is_particular = kind is :over_particular
   }
 
   // A lone "Browser: clipper crashes" or "- [ ] It hangs" came with no mail or form.
-  if lines is [only]
-      and (value_in(only, stock_phrases.particulars) is not none or is_checkbox(only)) {
-    return ["{only}"]
+  if worded is [only]
+      and (value_in(only.words, stock_phrases.particulars) is not none or is_checkbox(only.words)) {
+    return worded
   }
 
   kept
+}
+
+// Links are blanked before any line is cut, since a cut at the ":" of "https:" would hide one. A
+// tag that's wrapped stays in one line.
+fn lines_of(text: Str) -> List<Wording> {
+  written = hints.outside_comments(text).join("\n")
+  blanked = links.blanked_in(written)
+  var lines = List<Wording>(), start = 0
+  for piece in blanked.split_inclusive('\n') {
+    words = piece.trim_suffix("\n").trim_suffix("\r")
+    line = Wording { written: written[start..start + words.size], words }
+    if not line.written.is_blank() and hints.before_example(words) is none { lines.push(line) }
+    start += piece.size
+  }
+
+  lines
+}
+
+// The part that has these last words, or none if that says nothing. A link just before them was
+// trimmed off as if it were a space, so it's put back.
+fn Wording.ending(self, last_words: Str) -> Wording? {
+  if last_words.is_blank() { return none }
+  skipped = @words.trim_end().trim_suffix(last_words.trim_end())
+  after_label = skipped.trim_end_chars(decoration).size
+  start = min(@written.bytes.skip(after_label, decoration), skipped.size)
+  part = Wording { written: @written[start..], words: @words[start..] }
+  if links.are_all_of(part.written, part.words) { none } else { part }
 }
 
 // `is_styled` says that the line is marked up as this report's labels are.
@@ -80,7 +120,7 @@ pub fn plain(line: Str) -> Text {
 
 // Labels can be stacked, as in "Subject: Re: Fwd: It hangs".
 fn answer_in(after_label: Str) -> Str {
-  var answer = after_label.trim_start_chars(fields.decoration)
+  var answer = after_label.trim_start_chars(decoration)
   while value_in(answer, stock_phrases.labels) is some(rest) { answer = rest }
   answer
 }

@@ -1,4 +1,6 @@
-fn kept(text: Str) -> Text { own_wording(text).map(line => "{line.trim()}").join(" / ") }
+fn kept(text: Str) -> Text {
+  own_wording(text).map(line => "{line.written.trim()}").join(" / ")
+}
 
 test kept {
   "Subject: Re: Fwd: It hangs\n> Hi team\n> Thanks, Ana"     => "It hangs"
@@ -13,6 +15,10 @@ test kept {
   "<!-- Fill this in,\nand be brief. --> It hangs"           => "It hangs"
   "Add any other context about the problem here. It hangs"   => "It hangs"
   "Version:\nIt hangs"                                       => "It hangs"
+  "Thanks!\n![image](a.png)\nEvernote import hangs"          => "Evernote import hangs"
+  "### Version\n![About](a.png)\nIt hangs"                   => "It hangs"
+  "Browser: clipper crashes\nhttps://x.org"                  => "Browser: clipper crashes"
+  "**Steps:** https://x.org - it hangs"                      => "https://x.org - it hangs"
   "**Describe the bug**\n**Screenshots**"                    => ""
 }
 
@@ -33,9 +39,9 @@ test "a description that only resembles stock wording is kept" {
     "**Sidebar** forgets its width\n**Tags** vanish too",
     "It crashes\n#0 draw_table\n#1 export_note",
   )
-  expect own_wording(text).join("\n") == text
+  expect own_wording(text).map(line => line.words).join("\n") == text
 }
 
 test "whatever is kept is part of the text" (text: Text) {
-  expect own_wording(text).all(line => text.contains(line))
+  expect own_wording(text).all(line => text.contains(line.written))
 }
