@@ -16,6 +16,31 @@ test "the sample makes way for an empty board, once that's confirmed" {
   expect column(tab, "inbox") == "#1"
 }
 
+type Replacement = empty | own_board | sample | file
+
+// Adds an 18th report to the sample, and returns the question that's asked before it's replaced.
+fn ask_to_replace(tab: BrowserTab, replacement: Replacement) -> Text {
+  add_report(tab, "Mine")
+  match replacement {
+    :empty | :sample => {
+      tab.click("More")
+      tab.click(if replacement == :empty { "Empty the board" } else { "Load the sample" })
+    }
+    :own_board => tab.click("Start your own board")
+    :file => {
+      tab.add_file("board.json", "application/json", earlier_board.bytes)
+      tab.type(css("input[type=file]"), "board.json")
+    }
+  }
+
+  tab.texts(css("dialog p")).join(" ")
+}
+
+test "each question that replaces the board gives Undo's limits, and says to download it first" {
+  expect ask_to_replace(open_tab("/"), each(Replacement.all))
+    == "This removes the 18 reports here. You can undo it only until you leave the page, make 50 more changes, or make a change in another tab. To keep the board, download it first."
+}
+
 test "a downloaded board opens in another browser" {
   tab = open_tab("/")
   tab.click("Merge #17 with #1")
