@@ -1,4 +1,4 @@
-import test_tabs { BrowserTab, css, open_tab }
+import test_tabs { BrowserTab, css, open_tab, wait }
 import ../helpers { add_report, column, merge_cards, on_card, open_card }
 
 with test_tabs
@@ -39,6 +39,42 @@ fn ask_to_replace(tab: BrowserTab, replacement: Replacement) -> Text {
 test "each question that replaces the board gives Undo's limits, and says to download it first" {
   expect ask_to_replace(open_tab("/"), each(Replacement.all))
     == "This removes the 18 reports here. You can undo it only until you leave the page, make 50 more changes, or make a change in another tab. To keep the board, download it first."
+}
+
+// What may happen after the board is replaced, and the words that would have warned of it.
+table Later        | warning: Str {
+  a_long_wait      | "minutes"
+  a_second_tab     | "open another tab"
+  a_change_there   | "a change in another tab"
+  a_reload         | "leave the page"
+  changes_up_to_49 | "49 more changes"
+  changes_up_to_50 | "50 more changes"
+}
+
+test "Undo brings back a replaced board, unless something happened that the question warned of" {
+  set_time_limit(300s)
+  later = each(Later.all)
+  tab = open_tab("/")
+  question = ask_to_replace(tab, :empty)
+  before = tab.stored(:unsent, "board")
+  tab.click("Replace the board")
+  changes = match later {
+    :changes_up_to_49 => 49
+    :changes_up_to_50 => 50
+    else => 0
+  }
+
+  for at in 0..changes { add_report(tab, "Report {at}") }
+  if later == :a_long_wait { wait(10m) }
+  if later == :a_second_tab { _ = open_tab("/") }
+  if later == :a_change_there { add_report(open_tab("/"), "Theirs") }
+  if later == :a_reload { tab.reload() }
+
+  for _ in 0..=changes {
+    if not tab.is_disabled("Undo") { tab.click("Undo") }
+  }
+
+  expect (tab.stored(:unsent, "board") == before) == not question.contains(later.warning)
 }
 
 test "a downloaded board opens in another browser" {
