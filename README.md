@@ -27,6 +27,9 @@ A first visit shows a sample board, and "Start your own board" clears it.
   group's addresses into Bcc, copy its message, and mark it as sent. The page sends nothing itself.
 - The top bar has search, undo, and a download of the board to open elsewhere. `?` lists the keys.
   Except on a phone, it also counts the bugs that came back, and those that may be back.
+- **Undo** goes back 50 changes. It forgets them all when you leave the page, or change the board in
+  another tab. Each question that replaces the board gives those three limits, and says to download
+  the board first in order to keep it.
 
 The browser keeps about 5 MB. If a save fails, the page says so, and the board can still be
 downloaded. You're asked before you leave a board that isn't saved, or reports that aren't added.

@@ -9,7 +9,7 @@ import ./rules/card { Card }
 import ./rules/owed
 import ./sample { sample_board }
 
-const max_undo_steps = 50
+pub const max_undo_steps = 50
 const board_key = "board"
 
 var history = History<Board>.new(max_steps: max_undo_steps)

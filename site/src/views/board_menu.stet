@@ -16,7 +16,9 @@ action replace_board(replacement: Board, question: Text) {
   skip if running
 
   count = state.board.entries.size
-  detail = "This removes the {count.with_noun("report", "reports")} here. You can undo it until you leave the page."
+  detail = "This removes the {count.with_noun("report", "reports")} here. "
+    + "You can undo it only until you leave the page, make {state.max_undo_steps} more changes, "
+    + "or make a change in another tab. To keep the board, download it first."
   if count > 0
       and not await dialog.confirm(
         question,
