@@ -2,7 +2,8 @@
 import json
 import test_tabs { BrowserTab, css, open_tab, role }
 import ./helpers {
-  add_report, column, group_button, in_reply_list, in_sheet, merge_cards, on_card, total_owed,
+  add_report, column, group_button, in_reply_list, in_sheet, merge_cards, on_card, open_card,
+  total_owed,
 }
 import ./rules/card { Report }
 import ./rules/reporters { Reporter }
@@ -304,4 +305,32 @@ test "an earlier board still states a version that would now be a guess, until i
   expect on_card(tab, 4, ".versions") == "2.9.0 – 2.10.0"
   correct_on_4(tab, 18, "Version", "2.9.4")
   expect column(tab, "fixed") == "#4"
+}
+
+test "an address counts once and is copied as it is, whatever is around it" {
+  set_time_limit(300s)
+  (who, headcount, added) = each(
+    (`"Jonas (jonas@old.example)" <jonas@example.com>`, "2 reporters", ""),
+    ("_jonas@example.com_", "2 reporters", ""),
+    ("<mailto:jonas@example.com|jonas@example.com>", "2 reporters", ""),
+    (`"kim@old.example" <kim@new.example>`, "3 reporters", ", kim@new.example"),
+    ("_kim@example.com", "3 reporters", ", _kim@example.com"),
+  )
+  tab = open_with_report_on_4("From: {who}\nVersion: 2.9.4")
+  expect on_card(tab, 4, ".headcount") == "{headcount} in 3 reports"
+  expect owed(tab).has("Please update on #4: {jonas_and_aiko}{added}")
+}
+
+test "a name in brackets after an address is the same person's without them, also in a correction" {
+  set_time_limit(120s)
+  tab = open_with_report_on_4("From: kim@example.com (Kim Lee)\nVersion: 2.9.4")
+  add_report(tab, "From: Kim Lee\nNotes double up")
+  merge_cards(tab, 19, 4)
+  expect on_card(tab, 4, ".headcount") == "3 reporters in 4 reports"
+
+  correct_on_4(tab, 5, "Reporter", "_kim@example.com_ (Kim Lee)")
+  expect on_card(tab, 4, ".headcount") == "2 reporters in 4 reports"
+  open_card(tab, 4)
+  expect tab.texts(css(".origin"))
+    == ["Jonas Weber · 2.9.0", "Kim Lee · 2.9.2", "Kim Lee · 2.9.4", "Kim Lee · no version"]
 }
