@@ -94,6 +94,19 @@ Only a stated version reopens a bug or gets a fix refused.
   Version field of a correction. Correcting only the reporter confirms nothing.
 - The versions on a board that was saved or downloaded before there were guesses count as stated.
 
+## Reporters
+
+A `From:`, `Reporter:` or `Reported by:` line and a correction's Reporter field are read in the same
+way. One address is one reporter on a card, and it's the address that's copied.
+
+- An address in `<…>` beats any in the name before it. Of two people, as in `Ana <…>, Bo <…>`, the
+  first is the reporter.
+- What wraps an address isn't part of it: a link, brackets, quotes, Markdown, or invisible marks of
+  direction. Its own characters stay. So `_kim@example.com_` is kim@example.com, but
+  `_kim@example.com` keeps its underscore.
+- Round brackets around the whole name beside an address aren't part of it. So
+  `kim@example.com (Kim Lee)` is Kim Lee.
+
 ## Replies
 
 People are told apart as in a card's count, and each is due one reply at most on a card.

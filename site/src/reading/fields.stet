@@ -31,6 +31,17 @@ pub fn value_in(line: Str, names: [Text]) -> Str? {
   (try value).trim_start_chars(decoration).trim()
 }
 
+// A value with the marks at its start, since "_" or "-" may be an address's own. It loses only
+// those that close its name's, as in "__From:__ Ana" or "_From: Ana_".
+pub fn marked_value_in(line: Str, names: [Text]) -> Str? {
+  if value_in(line, names) is none { return none }
+  (name, some(value)) = line.cut(':') else return none
+  (before, after) = name.cut_text(name.trim_chars(decoration))
+  if not (after else "").is_blank() { return value }
+  closing = (before.cut_last(' ').1 else before).bytes.reversed().utf8_lossy()
+  value.strip_prefix(closing) else value.trim().trim_suffix(closing)
+}
+
 pub fn is_forward(text: Str) -> Bool {
   subject = (field(text, ["subject"]) else "").lower_ascii()
   subject.starts_with("fwd:") or subject.starts_with("fw:")

@@ -5,8 +5,8 @@ import ../rules/reporters { Reporter }
 import ../rules/version { Version }
 import ./errors
 import ./fields {
-  app_version_fields, decoration, field, is_forward, legible, platform_fields, reporter_fields,
-  title_fields, value_in, version_fields, with_plain_spaces,
+  app_version_fields, decoration, field, is_forward, legible, marked_value_in, platform_fields,
+  reporter_fields, title_fields, value_in, version_fields, with_plain_spaces,
 }
 import ./forms
 import ./links
@@ -53,14 +53,16 @@ pub proof fn quoted_mail_has_no_say(text: Str, other: Str) {
 
 fn reporter_in(text: Str) -> Reporter? {
   if forwarded_sender(text) is some(sender) { return sender }
-  Reporter.parse(field(text, reporter_fields) else "")
+  line = try text.lines().first_where(it => field(it, reporter_fields) is not none)
+  Reporter.parse(try marked_value_in(line, reporter_fields))
 }
 
 // A forwarded mail's first "From:" is whoever passed it on. Some mail apps quote the second with
 // ">".
 fn forwarded_sender(text: Str) -> Reporter? {
   if not is_forward(text) { return none }
-  senders = text.lines().filter_map(line => value_in(line.trim_start_chars(quoting), ["from"]))
+  senders =
+    text.lines().filter_map(line => marked_value_in(line.trim_start_chars(quoting), ["from"]))
   Reporter.parse(try senders.get(1))
 }
 

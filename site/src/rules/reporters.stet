@@ -1,9 +1,7 @@
 // Who sent a report, and when two signatures are the same person.
 import json { Json }
 import unicode
-
-const link_prefix = "mailto:"
-const address_wrapping = ascii_set("'.")
+import ./signatures { name_and_address }
 
 // Either field may be empty, but `parse` never leaves both so.
 pub data Reporter { name: Text = "", email: Text = "" }
@@ -11,53 +9,19 @@ pub Reporter is Json
 
 // Reads "Ana Ruiz", "ana@example.com" or "Ana Ruiz <ana@example.com>", with or without Markdown.
 pub fn Reporter.parse(signature: Str) -> Reporter? {
-  email = address_in(signature) else ""
-  around = if email.is_empty() { List.filled(1, signature) } else { signature.split_text(email) }
-  name = around.map(part => name_in(part)).filter(part => not part.is_empty()).join(" ")
+  (name, email) = name_and_address(signature)
   reporter = Reporter { name, email }
   if reporter.label().is_empty() { none } else { reporter }
 }
-
-fn is_mark(c: Char) -> Bool {
-  c.is_space() or c is '"' | '“' | '”' | '`' | '*' | ',' | ';' | ':'
-}
-
-fn is_opening(c: Char) -> Bool { c is '<' | '(' | '[' }
-
-fn is_closing(c: Char) -> Bool { c is '>' | ')' | ']' }
-
-fn address_in(signature: Str) -> Text? {
-  words = unicode.split_where(signature, c => is_mark(c) or is_opening(c) or is_closing(c))
-  bare = words.map(word => "{word.trim_chars(address_wrapping)}")
-  found = bare.filter(word => word.has('@') and not word.starts_with("@"))
-
-  // "Ana@Acme" is a name if there's a whole address beside it.
-  if found.first_where(word => word.cut('@').1?.has('.') == true) is some(whole) { return whole }
-  found.first()
-}
-
-// Reads the text on one side of an address, which may have that address's brackets at its ends.
-fn name_in(part: Str) -> Text {
-  unlinked = if part.lower_ascii().ends_with(link_prefix) {
-    part.first_bytes(part.size - link_prefix.size)
-  } else {
-    part
-  }
-
-  after = unicode.split_prefix_where(unlinked, c => is_gap(c) or is_closing(c) or c == '.').1
-  bare = unicode.split_suffix_where(after, c => is_gap(c) or is_opening(c)).0
-  name = bare.strip_prefix("[")?.strip_suffix("]") else bare
-  unicode.words(name).map(word => "{word.trim_prefix("@")}").join(" ")
-}
-
-fn is_gap(c: Char) -> Bool { is_mark(c) or c is '\'' | '-' }
 
 pub fn Reporter.label(self) -> Str {
   if @name.is_empty() { @email } else { @name }
 }
 
+// A name that has its own "<…>" is quoted, so that `parse` finds the same address again.
 pub fn Reporter.signature(self) -> Text {
-  if @name.is_empty() or @email.is_empty() { @label() } else { "{@name} <{@email}>" }
+  if @name.is_empty() or @email.is_empty() { return @label() }
+  if @name.has('<') { "\"{@name}\" <{@email}>" } else { "{@name} <{@email}>" }
 }
 
 // A signature without the differences of case and spacing that don't make another person.

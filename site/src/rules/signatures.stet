@@ -1,0 +1,135 @@
+// Finds the name and the address in a signature, among whatever marks a mail or a page put there.
+import unicode { is_word_char }
+
+const link_prefix = "mailto:"
+const emphasis = ascii_set("_# ")
+
+// An address may begin with one of these, so they wrap it only in pairs.
+const paired_marks = ascii_set("_~'")
+
+// An address, and where it stands with the marks that touch it.
+data Place { address: Text, start: Int, end: Int, is_angled: Bool }
+
+// Either is empty if the signature has none.
+pub fn name_and_address(written: Str) -> (Text, Text) {
+  signature = unwrapped(written)
+  places = places_in(signature)
+  address = senders_place(signature, places)?.address else return (name_in(signature), "")
+
+  var parts = List<Text>(), done = 0
+  for place in places.filter(it => unicode.equals_no_case(it.address, address)) {
+    parts.push(name_in(signature[done..place.start]))
+    done = place.end
+  }
+
+  parts.push(name_in(signature[done..]))
+  (unbracketed(parts.filter(part => not part.is_empty()).join(" ")), address)
+}
+
+fn senders_place(signature: Str, places: [Place]) -> Place? {
+  // "Ana@Acme" is a name if there's a whole address beside it.
+  whole = places.first_where(place => place.address.cut('@').1?.has('.') == true)
+  first = whole else try places.first()
+  var chosen = first
+  for later in places.filter(place => place.is_angled and place.start > first.start) {
+    if chosen.is_angled and not ends_a_name(signature[chosen.end..later.start]) { break }
+    chosen = later
+  }
+
+  chosen
+}
+
+// Whether what's between two addresses in "<…>" shows that the first is in the second's name.
+// Otherwise the second is someone else's, as in "Ana <…>, Bo <…>".
+fn ends_a_name(between: Str) -> Bool {
+  between.count("\"") % 2 == 1
+    or not unlinked(between).chars.any(c => is_word_char(c) or c is ',' | ';')
+}
+
+fn places_in(signature: Str) -> List<Place> {
+  // One of these that's alone in the signature can't be Markdown.
+  unpaired = ['*', '`'].filter(mark => signature.count("{mark}") == 1)
+  var found = List<Place>(), done = 0
+  while signature[done..].cut('@') is (head, some(tail)) {
+    (before, left) = unicode.split_suffix_where(head, c => not is_break(c) or unpaired.has(c))
+    right = unicode.split_prefix_where(tail, c => not is_break(c) and c != '|').0
+    (start, end) = (done + before.size, done + head.size + 1 + right.size)
+    done = end
+
+    bare = address_of(left, right) else continue
+    is_link = unlinked(before) != before
+    lead = unicode.split_suffix_where(unlinked(before), c => is_mark(c) or is_opening(c)).1
+    address = if is_link { bare.percent_decode() else bare } else { bare }
+    found.push(Place { address, start, end, is_angled: lead.has('<') })
+  }
+
+  found
+}
+
+// Takes the word on each side of an "@". A link may go on after its address, with "?subject=…".
+fn address_of(left: Str, right: Str) -> Text? {
+  (domain, closing) = unicode.split_suffix_where(right.cut('?').0, c => not is_word_char(c))
+  var mailbox = unicode.split_prefix_where(left, cannot_begin_address).1
+  for mark in reverse closing.bytes {
+    if paired_marks.has(mark) and mailbox.get(0) == mark {
+      mailbox = unicode.split_prefix_where(mailbox[1..], cannot_begin_address).1
+    }
+  }
+
+  if mailbox.is_empty() { none } else { "{mailbox}@{domain}" }
+}
+
+fn cannot_begin_address(c: Char) -> Bool {
+  c is '.' | '|' | '{' | '*' | '`' or (c > '~' and not is_word_char(c))
+}
+
+// Reads the text on one side of an address, which may have that address's brackets at its ends.
+fn name_in(part: Str) -> Text {
+  // In "<mailto:ana@x.org|Ana>", the name is inside the link.
+  outside = part.strip_prefix("|")?.replace_first(">", "") else "{unlinked(part)}"
+  after = unicode.split_prefix_where(outside, c => is_gap(c) or is_closing(c) or c == '.').1
+  bare = unicode.split_suffix_where(after, c => is_gap(c) or is_opening(c)).0
+  plain = unwrapped(bare).trim_start_chars(emphasis)
+  name = plain.strip_prefix("[")?.strip_suffix("]") else plain
+  words = unicode.words(name).filter(word => word.bytes.any(c => c != '_'))
+  words.map(word => "{word.trim_prefix("@")}").join(" ")
+}
+
+// "(Ana Ruiz)" loses its brackets, and "(Ana) at (Acme)" doesn't.
+fn unbracketed(name: Str) -> Text {
+  inside = name.trim_suffix(".").strip_prefix("(")?.strip_suffix(")") else return name
+  if inside.cut('(').0.has(')') { name } else { name_in(inside) }
+}
+
+// The text less any pairs of marks that are around all of it, as those of "_Ana_ _Ruiz_" aren't.
+fn unwrapped(text: Str) -> Str {
+  marked = unicode.trim_where(text, is_mark)
+  var inside = marked
+  while inside.size > 1 and paired_marks.has(inside[0]) and inside[0] == inside[inside.size - 1] {
+    inside = inside[1..inside.size - 1]
+  }
+
+  if inside == marked { return text }
+  mark = marked[..1]
+  if inside.contains("{mark} ") or inside.contains(" {mark}") { text } else { inside }
+}
+
+fn unlinked(text: Str) -> Str {
+  is_link = text.last_bytes(link_prefix.size).bytes.equals_no_case_ascii(link_prefix)
+  if is_link { text[..text.size - link_prefix.size] } else { text }
+}
+
+// Text that's copied from a page may have marks of direction, which can't be seen.
+fn is_mark(c: Char) -> Bool {
+  c.is_space()
+    or c is '"' | '“' | '”' | '`' | '*' | ',' | ';' | ':'
+    or c is '\u{200e}' | '\u{200f}' | '\u{202a}'..='\u{202e}' | '\u{2066}'..='\u{2069}'
+}
+
+fn is_opening(c: Char) -> Bool { c is '<' | '(' | '[' | '＜' | '（' }
+
+fn is_closing(c: Char) -> Bool { c is '>' | ')' | ']' | '＞' | '）' }
+
+fn is_break(c: Char) -> Bool { is_mark(c) or is_opening(c) or is_closing(c) }
+
+fn is_gap(c: Char) -> Bool { is_mark(c) or c is '\'' | '-' }
