@@ -7,36 +7,41 @@ const emphasis = ascii_set("_# ")
 // An address may begin with one of these, so they wrap it only in pairs.
 const paired_marks = ascii_set("_~'")
 
-// An address, and where it stands with the marks that touch it.
-data Place { address: Text, start: Int, end: Int, is_angled: Bool }
+// An address, as it's `written` with the marks that touch it. `before` goes back to the last one.
+data Place { before: Text, written: Text, address: Text, is_angled: Bool }
 
 // Either is empty if the signature has none.
-pub fn name_and_address(written: Str) -> (Text, Text) {
-  signature = unwrapped(written)
-  places = places_in(signature)
-  address = senders_place(signature, places)?.address else return (name_in(signature), "")
+pub fn name_and_address(signature: Str) -> (Text, Text) {
+  (places, rest) = places_in(unwrapped(signature))
+  address = senders_address(places) else return (name_in(rest), "")
 
-  var parts = List<Text>(), done = 0
-  for place in places.filter(it => unicode.equals_no_case(it.address, address)) {
-    parts.push(name_in(signature[done..place.start]))
-    done = place.end
+  var parts = List<Text>(), part = ""
+  for place in places {
+    part.add(place.before)
+    if unicode.equals_no_case(place.address, address) {
+      parts.push(name_in(replace(edit part, "")))
+    } else {
+      part.add(place.written)
+    }
   }
 
-  parts.push(name_in(signature[done..]))
-  (unbracketed(parts.filter(part => not part.is_empty()).join(" ")), address)
+  parts.push(name_in(part + rest))
+  (unbracketed(parts.filter(it => not it.is_empty()).join(" ")), address)
 }
 
-fn senders_place(signature: Str, places: [Place]) -> Place? {
+fn senders_address(places: [Place]) -> Text? {
   // "Ana@Acme" is a name if there's a whole address beside it.
-  whole = places.first_where(place => place.address.cut('@').1?.has('.') == true)
-  first = whole else try places.first()
-  var chosen = first
-  for later in places.filter(place => place.is_angled and place.start > first.start) {
-    if chosen.is_angled and not ends_a_name(signature[chosen.end..later.start]) { break }
+  first = places.find_where(place => place.address.cut('@').1?.has('.') == true) else 0
+  var chosen = try places.get(first), between = ""
+  for later in places[first + 1..] {
+    between.add(later.before)
+    if not later.is_angled { continue }
+    if chosen.is_angled and not ends_a_name(between) { break }
     chosen = later
+    between = ""
   }
 
-  chosen
+  chosen.address
 }
 
 // Whether what's between two addresses in "<…>" shows that the first is in the second's name.
@@ -46,24 +51,30 @@ fn ends_a_name(between: Str) -> Bool {
     or not unlinked(between).chars.any(c => is_word_char(c) or c is ',' | ';')
 }
 
-fn places_in(signature: Str) -> List<Place> {
+// Also returns the text that comes after them all.
+fn places_in(signature: Str) -> (List<Place>, Text) {
   // One of these that's alone in the signature can't be Markdown.
   unpaired = ['*', '`'].filter(mark => signature.count("{mark}") == 1)
-  var found = List<Place>(), done = 0
-  while signature[done..].cut('@') is (head, some(tail)) {
+  var found = List<Place>(), passed = "", rest = signature
+  while rest.cut('@') is (head, some(tail)) {
     (before, left) = unicode.split_suffix_where(head, c => not is_break(c) or unpaired.has(c))
-    right = unicode.split_prefix_where(tail, c => not is_break(c) and c != '|').0
-    (start, end) = (done + before.size, done + head.size + 1 + right.size)
-    done = end
+    (right, after) = unicode.split_prefix_where(tail, c => not is_break(c) and c != '|')
+    rest = after
+    bare = address_of(left, right) else {
+      passed.add("{head}@{right}")
+      continue
+    }
 
-    bare = address_of(left, right) else continue
-    is_link = unlinked(before) != before
     lead = unicode.split_suffix_where(unlinked(before), c => is_mark(c) or is_opening(c)).1
-    address = if is_link { bare.percent_decode() else bare } else { bare }
-    found.push(Place { address, start, end, is_angled: lead.has('<') })
+    found.push(Place {
+      before: replace(edit passed, "") + before,
+      written: "{left}@{right}",
+      address: if unlinked(before) == before { bare } else { bare.percent_decode() else bare },
+      is_angled: lead.has('<'),
+    })
   }
 
-  found
+  (found, passed + rest)
 }
 
 // Takes the word on each side of an "@". A link may go on after its address, with "?subject=…".
