@@ -188,20 +188,21 @@ don't. A card that was titled by a label before this rule keeps that title until
 ## The rules that it keeps
 
 The proofs hold for any board, but don't rule out a crash or a hang. Most are in site/src/rules, and
-those about quoted mail are in site/src/reading. All of the rules share three gaps:
+those about reading a report are in site/src/reading. All of the rules share three gaps:
 
-- **Reading a report is only tested:** finding its reporter and its version, and telling whether that
-  version is stated. The proofs take those as they were read. So a misread line can still reopen a
-  bug, count someone twice or send a reply to the wrong address. REVIEWS.md has examples.
+- **Reading a report is mostly only tested:** finding its reporter and its version, and telling
+  whether a line has anything else on it. The other proofs take those as they were read. So a misread
+  line can still reopen a bug, count someone twice or send a reply to the wrong address.
 - **Saving, undo and replacing the board are only tested.** The proofs are about steps on one board,
   such as a merge or a move. A saved or downloaded board is checked as it's read, and refused if its
   merges don't fit together.
 - **The page is only tested:** that each control calls the right rule with the right card, the
-  suggestions, stock wording, the dragging, the order of the cards and all that's drawn.
+  suggestions, stock wording and pictures, the dragging, the order of the cards and all that's drawn.
 
 | Rule | Proved | Only tested |
 |-|-|-|
 | An old report never reopens a bug | A fixed or verified card goes to Confirmed just when one of its reports states a version that has its fix. Merged with any other card, in either direction, it stays closed if every report states a version before its fix or states none, whatever was guessed. Merged with an open card, it reopens just when that card states a version with its fix. | Telling from a label whether a build is early or finished |
+| Only a whole answer is stated | A new report states a version only if one of its `App version:`, `Version:` or `Release:` lines, outside quoted mail and a form's hints, is found to have that build as its whole answer. | Finding those lines and telling a whole answer, which is tried with drawn words and marks. That a whole answer is then stated, how lines rank, and that a dotted number always gives a version |
 | Of two fixes, the later one counts | A merged card has the later of the fixes that the two showed, or the only one. But an open card's fix never displaces one that holds. In a tie, the card that's further right wins. The card whose fix counts keeps its number, title and column, or goes to Confirmed if it's reopened, unless the next rule applies. A closed card's fix never gives way to an earlier one, and merging two open cards closes nothing. | That a finished release's fix is later than its early builds'. Which card is kept when both are in one column, and neither fix is later |
 | Work stays in Fixing | A card in Fixing stays there unless a fix that holds closes it. If it stays, it keeps its number and title too, unless both were in Fixing. | |
 | A fix that came in a merge leaves with its card | A card has such a fix only while the report that it came from is on the card. A split takes away just the fixes whose reports leave. A move to an open column never makes it the card's own, and a typed fix replaces it. | Which report it's noted as coming from, and which fix takes its place when several merges brought one |

@@ -49,6 +49,10 @@ pub data Answer { number: Version, is_in_doubt: Bool }
 // Reads the value of a line such as "Version: Fieldnote 2.9 (Windows 10.0)". Any other word could
 // be saying that the reporter doesn't have that version, so it's in doubt unless it stands alone.
 pub fn version_in_field(value: Str) -> Answer? {
+  claim if result is some(answer) and not answer.is_in_doubt {
+    lone_version(value) == answer.number
+  }
+
   if lone_version(value) is some(number) {
     return Answer { number, is_in_doubt: number.parts is [1..=31, 1..=31, 2000..=2099] }
   }

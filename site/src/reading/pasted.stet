@@ -36,10 +36,22 @@ pub fn description(text: Str) -> List<Wording> { stock.own_wording(with_plain_sp
 // The report has no number until the board gives it one.
 pub fn read_report(text: Str) -> Report {
   claim result.text == text
+  claim if result.stated is some(stated) {
+    any line in forms.lines_of(legible(quoted.blanked_in(text))) { answers_with_just(line, stated) }
+  }
 
   written = legible(quoted.blanked_in(text))
   (stated, guessed) = stated_or_guessed(written)
   Report { id: 0, text, reporter: reporter_in(written), stated, guessed }
+}
+
+// The version that's the whole answer of a version's line.
+spec fn whole_answer(line: forms.Line) -> Version? {
+  mentions.lone_version(try value_in(line.text, version_fields))
+}
+
+spec fn answers_with_just(line: forms.Line, stated: Version) -> Bool {
+  whole_answer(line) is some(whole) and whole.is_same_build(stated)
 }
 
 // Whatever two reports quote, they're read alike if they're the same outside their quoted mail.
@@ -72,6 +84,10 @@ data VersionLine { standing: Standing, answer: mentions.Answer? }
 
 // Returns the version that the text states, or else the one to guess.
 fn stated_or_guessed(text: Str) -> (Version?, Version?) {
+  claim if result.0 is some(stated) {
+    any line in forms.lines_of(text) { answers_with_just(line, stated) }
+  }
+
   all_lines = forms.lines_of(text)
   lines = version_lines(all_lines)
   for standing in [Standing.of_app, :plain] {
@@ -89,9 +105,21 @@ fn stated_or_guessed(text: Str) -> (Version?, Version?) {
   (none, lines.filter_map(line => line.answer?.number).first())
 }
 
+spec fn is_sure_only_if_whole(read: VersionLine, lines: [forms.Line]) -> Bool {
+  if read.answer is some(answer) and not answer.is_in_doubt {
+    any line in lines { whole_answer(line) == answer.number }
+  } else {
+    true
+  }
+}
+
 fn version_lines(lines: [forms.Line]) -> List<VersionLine> {
+  claim every read in result { is_sure_only_if_whole(read, lines) }
+
   var found = List<VersionLine>()
   for line in lines {
+    invariant every read in found { is_sure_only_if_whole(read, lines) }
+
     value = value_in(line.text, version_fields) else continue
     if value.is_empty() { continue }
     standing = if value_in(line.text, app_version_fields) is not none {
