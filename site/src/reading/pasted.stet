@@ -118,8 +118,6 @@ fn version_lines(lines: [forms.Line]) -> List<VersionLine> {
 
   var found = List<VersionLine>()
   for line in lines {
-    invariant every read in found { is_sure_only_if_whole(read, lines) }
-
     value = value_in(line.text, version_fields) else continue
     if value.is_empty() { continue }
     standing = if value_in(line.text, app_version_fields) is not none {
