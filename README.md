@@ -231,20 +231,43 @@ reloads, a download and a second tab, and checks what's shown and what's saved.
   another language's wording, and a bare block of `From:` and `Sent:` lines are read as the
   reporter's words, and aren't cut. And what a reporter writes below "-----Original Message-----", or
   below an "On … wrote:" with no ">" after it, is taken for quoted mail.
+- Quoted mail is also missed if its "On … wrote:" is itself quoted, is wrapped just before "On ", or
+  is in a forward, and so is an unmarked mail above one that has ">". And a reporter's own "On my
+  laptop…", directly above "At 10:12 the log wrote:", is taken for it.
 - Only `Browser:`, `OS:` and `Device:` make the `Version:` under them a guess. So a system's version
   is stated if an empty line or another label, such as `Platform:`, is just above it. And the app's
   is only a guess under `OS:`.
 - A lone date or build number can still be stated, as in `Version: 2027.01.07` or `Version: 4512`. So
-  can a `version: 3` in a sample of code.
+  can a `version: 3` in a sample of code. Whatever is joined to a number, as in `2.11-soon`, is its label.
+- Under a `Version` heading, a bold line with other words, such as `**Android 2.10.1**`, is taken for
+  the next label and gives no version.
+- A version loses its leading zeros, so a reply calls 24.04 "24.4". A title loses its first marks, so
+  "-1 notes shown" becomes "1 notes shown".
+- `Reply-To:`, `Email:` and an answer under a "Reporter" heading give no reporter, so all mails from one
+  contact form count as one person. A mail that's forwarded twice goes to the sender in the middle.
+- A dropped file is one report, even if it has `---`, and gets no preview. It has to be UTF-8, and a raw
+  mail's wrapped header can pass for its `From:`.
 - Two errors match only if the rest of their lines do too, less their numbers. So "ERR_NO_SPACE at
-  login" misses "ERR_NO_SPACE when saving", and "HttpError: 413" matches "HttpError: 500".
+  login" misses "ERR_NO_SPACE when saving", and "HttpError: 413" matches "HttpError: 500". A picture's
+  `alt="Screen shot"` is taken for an error if it comes after a word such as "error" or "dialog".
+- Reports need two telling words or an error in common. So even copies of "I can't log in", or of one
+  Japanese or Chinese sentence, aren't suggested for each other.
+- Answers that quote the same message of ours can be suggested for each other, in place of their bugs.
+  Quoted mail under a signature counts for nothing in suggestions.
+- A search for "#2024" looks for the report with that number, and not for the text.
 - A team can't add its own stock phrases. So unrelated mails that all have the subject "Website
   contact form" can be suggested for each other.
 - A saved or downloaded board's reports aren't read again, and its merges aren't made again. A
   version, reporter or title that was misread stays until it's corrected. A warning that a merge hid
   before cards took on fixes shows once the two are split and merged again.
 - The page knows only of the replies that are noted on a card's own reports. So a report that joined
-  after a marking, and is then split off, has no last reply, and deleting a card forgets its replies.
+  after a marking, and is then split off, has no last reply, and deleting a card forgets its replies,
+  with no warning of any that are owed.
+- "Split off" also takes the reports that had been merged into that one, without saying so. And it can
+  hide the "Back after" of a card that stays merged, until that one is split off and merged again.
+- Once "couldn't be saved" is dismissed, later changes can go unsaved with no warning until you leave.
+  If another tab saves meanwhile, this one can't save again, so download its board before reloading.
+- With 1,500 reports on one card, opening it or marking a reply takes up to ten seconds.
 - A board that can't be read keeps its room in the browser. If it's too large to be copied aside,
   it's left where it is, and the page says that changes can't be saved.
 
