@@ -5,7 +5,6 @@ const schemes: List<Text> = ["http://", "https://"]
 const brackets: List<Text> = ["()", "[]", "<>"]
 const tag_opening = "<img"
 const first_bytes = ascii_set("!<hH")
-const address_ends = "<>\"`“”—、。，；：！？（）「」".char_list()
 
 // The text with spaces in place of them and of any brackets around them. It has one for each byte,
 // so the rest stays where it was.
@@ -98,13 +97,20 @@ fn size_of_address(rest: Str) -> Int? {
   for (at, c) in unicode.char_indices(rest) {
     if c is '(' | '[' { depth += 1 }
     if c is ')' | ']' { depth -= 1 }
-    if depth < 0 or c.is_space() or address_ends.has(c) {
+    if depth < 0 or ends_an_address(c) {
       end = at
       break
     }
   }
 
   if end > scheme.size { end } else { none }
+}
+
+// Chinese and Japanese have no space after their punctuation.
+fn ends_an_address(c: Char) -> Bool {
+  c.is_space()
+    or c is '<' | '>' | '"' | '`' | '“' | '”' | '—'
+    or c is '、' | '。' | '，' | '；' | '：' | '！' | '？' | '（' | '）' | '「' | '」'
 }
 
 fn begins(text: Str, opening: Str) -> Bool {
