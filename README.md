@@ -162,7 +162,7 @@ too", directly above the quoted mail, stays the reporter's.
 
 Wording that comes with a mail or a form doesn't make two reports alike, isn't given as a reason,
 and isn't a title. It stays in the report's text, where a search finds it. A line is stock if it has
-one of these shapes, and never for being common on the board, so copies of one report still match.
+one of these shapes, and never for being common on the board.
 
 - **A mail's:** a header such as `Sent:` or `To:`, a greeting, a sign-off, "Sent from my…" or a
   confidentiality notice. What's below that notice, or below a sign-off with a name under it, is a
@@ -177,8 +177,8 @@ without them, and so does a link's text. A line or a subject that has them and n
 digit isn't a title. Any other title keeps them.
 
 An error counts even in a label or a signature, and is matched with all that's on the rest of its
-line, pictures included. A form's comment or `[e.g. …]` example counts for nothing: no error,
-version, reporter or title is read from it.
+line, pictures included. No error, version, reporter or title is read from a form's comment, or from
+an `[e.g. …]` example that ends its line.
 
 The phrases are a fixed English list, in site/src/reading/stock_phrases.stet. So a form's own plain
 labels and instructions, a subject that every mail has, and a footer with no sign-off still count as
@@ -252,6 +252,9 @@ reloads, a download and a second tab, and checks what's shown and what's saved.
   `alt="Screen shot"` is taken for an error if it comes after a word such as "error" or "dialog".
 - Reports need two telling words or an error in common. So even copies of "I can't log in", or of one
   Japanese or Chinese sentence, aren't suggested for each other.
+- An `[e.g. …]` example with text after it can be read as the reporter's, so
+  `Version: [e.g. 2.8.0] 2.10.1` gives "2.8.0 (guess)". A line that ends in one loses its other words
+  too, so `Export fails for some formats [e.g. PDF]` is untitled.
 - Answers that quote the same message of ours can be suggested for each other, in place of their bugs.
   Quoted mail under a signature counts for nothing in suggestions.
 - A search for "#2024" looks for the report with that number, and not for the text.
