@@ -1,7 +1,10 @@
 // Follows reporters' answers, which quote our mail, from the inbox onto the sample's cards.
 import json
 import test_tabs { BrowserTab, css, open_tab }
-import ./helpers { column, compare, group_button, in_sheet, merge_cards, on_card, open_card }
+import ./helpers {
+  click_in_sheet, column, compare, group_button, in_sheet, merge_cards, on_card, open_card,
+  open_file, open_with,
+}
 import ./rules/card { Report }
 import ./rules/reporters { Reporter }
 import ./rules/version { Version }
@@ -20,16 +23,6 @@ const written_below =
   "From: jonas@example.com\n{on.replace(" <", "\n<")}\n> {ask}\nVersion: 2.10.1\nStill doubling"
 
 const unmarked = "From: lee@example.com\nI'm on 2.9.4.\n{on}\n{ask}"
-
-fn open_with(texts: [Str]) -> BrowserTab {
-  tab = open_tab("/")
-  for text in texts {
-    tab.paste("New reports", text)
-    tab.click("Add 1 report")
-  }
-
-  tab
-}
 
 // What a card's sheet shows of a report, and any note of a cut. A tab gives a line break as a
 // space.
@@ -138,7 +131,7 @@ test "separating gives back each answer whole, also from a board that was saved 
     "Undo" => tab.click("Undo")
     button => {
       tab.reload()
-      in_sheet(tab, 18, () => tab.click(button))
+      click_in_sheet(tab, 18, button)
     }
   }
 
@@ -152,9 +145,7 @@ test "a card that was merged earlier is cut, and keeps what was read from its qu
   earlier.add(Report { id: 0, text: thanks, reporter, guessed }, "Re: Your report")
   earlier.merge(18, 4)
   tab = open_tab("/")
-  tab.add_file("board.json", "application/json", json.encode(earlier).bytes)
-  tab.type(css("header input[type=file]"), "board.json")
-  tab.click("Replace the board")
+  open_file(tab, json.encode(earlier).bytes)
 
   expect shown(tab, 4, 18)
     == "From: kim@example.com Subject: Re: Your report Thanks, I'll look. | Quoted mail cut"
@@ -175,7 +166,7 @@ test "a search finds quoted mail only while its report is alone on a card" {
   expect found_by(tab, "Fieldnote") == "#18"
   tab.click("Merge #18 with #4")
   expect found_by(tab, "Fieldnote") == "" and found_by(tab, "lee I'm") == "#4"
-  in_sheet(tab, 4, () => tab.click("Split off #18"))
+  click_in_sheet(tab, 4, "Split off #18")
   expect found_by(tab, "Fieldnote") == "#18"
 }
 

@@ -1,4 +1,6 @@
-import test_tabs { BrowserTab, css }
+// The steps and questions that the page's tests share.
+import test_tabs { BrowserTab, css, open_tab, role }
+import ./rules/card { Stage }
 
 // The numbers of a column's cards, from the top, as in "#6 #13".
 pub fn column(tab: BrowserTab, stage: Str) -> Text {
@@ -10,9 +12,19 @@ pub fn on_card(tab: BrowserTab, id: Int, part: Str) -> Text {
   tab.texts(css("#card-{id} {part}")).join(" | ")
 }
 
-pub fn add_report(tab: BrowserTab, text: Str) {
-  tab.type("New reports", text)
-  tab.click("Add 1 report")
+pub fn add_report(tab: BrowserTab, text: Str) { add_reports(tab, [text]) }
+
+// Adds them in one paste.
+pub fn add_reports(tab: BrowserTab, texts: [Text]) {
+  tab.paste("New reports", texts.join("\n---\n"))
+  tab.click("Add {texts.size.with_noun("report", "reports")}")
+}
+
+// Opens the sample, and adds these as #18, #19 and so on.
+pub fn open_with(texts: [Str]) -> BrowserTab {
+  tab = open_tab("/")
+  for text in texts { add_report(tab, text) }
+  tab
 }
 
 pub fn open_card(tab: BrowserTab, id: Int) { tab.press_in(css("#card-{id} h3 button"), "enter") }
@@ -21,6 +33,24 @@ pub fn in_sheet(tab: BrowserTab, id: Int, steps: fn()) {
   open_card(tab, id)
   steps()
   tab.click("Close")
+}
+
+pub fn click_in_sheet(tab: BrowserTab, id: Int, button: Str) {
+  in_sheet(tab, id, () => tab.click(role(:button, button)))
+}
+
+// Types in one field of a report's correction, in the sheet that's open, and saves it.
+pub fn type_correction(tab: BrowserTab, report_id: Int, field: Str, typed: Str) {
+  tab.click("Correct #{report_id}")
+  tab.type(field, typed)
+  tab.click("Save")
+}
+
+// Gives a fix to the card whose sheet is open. `button` is the one there that asks for it.
+pub fn type_fix(tab: BrowserTab, button: Str, fix: Str, stage: Stage = :fixed) {
+  tab.click(role(:button, button))
+  tab.type("Fixed in", fix)
+  tab.click("Mark as {stage.name}")
 }
 
 // Opens the comparison of any two cards, whether or not they're suggested for each other.
@@ -34,6 +64,30 @@ pub fn merge_cards(tab: BrowserTab, id: Int, other_id: Int) {
   compare(tab, id, other_id)
   tab.click("Yes, merge them")
   tab.click("Close")
+}
+
+// Adds a report with these lines as #18, and merges it with #4, which the sample fixes in 2.10.0.
+pub fn merge_report_with_4(tab: BrowserTab, lines: Str) {
+  add_report(tab, "{lines}\nNotes double up")
+  merge_cards(tab, 18, 4)
+}
+
+// Returns the file's contents.
+pub fn download_board(tab: BrowserTab) -> List<u8> {
+  tab.click("More")
+  tab.click("Download this board")
+  tab.downloads().last()?.body else panic("nothing was downloaded")
+}
+
+// Chooses a file to open as the board, and leaves the page's question unanswered.
+pub fn choose_file(tab: BrowserTab, name: Str, contents: [u8]) {
+  tab.add_file(name, "application/json", contents)
+  tab.type(css("header input[type=file]"), name)
+}
+
+pub fn open_file(tab: BrowserTab, contents: [u8]) {
+  choose_file(tab, "board.json", contents)
+  tab.click("Replace the board")
 }
 
 // Whether all of an element is inside another's box, so that it shows without scrolling that one.

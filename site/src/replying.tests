@@ -2,8 +2,9 @@
 import json
 import test_tabs { BrowserTab, css, open_tab, role }
 import ./helpers {
-  add_report, column, group_button, in_reply_list, in_sheet, merge_cards, on_card, open_card,
-  total_owed,
+  add_report, click_in_sheet, column, download_board, group_button, in_reply_list, in_sheet,
+  merge_cards, merge_report_with_4, on_card, open_card, open_file, total_owed, type_correction,
+  type_fix,
 }
 import ./rules/card { Report }
 import ./rules/reporters { Reporter }
@@ -45,32 +46,6 @@ fn open_cleared() -> BrowserTab {
   tab
 }
 
-fn split_off(tab: BrowserTab, card_id: Int, id: Int) {
-  in_sheet(tab, card_id, () => tab.click("Split off #{id}"))
-}
-
-fn correct_on_4(tab: BrowserTab, id: Int, field: Str, typed: Str) {
-  in_sheet(tab, 4, () => {
-    tab.click("Correct #{id}")
-    tab.type(field, typed)
-    tab.click("Save")
-  })
-}
-
-fn change_fix_of_4(tab: BrowserTab, fix: Str) {
-  in_sheet(tab, 4, () => {
-    tab.click("Change the fix")
-    tab.type("Fixed in", fix)
-    tab.click("Mark as verified")
-  })
-}
-
-fn open_file(tab: BrowserTab, contents: [u8]) {
-  tab.add_file("board.json", "application/json", contents)
-  tab.type(css("header input[type=file]"), "board.json")
-  tab.click("Replace the board")
-}
-
 test "the sample owes six replies, and a marking is undone, saved and downloaded" {
   set_time_limit(120s)
   tab = open_tab("/")
@@ -93,10 +68,8 @@ test "the sample owes six replies, and a marking is undone, saved and downloaded
   tab.reload()
   expect total_owed(tab) == "4 replies owed"
 
-  tab.click("More")
-  tab.click("Download this board")
   other = open_tab("/", browser: "laptop")
-  open_file(other, tab.downloads()[0].body)
+  open_file(other, download_board(tab))
   expect total_owed(other) == "4 replies owed"
 }
 
@@ -135,9 +108,9 @@ test "nobody is owed the same reply again, until the fix is another" {
   })
 
   expect owed(tab) == []
-  change_fix_of_4(tab, "2.10")
+  in_sheet(tab, 4, () => type_fix(tab, "Change the fix", "2.10", stage: :verified))
   expect owed(tab) == []
-  change_fix_of_4(tab, "2.10.2")
+  in_sheet(tab, 4, () => type_fix(tab, "Change the fix", "2.10.2", stage: :verified))
   expect owed(tab) == ["Please update on #4: {jonas_and_aiko}, owen@example.org"]
   expect message(tab, "Please update on #4")
     .starts_with(`We fixed "Conflicted copies" in version 2.10.2.`)
@@ -167,7 +140,7 @@ test "those whose version is in doubt are asked for it, and all are told when th
     expect tab.texts(css("#report-20 .sent")) == ["Sent: Which version? (2.10.0)"]
   })
 
-  correct_on_4(tab, 18, "Version", "2.9.2")
+  in_sheet(tab, 4, () => type_correction(tab, 18, "Version", "2.9.2"))
   expect owed(tab) == ["Please update on #4: kim@example.com"]
   in_sheet(tab, 4, () => {
     tab.click("Confirm 2.10.1 for #19")
@@ -184,12 +157,12 @@ test "once people have heard that a bug is back, closing it again owes them a re
   expect owed(tab) == ["Not fixed on #1: mara@example.com, tomas@example.org, ines@example.net"]
   expect message(tab, "Not fixed on #1")
     == `"Pasted screenshots vanish from the note" isn't fixed after all. We'll write again when it is.`
-  split_off(tab, 1, 17)
+  click_in_sheet(tab, 1, "Split off #17")
   expect owed(tab) == []
 
   merge_cards(tab, 17, 1)
   mark(tab, "Not fixed on #1")
-  split_off(tab, 1, 17)
+  click_in_sheet(tab, 1, "Split off #17")
   expect owed(tab) == ["Please update on #1: mara@example.com, tomas@example.org"]
   expect message(tab, "Please update on #1").contains("in version 2.9.0.")
   in_sheet(tab, 17, () => expect tab.texts(css(".sent")) == ["Sent: Not fixed"])
@@ -198,13 +171,13 @@ test "once people have heard that a bug is back, closing it again owes them a re
 test "a note goes with a report that's split off" {
   set_time_limit(120s)
   tab = open_cleared()
-  split_off(tab, 4, 5)
+  click_in_sheet(tab, 4, "Split off #5")
   expect column(tab, "inbox").ends_with(" #5")
     and owed(tab) == ["Not fixed on #5: aiko@example.org"]
   expect message(tab, "Not fixed on #5").starts_with(`"Conflicted copies after flight mode" isn't`)
   merge_cards(tab, 5, 4)
   expect owed(tab) == []
-  in_sheet(tab, 4, () => tab.click(role(:button, "Fixing")))
+  click_in_sheet(tab, 4, "Fixing")
   expect owed(tab) == ["Not fixed on #4: {jonas_and_aiko}"]
 }
 
@@ -216,16 +189,11 @@ test "a reply is noted on each of a person's reports, and judged anew on the car
   expect column(tab, "fixing") == "#8" and on_card(tab, 8, ".badge") == "Back after 2.8.0 fix"
   expect owed(tab) == ["Not fixed on #8: priya@example.net, luca@example.org"]
   mark(tab, "Not fixed on #8")
-  in_sheet(tab, 8, () => {
-    tab.click(role(:button, "Fixed"))
-    tab.type("Fixed in", "2.11")
-    tab.click("Mark as fixed")
-  })
-
+  in_sheet(tab, 8, () => type_fix(tab, "Fixed", "2.11"))
   expect owed(tab) == ["Please update on #8: priya@example.net, luca@example.org"]
   expect message(tab, "Please update on #8").contains("in version 2.11.")
   mark(tab, "Please update on #8")
-  split_off(tab, 8, 3)
+  click_in_sheet(tab, 8, "Split off #3")
   expect owed(tab) == ["Please update on #3: priya@example.net"]
   expect message(tab, "Please update on #3").contains("in version 2.8.0.")
 }
@@ -233,9 +201,9 @@ test "a reply is noted on each of a person's reports, and judged anew on the car
 test "a corrected address is owed the reply again, unless only its case is new" {
   set_time_limit(120s)
   tab = open_cleared()
-  correct_on_4(tab, 5, "Reporter", "A. Tanaka <AIKO@example.org>")
+  in_sheet(tab, 4, () => type_correction(tab, 5, "Reporter", "A. Tanaka <AIKO@example.org>"))
   expect owed(tab) == []
-  correct_on_4(tab, 5, "Reporter", "Aiko Tanaka <aiko@example.com>")
+  in_sheet(tab, 4, () => type_correction(tab, 5, "Reporter", "Aiko Tanaka <aiko@example.com>"))
   expect owed(tab) == ["Please update on #4: aiko@example.com"]
 }
 
@@ -249,14 +217,6 @@ test "a tab that has fallen behind marks only those whom it shows" {
   expect owed(tab) == ["Please update on #4: owen@example.org"]
 }
 
-// #18 has these lines, and is merged with #4.
-fn open_with_report_on_4(lines: Str) -> BrowserTab {
-  tab = open_tab("/")
-  add_report(tab, "{lines}\nNotes double up")
-  merge_cards(tab, 18, 4)
-  tab
-}
-
 test "a version among other words reopens nothing, and changes no reply, until it's confirmed" {
   set_time_limit(180s)
   answer = each(
@@ -265,7 +225,8 @@ test "a version among other words reopens nothing, and changes no reply, until i
     "2.10.0 won't install",
     "Fieldnote 2.10.0",
   )
-  tab = open_with_report_on_4("From: kim@example.com\nVersion: {answer}")
+  tab = open_tab("/")
+  merge_report_with_4(tab, "From: kim@example.com\nVersion: {answer}")
   expect column(tab, "fixed") == "#4"
   expect on_card(tab, 4, ".badge") == "Fixed in 2.10.0 | May be back"
   expect owed(tab).filter(group => group.contains("#4"))
@@ -281,7 +242,8 @@ test "a version among other words reopens nothing, and changes no reply, until i
 }
 
 test "an old version among other words is a guess that's owed an update" {
-  tab = open_with_report_on_4("From: kim@example.com\nVersion: 2.9.4 on macOS 14.2")
+  tab = open_tab("/")
+  merge_report_with_4(tab, "From: kim@example.com\nVersion: 2.9.4 on macOS 14.2")
   expect on_card(tab, 4, ".versions") == "2.9.0 – 2.9.4 (guess)"
   expect column(tab, "fixed") == "#4" and on_card(tab, 4, ".badge") == "Fixed in 2.10.0"
   expect owed(tab).has("Please update on #4: {jonas_and_aiko}, kim@example.com")
@@ -303,7 +265,7 @@ test "an earlier board still states a version that would now be a guess, until i
   open_file(tab, json.encode(earlier).bytes)
   expect column(tab, "confirmed") == "#4 #6 #13 #11"
   expect on_card(tab, 4, ".versions") == "2.9.0 – 2.10.0"
-  correct_on_4(tab, 18, "Version", "2.9.4")
+  in_sheet(tab, 4, () => type_correction(tab, 18, "Version", "2.9.4"))
   expect column(tab, "fixed") == "#4"
 }
 
@@ -316,19 +278,21 @@ test "an address counts once and is copied as it is, whatever is around it" {
     (`"kim@old.example" <kim@new.example>`, "3 reporters", ", kim@new.example"),
     ("_kim@example.com", "3 reporters", ", _kim@example.com"),
   )
-  tab = open_with_report_on_4("From: {who}\nVersion: 2.9.4")
+  tab = open_tab("/")
+  merge_report_with_4(tab, "From: {who}\nVersion: 2.9.4")
   expect on_card(tab, 4, ".headcount") == "{headcount} in 3 reports"
   expect owed(tab).has("Please update on #4: {jonas_and_aiko}{added}")
 }
 
 test "a name in brackets after an address is the same person's without them, also in a correction" {
   set_time_limit(120s)
-  tab = open_with_report_on_4("From: kim@example.com (Kim Lee)\nVersion: 2.9.4")
+  tab = open_tab("/")
+  merge_report_with_4(tab, "From: kim@example.com (Kim Lee)\nVersion: 2.9.4")
   add_report(tab, "From: Kim Lee\nNotes double up")
   merge_cards(tab, 19, 4)
   expect on_card(tab, 4, ".headcount") == "3 reporters in 4 reports"
 
-  correct_on_4(tab, 5, "Reporter", "_kim@example.com_ (Kim Lee)")
+  in_sheet(tab, 4, () => type_correction(tab, 5, "Reporter", "_kim@example.com_ (Kim Lee)"))
   expect on_card(tab, 4, ".headcount") == "2 reporters in 4 reports"
   open_card(tab, 4)
   expect tab.texts(css(".origin"))

@@ -1,8 +1,8 @@
 import json
 import test_tabs { BrowserTab, css, open_tab, role, wait }
 import ./helpers {
-  add_report, column, compare, group_button, in_reply_list, in_sheet, merge_cards, on_card,
-  open_card, total_owed,
+  add_report, click_in_sheet, column, compare, download_board, group_button, in_reply_list,
+  in_sheet, merge_cards, on_card, open_card, open_file, total_owed, type_correction, type_fix,
 }
 import ./model { Model, text_of }
 import ./rules/card { Stage }
@@ -64,38 +64,23 @@ test "a tab that couldn't save doesn't erase another's reports with Undo" {
   expect on_card(second, 18, "h3") == "Two"
 }
 
-fn paste_report(tab: BrowserTab, text: Str) {
-  tab.paste("New reports", text)
-  tab.click("Add 1 report")
-}
-
-fn correct(tab: BrowserTab, now: Model, id: Int, field: Str, typed: Str) {
-  in_sheet(tab, now.card_of(id), () => {
-    tab.click("Correct #{id}")
-    tab.type(field, typed)
-    tab.click("Save")
-  })
-}
-
 fn perform(tab: BrowserTab, act: Act, now: Model) {
   match act {
-    :add(signer, build, is_guess) =>
-      paste_report(tab, text_of(now.next_id, signer, build, is_guess))
+    :add(signer, build, is_guess) => add_report(tab, text_of(now.next_id, signer, build, is_guess))
     :add_in_another_tab => {
       other = open_tab("/")
-      paste_report(other, text_of(now.next_id, :nobody, none, false))
+      add_report(other, text_of(now.next_id, :nobody, none, false))
       other.close()
     }
     :merge(dropped, target) => merge_cards(tab, dropped, target)
-    :move(id, stage) => in_sheet(tab, id, () => tab.click(role(:button, stage.label)))
+    :move(id, stage) => click_in_sheet(tab, id, stage.label)
     :close(id, stage, fix) => in_sheet(tab, id, () => {
-      tab.click(role(:button, if now.is_closed(id) { "Change the fix" } else { stage.label }))
-      tab.type("Fixed in", fix.written)
-      tab.click("Mark as {stage.name}")
+      button = if now.is_closed(id) { "Change the fix" } else { stage.label }
+      type_fix(tab, button, fix.written, stage: stage)
       if now.refuses(id, fix) { tab.click("Cancel") }
     })
-    :split_off(id) => in_sheet(tab, now.card_of(id), () => tab.click("Split off #{id}"))
-    :separate(id) => in_sheet(tab, id, () => tab.click("Separate all"))
+    :split_off(id) => click_in_sheet(tab, now.card_of(id), "Split off #{id}")
+    :separate(id) => click_in_sheet(tab, id, "Separate all")
     :delete(id) => {
       open_card(tab, id)
       tab.click("Delete this card")
@@ -105,10 +90,14 @@ fn perform(tab: BrowserTab, act: Act, now: Model) {
       tab.type("Title", title)
       tab.click("Save the title")
     })
-    :correct_reporter(id, signer) => correct(tab, now, id, "Reporter", signer.signature)
-    :correct_version(id, build) => correct(tab, now, id, "Version", build?.written else "")
-    :confirm(id, build) =>
-      in_sheet(tab, now.card_of(id), () => tab.click("Confirm {build.written} for #{id}"))
+    :correct_reporter(id, signer) =>
+      in_sheet(tab, now.card_of(id), () => type_correction(tab, id, "Reporter", signer.signature))
+    :correct_version(id, build) => in_sheet(
+      tab,
+      now.card_of(id),
+      () => type_correction(tab, id, "Version", build?.written else ""),
+    )
+    :confirm(id, build) => click_in_sheet(tab, now.card_of(id), "Confirm {build.written} for #{id}")
     :tell_apart(id, other_id) => {
       compare(tab, id, other_id)
       tab.click("No, they differ")
@@ -120,16 +109,8 @@ fn perform(tab: BrowserTab, act: Act, now: Model) {
     :undo => tab.click("Undo")
     :redo => tab.click("Redo")
     :reload => tab.reload()
-    :download => {
-      tab.click("More")
-      tab.click("Download this board")
-      file = tab.downloads().last() else panic("nothing was downloaded")
-      tab.add_file("board.json", "application/json", file.body)
-    }
-    :open_download => {
-      tab.type(css("header input[type=file]"), "board.json")
-      tab.click("Replace the board")
-    }
+    :download => _ = download_board(tab)
+    :open_download => open_file(tab, tab.downloads().last()?.body else panic("no download"))
   }
 }
 

@@ -1,5 +1,8 @@
 import test_tabs { BrowserTab, css, open_tab, role, wait }
-import ./helpers { add_report, column, compare, is_inside, merge_cards, on_card, open_card }
+import ./helpers {
+  add_report, click_in_sheet, column, compare, in_sheet, is_inside, merge_cards,
+  merge_report_with_4, on_card, open_card, type_correction, type_fix,
+}
 
 with test_tabs
 
@@ -72,9 +75,7 @@ fn open_with_merged_guess() -> BrowserTab {
 
 test "a guess is confirmed by its button and not by a new reporter, and that's saved and undone" {
   tab = open_with_merged_guess()
-  tab.click("Correct #18")
-  tab.type("Reporter", "Ana")
-  tab.click("Save")
+  type_correction(tab, 18, "Reporter", "Ana")
   expect tab.texts(css("#report-18 .origin")) == ["Ana · 2.10.1 (guess)"]
   tab.reload()
   expect column(tab, "fixed") == "#4" and on_card(tab, 4, ".badge") == marked
@@ -99,9 +100,7 @@ test "a version that's typed over a guess is stated, even if it's the same one" 
     ("2.10.1", "Unsigned · 2.10.1", back),
   )
   tab = open_with_merged_guess()
-  tab.click("Correct #18")
-  tab.type("Version", typed)
-  tab.click("Save")
+  type_correction(tab, 18, "Version", typed)
   expect tab.texts(css("#report-18 .origin")) == [origin]
   tab.click("Close")
   expect on_card(tab, 4, ".badge") == badges
@@ -112,9 +111,7 @@ test "saving a reporter doesn't take back the version that another tab gave mean
   tab.click("Correct #18")
   tab.type("Reporter", "Ana")
   open_card(other, 4)
-  other.click("Correct #18")
-  other.type("Version", "2.9.1")
-  other.click("Save")
+  type_correction(other, 18, "Version", "2.9.1")
   tab.click("Save")
   expect other.texts(css("#report-18 .origin")) == ["Ana · 2.9.1"]
 }
@@ -124,9 +121,7 @@ test "saving a version doesn't take back the reporter that another tab gave mean
   tab.click("Correct #18")
   tab.type("Version", "2.9.1")
   open_card(other, 4)
-  other.click("Correct #18")
-  other.type("Reporter", "Ana")
-  other.click("Save")
+  type_correction(other, 18, "Reporter", "Ana")
   tab.click("Save")
   expect other.texts(css("#report-18 .origin")) == ["Ana · 2.9.1"]
 }
@@ -178,27 +173,12 @@ test "another number on a version's line doesn't reopen a bug" {
   expect on_card(tab, 4, ".badge") == badges
 }
 
-// #18 states the version, and is merged with #4.
-fn merge_version_into_4(tab: BrowserTab, seen_in: Str) {
-  add_report(tab, "Version: {seen_in}\nNotes double up")
-  merge_cards(tab, 18, 4)
-}
-
-// `button` is the one in the card's sheet that asks for a fix.
-fn type_fix(tab: BrowserTab, id: Int, button: Str, fix: Str) {
-  open_card(tab, id)
-  tab.click(role(:button, button))
-  tab.type("Fixed in", fix)
-  tab.click("Mark as fixed")
-  tab.click("Close")
-}
-
 test "a finished release reopens a bug that was fixed in it or in its beta" {
   set_time_limit(120s)
   (fix, seen_in) = each(("2.10.0", "2.10.0+4512"), ("2.10-beta", "2.10"))
   tab = open_tab("/")
-  type_fix(tab, 4, "Change the fix", fix)
-  merge_version_into_4(tab, seen_in)
+  in_sheet(tab, 4, () => type_fix(tab, "Change the fix", fix))
+  merge_report_with_4(tab, "Version: {seen_in}")
   expect column(tab, "confirmed") == "#4 #6 #13 #11"
   expect on_card(tab, 4, ".badge") == "Back after {fix} fix"
 }
@@ -213,8 +193,8 @@ test "any other build of the fix's release can't tell" {
     ("2.10.0+4600", "2.10.0+4512"),
   )
   tab = open_tab("/")
-  type_fix(tab, 4, "Change the fix", fix)
-  merge_version_into_4(tab, seen_in)
+  in_sheet(tab, 4, () => type_fix(tab, "Change the fix", fix))
+  merge_report_with_4(tab, "Version: {seen_in}")
   expect column(tab, "fixed") == "#4" and on_card(tab, 4, ".badge") == "Fixed in {fix}"
   open_card(tab, 4)
   expect tab.texts(css("#report-18 .badge")) == ["Can't tell"]
@@ -224,9 +204,9 @@ test "a fix in a finished release is later than one in its beta" {
   set_time_limit(120s)
   (dropped, target) = each((4, 19), (19, 4))
   tab = open_tab("/")
-  merge_version_into_4(tab, "2.10.0-beta")
+  merge_report_with_4(tab, "Version: 2.10.0-beta")
   add_report(tab, "Version: 2.9.0\nNotes double up")
-  type_fix(tab, 19, "Fixed", "2.10.0-beta")
+  in_sheet(tab, 19, () => type_fix(tab, "Fixed", "2.10.0-beta"))
   merge_cards(tab, dropped, target)
   expect column(tab, "fixed") == "#4" and on_card(tab, 4, ".badge") == fixed
 }
@@ -235,12 +215,6 @@ const back_after_6 = "Back after 2.9.1 fix"
 
 fn merge_either_way(tab: BrowserTab, id: Int, other_id: Int, is_reversed: Bool) {
   if is_reversed { merge_cards(tab, other_id, id) } else { merge_cards(tab, id, other_id) }
-}
-
-fn click_in_sheet(tab: BrowserTab, id: Int, button: Str) {
-  open_card(tab, id)
-  tab.click(role(:button, button))
-  tab.click("Close")
 }
 
 test "a card in Fixing takes on a warning, until the card that brought it is split off" {
@@ -277,7 +251,7 @@ test "a card stays in Fixing when it reopens a closed one, and a typed fix repla
   tab.click("Close")
   expect column(tab, "fixing") == "#8 #6" and on_card(tab, 8, ".badge") == back
 
-  type_fix(tab, 8, "Fixed", "2.11")
+  in_sheet(tab, 8, () => type_fix(tab, "Fixed", "2.11"))
   click_in_sheet(tab, 8, "Split off #4")
   expect column(tab, "fixed") == "#8 #4"
   expect on_card(tab, 8, ".badge") == "Fixed in 2.11" and on_card(tab, 4, ".badge") == fixed

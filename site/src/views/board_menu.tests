@@ -1,5 +1,7 @@
 import test_tabs { BrowserTab, css, open_tab, wait }
-import ../helpers { add_report, column, merge_cards, on_card, open_card }
+import ../helpers {
+  add_report, choose_file, click_in_sheet, column, download_board, merge_cards, on_card, open_file,
+}
 
 with test_tabs
 
@@ -27,10 +29,7 @@ fn ask_to_replace(tab: BrowserTab, replacement: Replacement) -> Text {
       tab.click(if replacement == :empty { "Empty the board" } else { "Load the sample" })
     }
     :own_board => tab.click("Start your own board")
-    :file => {
-      tab.add_file("board.json", "application/json", earlier_board.bytes)
-      tab.type(css("input[type=file]"), "board.json")
-    }
+    :file => choose_file(tab, "board.json", earlier_board.bytes)
   }
 
   tab.texts(css("dialog p")).join(" ")
@@ -80,28 +79,18 @@ test "Undo brings back a replaced board, unless something happened that the ques
 test "a downloaded board opens in another browser" {
   tab = open_tab("/")
   tab.click("Merge #17 with #1")
-  tab.click("More")
-  tab.click("Download this board")
   other = open_tab("/", browser: "laptop")
-  other.add_file("board.json", "application/json", tab.downloads()[0].body)
-  other.type(css("input[type=file]"), "board.json")
-  other.click("Replace the board")
+  open_file(other, download_board(tab))
   expect column(other, "confirmed") == "#1 #6 #13 #11"
 }
 
 test "a fix that was taken on is downloaded too, and still leaves with its card" {
   tab = open_tab("/")
   merge_cards(tab, 6, 8)
-  tab.click("More")
-  tab.click("Download this board")
   other = open_tab("/", browser: "laptop")
-  other.add_file("board.json", "application/json", tab.downloads()[0].body)
-  other.type(css("input[type=file]"), "board.json")
-  other.click("Replace the board")
+  open_file(other, download_board(tab))
   expect on_card(other, 8, ".badge") == "Back after 2.9.1 fix"
-  open_card(other, 8)
-  other.click("Split off #6")
-  other.click("Close")
+  click_in_sheet(other, 8, "Split off #6")
   expect on_card(other, 8, ".badge") == ""
 }
 
@@ -112,9 +101,7 @@ fn board_with_note(note: Str) -> Text {
 test "a file with a sound note opens" {
   text = board_with_note(`{"reply":{"kind":"not_fixed"},"address":"a@x.org","order":1}`)
   tab = open_tab("/")
-  tab.add_file("board.json", "application/json", text.bytes)
-  tab.type(css("input[type=file]"), "board.json")
-  tab.click("Replace the board")
+  open_file(tab, text.bytes)
   expect column(tab, "verified") == "#3"
 }
 
@@ -135,8 +122,7 @@ test "a file that isn't a board changes nothing" {
     ),
   )
   tab = open_tab("/")
-  tab.add_file("other.json", "application/json", text.bytes)
-  tab.type(css("input[type=file]"), "other.json")
+  choose_file(tab, "other.json", text.bytes)
   expect tab.is_visible("other.json isn't a board that was downloaded from here.")
   expect tab.is_disabled("Undo")
 }
@@ -207,9 +193,7 @@ test "a board that was saved or downloaded earlier opens with every card where i
     tab.store(:unsent, "board", earlier_board)
     tab.reload()
   } else {
-    tab.add_file("board.json", "application/json", earlier_board.bytes)
-    tab.type(css("input[type=file]"), "board.json")
-    tab.click("Replace the board")
+    open_file(tab, earlier_board.bytes)
   }
 
   expect column(tab, "confirmed") == "#1" and column(tab, "verified") == "#3"
@@ -240,8 +224,7 @@ test "a file opens just if it has both of a download's parts, and then takes new
       counter = if next_id is some(id) { "\"next_id\":{id}" } else { "" }
       parts = ["{entries}", counter].filter(part => not part.is_empty())
       files += 1
-      tab.add_file("{files}.json", "application/json", "\{{parts.join(",")}}".bytes)
-      tab.type(css("input[type=file]"), "{files}.json")
+      choose_file(tab, "{files}.json", "\{{parts.join(",")}}".bytes)
       if parts.size == 2 and next_id is some(id) and id is 1 | 1_000_000 {
         tab.click("Replace the board")
         add_report(tab, "The first")

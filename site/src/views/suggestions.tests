@@ -1,5 +1,5 @@
 import test_tabs { BrowserTab, css, open_tab }
-import ../helpers { add_report, column, in_sheet, on_card, open_card }
+import ../helpers { add_report, add_reports, column, in_sheet, on_card, open_card, open_with }
 
 with test_tabs
 
@@ -104,9 +104,10 @@ const form = """
   Add any other context about the problem here.
   """
 
-const five_bugs: List<Text> = [
-  "Sidebar forgets its width", "Tags cannot contain emoji", "Invoice shows the wrong currency",
-  "Stylus strokes lag badly", "Evernote import hangs halfway",
+// The second is also the title of the sample's #12.
+const unrelated: List<Text> = [
+  "Stylus strokes lag badly", "Sidebar forgets its width", "Tags cannot contain emoji",
+  "Invoice shows the wrong currency", "Evernote import hangs halfway",
 ]
 
 fn open_with_only(texts: [Text]) -> BrowserTab {
@@ -114,20 +115,19 @@ fn open_with_only(texts: [Text]) -> BrowserTab {
   tab.resize(1440, 1800)
   tab.click("Start your own board")
   tab.click("Replace the board")
-  tab.paste("New reports", texts.join("\n---\n"))
-  tab.click("Add {texts.size} reports")
+  add_reports(tab, texts)
   tab
 }
 
 test "a mail's or a form's own wording neither suggests a duplicate nor hides one" {
   shape = each(email, form)
   tab = open_with_only(
-    five_bugs.map(bug => shape.replace("X", bug)) + ["Importing from Evernote hangs"]
+    unrelated.map(bug => shape.replace("X", bug)) + ["Importing from Evernote hangs"]
   )
   expect List.filled_by(6, at => on_card(tab, at + 1, ".lookalike b"))
     == ["", "", "", "", "#6", "#5"]
   expect on_card(tab, 5, ".reasons > *") == "Evernote | import | hangs"
-  expect on_card(tab, 1, "h3") == "Sidebar forgets its width"
+  expect on_card(tab, 2, "h3") == "Sidebar forgets its width"
 
   // A card's face has room for one suggestion, and its sheet has the rest.
   for (id, only) in [(5, "#6"), (6, "#5")] {
@@ -138,23 +138,18 @@ test "a mail's or a form's own wording neither suggests a duplicate nor hides on
 }
 
 test "reports that are the same word for word each suggest another" {
-  tab = open_with_only(List.filled(6, five_bugs[4]))
+  tab = open_with_only(List.filled(6, unrelated[4]))
   expect tab.texts(css(".lookalike b")) == ["#1", "#1", "#1", "#1", "#1", "#2"]
 }
 
 const picture = "![image](https://github.com/user-attachments/assets/1f0c-ID)"
 
-const unrelated: List<Text> = [
-  "Stylus strokes lag badly", "Sidebar forgets its width", "Tags cannot contain emoji",
-  "Invoice shows the wrong currency", "Evernote import hangs halfway",
-]
-
-// Pastes those five as #18 to #22. In `shape`, X stands for the words and ID for a picture's id.
+// Pastes the five unrelated bugs as #18 to #22. In `shape`, X stands for the words and ID for a
+// picture's id.
 fn open_with_unrelated(shape: Str) -> BrowserTab {
   texts = List.filled_by(5, at => shape.replace("X", unrelated[at]).replace("ID", "a{at}"))
   tab = open_tab("/")
-  tab.paste("New reports", texts.join("\n---\n"))
-  tab.click("Add 5 reports")
+  add_reports(tab, texts)
   tab
 }
 
@@ -189,8 +184,6 @@ test "a screenshot isn't a title, but a title keeps its web address" {
     ("{picture}\nSidebar forgets its width", "Sidebar forgets its width"),
     (with_address, with_address),
   )
-  tab = open_tab("/")
-  tab.paste("New reports", text)
-  tab.click("Add 1 report")
+  tab = open_with([text])
   expect on_card(tab, 18, "h3") == title and on_card(tab, 18, ".lookalike b") == "#12"
 }
