@@ -1,5 +1,5 @@
 import test_tabs { becomes_true, css, open_tab }
-import ./helpers { column, on_card }
+import ./helpers { add_report, column, on_card }
 import ./rules/card { Stage }
 
 with test_tabs
@@ -23,6 +23,12 @@ test "a card gives its people, its versions, its error and its fix" {
   expect on_card(tab, 1, ".error") == "UploadError: attachment rejected with status 413"
   expect on_card(tab, 6, ".facts .badge") == "Back after 2.9.1 fix"
   expect on_card(tab, 4, ".facts .badge") == "Fixed in 2.10.0"
+}
+
+test "a card shows its reporter's error, and not the one in a form's comment" {
+  tab = open_tab("/")
+  add_report(tab, "<!-- Such as TypeError: x is undefined -->\nIt's stuck\nRangeError: too wide")
+  expect on_card(tab, 18, ".error") == "RangeError: too wide"
 }
 
 test "a search finds words, people and merged reports' numbers" {

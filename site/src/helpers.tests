@@ -2,6 +2,16 @@
 import test_tabs { BrowserTab, css, open_tab, role }
 import ./rules/card { Stage }
 
+// The badges of the sample's #4, which is fixed in 2.10.0, once a report has been merged with it.
+pub const still_fixed = "Fixed in 2.10.0"
+pub const may_be_back = "Fixed in 2.10.0 | May be back"
+pub const came_back = "Back after 2.10.0 fix"
+
+// The addresses of the two who reported #4.
+pub const jonas_and_aiko = "jonas@example.com, aiko@example.org"
+
+pub const with_guess = "Two copies of my notes. I'm on 2.10.1."
+
 // The numbers of a column's cards, from the top, as in "#6 #13".
 pub fn column(tab: BrowserTab, stage: Str) -> Text {
   tab.texts(css("#column-{stage} .card-number")).join(" ")
@@ -72,6 +82,23 @@ pub fn merge_report_with_4(tab: BrowserTab, lines: Str) {
   merge_cards(tab, 18, 4)
 }
 
+// The sheet of #4 is left open, with the guess in #18.
+pub fn open_with_merged_guess() -> BrowserTab {
+  tab = open_with([with_guess])
+  compare(tab, 18, 4)
+  tab.click("Yes, merge them")
+  tab
+}
+
+// #4 may be back, and has five releases on its line.
+pub fn open_with_five_releases() -> BrowserTab {
+  tab = open_tab("/")
+  tab.click("Merge #16 with #4")
+  add_report(tab, with_guess)
+  merge_cards(tab, 18, 4)
+  tab
+}
+
 // Returns the file's contents.
 pub fn download_board(tab: BrowserTab) -> List<u8> {
   tab.click("More")
@@ -111,4 +138,18 @@ pub fn in_reply_list(tab: BrowserTab, steps: fn()) {
 // One of the buttons of a group such as "Please update on #4".
 pub fn group_button(group: Str, label: Str) -> Text {
   css("[aria-label='{group}'] button", text: label)
+}
+
+// Each group in the top bar's list, with the addresses that it copies.
+pub fn owed(tab: BrowserTab) -> List<Text> {
+  var found = List<Text>()
+  in_reply_list(tab, () => {
+    for at, kind in tab.texts(css(".listed h4")) {
+      group = "{kind.cut_text(" · ").0} on {tab.texts(css(".listed .number"))[at]}"
+      tab.press_in(group_button(group, "Copy addresses"), "enter")
+      found.push("{group}: {tab.copied() else ""}")
+    }
+  })
+
+  found
 }

@@ -1,6 +1,6 @@
 import json
 import test_tabs { css, open_tab, role, wait }
-import ../helpers { add_report, column, is_inside, on_card, open_card }
+import ../helpers { add_report, column, is_inside, on_card, open_card, open_with_five_releases }
 import ../reading/pasted { read_report }
 import ../rules/board { Board }
 import ../rules/version { Version }
@@ -68,6 +68,17 @@ test "a deleted card comes back with Undo, and its sheet doesn't" {
   expect tab.texts(css(".totals")) == ["14 reports on 11 cards · 1 came back"]
   tab.click("Undo that")
   expect column(tab, "fixing") == "#8" and tab.count(css("dialog")) == 0
+}
+
+test "a card that may be back opens with its Confirm button and its newest release in view" {
+  (width, height) = each((1440, 900), (390, 800))
+  tab = open_with_five_releases()
+  tab.resize(width, height)
+  open_card(tab, 4)
+  wait(1s)
+  expect is_inside(tab, "Confirm 2.10.1 for #18", css("dialog"))
+  expect is_inside(tab, css(".release", text: "2.10.1"), css(".release-line"))
+  expect is_inside(tab, css(".release-line"), css("dialog"))
 }
 
 // #1 is fixed in 3.0, and has long reports from `releases` older versions, and then a guess of 3.1.

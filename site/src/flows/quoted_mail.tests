@@ -1,14 +1,14 @@
-// Follows reporters' answers, which quote our mail, from the inbox onto the sample's cards.
+// Follows mails that quote one of ours from the inbox onto the sample's cards.
 import json
 import test_tabs { BrowserTab, css, open_tab }
-import ./helpers {
-  click_in_sheet, column, compare, group_button, in_sheet, merge_cards, on_card, open_card,
-  open_file, open_with,
+import ../helpers {
+  came_back, click_in_sheet, column, compare, group_button, in_sheet, may_be_back, merge_cards,
+  on_card, open_card, open_file, open_with, still_fixed,
 }
-import ./rules/card { Report }
-import ./rules/reporters { Reporter }
-import ./rules/version { Version }
-import ./sample { sample_board }
+import ../rules/card { Report }
+import ../rules/reporters { Reporter }
+import ../rules/version { Version }
+import ../sample { sample_board }
 
 with test_tabs
 
@@ -34,7 +34,7 @@ fn shown(tab: BrowserTab, card_id: Int, id: Int) -> Text {
 
 fn in_one_line(text: Str) -> Text { text.replace("\n", " ") }
 
-test "a new answer has only its own reporter, title and version, and looks like the bug it quotes" {
+test "a new mail has only its own reporter, title and version, and looks like the bug it quotes" {
   (text, title, origin) = each(
     (old_version, "Re: Your report", "kim@example.com · 2.9.4 (guess)"),
     (thanks, "Re: Your report", "kim@example.com · no version"),
@@ -49,7 +49,7 @@ test "a new answer has only its own reporter, title and version, and looks like 
   expect tab.texts(css("#report-18 .origin")) == [origin]
 }
 
-test "a merged answer is cut, also after a reload, and is owed the reply for its own version" {
+test "a merged mail is cut, also after a reload, and is owed the reply for its own version" {
   (text, said, owed) = each(
     (
       old_version,
@@ -66,18 +66,18 @@ test "a merged answer is cut, also after a reload, and is owed the reply for its
     tab.reload()
   }
 
-  expect column(tab, "fixed") == "#4" and on_card(tab, 4, ".badge") == "Fixed in 2.10.0"
+  expect column(tab, "fixed") == "#4" and on_card(tab, 4, ".badge") == still_fixed
   (kind, addresses) = owed.cut_text(": ")
   open_card(tab, 4)
   tab.press_in(group_button("{kind} on #4", "Copy addresses"), "enter")
   expect tab.copied() == addresses
 }
 
-test "an answer without its headers isn't ours, and its quoted version reopens nothing" {
+test "a mail without its headers isn't ours, and its quoted version reopens nothing" {
   tab = open_with([headless])
   tab.click("Merge #18 with #4")
   expect shown(tab, 4, 18) == "Still doubling | Quoted mail cut"
-  expect column(tab, "fixed") == "#4" and on_card(tab, 4, ".badge") == "Fixed in 2.10.0"
+  expect column(tab, "fixed") == "#4" and on_card(tab, 4, ".badge") == still_fixed
   expect on_card(tab, 4, ".headcount") == "2 reporters in 3 reports"
   expect on_card(tab, 4, ".owed") == "2 replies owed"
 }
@@ -85,7 +85,7 @@ test "an answer without its headers isn't ours, and its quoted version reopens n
 test "what's written below the quoted mail stays, and can reopen the bug" {
   tab = open_with([written_below])
   tab.click("Merge #18 with #4")
-  expect on_card(tab, 4, ".badge") == "Back after 2.10.0 fix"
+  expect on_card(tab, 4, ".badge") == came_back
   expect shown(tab, 4, 18)
     == "From: jonas@example.com Version: 2.10.1 Still doubling | Quoted mail cut"
 }
@@ -107,7 +107,7 @@ test "a forward, a report that's all quotation and a quoted log are read and sho
   }
 }
 
-test "two answers that are merged with each other are both cut, in a comparison too" {
+test "two mails that are merged with each other are both cut, in a comparison too" {
   (dropped, target) = each((18, 19), (19, 18))
   tab = open_with([old_version, unmarked])
   compare(tab, target, 4)
@@ -124,7 +124,7 @@ test "two answers that are merged with each other are both cut, in a comparison 
   expect side.join(" | ") == if target == 18 { kim } else { lee }
 }
 
-test "separating gives back each answer whole, also from a board that was saved while it was cut" {
+test "separating gives back each mail whole, also from a board that was saved while it was cut" {
   tab = open_with([old_version, unmarked])
   merge_cards(tab, 19, 18)
   match each("Undo", "Split off #19", "Separate all") {
@@ -149,7 +149,7 @@ test "a card that was merged earlier is cut, and keeps what was read from its qu
 
   expect shown(tab, 4, 18)
     == "From: kim@example.com Subject: Re: Your report Thanks, I'll look. | Quoted mail cut"
-  expect on_card(tab, 4, ".badge") == "Fixed in 2.10.0 | May be back"
+  expect on_card(tab, 4, ".badge") == may_be_back
   open_card(tab, 4)
   expect tab.texts(css("#report-18 .origin")) == ["kim@example.com · 2.10.0 (guess)"]
 }
@@ -180,7 +180,7 @@ test "what's cut isn't a card's error, or a reason to suggest it" {
   expect not tab.has_text(css("dialog"), "SyncConflictError")
 }
 
-test "a new answer looks like the bug that it quotes, and not like an earlier answer's card" {
+test "a new mail looks like the bug that it quotes, and not like an earlier mail's card" {
   about_sign_in = unmarked.replace(
     "Sync makes a second copy of notes edited offline",
     "Sign-in loops back to the welcome screen",

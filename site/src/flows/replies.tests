@@ -1,33 +1,13 @@
 // Follows the replies that are owed through merges, splits, moves and corrections on the sample.
 import json
 import test_tabs { BrowserTab, css, open_tab, role }
-import ./helpers {
+import ../helpers {
   add_report, click_in_sheet, column, download_board, group_button, in_reply_list, in_sheet,
-  merge_cards, merge_report_with_4, on_card, open_card, open_file, total_owed, type_correction,
-  type_fix,
+  jonas_and_aiko, merge_cards, on_card, open_file, owed, total_owed, type_correction, type_fix,
 }
-import ./rules/card { Report }
-import ./rules/reporters { Reporter }
-import ./rules/version { Version }
-import ./sample { sample_board }
+import ../sample { sample_board }
 
 with test_tabs
-
-const jonas_and_aiko = "jonas@example.com, aiko@example.org"
-
-// Each group in the top bar's list, with the addresses that it copies.
-fn owed(tab: BrowserTab) -> List<Text> {
-  var found = List<Text>()
-  in_reply_list(tab, () => {
-    for at, kind in tab.texts(css(".listed h4")) {
-      group = "{kind.cut_text(" · ").0} on {tab.texts(css(".listed .number"))[at]}"
-      tab.press_in(group_button(group, "Copy addresses"), "enter")
-      found.push("{group}: {tab.copied() else ""}")
-    }
-  })
-
-  found
-}
 
 fn press_in_list(tab: BrowserTab, group: Str, label: Str) {
   in_reply_list(tab, () => tab.press_in(group_button(group, label), "enter"))
@@ -215,86 +195,4 @@ test "a tab that has fallen behind marks only those whom it shows" {
   expect total_owed(tab) == "6 replies owed"
   in_reply_list(tab, () => tab.click("Mark all as sent"))
   expect owed(tab) == ["Please update on #4: owen@example.org"]
-}
-
-test "a version among other words reopens nothing, and changes no reply, until it's confirmed" {
-  set_time_limit(180s)
-  answer = each(
-    "didn't update to 2.10.0 yet",
-    "can't install 2.10.0",
-    "2.10.0 won't install",
-    "Fieldnote 2.10.0",
-  )
-  tab = open_tab("/")
-  merge_report_with_4(tab, "From: kim@example.com\nVersion: {answer}")
-  expect column(tab, "fixed") == "#4"
-  expect on_card(tab, 4, ".badge") == "Fixed in 2.10.0 | May be back"
-  expect owed(tab).filter(group => group.contains("#4"))
-    == ["Please update on #4: {jonas_and_aiko}", "Which version? on #4: kim@example.com"]
-
-  in_sheet(tab, 4, () => {
-    expect tab.texts(css("#report-18 .origin")) == ["kim@example.com · 2.10.0 (guess)"]
-    tab.click("Confirm 2.10.0 for #18")
-  })
-
-  expect column(tab, "confirmed") == "#4 #6 #13 #11"
-  expect on_card(tab, 4, ".badge") == "Back after 2.10.0 fix"
-}
-
-test "an old version among other words is a guess that's owed an update" {
-  tab = open_tab("/")
-  merge_report_with_4(tab, "From: kim@example.com\nVersion: 2.9.4 on macOS 14.2")
-  expect on_card(tab, 4, ".versions") == "2.9.0 – 2.9.4 (guess)"
-  expect column(tab, "fixed") == "#4" and on_card(tab, 4, ".badge") == "Fixed in 2.10.0"
-  expect owed(tab).has("Please update on #4: {jonas_and_aiko}, kim@example.com")
-}
-
-test "an earlier board still states a version that would now be a guess, until it's corrected" {
-  set_time_limit(120s)
-  text = "From: kim@example.com\nVersion: didn't update to 2.10.0 yet\nNotes double up"
-  as_read = Report {
-    id: 0,
-    text,
-    reporter: Reporter { email: "kim@example.com" },
-    stated: Version.parse("2.10.0"),
-  }
-
-  var earlier = sample_board()
-  earlier.merge(earlier.add(as_read, "Notes double up"), 4)
-  tab = open_tab("/")
-  open_file(tab, json.encode(earlier).bytes)
-  expect column(tab, "confirmed") == "#4 #6 #13 #11"
-  expect on_card(tab, 4, ".versions") == "2.9.0 – 2.10.0"
-  in_sheet(tab, 4, () => type_correction(tab, 18, "Version", "2.9.4"))
-  expect column(tab, "fixed") == "#4"
-}
-
-test "an address counts once and is copied as it is, whatever is around it" {
-  set_time_limit(300s)
-  (who, headcount, added) = each(
-    (`"Jonas (jonas@old.example)" <jonas@example.com>`, "2 reporters", ""),
-    ("_jonas@example.com_", "2 reporters", ""),
-    ("<mailto:jonas@example.com|jonas@example.com>", "2 reporters", ""),
-    (`"kim@old.example" <kim@new.example>`, "3 reporters", ", kim@new.example"),
-    ("_kim@example.com", "3 reporters", ", _kim@example.com"),
-  )
-  tab = open_tab("/")
-  merge_report_with_4(tab, "From: {who}\nVersion: 2.9.4")
-  expect on_card(tab, 4, ".headcount") == "{headcount} in 3 reports"
-  expect owed(tab).has("Please update on #4: {jonas_and_aiko}{added}")
-}
-
-test "a name in brackets after an address is the same person's without them, also in a correction" {
-  set_time_limit(120s)
-  tab = open_tab("/")
-  merge_report_with_4(tab, "From: kim@example.com (Kim Lee)\nVersion: 2.9.4")
-  add_report(tab, "From: Kim Lee\nNotes double up")
-  merge_cards(tab, 19, 4)
-  expect on_card(tab, 4, ".headcount") == "3 reporters in 4 reports"
-
-  in_sheet(tab, 4, () => type_correction(tab, 5, "Reporter", "_kim@example.com_ (Kim Lee)"))
-  expect on_card(tab, 4, ".headcount") == "2 reporters in 4 reports"
-  open_card(tab, 4)
-  expect tab.texts(css(".origin"))
-    == ["Jonas Weber · 2.9.0", "Kim Lee · 2.9.2", "Kim Lee · 2.9.4", "Kim Lee · no version"]
 }
