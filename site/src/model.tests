@@ -42,7 +42,7 @@ pub table Signer | signature: Str    | person: Str | address: Str {
 // A reply that was marked as sent. `reports` has the reports that it's noted on.
 data Letter { person: Text, kind: Kind, fix: Build?, reports: List<Int> }
 
-pub data Note {
+pub data Report {
   id: Int,
   text: Text,
   title: Text,
@@ -58,35 +58,36 @@ pub data Note {
 }
 
 // The letters are in the order that they were marked, and none is ever taken out.
-pub data Model { notes: Map<Int, Note> = Map(), next_id: Int = 1, letters: List<Letter> = [] }
+pub data Model { reports: Map<Int, Report> = Map(), next_id: Int = 1, letters: List<Letter> = [] }
 
-pub fn Model.note(self, id: Int) -> edit Note { @notes.get(id) else panic("no such report") }
+pub fn Model.report(self, id: Int) -> edit Report { @reports.get(id) else panic("no such report") }
 
 pub fn Model.card_of(self, id: Int) -> Int {
-  if @note(id).parent is some(parent) { @card_of(parent) } else { id }
+  if @report(id).parent is some(parent) { @card_of(parent) } else { id }
 }
 
-pub fn Model.cards(self) -> List<Int> { @notes.keys().filter(id => @card_of(id) == id) }
+pub fn Model.cards(self) -> List<Int> { @reports.keys().filter(id => @card_of(id) == id) }
 
-pub fn Model.notes_on(self, id: Int) -> List<Note> {
-  @notes.values().filter(note => @card_of(note.id) == id)
+pub fn Model.reports_on(self, id: Int) -> List<Report> {
+  @reports.values().filter(report => @card_of(report.id) == id)
 }
 
 pub fn Model.people(self, id: Int) -> Int {
-  var signers = @notes_on(id).map(note => note.signer).filter(signer => signer != :nobody)
+  var signers = @reports_on(id).map(report => report.signer).filter(signer => signer != :nobody)
   if signers.has(:ana) or signers.has(:other_ana) { signers.retain(signer => signer != :some_ana) }
   Set.of(signers.map(signer => "{signer.person}")).size
 }
 
 fn Model.was_seen_with(self, id: Int, fix: Build?, is_guess: Bool) -> Bool {
   fixed = fix else return false
-  builds = @notes_on(id).filter(note => note.is_guess == is_guess).filter_map(note => note.build)
+  builds =
+    @reports_on(id).filter(report => report.is_guess == is_guess).filter_map(report => report.build)
   builds.any(seen => has(seen, fixed))
 }
 
-fn Model.fix_owner(self, id: Int) -> Int { @note(id).lenders.last() else id }
+fn Model.fix_owner(self, id: Int) -> Int { @report(id).lenders.last() else id }
 
-fn Model.fix(self, id: Int) -> Build? { @note(@fix_owner(id)).fix }
+fn Model.fix(self, id: Int) -> Build? { @report(@fix_owner(id)).fix }
 
 pub fn Model.refuses(self, id: Int, fix: Build?) -> Bool { @was_seen_with(id, fix, false) }
 
@@ -97,7 +98,11 @@ pub fn Model.may_be_back(self, id: Int) -> Bool {
 }
 
 pub fn Model.column(self, id: Int) -> Stage {
-  if @note(id).stage is :fixed | :verified and @is_back(id) { :confirmed } else { @note(id).stage }
+  if @report(id).stage is :fixed | :verified and @is_back(id) {
+    :confirmed
+  } else {
+    @report(id).stage
+  }
 }
 
 pub fn Model.is_closed(self, id: Int) -> Bool { @column(id) is :fixed | :verified }
@@ -106,7 +111,7 @@ pub fn Model.shown_fix(self, id: Int) -> Build? {
   if @is_closed(id) or @is_back(id) or @may_be_back(id) { @fix(id) } else { none }
 }
 
-// Two reports in three are answers. What they quote would sign them, and reopen any bug.
+// Two reports in three quote a mail. What they quote would sign them, and reopen any bug.
 fn quoted_mail(id: Int) -> Text {
   match id % 3 {
     0 => "On Thu at 10:12, Us wrote:\n> We fixed it in version 11.0.\n"
@@ -116,8 +121,8 @@ fn quoted_mail(id: Int) -> Text {
 }
 
 pub fn Model.shown_text(self, id: Int) -> Text {
-  is_merged = @notes_on(@card_of(id)).size > 1
-  if is_merged { @note(id).text.trim_suffix(quoted_mail(id)) } else { @note(id).text }
+  is_merged = @reports_on(@card_of(id)).size > 1
+  if is_merged { @report(id).text.trim_suffix(quoted_mail(id)) } else { @report(id).text }
 }
 
 pub fn text_of(id: Int, signer: Signer, build: Build?, is_guess: Bool) -> Text {
@@ -133,7 +138,7 @@ pub fn text_of(id: Int, signer: Signer, build: Build?, is_guess: Bool) -> Text {
 pub fn Model.add(edit self, signer: Signer, build: Build?, is_guess: Bool) {
   id = @next_id
   text = text_of(id, signer, build, is_guess)
-  @notes[id] = Note {
+  @reports[id] = Report {
     id,
     text,
     title: "Bug{id}",
@@ -168,9 +173,9 @@ pub fn Model.merge(edit self, dropped: Int, target: Int) {
     > (@wins_by_fix(target, dropped), @progress(target))
   (first, second) = if is_reversed { (dropped, target) } else { (target, dropped) }
   var trial = copy self
-  trial.note(second).parent = first
+  trial.report(second).parent = first
   if trial.is_closed(first) {
-    @note(second).parent = first
+    @report(second).parent = first
     return
   }
 
@@ -186,85 +191,87 @@ pub fn Model.merge(edit self, dropped: Int, target: Int) {
   if @shown_fix(joining) is some(fix) {
     lender = @fix_owner(joining)
     if judge == joining {
-      @note(kept).lenders.push(lender)
-    } else if @note(kept).fix is none or is_later(fix, @note(kept).fix) {
-      next = @note(kept).lenders.find_where(id => not is_later(fix, @note(id).fix))
-      if next is some(at) { @note(kept).lenders.insert(at, lender) }
+      @report(kept).lenders.push(lender)
+    } else if @report(kept).fix is none or is_later(fix, @report(kept).fix) {
+      next = @report(kept).lenders.find_where(id => not is_later(fix, @report(id).fix))
+      if next is some(at) { @report(kept).lenders.insert(at, lender) }
     }
   }
 
-  @note(joining).parent = kept
+  @report(joining).parent = kept
 }
 
 pub fn Model.move(edit self, id: Int, stage: Stage) {
   if stage is not (:fixed | :verified) and not @is_back(id) and not @may_be_back(id) {
-    @note(id).fix = none
-    @note(id).lenders = []
+    @report(id).fix = none
+    @report(id).lenders = []
   }
 
-  @note(id).stage = stage
+  @report(id).stage = stage
 }
 
 pub fn Model.close(edit self, id: Int, stage: Stage, fix: Build) {
   if @refuses(id, fix) { return }
-  @note(id).stage = stage
-  @note(id).fix = fix
-  @note(id).lenders = []
+  @report(id).stage = stage
+  @report(id).fix = fix
+  @report(id).lenders = []
 }
 
 pub fn Model.split_off(edit self, id: Int) {
-  @note(id).parent = none
-  for note in @notes.values() {
-    @note(note.id).lenders = note.lenders.filter(lender => @card_of(lender) == @card_of(note.id))
+  @report(id).parent = none
+  for report in @reports.values() {
+    @report(report.id).lenders =
+      report.lenders.filter(lender => @card_of(lender) == @card_of(report.id))
   }
 }
 
 pub fn Model.separate(edit self, id: Int) {
-  for note in @notes_on(id) { @split_off(note.id) }
+  for report in @reports_on(id) { @split_off(report.id) }
 }
 
 pub fn Model.delete(edit self, id: Int) {
-  gone = @notes_on(id)
-  @notes.retain((_, note) => not gone.has(note))
+  gone = @reports_on(id)
+  @reports.retain((_, report) => not gone.has(report))
 }
 
-fn Model.author(self, note: Note) -> Text {
-  if note.signer != :some_ana { return note.signer.person }
-  namesake = @notes_on(@card_of(note.id)).first_where(other => other.signer is :ana | :other_ana)
-  (namesake?.signer else note.signer).person
+fn Model.author(self, report: Report) -> Text {
+  if report.signer != :some_ana { return report.signer.person }
+  namesake =
+    @reports_on(@card_of(report.id)).first_where(other => other.signer is :ana | :other_ana)
+  (namesake?.signer else report.signer).person
 }
 
 fn Model.authors(self, id: Int) -> List<Text> {
   var found = List<Text>()
-  for note in @notes_on(id) {
-    if note.signer != :nobody { found.push_unique(@author(note)) }
+  for report in @reports_on(id) {
+    if report.signer != :nobody { found.push_unique(@author(report)) }
   }
 
   found
 }
 
-fn Model.notes_by(self, id: Int, person: Str) -> List<Note> {
-  @notes_on(id).filter(note => @author(note) == person)
+fn Model.reports_by(self, id: Int, person: Str) -> List<Report> {
+  @reports_on(id).filter(report => @author(report) == person)
 }
 
 fn Model.address(self, id: Int, person: Str) -> Text {
-  @notes_by(id, person).first_where(note => note.signer.address != "")?.signer.address else ""
+  @reports_by(id, person).first_where(report => report.signer.address != "")?.signer.address else ""
 }
 
 fn Model.last_letter(self, id: Int, person: Str) -> Letter? {
-  theirs = @notes_by(id, person)
-  @letters.last_where(it => it.person == person and theirs.any(note => it.reports.has(note.id)))
+  theirs = @reports_by(id, person)
+  @letters.last_where(it => it.person == person and theirs.any(report => it.reports.has(report.id)))
 }
 
 fn Model.due(self, id: Int, person: Str) -> Kind? {
-  theirs = @notes_by(id, person)
+  theirs = @reports_by(id, person)
   if @is_closed(id) and @fix(id) is some(fix) {
-    newest = theirs.filter_map(note => note.build?.rank).max() else return Kind.which_version
+    newest = theirs.filter_map(report => report.build?.rank).max() else return Kind.which_version
     return if newest < fix.rank { Kind.please_update } else { Kind.which_version }
   }
 
   is_despite_the_fix = @fix(id) is some(fix)
-    and theirs.any(note => not note.is_guess and note.build is some(seen) and has(seen, fix))
+    and theirs.any(report => not report.is_guess and report.build is some(seen) and has(seen, fix))
   if is_despite_the_fix or @last_letter(id, person) is not none { Kind.not_fixed } else { none }
 }
 
@@ -298,14 +305,14 @@ pub fn Model.unreachable(self, id: Int) -> Int {
 }
 
 // The last reply of a report's reporter, as its kind and the fix that it named.
-pub fn Model.last_reply(self, note: Note) -> (Kind, Text)? {
-  last = try @last_letter(@card_of(note.id), @author(note))
+pub fn Model.last_reply(self, report: Report) -> (Kind, Text)? {
+  last = try @last_letter(@card_of(report.id), @author(report))
   (last.kind, last.fix?.written else "")
 }
 
 pub fn Model.mark(edit self, id: Int, kind: Kind) {
   for person in @people_owed(id, kind) {
-    reports = @notes_by(id, person).map(note => note.id)
+    reports = @reports_by(id, person).map(report => report.id)
     @letters.push(Letter { person, kind, fix: @named_fix(id), reports })
   }
 }

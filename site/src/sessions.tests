@@ -61,25 +61,25 @@ fn Session.propose(self, edit rng: random.Rng) -> Act? {
     (one_of(edit rng, Signer.all), one_of(edit rng, Stage.all), one_of(edit rng, Build.all))
   build: Build? = if rng.below(6) == 0 { none } else { one_of(edit rng, Build.all) }
   addition = Act.add(signer, build, rng.below(3) == 0)
-  if @now.notes.size < 4 { return addition }
+  if @now.reports.size < 4 { return addition }
 
   (id, other) = (one_of(edit rng, @now.cards()), one_of(edit rng, @now.cards()))
-  note = one_of(edit rng, @now.notes.values())
+  report = one_of(edit rng, @now.reports.values())
   can_move = stage != @now.column(id) and (@now.is_closed(id) or not stage.is_closed)
   match rng.below(60) {
-    0..=2 if @now.notes.size < max_reports => addition
-    3 if @now.notes.size < max_reports => :add_in_another_tab
+    0..=2 if @now.reports.size < max_reports => addition
+    3 if @now.reports.size < max_reports => :add_in_another_tab
     4..=11 if id != other => :merge(id, other)
     12..=17 if can_move => :move(id, stage)
     18..=29 if stage.is_closed and (stage == @now.column(id) or not @now.is_closed(id)) =>
       :close(id, stage, fix)
-    30..=34 if note.parent is not none => :split_off(note.id)
-    35 if @now.notes_on(id).size > 1 => :separate(id)
-    36 if @now.notes.size > 6 => :delete(id)
+    30..=34 if report.parent is not none => :split_off(report.id)
+    35 if @now.reports_on(id).size > 1 => :separate(id)
+    36 if @now.reports.size > 6 => :delete(id)
     37 => :rename(id, "Title{rng.below(3)}")
-    38 => :correct_reporter(note.id, signer)
-    39..=41 => :correct_version(note.id, build)
-    42 if note.is_guess => :confirm(note.id, try note.build)
+    38 => :correct_reporter(report.id, signer)
+    39..=41 => :correct_version(report.id, build)
+    42 if report.is_guess => :confirm(report.id, try report.build)
     43 if id != other => :tell_apart(id, other)
     44..=46 if not @past.is_empty() => :undo
     47 => :reload
@@ -109,16 +109,16 @@ pub fn Session.play(edit self, act: Act) {
     :split_off(id) => @now.split_off(id)
     :separate(id) => @now.separate(id)
     :delete(id) => @now.delete(id)
-    :rename(id, title) => @now.note(id).title = title
-    :correct_reporter(id, signer) => @now.note(id).signer = signer
+    :rename(id, title) => @now.report(id).title = title
+    :correct_reporter(id, signer) => @now.report(id).signer = signer
     :correct_version(id, build) => {
-      @now.note(id).build = build
-      @now.note(id).is_guess = false
+      @now.report(id).build = build
+      @now.report(id).is_guess = false
     }
-    :confirm(id, _) => @now.note(id).is_guess = false
+    :confirm(id, _) => @now.report(id).is_guess = false
     :tell_apart(id, other_id) => {
-      @now.note(id).unlike.push_unique(other_id)
-      @now.note(other_id).unlike.push_unique(id)
+      @now.report(id).unlike.push_unique(other_id)
+      @now.report(other_id).unlike.push_unique(id)
     }
     :mark(id, kind) => @now.mark(id, kind)
     :mark_all => @now.mark_all()
@@ -145,19 +145,20 @@ pub fn Session.play(edit self, act: Act) {
 }
 
 pub fn expect_same(bugs: Board, expected: Model) {
-  expect bugs.entries.keys() == expected.notes.keys()
+  expect bugs.entries.keys() == expected.reports.keys()
   for id, entry in bugs.entries {
-    note = expected.note(id)
-    expect entry.report.text == note.text and entry.unlike == note.unlike
-    expect (entry.report.reporter?.signature() else "") == note.signer.signature
-    expect (entry.report.version()?.name() else "") == (note.build?.written else "")
-    expect (entry.report.guessed is not none) == note.is_guess
+    modeled = expected.report(id)
+    expect entry.report.text == modeled.text and entry.unlike == modeled.unlike
+    expect (entry.report.reporter?.signature() else "") == modeled.signer.signature
+    expect (entry.report.version()?.name() else "") == (modeled.build?.written else "")
+    expect (entry.report.guessed is not none) == modeled.is_guess
   }
 
   expect bugs.cards().map(bug => bug.id) == expected.cards()
   for bug in bugs.cards() {
-    expect bug.reports.map(report => report.id) == expected.notes_on(bug.id).map(note => note.id)
-    expect bug.title == expected.note(bug.id).title
+    expect bug.reports.map(report => report.id)
+      == expected.reports_on(bug.id).map(report => report.id)
+    expect bug.title == expected.report(bug.id).title
     expect bug.stage() == expected.column(bug.id)
     expect (bug.shown_fix()?.name() else "") == (expected.shown_fix(bug.id)?.written else "")
     expect bug.has_come_back() == expected.is_back(bug.id)
@@ -178,6 +179,8 @@ fn expect_same_replies(bug: Card, expected: Model) {
   expect owed.unreachable(bug).size == expected.unreachable(bug.id)
   for person in people_on(bug) {
     last = person.last_reply().map(it => (it.kind, it.fix?.name() else ""))
-    for report in person.reports { expect last == expected.last_reply(expected.note(report.id)) }
+    for report in person.reports {
+      expect last == expected.last_reply(expected.report(report.id))
+    }
   }
 }

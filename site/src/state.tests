@@ -124,7 +124,7 @@ fn badges(expected: Model, id: Int) -> Text {
 }
 
 fn headcount(expected: Model, id: Int) -> Text {
-  (people, reports) = (expected.people(id), expected.notes_on(id).size)
+  (people, reports) = (expected.people(id), expected.reports_on(id).size)
   who = if people == 0 { "Unsigned" } else { people.with_noun("reporter", "reporters") }
   if reports == 1 { who } else { "{who} in {reports} reports" }
 }
@@ -136,7 +136,7 @@ fn expect_shown(tab: BrowserTab, session: Session) {
   expect tab.is_disabled("Redo") == session.future.is_empty()
   for stage in Stage.all {
     ids = expected.cards().filter(id => expected.column(id) == stage).sorted_by(id => {
-      newest = expected.notes_on(id).last()?.id else id
+      newest = expected.reports_on(id).last()?.id else id
       (if stage == :inbox { 0 } else { expected.people(id) }, newest)
     })
 
@@ -180,7 +180,9 @@ test "what's shown and what's saved agree with a plain model all through a long 
     perform(tab, act, session.now)
     session.play(act)
     expect_shown(tab, session)
-    if session.now.notes.any((_, note) => not note.lenders.is_empty()) { took_on_a_fix = true }
+    if session.now.reports.any((_, report) => not report.lenders.is_empty()) {
+      took_on_a_fix = true
+    }
   }
 
   expect took_on_a_fix

@@ -416,20 +416,20 @@ table Markup      | opening: Str | closing: Str {
   underscored     | "__"         | "__"
 }
 
-type Reply = given | given_at_length | left_out | no_response
-type Sections = List<(Question, Markup, Reply, Bool)> where it.size <= 5
+type Filling = given | given_at_length | left_out | no_response
+type Sections = List<(Question, Markup, Filling, Bool)> where it.size <= 5
 
 test "a form gives the same version with its answers under its labels as beside them" (
   sections: Sections,
 ) {
   var beside = "It's stuck\n", under = "It's stuck\n"
-  for (question, markup, reply, is_spaced) in sections {
+  for (question, markup, filling, is_spaced) in sections {
     name = question.label.trim_chars(decoration).trim_suffix(":")
     gap = if is_spaced { "\r\n \r\n" } else { "\n" }
-    answer = if reply is :given | :given_at_length { question.answer } else { "" }
+    answer = if filling is :given | :given_at_length { question.answer } else { "" }
     beside.add("{name}: {answer}\n")
     under.add("{markup.opening}{name}{markup.closing}{gap}")
-    under.add(match reply {
+    under.add(match filling {
       :given => "{answer}{gap}"
       :given_at_length => "{answer}\nand so on{gap}"
       :left_out => ""
@@ -565,9 +565,9 @@ test "quoted mail gives no reporter, title or version, whatever it says" (
 ) {
   written = "{if is_signed { "From: Ana" } else { "Hi team," }}\n{text_of(own)}"
   ours = "From: Us\nSubject: Fwd: Your report\nFrom: Bo\nFixed. I'm on 3.1.\n{text_of(theirs)}"
-  answer = written + as_quoted(ours, style)
-  expect read_report(answer) == Report { ..read_report(written), text: answer }
-  expect title(answer) == title(written)
+  mail = written + as_quoted(ours, style)
+  expect read_report(mail) == Report { ..read_report(written), text: mail }
+  expect title(mail) == title(written)
 }
 
 test "what's written below or between quoted lines is read where it stands" {

@@ -1,4 +1,4 @@
-// Finds the earlier mail that an answer quotes.
+// Finds the earlier mail that a report quotes.
 import unicode
 import ../rules/card { Card, Report }
 import ./fields { is_forward, legible, with_plain_spaces }

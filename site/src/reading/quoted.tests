@@ -83,7 +83,7 @@ table Kind | written: Str {
 
 type Mail = List<Kind> where it.size <= 8
 
-// The ticket's rule, worked out from the kinds of the lines and not from their text.
+// README.md's rule, worked out from the kinds of the lines and not from their text.
 fn own_lines(mail: [Kind]) -> List<Int> {
   var quoted = Set<Int>()
   for at, kind in mail {
