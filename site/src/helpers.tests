@@ -22,6 +22,14 @@ pub fn on_card(tab: BrowserTab, id: Int, part: Str) -> Text {
   tab.texts(css("#card-{id} {part}")).join(" | ")
 }
 
+// The numbers of the cards that a search finds.
+pub fn found_by(tab: BrowserTab, query: Str) -> Text {
+  tab.type("Search", query)
+  found = tab.texts(css(".card-number")).join(" ")
+  tab.type("Search", "")
+  found
+}
+
 pub fn add_report(tab: BrowserTab, text: Str) { add_reports(tab, [text]) }
 
 // Adds them in one paste.

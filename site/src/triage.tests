@@ -1,8 +1,8 @@
 // Confirming a guess and correcting a report.
 import test_tabs { css, open_tab }
 import ./helpers {
-  came_back, column, compare, may_be_back, on_card, open_card, open_with_merged_guess, still_fixed,
-  type_correction, with_guess,
+  came_back, column, compare, found_by, in_sheet, may_be_back, on_card, open_card,
+  open_with_merged_guess, still_fixed, type_correction, with_guess,
 }
 
 with test_tabs
@@ -79,4 +79,14 @@ test "saving a version doesn't take back the reporter that another tab gave mean
   type_correction(other, 18, "Reporter", "Ana")
   tab.click("Save")
   expect other.texts(css("#report-18 .origin")) == ["Ana · 2.9.1"]
+}
+
+test "a search finds a corrected reporter and version, and still those in the report's text" {
+  tab = open_tab("/")
+  in_sheet(tab, 12, () => {
+    type_correction(tab, 12, "Reporter", "Zed Quill")
+    type_correction(tab, 12, "Version", "7.7")
+  })
+
+  for query in ["quill", "7.7", "noor"] { expect found_by(tab, query) == "#12" }
 }

@@ -2,7 +2,7 @@
 import test_tabs { BrowserTab, css, open_tab, role }
 import ../helpers {
   add_report, came_back, click_in_sheet, column, compare, in_sheet, may_be_back, merge_cards,
-  merge_report_with_4, on_card, open_card, open_with_merged_guess, still_fixed, type_fix,
+  merge_report_with_4, on_card, open_card, open_with, open_with_merged_guess, still_fixed, type_fix,
 }
 
 with test_tabs
@@ -43,6 +43,26 @@ test "a fix in a finished release is later than one in its beta" {
   in_sheet(tab, 19, () => type_fix(tab, "Fixed", "2.10.0-beta"))
   merge_cards(tab, dropped, target)
   expect column(tab, "fixed") == "#4" and on_card(tab, 4, ".badge") == still_fixed
+}
+
+test "of two fixes that tie, the one underneath counts, and a split gives each card its own back" {
+  set_time_limit(120s)
+  cards = [(18, "Stylus strokes lag badly", "2.11"), (19, "Pen input is slow", "2.11-x64")]
+  tab = open_with(cards.map(((_, title, _)) => title))
+  for (id, _, fix) in cards { in_sheet(tab, id, () => type_fix(tab, "Fixed", fix)) }
+
+  under = each(0, 1)
+  (dropped, (target, target_title, target_fix)) = (cards[1 - under].0, cards[under])
+  compare(tab, dropped, target)
+  expect tab.texts(css(".comparison .outcome"))
+    == ["#{target} stays fixed: #{dropped} gives no version, so ask for one."]
+  tab.click("Yes, merge them")
+  tab.click("Close")
+  expect column(tab, "fixed") == "#4 #{target}" and on_card(tab, target, "h3") == target_title
+  expect on_card(tab, target, ".badge") == "Fixed in {target_fix}"
+
+  click_in_sheet(tab, target, "Split off #{dropped}")
+  for (id, _, fix) in cards { expect on_card(tab, id, ".badge") == "Fixed in {fix}" }
 }
 
 test "a closed bug joins one that came back after a later fix, and is judged by that fix" {

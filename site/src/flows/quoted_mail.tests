@@ -2,8 +2,8 @@
 import json
 import test_tabs { BrowserTab, css, open_tab }
 import ../helpers {
-  came_back, click_in_sheet, column, compare, group_button, in_sheet, may_be_back, merge_cards,
-  on_card, open_card, open_file, open_with, still_fixed,
+  came_back, click_in_sheet, column, compare, found_by, group_button, in_sheet, may_be_back,
+  merge_cards, on_card, open_card, open_file, open_with, still_fixed,
 }
 import ../rules/card { Report }
 import ../rules/reporters { Reporter }
@@ -107,6 +107,15 @@ test "a forward, a report that's all quotation and a quoted log are read and sho
   }
 }
 
+test "an On … wrote: with no time is neither a title nor cut" {
+  text = "On Monday Bo wrote:\nSidebar forgets its width"
+  tab = open_with([text])
+  expect on_card(tab, 18, "h3") == "Sidebar forgets its width"
+  expect on_card(tab, 18, ".lookalike b") == "#12"
+  tab.click("Merge #18 with #12")
+  expect shown(tab, 12, 18) == in_one_line(text)
+}
+
 test "two mails that are merged with each other are both cut, in a comparison too" {
   (dropped, target) = each((18, 19), (19, 18))
   tab = open_with([old_version, unmarked])
@@ -152,13 +161,6 @@ test "a card that was merged earlier is cut, and keeps what was read from its qu
   expect on_card(tab, 4, ".badge") == may_be_back
   open_card(tab, 4)
   expect tab.texts(css("#report-18 .origin")) == ["kim@example.com · 2.10.0 (guess)"]
-}
-
-fn found_by(tab: BrowserTab, query: Str) -> Text {
-  tab.type("Search", query)
-  found = tab.texts(css(".card-number")).join(" ")
-  tab.type("Search", "")
-  found
 }
 
 test "a search finds quoted mail only while its report is alone on a card" {

@@ -32,6 +32,7 @@ test "an address counts once and is copied as it is, whatever is around it" {
     ("<mailto:jonas@example.com|jonas@example.com>", "2 reporters", ""),
     (`"kim@old.example" <kim@new.example>`, "3 reporters", ", kim@new.example"),
     ("_kim@example.com", "3 reporters", ", _kim@example.com"),
+    ("ana@x.org, Bo <bo@x.org>", "3 reporters", ", bo@x.org"),
   )
   tab = open_tab("/")
   merge_report_with_4(tab, "From: {who}\nVersion: 2.9.4")
@@ -52,4 +53,17 @@ test "a name in brackets after an address is the same person's without them, als
   open_card(tab, 4)
   expect tab.texts(css(".origin"))
     == ["Jonas Weber · 2.9.0", "Kim Lee · 2.9.2", "Kim Lee · 2.9.4", "Kim Lee · no version"]
+}
+
+test "an avatar is of a person's first signature, and a reply has their name from any report" {
+  tab = open_tab("/")
+  merge_report_with_4(tab, "From: KIM@example.com\nVersion: 2.9.4")
+  add_report(tab, "From: Kim Lee <kim@example.com>\nNotes double up")
+  merge_cards(tab, 19, 4)
+  expect on_card(tab, 4, ".headcount") == "3 reporters in 4 reports"
+  expect tab.attribute(css("#card-4 .people > :nth-child(3)"), "title") == "KIM@example.com"
+  open_card(tab, 4)
+  expect tab.texts(css("[aria-label='Please update on #4'] .recipients")) == [
+    "Jonas Weber <jonas@example.com>, Aiko Tanaka <aiko@example.org>, Kim Lee <KIM@example.com>",
+  ]
 }

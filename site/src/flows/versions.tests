@@ -3,7 +3,7 @@ import json
 import test_tabs { css, open_tab }
 import ../helpers {
   add_report, came_back, column, in_sheet, jonas_and_aiko, may_be_back, merge_cards,
-  merge_report_with_4, on_card, open_file, owed, still_fixed, type_correction,
+  merge_report_with_4, on_card, open_file, open_with, owed, still_fixed, type_correction,
 }
 import ../rules/card { Report }
 import ../rules/reporters { Reporter }
@@ -17,6 +17,32 @@ test "a stated version reopens a bug at once" {
   add_report(tab, "Version: 2.10.1\nTwo copies of my notes")
   merge_cards(tab, 18, 4)
   expect column(tab, "confirmed") == "#4 #6 #13 #11"
+}
+
+test "a build in brackets leaves a version stated, and a question mark or quotes make it a guess" {
+  set_time_limit(120s)
+  (answer, versions, stage, badges) = each(
+    ("14 (4512)", "14", "confirmed", came_back),
+    ("3?", "3 (guess)", "fixed", may_be_back),
+    (`"2.10.1"`, "2.10.1 (guess)", "fixed", may_be_back),
+  )
+  tab = open_with(["From: kim@example.com\nVersion: {answer}\nNotes double up"])
+  expect on_card(tab, 18, ".versions") == versions
+  merge_cards(tab, 18, 4)
+  expect column(tab, stage).starts_with("#4") and on_card(tab, 4, ".badge") == badges
+}
+
+test "beta makes a build early even as a word of its own, and pre only when it's joined on" {
+  set_time_limit(120s)
+  (answer, versions, badges) = each(
+    ("2.10-pre", "2.10-pre", still_fixed),
+    ("2.10 beta", "2.10-beta (guess)", still_fixed),
+    ("2.10 pre", "2.10 (guess)", may_be_back),
+  )
+  tab = open_with(["From: kim@example.com\nVersion: {answer}\nNotes double up"])
+  expect on_card(tab, 18, ".versions") == versions
+  merge_cards(tab, 18, 4)
+  expect column(tab, "fixed") == "#4" and on_card(tab, 4, ".badge") == badges
 }
 
 test "a stray number doesn't reopen a bug" {

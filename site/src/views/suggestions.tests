@@ -142,6 +142,17 @@ test "reports that are the same word for word each suggest another" {
   expect tab.texts(css(".lookalike b")) == ["#1", "#1", "#1", "#1", "#1", "#2"]
 }
 
+test "of six copies, the preview lists four, a card's face suggests one, and its sheet three" {
+  tab = open_tab("/")
+  tab.paste("New reports", List.filled(6, unrelated[4]).join("\n---\n"))
+  expect tab.texts(css(".preview strong")) == List.filled(4, unrelated[4])
+  expect tab.texts(css(".preview li")).last() == "and 2 more"
+  tab.click("Add 6 reports")
+  expect on_card(tab, 23, ".lookalike b") == "#18"
+  open_card(tab, 23)
+  expect tab.texts(css("dialog .lookalike b")) == ["#18", "#19", "#20"]
+}
+
 const picture = "![image](https://github.com/user-attachments/assets/1f0c-ID)"
 
 // Pastes the five unrelated bugs as #18 to #22. In `shape`, X stands for the words and ID for a
