@@ -1,5 +1,6 @@
 // The board of an imaginary notes app, which a first visit shows.
 import ./reading/pasted
+import ./reading/titles
 import ./rules/board { Board }
 import ./rules/card { Stage }
 import ./rules/version { Version }
@@ -8,7 +9,7 @@ const texts: Str = embed "sample.txt"
 
 pub fn sample_board() -> Board {
   var sample = Board()
-  for text in pasted.split(texts) { sample.add(pasted.read_report(text), pasted.title(text)) }
+  for text in pasted.split(texts) { sample.add(pasted.read_report(text), titles.title_of(text)) }
 
   place(edit sample, 1, :verified, fix: "2.9.0")
   place(edit sample, 3, :verified, fix: "2.8.0")

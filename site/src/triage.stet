@@ -1,6 +1,7 @@
 // The things that a person does to the board, and what the page says about each.
 import ./forecast { Forecast }
 import ./reading/pasted
+import ./reading/titles
 import ./rules/card { Stage }
 import ./rules/owed { Group }
 import ./rules/reporters { Reporter }
@@ -19,7 +20,7 @@ action spotlight(id: Int) {
 }
 
 pub fn add_reports(texts: [Text]) {
-  state.change(it => for text in texts { it.add(pasted.read_report(text), pasted.title(text)) })
+  state.change(it => for text in texts { it.add(pasted.read_report(text), titles.title_of(text)) })
   state.announce("Added {texts.size.with_noun("report", "reports")} to the inbox.", :success)
 }
 

@@ -1,5 +1,5 @@
 // The sentences that the page says about cards.
-import ./reading/pasted
+import ./reading/errors
 import ./reading/quoted
 import ./rules/card { Card, Report }
 import ./rules/people { Person }
@@ -32,7 +32,7 @@ fn version_among(reports: [Report], number: Version) -> Text {
 }
 
 pub fn first_error(bug: Card) -> Text? {
-  bug.reports.flat_map(report => pasted.error_messages(quoted.excerpt(bug, report).text)).first()
+  bug.reports.flat_map(report => errors.messages_in(quoted.excerpt(bug, report).text)).first()
 }
 
 pub fn origin(report: Report) -> Text {

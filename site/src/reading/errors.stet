@@ -1,5 +1,6 @@
 // Finds the error messages in a report, and reduces them to what stays the same between runs.
 import text_search
+import ./fields { legible, prose }
 
 const punctuation = ascii_set("()[]\{}<>\"'`,.;:!?")
 const code_bytes = ascii_set_where(c => c is 'A'..='Z' | '0'..='9' | '_')
@@ -7,7 +8,11 @@ const lead_ins: List<Text> = ["error", "fatal", "panic", "exception"]
 const quote_cues: List<Text> = ["error", "says", "saying", "message", "dialog", "alert"]
 const number_cues: List<Text> = ["error", "code", "status", "http", "errno"]
 
-pub fn messages(lines: [Str]) -> List<Text> { lines.filter_map(line => message_in(line)) }
+// An error counts even in a heading, or in a log that's pasted under a signature.
+pub fn messages_in(text: Str) -> List<Text> {
+  written = legible(text)
+  prose(written).filter_map(line => message_in(line))
+}
 
 pub fn message_in(line: Str) -> Text? {
   straight = line.replace("“", "\"").replace("”", "\"")

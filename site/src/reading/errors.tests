@@ -6,7 +6,7 @@ test "errors are found by their type, their code, their lead-in or their quotes"
     I get "IOException: broken pipe" each time
     fatal: bad object
     """
-  expect messages(text.lines()) == [
+  expect messages_in(text) == [
     "TypeError: x is undefined",
     "ERR_NO_SPACE",
     "Disk is full",
@@ -16,7 +16,7 @@ test "errors are found by their type, their code, their lead-in or their quotes"
 }
 
 test "talk about an error isn't a message" {
-  expect messages("I get an error.\nError:\nI pressed \"Save as\" twice\n____\nPDF export".lines())
+  expect messages_in("I get an error.\nError:\nI pressed \"Save as\" twice\n____\nPDF export")
     .is_empty()
 }
 

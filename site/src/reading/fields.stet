@@ -17,32 +17,50 @@ pub fn with_plain_spaces(text: Str) -> Text {
 // The text to read fields and errors from.
 pub fn legible(text: Str) -> Text { hints.removed_from(with_plain_spaces(text)) }
 
-pub fn field(text: Str, names: [Text]) -> Str? {
+// A line that's cut at its first colon. Both parts still have their marks.
+pub data Field { label: Str, rest: Str }
+
+// Returns none unless the line has one of these names.
+pub fn field_in(line: Str, names: [Text]) -> Field? {
+  (label, some(rest)) = line.cut(':') else return none
+  if names.has(label.trim_chars(decoration).lower_ascii()) { Field { label, rest } } else { none }
+}
+
+pub fn Field.value(self) -> Str { @rest.trim_start_chars(decoration).trim() }
+
+// The value with the marks at its start, since "_" or "-" may be an address's own. It loses only
+// those that close its name's, as in "__From:__ Ana" or "_From: Ana_".
+pub fn Field.marked_value(self) -> Str {
+  (before, after) = @label.cut_text(@label.trim_chars(decoration))
+  if not (after else "").is_blank() { return @rest }
+  closing = (before.cut_last(' ').1 else before).bytes.reversed().utf8_lossy()
+  @rest.strip_prefix(closing) else @rest.trim().trim_suffix(closing)
+}
+
+pub fn value_in(line: Str, names: [Text]) -> Str? { (try field_in(line, names)).value() }
+
+// The first line that has one of these names and a value.
+pub fn first_filled(text: Str, names: [Text]) -> Field? {
   for line in text.lines() {
-    if value_in(line, names) is some(value) and not value.is_empty() { return value }
+    if field_in(line, names) is some(found) and not found.value().is_empty() { return found }
   }
 
   none
 }
 
-pub fn value_in(line: Str, names: [Text]) -> Str? {
-  (name, value) = line.cut(':')
-  if not names.has(name.trim_chars(decoration).lower_ascii()) { return none }
-  (try value).trim_start_chars(decoration).trim()
-}
-
-// A value with the marks at its start, since "_" or "-" may be an address's own. It loses only
-// those that close its name's, as in "__From:__ Ana" or "_From: Ana_".
-pub fn marked_value_in(line: Str, names: [Text]) -> Str? {
-  if value_in(line, names) is none { return none }
-  (name, some(value)) = line.cut(':') else return none
-  (before, after) = name.cut_text(name.trim_chars(decoration))
-  if not (after else "").is_blank() { return value }
-  closing = (before.cut_last(' ').1 else before).bytes.reversed().utf8_lossy()
-  value.strip_prefix(closing) else value.trim().trim_suffix(closing)
-}
-
 pub fn is_forward(text: Str) -> Bool {
-  subject = (field(text, ["subject"]) else "").lower_ascii()
+  subject = (first_filled(text, ["subject"])?.value() else "").lower_ascii()
   subject.starts_with("fwd:") or subject.starts_with("fw:")
+}
+
+// The lines to search for a version or an error: all but the reporter's and the version's own.
+pub fn prose(text: Str) -> List<Str> {
+  var lines = List<Str>()
+  for line in text.lines() {
+    if value_in(line, reporter_fields) is none and value_in(line, version_fields) is none {
+      lines.push(value_in(line, title_fields) else line)
+    }
+  }
+
+  lines
 }

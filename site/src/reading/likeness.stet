@@ -1,6 +1,6 @@
 // How alike two reports are, going by their uncommon words and their error messages.
 import ./errors
-import ./pasted
+import ./stock
 import ./words
 
 // Shared words score from 0 to 1. A shared error adds enough to be suggested by itself.
@@ -28,13 +28,13 @@ pub type Index {
 
 fn Profile.new(id: Int, text: Str) -> Profile {
   var profile = Profile { id }
-  for line in pasted.description(text) {
+  for line in stock.description(text) {
     for word in words.runs(line.words) {
       if words.stem(word) is some(stem) { _ = profile.words.get_or_insert(stem, word) }
     }
   }
 
-  for message in pasted.error_messages(text) { profile.errors[errors.signature(message)] = message }
+  for message in errors.messages_in(text) { profile.errors[errors.signature(message)] = message }
 
   profile
 }

@@ -1,3 +1,6 @@
+import ./pasted
+import ./titles
+
 // The reports are numbered from 0.
 fn index_of(texts: [Str]) -> Index { Index(List.filled_by(texts.size, at => (at, "{texts[at]}"))) }
 
@@ -89,7 +92,7 @@ test "reports are as alike, for the same reasons, whatever mail or form they cam
   bare = index_of(sent.map(((_, bug, _)) => bug.description))
   for id, (_, bug, _) in sent {
     expect wrapped.neighbors(id) == bare.neighbors(id)
-    expect pasted.title(texts[id]) == bug.description.cut('\n').0
+    expect titles.title_of(texts[id]) == bug.description.cut('\n').0
     expect pasted.read_report(texts[id]).text == texts[id]
     for other in 0..id {
       expect wrapped.evidence(id, other) == bare.evidence(id, other)
@@ -159,7 +162,7 @@ test "reports are as alike, for the same reasons, wherever they have pictures or
     }
 
     if place is :line_above | :line_below {
-      expect pasted.title(texts[id]) == bug.description.cut('\n').0
+      expect titles.title_of(texts[id]) == bug.description.cut('\n').0
     }
   }
 }
@@ -167,9 +170,9 @@ test "reports are as alike, for the same reasons, wherever they have pictures or
 test "a picture or a web address is never a title by itself, and stays in one that has words" {
   link = each(Link.all.filter(it => it != :split_tag)).text
   shape = each("X", "Subject: X", "- **X**", "Description: X", "Hi team, X", "## X\n## Steps")
-  expect pasted.title("{shape.replace("X", link)}\nIt hangs") == "It hangs"
+  expect titles.title_of("{shape.replace("X", link)}\nIt hangs") == "It hangs"
   for written in ["Tags hang {link}", "{link} hangs tags", "See {link} hang"] {
-    expect pasted.title(shape.replace("X", written)) == pasted.title("Title: {written}")
+    expect titles.title_of(shape.replace("X", written)) == titles.title_of("Title: {written}")
   }
 }
 

@@ -1,21 +1,13 @@
 // Turns pasted text into reports. It only reads: each report's text is kept as it came.
 import unicode
 import ../rules/card { Report }
-import ../rules/reporters { Reporter }
 import ../rules/version { Version }
-import ./errors
-import ./fields {
-  app_version_fields, decoration, field, is_forward, legible, marked_value_in, platform_fields,
-  reporter_fields, title_fields, value_in, version_fields, with_plain_spaces,
-}
+import ./fields { app_version_fields, legible, platform_fields, prose, value_in, version_fields }
 import ./forms
-import ./links
 import ./mentions
 import ./quoted
-import ./stock { Wording }
-
-const max_title_chars = 90
-const quoting = ascii_set("> ")
+import ./senders
+import ./titles
 
 // A line of three or more dashes parts one report from the next.
 pub fn split(text: Str) -> List<Text> {
@@ -30,9 +22,6 @@ pub fn split(text: Str) -> List<Text> {
   pieces.filter(part => not part.is_blank())
 }
 
-// The lines that describe the bug, without stock wording.
-pub fn description(text: Str) -> List<Wording> { stock.own_wording(with_plain_spaces(text)) }
-
 // The report has no number until the board gives it one.
 pub fn read_report(text: Str) -> Report {
   claim result.text == text
@@ -42,7 +31,7 @@ pub fn read_report(text: Str) -> Report {
 
   written = legible(quoted.blanked_in(text))
   (stated, guessed) = stated_or_guessed(written)
-  Report { id: 0, text, reporter: reporter_in(written), stated, guessed }
+  Report { id: 0, text, reporter: senders.reporter_in(written), stated, guessed }
 }
 
 // The version that's the whole answer of a version's line.
@@ -60,22 +49,7 @@ pub proof fn quoted_mail_has_no_say(text: Str, other: Str) {
   claim read_report(text).reporter == read_report(other).reporter
   claim read_report(text).stated == read_report(other).stated
   claim read_report(text).guessed == read_report(other).guessed
-  claim title(text) == title(other)
-}
-
-fn reporter_in(text: Str) -> Reporter? {
-  if forwarded_sender(text) is some(sender) { return sender }
-  line = try text.lines().first_where(it => field(it, reporter_fields) is not none)
-  Reporter.parse(try marked_value_in(line, reporter_fields))
-}
-
-// A forwarded mail's first "From:" is whoever passed it on. Some mail apps quote the second with
-// ">".
-fn forwarded_sender(text: Str) -> Reporter? {
-  if not is_forward(text) { return none }
-  senders =
-    text.lines().filter_map(line => marked_value_in(line.trim_start_chars(quoting), ["from"]))
-  Reporter.parse(try senders.get(1))
+  claim titles.title_of(text) == titles.title_of(other)
 }
 
 // How surely a version's line is about the app. One under "Browser:" may well be the browser's.
@@ -132,48 +106,4 @@ fn version_lines(lines: [forms.Line]) -> List<VersionLine> {
   }
 
   found
-}
-
-pub fn title(text: Str) -> Text {
-  own = quoted.blanked_in(text)
-  lines = description(own).map(line => line.written.lines().join(" "))
-  first_line = lines.first_where(line => not line.trim_chars(decoration).is_blank())
-  written = legible(own)
-  subject = written.lines()
-    .filter_map(line => value_in(line, title_fields))
-    .first_where(it => not it.is_empty() and not links.are_all_of(it, links.blanked_in(it)))
-
-  whole = without_marks(subject else first_line else "Untitled report", written)
-  if whole.char_count() <= max_title_chars { return whole }
-  "{whole.first_chars(max_title_chars).cut_last(' ').0}…"
-}
-
-// Takes the Markdown off a title that was found in `text`. A single "#" at its end is its own, as
-// in "C#", unless it closes a heading.
-fn without_marks(marked: Str, text: Str) -> Text {
-  opened = marked.trim_start_chars(decoration)
-  is_heading = text.lines().any(line => line.trim().starts_with("#") and line.contains(opened))
-  unclosed = if is_heading { opened.trim_end().trim_suffix(" #") } else { opened }
-  bare = unclosed.trim_end_chars(decoration)
-  marks = unclosed[bare.size..]
-  own = ["#", " #"].first_where(it => marks.starts_with(it) and not marks.starts_with("{it}#"))
-  "{bare}{own else ""}"
-}
-
-// An error counts even in a heading, or in a log that's pasted under a signature.
-pub fn error_messages(text: Str) -> List<Text> {
-  written = legible(text)
-  errors.messages(prose(written))
-}
-
-// The lines to search for a version or an error: all but the reporter's and the version's own.
-fn prose(text: Str) -> List<Str> {
-  var lines = List<Str>()
-  for line in text.lines() {
-    if value_in(line, reporter_fields) is none and value_in(line, version_fields) is none {
-      lines.push(value_in(line, title_fields) else line)
-    }
-  }
-
-  lines
 }

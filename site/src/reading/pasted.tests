@@ -1,8 +1,12 @@
 import ../rules/board { Board }
 import ../rules/card { Card, Status }
 import ../rules/version { Version }
+import ../rules/reporters { Reporter }
 import ../sample { sample_board }
 import ../wording
+import ./fields { decoration }
+import ./stock
+import ./titles { title_of }
 
 test "the fields of an email or a form are read, and the text is kept" {
   text = "From: Ana <ana@x.org>\r\n**Version:** 2.9\r\nOS version: 14.1\r\nSubject: No sound\r\n\r\n  It worked in 2.8.\t\n"
@@ -13,38 +17,7 @@ test "the fields of an email or a form are read, and the text is kept" {
     stated: Version.parse("2.9"),
   }
 
-  expect title(text) == "No sound"
-}
-
-test "a forwarded mail whose second sender is blank is still its first's" {
-  expect read_report("From: Bo\nSubject: Fwd: It hangs\nFrom:\nFrom: Ana").reporter?.name == "Bo"
-}
-
-test "a bare report is titled by its first line" {
-  expect title("From: Bo\n\n## It crashes\nOften.") == "It crashes"
-  expect title("Version: 2") == "Untitled report"
-  expect title("é ".repeat(60)) == "{"é ".repeat(44)}é…"
-}
-
-test "a title keeps a # of its own, and loses a heading's" {
-  expect title("No highlighting for C#") == "No highlighting for C#"
-  expect title("## Export hangs ##") == "Export hangs"
-}
-
-test "a title is what its reporter wrote, however it's marked up" {
-  written = each("It hangs", "No colors for C#", "F# and C# fail", "Can't open #12", "Can't type #")
-  shape = each(
-    "X",
-    "X \r\nOften",
-    "Subject: X",
-    "**X**",
-    "- X",
-    "## X ##",
-    "# X #",
-    "### Title: X ###",
-    "**Title:** X",
-  )
-  expect title(shape.replace("X", written)) == written
+  expect title_of(text) == "No sound"
 }
 
 test "dashes part reports, and empty parts are dropped" {
@@ -57,7 +30,7 @@ test "a paste loses nothing but its lines of dashes" (bodies: List<Text>) {
 }
 
 test "any text can be read, and is kept as it is" (text: Text) {
-  expect read_report(text).text == text and not title(text).is_empty()
+  expect read_report(text).text == text and not title_of(text).is_empty()
   if not text.contains("---") and not text.is_blank() { expect split(text) == [text] }
 }
 
@@ -125,7 +98,7 @@ test "a no-break space, as in a mail or a web page, is read as any other space" 
     "One\n --- \nTwo",
   )
   spaced = text.replace(" ", each("\u{a0}", "\u{202f}"))
-  expect all_read(spaced) == all_read(text) and description(spaced) == description(text)
+  expect all_read(spaced) == all_read(text) and stock.description(spaced) == stock.description(text)
   expect split(spaced).size == split(text).size
 }
 
@@ -243,7 +216,7 @@ test "the app's line outranks a plain one though it has a platform in front" {
 fn all_read(text: Str) -> (Report, Text, Text?) {
   report = read_report(text)
   bug = Card { id: 0, title: "", status: Status {}, reports: [report] }
-  (Report { ..report, text: "" }, title(text), wording.first_error(bug))
+  (Report { ..report, text: "" }, title_of(text), wording.first_error(bug))
 }
 
 table Question | label: Str     | answer: Str            | example: Str {
@@ -440,112 +413,6 @@ test "a form gives the same version with its answers under its labels as beside 
   expect version_read(under) == version_read(beside)
 }
 
-// The characters of an address, before its "@". Some of them also serve as marks.
-table Glyph  | text: Str {
-  letter     | "k"
-  accented   | "ë"
-  digit      | "7"
-  underscore | "_"
-  dash       | "-"
-  plus       | "+"
-  hash       | "#"
-  apostrophe | "'"
-  tilde      | "~"
-}
-
-type Glyphs = List<Glyph> where it.size <= 3
-
-// What may wrap an address, A.
-table Wrap  | shape: Str {
-  nothing   | "A"
-  italic    | "_A_"
-  bold      | "__A__"
-  starred   | "**_A_**"
-  quoted    | "'A'"
-  curly     | "‘A’"
-  struck    | "~~A~~"
-  sentence  | "A."
-  linked    | "[A](mailto:A?subject=Hi)"
-  slack     | "<mailto:A|A>"
-  direction | "\u{202a}A\u{202c}"
-}
-
-// The ways to sign, with W for a wrapped address and A for a plain one.
-table Signed  | shape: Str                               | name: Str {
-  alone       | "W"                                      | ""
-  named       | "Kim Lee <W>"                            | "Kim Lee"
-  name_after  | "W (Kim Lee)"                            | "Kim Lee"
-  name_italic | "_Kim Lee_ W"                            | "Kim Lee"
-  all_italic  | "_Kim Lee <A>_"                          | "Kim Lee"
-  name_linked | "<mailto:A|Kim Lee>"                     | "Kim Lee"
-  moved       | "\"Kim (kim@old.example)\" <W>"          | "Kim (kim@old.example)"
-  longer      | "old.A <A>"                              | "old.A"
-  both_angled | "\"Kim <kim@old.example> via Desk\" <A>" | "Kim <kim@old.example> via Desk"
-}
-
-// The ways to give a signature, X.
-table SenderLine | shape: Str {
-  plain          | "From: X"
-  tight          | "From:X\r"
-  bold           | "- **Reported by:** X"
-  underscored    | "__From:__X"
-  italic_label   | "_From_: X"
-  italic_line    | "_From: X_"
-  forwarded      | "From: Desk <desk@x.org>\nSubject: Fwd: It hangs\n> From: X"
-}
-
-test "a signature gives its sender's own address and name, on any line and when it's typed" (
-  first: Glyphs,
-  last: Glyphs,
-  wrap: Wrap,
-  signed: Signed,
-  line: SenderLine,
-) {
-  email = "{first.map(it => it.text).join("")}im{last.map(it => it.text).join("")}@example.com"
-  signature = signed.shape.replace("W", wrap.shape).replace("A", email)
-  expected = Reporter { name: signed.name.replace("A", email), email }
-  expect read_report(line.shape.replace("X", signature)).reporter == expected
-  expect Reporter.parse(signature) == expected
-
-  // A correction's field starts with this.
-  expect Reporter.parse(expected.signature()) == expected
-}
-
-table Subject | line: Str                       | is_forward: Bool {
-  fwd         | "Subject: Fwd: It hangs"        | true
-  upper       | "SUBJECT: FW:It hangs"          | true
-  bold        | "**Subject:** fw: Re: It hangs" | true
-  reply       | "Subject: Re: Fwd: It hangs"    | false
-  firmware    | "Subject: FW update hangs"      | false
-  summary     | "Summary: Fwd: is added twice"  | false
-}
-
-type MailLine = from(is_quoted: Bool) | subject(Subject) | reported_by | sentence
-type Mail = List<MailLine> where it.size <= 6
-
-test "a mail is from its second sender just when its first subject says that it's forwarded" (
-  mail: Mail,
-) {
-  var text = "From: Desk\n", senders = List<Text>(), subjects = List<Subject>()
-  for at, line in mail {
-    match line {
-      :from(is_quoted) => {
-        text.add("{if is_quoted { "> " } else { "" }}From: Sender{at}\r\n")
-        senders.push("Sender{at}")
-      }
-      :subject(subject) => {
-        text.add("{subject.line}\n")
-        if subject != :summary { subjects.push(subject) }
-      }
-      :reported_by => text.add("Reported by: Someone\n")
-      :sentence => text.add("Fwd: it came from: Bo\n")
-    }
-  }
-
-  expected = if subjects.first()?.is_forward == true { senders.first() else "Desk" } else { "Desk" }
-  expect read_report(text).reporter?.name == expected
-}
-
 table Quoting | opening: Str                             | margin: Str {
   angled      | "On Thu at 10:12, Us wrote:"             | "> "
   flush       | "On Thu at 10:12, Us wrote:"             | ""
@@ -567,7 +434,7 @@ test "quoted mail gives no reporter, title or version, whatever it says" (
   ours = "From: Us\nSubject: Fwd: Your report\nFrom: Bo\nFixed. I'm on 3.1.\n{text_of(theirs)}"
   mail = written + as_quoted(ours, style)
   expect read_report(mail) == Report { ..read_report(written), text: mail }
-  expect title(mail) == title(written)
+  expect title_of(mail) == title_of(written)
 }
 
 test "what's written below or between quoted lines is read where it stands" {

@@ -1,7 +1,7 @@
 // Tells what a reporter wrote about the bug from the wording that came with their mail or form.
 // It goes by one report alone. Wording that many reports share may well be one bug's, so how often
 // a line appears on the board counts for nothing.
-import ./fields { decoration, reporter_fields, value_in, version_fields }
+import ./fields { decoration, reporter_fields, value_in, version_fields, with_plain_spaces }
 import ./hints
 import ./links
 import ./stock_phrases
@@ -22,7 +22,9 @@ type Kind =
 pub data Wording { written: Text, words: Text }
 
 // The lines that describe the bug, each without its label or greeting.
-pub fn own_wording(text: Str) -> List<Wording> {
+pub fn description(text: Str) -> List<Wording> { own_wording(with_plain_spaces(text)) }
+
+fn own_wording(text: Str) -> List<Wording> {
   lines = lines_of(text)
   label_styles = repeated_styles(lines.map(line => line.words[..]))
   worded = lines.filter(line => not line.words.is_blank())

@@ -2,6 +2,7 @@ import json
 import extra/undo { History }
 import ../model { Build, Signer, text_of }
 import ../reading/pasted
+import ../reading/titles
 import ../sample { sample_board }
 import ../sessions { Act, Session, draw, expect_same }
 import ./owed
@@ -25,7 +26,7 @@ test "a card comes back after its host is given a fix, merged, renamed and split
 
 fn version_of(build: Build?) -> Version? { Version.parse(try build?.written) }
 
-fn addition(text: Str) -> Step { :add(pasted.read_report(text), pasted.title(text)) }
+fn addition(text: Str) -> Step { :add(pasted.read_report(text), titles.title_of(text)) }
 
 fn step_for(act: Act, next_id: Int) -> Step {
   match act {

@@ -2,6 +2,7 @@
 import uploads
 import widgets/toasts
 import ../reading/pasted
+import ../reading/titles
 import ../triage
 import ../wording
 
@@ -68,7 +69,7 @@ view Preview() {
   <ol class="preview">
     for at, text in @texts.first_items(max_previews) key at {
       <li>
-        <strong>{pasted.title(text)}</strong> <small>
+        <strong>{titles.title_of(text)}</strong> <small>
           {wording.origin(pasted.read_report(text))}
         </small>
       </li>
