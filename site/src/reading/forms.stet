@@ -1,9 +1,9 @@
 // An issue form has each label on a line of its own, as a heading or in bold, and its answer below.
 import ./errors
 import ./fields { decoration, reporter_fields, version_fields }
-import ./mentions
 import ./stock
 import ./stock_phrases
+import ./versions
 
 const name_ends = ascii_set(":*")
 
@@ -47,7 +47,7 @@ fn lone_label(line: Str) -> Str? {
 // Whether it's a heading or a bold label. A version in bold is an answer.
 fn is_marked(line: Str) -> Bool {
   has_style = not stock.style_of(line.trim().trim_prefix("* ").replace("__", "**")).is_empty()
-  has_style and mentions.lone_version(line.trim().trim_chars(decoration)) is none
+  has_style and versions.whole_answer(line.trim().trim_chars(decoration)) is none
 }
 
 fn is_label(line: Str) -> Bool {

@@ -1,13 +1,12 @@
 // Turns pasted text into reports. It only reads: each report's text is kept as it came.
 import unicode
 import ../rules/card { Report }
-import ../rules/version { Version }
-import ./fields { app_version_fields, legible, platform_fields, prose, value_in, version_fields }
+import ./fields { legible }
 import ./forms
-import ./mentions
 import ./quoted
 import ./senders
 import ./titles
+import ./versions { answers_with_just }
 
 // A line of three or more dashes parts one report from the next.
 pub fn split(text: Str) -> List<Text> {
@@ -30,17 +29,13 @@ pub fn read_report(text: Str) -> Report {
   }
 
   written = legible(quoted.blanked_in(text))
-  (stated, guessed) = stated_or_guessed(written)
-  Report { id: 0, text, reporter: senders.reporter_in(written), stated, guessed }
-}
-
-// The version that's the whole answer of a version's line.
-spec fn whole_answer(line: forms.Line) -> Version? {
-  mentions.lone_version(try value_in(line.text, version_fields))
-}
-
-spec fn answers_with_just(line: forms.Line, stated: Version) -> Bool {
-  whole_answer(line) is some(whole) and whole.is_same_build(stated)
+  report = Report { id: 0, text, reporter: senders.reporter_in(written) }
+  found = versions.version_in(written) else return report
+  if found.is_stated {
+    Report { ..report, stated: found.number }
+  } else {
+    Report { ..report, guessed: found.number }
+  }
 }
 
 // Whatever two reports quote, they're read alike if they're the same outside their quoted mail.
@@ -50,60 +45,4 @@ pub proof fn quoted_mail_has_no_say(text: Str, other: Str) {
   claim read_report(text).stated == read_report(other).stated
   claim read_report(text).guessed == read_report(other).guessed
   claim titles.title_of(text) == titles.title_of(other)
-}
-
-// How surely a version's line is about the app. One under "Browser:" may well be the browser's.
-type Standing = of_app | plain | under_platform
-data VersionLine { standing: Standing, answer: mentions.Answer? }
-
-// Returns the version that the text states, or else the one to guess.
-fn stated_or_guessed(text: Str) -> (Version?, Version?) {
-  claim if result.0 is some(stated) {
-    any line in forms.lines_of(text) { answers_with_just(line, stated) }
-  }
-
-  all_lines = forms.lines_of(text)
-  lines = version_lines(all_lines)
-  for standing in [Standing.of_app, :plain] {
-    answers = lines.filter(line => line.standing == standing).filter_map(line => line.answer)
-    first = answers.first()?.number else continue
-    do_agree = answers.all(other => other.number.is_same_build(first))
-    is_sure = do_agree and answers.any(answer => not answer.is_in_doubt)
-    return if is_sure { (first, none) } else { (none, first) }
-  }
-
-  // After "Version: latest", a number in a sentence is likely to be some other release.
-  has_own_line = lines.any(line => line.standing != :under_platform)
-  joined = all_lines.map(line => line.text).join("\n")
-  if not has_own_line and mentions.version_in(prose(joined)) is some(found) { return (none, found) }
-  (none, lines.filter_map(line => line.answer?.number).first())
-}
-
-spec fn is_sure_only_if_whole(read: VersionLine, lines: [forms.Line]) -> Bool {
-  if read.answer is some(answer) and not answer.is_in_doubt {
-    any line in lines { whole_answer(line) == answer.number }
-  } else {
-    true
-  }
-}
-
-fn version_lines(lines: [forms.Line]) -> List<VersionLine> {
-  claim every read in result { is_sure_only_if_whole(read, lines) }
-
-  var found = List<VersionLine>()
-  for line in lines {
-    value = value_in(line.text, version_fields) else continue
-    if value.is_empty() { continue }
-    standing = if value_in(line.text, app_version_fields) is not none {
-      Standing.of_app
-    } else if value_in(line.above, platform_fields) is not none {
-      Standing.under_platform
-    } else {
-      Standing.plain
-    }
-
-    found.push(VersionLine { standing, answer: mentions.version_in_field(value) })
-  }
-
-  found
 }
