@@ -12,6 +12,11 @@ const signs_of_health: List<Text> = ["fixed", "worked", "works", "fine"]
 const cues: List<Text> = ["version", "release", "ver", "build", "app"]
 const prepositions: List<Text> = ["on", "in", "running", "using", "since"]
 
+// The labels that count even as a word of their own, as in "2.10 beta". Apart from its number,
+// "pre" may just mean "before", so it and "prerelease" have to be joined on. The guess for "2.10
+// pre" is then the finished 2.10, which at worst asks someone to confirm it.
+const loose_labels: List<Text> = early_builds.filter(word => word is not ("pre" | "prerelease"))
+
 const other_products: List<Text> = [
   "android", "browser", "chrome", "chromium", "debian", "driver", "edge", "electron", "fedora",
   "firefox", "ios", "ipados", "java", "kernel", "linux", "macos", "node", "opera", "os", "python",
@@ -119,7 +124,7 @@ fn words_of(text: Str) -> List<Text> {
 fn number_at(words: [Text], at: Int) -> Version? {
   number = try Version.parse(word_at(words, at))
   next = word_at(words, at + 1)
-  if not early_builds.has(next.trim_end_chars(digits_and_dots)) { return number }
+  if not loose_labels.has(next.trim_end_chars(digits_and_dots)) { return number }
   Version { ..number, label: "{number.label}-{next}" }
 }
 

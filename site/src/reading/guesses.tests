@@ -27,3 +27,9 @@ test "a beta doesn't pass for the finished release" {
   expect in_answer("2.10.0 Beta 3") == Version.parse("2.10.0-beta")
   expect in_sentences(["Seen in 2.10 (rc1)"]) == Version.parse("2.10-rc1")
 }
+
+test "pre and prerelease are labels only when they're joined to the number" {
+  word = each("pre", "prerelease")
+  expect in_answer("Fieldnote 2.10-{word}")?.maturity() == :early
+  expect in_answer("Fieldnote 2.10 {word}") == Version.parse("2.10")
+}

@@ -5,7 +5,10 @@ const digits_and_dots = ascii_set("0123456789.")
 const label_bytes = ascii_set_where(c => c is 'a'..='z' | '0'..='9' | '.' | '-' | '+')
 const letters = ascii_set_where(c => c is 'a'..='z')
 
-pub const early_builds: List<Text> = ["alpha", "beta", "rc", "preview", "nightly", "canary", "dev"]
+// A label that begins with one of these words is an early build's.
+pub const early_builds: List<Text> = [
+  "alpha", "beta", "rc", "pre", "prerelease", "preview", "nightly", "canary", "dev",
+]
 
 pub type Part = Int where it >= 0
 
@@ -63,7 +66,7 @@ pub fn Version.maturity(self) -> Maturity {
 
   words = @label.trim_prefix("-")
   first = words[..words.bytes.skip(0, letters)]
-  if early_builds.has(first) or first is "pre" | "prerelease" { :early } else { :unknown }
+  if early_builds.has(first) { :early } else { :unknown }
 }
 
 // The order of fixes. It's that of the numbers, and then a finished release follows its early
