@@ -46,7 +46,7 @@ fn lone_label(line: Str) -> Str? {
 
 // Whether it's a heading or a bold label. A version in bold is an answer.
 fn is_marked(line: Str) -> Bool {
-  has_style = not stock.style_of(line.trim().trim_prefix("* ").replace("__", "**")).is_empty()
+  has_style = stock.style_of(line.trim().trim_prefix("* ").replace("__", "**")) is not none
   has_style and versions.whole_answer(line.trim().trim_chars(decoration)) is none
 }
 

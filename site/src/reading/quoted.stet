@@ -135,6 +135,8 @@ fn opening_size(lines: [Str], at: Int) -> Int {
   }
 }
 
+// The time tells a mail app's line from a reporter's "On Monday the log wrote:", whose log mustn't
+// be cut.
 fn is_opening(line: Str) -> Bool {
   line.starts_with("On ")
     and line.trim_end().ends_with("wrote:")

@@ -18,6 +18,20 @@ type Kind =
   | begins_signature
   | sentence(Str)
 
+// A sentence describes the bug only if it stands in the description.
+type Place = in_description | under_particular | in_signature
+
+table place_below(place: Place, kind: Kind) -> Place {
+  _             | :label(_)         => :in_description
+  _             | :begins_signature => :in_signature
+  :in_signature | _                 => :in_signature
+  _             | :over_particular  => :under_particular
+  _             | _                 => :in_description
+}
+
+// How a heading or a bold label is marked up, as in "### Steps", "**Steps**" and "**Steps:** many".
+pub type Style = heading(level: Int) | bold | bold_with_answer
+
 // `words` is what was written, with its pictures and web addresses blanked.
 pub data Wording { written: Text, words: Text }
 
@@ -25,47 +39,43 @@ pub data Wording { written: Text, words: Text }
 pub fn description(text: Str) -> List<Wording> { own_wording(with_plain_spaces(text)) }
 
 fn own_wording(text: Str) -> List<Wording> {
-  lines = lines_of(text)
-  label_styles = repeated_styles(lines.map(line => line.words[..]))
-  worded = lines.filter(line => not line.words.is_blank())
-  var kept = List<Wording>(), is_signature = false, is_particular = false, next = 0
-  for line in lines {
-    // A line of links may be a label's answer, and otherwise counts as an empty one.
-    if line.words.is_blank() {
-      is_particular = false
-      continue
-    }
-
-    next += 1
-    is_styled =
-      label_styles.has(style_of(line.words)) and (not kept.is_empty() or is_asking(line.words))
-    kind = kind_of(line.words, worded.get(next)?.words else "", is_styled)
-    match kind {
-      :stock | :over_particular => {}
-      :begins_signature => is_signature = true
-      :label(answer) => {
-        is_signature = false
-        if line.ending(answer) is some(part) { kept.push(part) }
-      }
-      :sentence(_) if is_signature or is_particular => {}
-      :sentence(said) => if line.ending(said) is some(part) { kept.push(part) }
-    }
-
-    is_particular = kind is :over_particular
+  lines = wordings_in(text)
+  if lines.filter(line => line.has_words()) is [only] and only_resembles_a_form(only.words) {
+    return [only]
   }
 
-  // A lone "Browser: clipper crashes" or "- [ ] It hangs" came with no mail or form.
-  if worded is [only]
-      and (value_in(only.words, stock_phrases.particulars) is not none or is_checkbox(only.words)) {
-    return worded
+  label_styles = repeated_styles(lines)
+  var kept = List<Wording>(), place = Place.in_description
+  for at, line in lines {
+    // Until something has been kept, a heading that asks nothing is the report's title.
+    is_styled = style_of(line.words) is some(style)
+      and label_styles.has(style)
+      and (not kept.is_empty() or is_asking(line.words))
+    kind = kind_of(line, lines[at + 1..], is_styled)
+    said = match kind {
+      :label(answer) => answer
+      :sentence(words) if place == :in_description => words
+      else => ""
+    }
+
+    if line.ending(said) is some(part) { kept.push(part) }
+    place = place_below(place, kind)
   }
 
   kept
 }
 
+// If "Browser: clipper crashes" or "- [ ] It hangs" is all of a report, it came with no form.
+fn only_resembles_a_form(lone_line: Str) -> Bool {
+  value_in(lone_line, stock_phrases.particulars) is not none or is_checkbox(lone_line)
+}
+
+// It's false of a line that has only pictures and web addresses.
+fn Wording.has_words(self) -> Bool { not @words.is_blank() }
+
 // Links are blanked before any line is cut, since a cut at the ":" of "https:" would hide one. A
 // tag that's wrapped stays in one line.
-fn lines_of(text: Str) -> List<Wording> {
+fn wordings_in(text: Str) -> List<Wording> {
   written = hints.outside_comments(text).join("\n")
   blanked = links.blanked_in(written)
   var lines = List<Wording>(), start = 0
@@ -91,7 +101,11 @@ fn Wording.ending(self, last_words: Str) -> Wording? {
 }
 
 // `is_styled` says that the line is marked up as this report's labels are.
-fn kind_of(line: Str, next: Str, is_styled: Bool) -> Kind {
+fn kind_of(wording: Wording, below: [Wording], is_styled: Bool) -> Kind {
+  // A line of links says nothing, though it may be all that a particular's label got for an answer.
+  if not wording.has_words() { return :stock }
+
+  line = wording.words
   (head, after_colon) = line.cut(':')
   (phrase, name) = (plain(line), plain(head))
   if is_boilerplate(line, phrase) { return :stock }
@@ -107,6 +121,7 @@ fn kind_of(line: Str, next: Str, is_styled: Bool) -> Kind {
 
   if plain(phrase.cut(' ').0) is "ps" | "p.s" { return :label(line) }
   if is_sign_off(line) {
+    next = below.first_where(it => it.has_words())?.words else ""
     return if is_name(next) { :begins_signature } else { :stock }
   }
 
@@ -131,8 +146,16 @@ fn is_checkbox(line: Str) -> Bool { line.trim().first_bytes(5) is "- [ ]" | "- [
 
 fn is_boilerplate(line: Str, phrase: Str) -> Bool {
   is_tagline = stock_phrases.taglines.any(it => words_after(phrase, it) is some(0..=3))
-  is_quote_header = phrase.starts_with("on ") and line.trim().ends_with(" wrote:")
-  is_checkbox(line) or is_tagline or is_quote_header or stock_phrases.whole_lines.has(phrase)
+  is_checkbox(line)
+    or is_tagline
+    or is_attribution(line, phrase)
+    or stock_phrases.whole_lines.has(phrase)
+}
+
+// "On … wrote:", with or without a time. quoted.stet needs the time, since it hides the lines below
+// too. This only keeps the one line out of titles and suggestions, so a mistake costs little.
+fn is_attribution(line: Str, phrase: Str) -> Bool {
+  phrase.starts_with("on ") and line.trim().ends_with(" wrote:")
 }
 
 // How many more words a phrase has, if it begins with these.
@@ -158,22 +181,21 @@ fn is_sign_off(line: Str) -> Bool {
 // True of "Bo" and "Bo Berg, Acme Ltd", and not of a sentence that comes after a "Thanks!".
 fn is_name(text: Str) -> Bool { text.words().all(word => word[0] is not 'a'..='z') }
 
-// The marks of a heading or a bold label, such as "###" or "**". It's empty for any other line.
-pub fn style_of(line: Str) -> Text {
+// Returns none unless the line is a heading or a bold label.
+pub fn style_of(line: Str) -> Style? {
   (head, after_colon) = line.trim().trim_prefix("- ").cut(':')
   marks = head.cut(' ').0
-  if marks.bytes.all(c => c == '#') { return marks }
-  inside = head.strip_prefix("**") else return ""
-  if inside.trim_suffix("**").contains("**") { return "" }
-  if answer_in(after_colon else "").is_empty() { "**" } else { "**:" }
+  if not marks.is_empty() and marks.bytes.all(c => c == '#') { return Style.heading(marks.size) }
+  inside = try head.strip_prefix("**")
+  if inside.trim_suffix("**").contains("**") { return none }
+  if answer_in(after_colon else "").is_empty() { Style.bold } else { Style.bold_with_answer }
 }
 
 // A form marks all of its labels alike, so one heading or bold line by itself isn't a label.
-fn repeated_styles(lines: [Str]) -> Set<Text> {
-  var seen = Set<Text>(), repeated = Set<Text>()
+fn repeated_styles(lines: [Wording]) -> Set<Style> {
+  var seen = Set<Style>(), repeated = Set<Style>()
   for line in lines {
-    style = style_of(line)
-    if style.is_empty() { continue }
+    style = style_of(line.words) else continue
     if seen.has(style) { repeated.add(style) } else { seen.add(style) }
   }
 
