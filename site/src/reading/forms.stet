@@ -11,23 +11,23 @@ const known_labels: List<Text> =
   reporter_fields + version_fields + stock_phrases.particulars + stock_phrases.labels
 
 // `above` is the line that this one counts as being directly under.
-pub data Line { text: Text, above: Text }
+pub data FormLine { text: Text, above: Text }
 
 // The text's lines, with each such label and its answer as one line, "Label: answer". That's under
 // the label before it, however long that one's answer was.
-pub fn lines_of(text: Str) -> List<Line> {
-  var lines = List<Line>(), last_label = "", awaits_answer = false
+pub fn joined_lines(text: Str) -> List<FormLine> {
+  var lines = List<FormLine>(), last_label = "", awaits_answer = false
   for line in text.lines() {
     if awaits_answer and line.is_blank() { continue }
     if awaits_answer and is_answer(line) {
       lines[lines.size - 1].text.add(" {line}")
       awaits_answer = false
     } else if lone_label(line) is some(name) {
-      lines.push(Line { text: "{name}:", above: last_label })
+      lines.push(FormLine { text: "{name}:", above: last_label })
       last_label = "{name}:"
       awaits_answer = true
     } else {
-      lines.push(Line { text: line, above: lines.last()?.text else "" })
+      lines.push(FormLine { text: line, above: lines.last()?.text else "" })
       if is_label(line) { last_label = line }
       awaits_answer = false
     }

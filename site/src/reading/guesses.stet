@@ -87,9 +87,8 @@ fn word_of_its_own(words: [Text]) -> Version? {
 }
 
 // Cuts finer than into words, at whatever can't be in a version, as in "~2.10" or "2.10_setup".
-// That would bring out the number of "_[e.g. 3.0]_" too, so the examples go first.
 fn fragments_of(answer: Str) -> List<Text> {
-  lowered = hints.outside_examples(answer).lower_ascii()
+  lowered = hints.without_any_example(answer).lower_ascii()
   unicode
     .split_where(lowered, c => c is not ('a'..='z' | '0'..='9' | '.' | '-' | '+'))
     .flat_map(fragment => words_of(fragment.replace("..", " ")))

@@ -1,5 +1,8 @@
 // A form's hints are its comments and its "[e.g. …]" examples. A version, a name or an error in
 // one of them isn't the reporter's.
+//
+// A form puts its example at the end of a line. One with text after it may be the reporter's own,
+// as in "Export fails [e.g. to PDF] at once", so most readers skip only a closing example.
 
 const example_opening = "[e.g."
 const gaps = ascii_set(" \t\r")
@@ -17,7 +20,7 @@ pub fn removed_from(text: Str) -> Text {
     began_line = if trimmed.is_empty() { began_line or at == 0 } else { trimmed.ends_with("\n") }
   }
 
-  written.lines().map(line => "{before_example(line) else line}").join("\n")
+  written.lines().map(line => "{before_closing_example(line) else line}").join("\n")
 }
 
 pub fn outside_comments(text: Str) -> List<Str> {
@@ -33,13 +36,14 @@ pub fn outside_comments(text: Str) -> List<Str> {
 }
 
 // The start of a line that ends in an example, or none for any other line.
-pub fn before_example(line: Str) -> Str? {
+pub fn before_closing_example(line: Str) -> Str? {
   (before, example) = line.cut_text(example_opening)
   if (try example).trim().ends_with("]") { before } else { none }
 }
 
-// The line less its examples, even those that have something after them.
-pub fn outside_examples(line: Str) -> Text {
+// The line less all that could be an example, closing or not. It's for a reader that digs so deep
+// that it would otherwise find a version in "_[e.g. 3.0]_".
+pub fn without_any_example(line: Str) -> Text {
   pieces = line.split_text(example_opening)
   "{pieces[0]} {pieces[1..].map(piece => "{piece.cut(']').1 else piece}").join(" ")}"
 }

@@ -25,10 +25,12 @@ pub fn split(text: Str) -> List<Text> {
 pub fn read_report(text: Str) -> Report {
   claim result.text == text
   claim if result.stated is some(stated) {
-    any line in forms.lines_of(legible(quoted.blanked_in(text))) { answers_with_just(line, stated) }
+    any line in forms.joined_lines(legible(quoted.emptied_in(text))) {
+      answers_with_just(line, stated)
+    }
   }
 
-  written = legible(quoted.blanked_in(text))
+  written = legible(quoted.emptied_in(text))
   report = Report { id: 0, text, reporter: senders.reporter_in(written) }
   found = versions.version_in(written) else return report
   if found.is_stated {
@@ -40,7 +42,7 @@ pub fn read_report(text: Str) -> Report {
 
 // Whatever two reports quote, they're read alike if they're the same outside their quoted mail.
 pub proof fn quoted_mail_has_no_say(text: Str, other: Str) {
-  require quoted.blanked_in(text) == quoted.blanked_in(other)
+  require quoted.emptied_in(text) == quoted.emptied_in(other)
   claim read_report(text).reporter == read_report(other).reporter
   claim read_report(text).stated == read_report(other).stated
   claim read_report(text).guessed == read_report(other).guessed

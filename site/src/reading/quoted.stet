@@ -7,14 +7,14 @@ const original_message = "-----Original Message-----"
 const not_in_a_time = ascii_set_where(c => c is not ('0'..='9' | ':' | '.'))
 
 // The text has its line break, so a report's lines together are all of it.
-data Line { text: Str, is_quoted: Bool }
+data MailLine { text: Str, is_quoted: Bool }
 
 pub data Excerpt { text: Text, is_cut: Bool }
 
 // What a card shows of one of its reports. The cut is worked out and never stored, since separating
 // has to give back each report with its text unchanged.
 pub fn excerpt(bug: Card, report: Report) -> Excerpt {
-  claim result.is_cut == (bug.reports.size > 1 and lines_of(report.text) is not none)
+  claim result.is_cut == (bug.reports.size > 1 and marked_lines(report.text) is not none)
   claim result.text == if result.is_cut { cut_from(report.text) } else { report.text }
 
   if bug.reports.size > 1 and cut_from(report.text) is some(text) {
@@ -25,21 +25,21 @@ pub fn excerpt(bug: Card, report: Report) -> Excerpt {
 }
 
 // The text less its quoted lines, or none if it has no quoted mail.
-fn cut_from(text: Str) -> Text? { own_text(try lines_of(text)) }
+fn cut_from(text: Str) -> Text? { own_text(try marked_lines(text)) }
 
 // The text with an empty line for each quoted one, so that no two lines become neighbors. That
 // matters to a "Version:" with an "OS:" somewhere above it.
-pub fn blanked_in(text: Str) -> Text {
-  lines = lines_of(text) else return text
+pub fn emptied_in(text: Str) -> Text {
+  lines = marked_lines(text) else return text
   lines.map(line => if line.is_quoted { "\n" } else { "{line.text}" }).join("")
 }
 
-fn own_text(lines: [Line]) -> Text {
+fn own_text(lines: [MailLine]) -> Text {
   lines.filter(line => not line.is_quoted).map(line => "{line.text}").join("")
 }
 
 // Returns none if the text has no quoted mail.
-fn lines_of(text: Str) -> List<Line>? {
+fn marked_lines(text: Str) -> List<MailLine>? {
   spec all = text.split_inclusive('\n')
   claim if result is some(found) {
     found.size == all.size and every at in 0..all.size {
@@ -56,7 +56,7 @@ fn lines_of(text: Str) -> List<Line>? {
   written = text.split_inclusive('\n')
   marks = marks_of(written)
   if not marks.has(true) { return none }
-  lines = List.filled_by(written.size, at => Line { text: written[at], is_quoted: marks[at] })
+  lines = List.filled_by(written.size, at => MailLine { text: written[at], is_quoted: marks[at] })
   own = own_text(lines)
   if unicode.trim(own).is_empty() or is_forward(legible(own)) { none } else { lines }
 }

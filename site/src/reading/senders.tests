@@ -84,8 +84,8 @@ table Subject | line: Str                       | is_forward: Bool {
   summary     | "Summary: Fwd: is added twice"  | false
 }
 
-type MailLine = from(is_quoted: Bool) | subject(Subject) | reported_by | sentence
-type Mail = List<MailLine> where it.size <= 6
+type Part = from(is_quoted: Bool) | subject(Subject) | reported_by | sentence
+type Mail = List<Part> where it.size <= 6
 
 test "a mail is from its second sender just when its first subject says that it's forwarded" (
   mail: Mail,

@@ -82,7 +82,10 @@ fn wordings_in(text: Str) -> List<Wording> {
   for piece in blanked.split_inclusive('\n') {
     words = piece.trim_suffix("\n").trim_suffix("\r")
     line = Wording { written: written[start..start + words.size], words }
-    if not line.written.is_blank() and hints.before_example(words) is none { lines.push(line) }
+    if not line.written.is_blank() and hints.before_closing_example(words) is none {
+      lines.push(line)
+    }
+
     start += piece.size
   }
 

@@ -7,7 +7,7 @@ import ./stock
 const max_title_chars = 90
 
 pub fn title_of(text: Str) -> Text {
-  own = quoted.blanked_in(text)
+  own = quoted.emptied_in(text)
   lines = stock.description(own).map(line => line.written.lines().join(" "))
   first_line = lines.first_where(line => not line.trim_chars(decoration).is_blank())
   written = legible(own)

@@ -2,7 +2,7 @@
 // is here, and nothing that comes from guesses.stet is ever stated.
 import ../rules/version { Version }
 import ./fields { app_version_fields, platform_fields, prose, value_in, version_fields }
-import ./forms
+import ./forms { FormLine }
 import ./guesses
 
 const markdown = ascii_set("*_`# \t")
@@ -19,10 +19,10 @@ data VersionLine { standing: Standing, finding: Finding? }
 // of them states it.
 pub fn version_in(text: Str) -> Finding? {
   claim if result is some(found) and found.is_stated {
-    any line in forms.lines_of(text) { answers_with_just(line, found.number) }
+    any line in forms.joined_lines(text) { answers_with_just(line, found.number) }
   }
 
-  all_lines = forms.lines_of(text)
+  all_lines = forms.joined_lines(text)
   lines = version_lines(all_lines)
   for standing in [Standing.of_app, :plain] {
     findings = lines.filter(line => line.standing == standing).filter_map(line => line.finding)
@@ -35,7 +35,7 @@ pub fn version_in(text: Str) -> Finding? {
 }
 
 // What's left is a number in a sentence, and then one under "Browser:" or the like.
-fn last_guess(lines: [VersionLine], all_lines: [forms.Line]) -> Version? {
+fn last_guess(lines: [VersionLine], all_lines: [FormLine]) -> Version? {
   // After "Version: latest", a number in a sentence is likely to be some other release.
   if lines.all(line => line.standing == :under_platform) {
     joined = all_lines.map(line => line.text).join("\n")
@@ -45,7 +45,7 @@ fn last_guess(lines: [VersionLine], all_lines: [forms.Line]) -> Version? {
   lines.filter_map(line => line.finding?.number).first()
 }
 
-fn version_lines(lines: [forms.Line]) -> List<VersionLine> {
+fn version_lines(lines: [FormLine]) -> List<VersionLine> {
   claim every read in result {
     if read.finding is some(found) and found.is_stated {
       any line in lines { whole_answer_on(line) == found.number }
@@ -62,7 +62,7 @@ fn version_lines(lines: [forms.Line]) -> List<VersionLine> {
   answered
 }
 
-fn standing_of(line: forms.Line) -> Standing {
+fn standing_of(line: FormLine) -> Standing {
   if value_in(line.text, app_version_fields) is not none { return :of_app }
   if value_in(line.above, platform_fields) is not none { :under_platform } else { :plain }
 }
@@ -95,10 +95,10 @@ fn is_number(text: Str) -> Bool { not text.is_empty() and text.bytes.all(c => c.
 fn could_be_date(number: Version) -> Bool { number.parts is [1..=31, 1..=31, 2000..=2099] }
 
 // What the claims mean by a version's line that has this build as its whole answer.
-pub spec fn answers_with_just(line: forms.Line, stated: Version) -> Bool {
+pub spec fn answers_with_just(line: FormLine, stated: Version) -> Bool {
   whole_answer_on(line) is some(whole) and whole.is_same_build(stated)
 }
 
-spec fn whole_answer_on(line: forms.Line) -> Version? {
+spec fn whole_answer_on(line: FormLine) -> Version? {
   whole_answer(try value_in(line.text, version_fields))
 }
