@@ -1,10 +1,10 @@
 // The things that a person does to the board, and what the page says about each.
 import ./forecast { Forecast }
 import ./reading/pasted
+import ./reading/signatures { read_signature }
 import ./reading/titles
 import ./rules/card { Stage }
 import ./rules/owed { Group }
-import ./rules/reporters { Reporter }
 import ./rules/version { Version }
 import ./state
 
@@ -65,7 +65,7 @@ pub fn rename(id: Int, title: Str) { state.change(it => it.rename(id, title.trim
 // A field that's none wasn't typed in, and is left alone. A blank one says that nobody knows.
 pub fn correct(id: Int, signature: Text?, number: Text?) {
   state.change(it => {
-    if signature is some(typed) { it.correct_reporter(id, Reporter.parse(typed)) }
+    if signature is some(typed) { it.correct_reporter(id, read_signature(typed)) }
     if number is some(typed) { it.state_version(id, Version.parse(typed)) }
   })
 }

@@ -5,8 +5,8 @@ import ../helpers {
   came_back, click_in_sheet, column, compare, found_by, group_button, in_sheet, may_be_back,
   merge_cards, on_card, open_card, open_file, open_with, still_fixed,
 }
+import ../reading/signatures { read_signature }
 import ../rules/card { Report }
-import ../rules/reporters { Reporter }
 import ../rules/version { Version }
 import ../sample { sample_board }
 
@@ -150,7 +150,7 @@ test "separating gives back each mail whole, also from a board that was saved wh
 
 test "a card that was merged earlier is cut, and keeps what was read from its quoted mail" {
   var earlier = sample_board()
-  (reporter, guessed) = (Reporter.parse("kim@example.com"), Version.parse("2.10.0"))
+  (reporter, guessed) = (read_signature("kim@example.com"), Version.parse("2.10.0"))
   earlier.add(Report { id: 0, text: thanks, reporter, guessed }, "Re: Your report")
   earlier.merge(18, 4)
   tab = open_tab("/")

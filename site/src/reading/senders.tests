@@ -1,4 +1,5 @@
 import ./pasted { read_report }
+import ./signatures { read_signature }
 
 // The characters of an address, before its "@". Some of them also serve as marks.
 table Glyph  | text: Str {
@@ -65,10 +66,10 @@ test "a signature gives its sender's own address and name, on any line and when 
   signature = signed.shape.replace("W", wrap.shape).replace("A", email)
   expected = Reporter { name: signed.name.replace("A", email), email }
   expect read_report(line.shape.replace("X", signature)).reporter == expected
-  expect Reporter.parse(signature) == expected
+  expect read_signature(signature) == expected
 
   // A correction's field starts with this.
-  expect Reporter.parse(expected.signature()) == expected
+  expect read_signature(expected.signature()) == expected
 }
 
 test "a forwarded mail whose second sender is blank is still its first's" {

@@ -2,6 +2,7 @@ import json
 import extra/undo { History }
 import ../model { Build, Signer, text_of }
 import ../reading/pasted
+import ../reading/signatures { read_signature }
 import ../reading/titles
 import ../sample { sample_board }
 import ../sessions { Act, Session, draw, expect_same }
@@ -39,7 +40,7 @@ fn step_for(act: Act, next_id: Int) -> Step {
     :separate(id) => :separate(id)
     :delete(id) => :delete(id)
     :rename(id, title) => :rename(id, title)
-    :correct_reporter(id, signer) => :correct_reporter(id, Reporter.parse(signer.signature))
+    :correct_reporter(id, signer) => :correct_reporter(id, read_signature(signer.signature))
     :correct_version(id, build) => :state_version(id, version_of(build))
     :confirm(id, build) => :state_version(id, version_of(build))
     :tell_apart(id, other_id) => :tell_apart(id, other_id)

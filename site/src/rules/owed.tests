@@ -1,7 +1,7 @@
 import ../reading/pasted { read_report }
+import ../reading/signatures { read_signature }
 import ../sample { sample_board }
 import ./card { Stage }
-import ./reporters { Reporter }
 
 fn card(stage: Stage, fix: Str, texts: [Str]) -> Card {
   Card {
@@ -86,16 +86,16 @@ fn summary_of(bugs: Board, id: Int) -> Text { summary(bugs.card(id) else panic("
 test "a note counts again once its address is corrected back" {
   var bugs = sample_board()
   mark_all(edit bugs)
-  bugs.correct_reporter(5, Reporter.parse("aiko@example.com"))
+  bugs.correct_reporter(5, read_signature("aiko@example.com"))
   expect summary_of(bugs, 4) == "Please update aiko@example.com"
   mark_all(edit bugs)
-  bugs.correct_reporter(5, Reporter.parse("Aiko@example.org"))
+  bugs.correct_reporter(5, read_signature("Aiko@example.org"))
   expect summary_of(bugs, 4) == ""
 }
 
 test "of two replies that were marked together, the one on the higher card is the later" {
   var bugs = sample_board()
-  bugs.correct_reporter(7, Reporter.parse("jonas@example.com"))
+  bugs.correct_reporter(7, read_signature("jonas@example.com"))
   bugs.state_version(7, Version.parse("2.9.5"))
   mark_all(edit bugs)
 

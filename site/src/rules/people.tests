@@ -1,3 +1,4 @@
+import ../reading/signatures { read_signature }
 import ./card { Status }
 import ./reply { Kind, Sent }
 import ./version { Version }
@@ -6,7 +7,7 @@ import ./version { Version }
 fn people(signed: [(Str, List<Sent>)]) -> List<Person> {
   var reports = List<Report>()
   for at, (signature, sent) in signed {
-    reports.push(Report { id: at + 1, text: "", reporter: Reporter.parse(signature), sent })
+    reports.push(Report { id: at + 1, text: "", reporter: read_signature(signature), sent })
   }
 
   people_on(Card { id: 1, title: "", status: Status {}, reports })

@@ -1,24 +1,16 @@
 // Who sent a report, and when two signatures are the same person.
 import json { Json }
 import unicode
-import ./signatures { name_and_address }
 
-// Either field may be empty, but `parse` never leaves both so.
+// Either field may be empty, but `read_signature` never leaves both so.
 pub data Reporter { name: Text = "", email: Text = "" }
 pub Reporter is Json
-
-// Reads "Ana Ruiz", "ana@example.com" or "Ana Ruiz <ana@example.com>", with or without Markdown.
-pub fn Reporter.parse(signature: Str) -> Reporter? {
-  (name, email) = name_and_address(signature)
-  reporter = Reporter { name, email }
-  if reporter.label().is_empty() { none } else { reporter }
-}
 
 pub fn Reporter.label(self) -> Str {
   if @name.is_empty() { @email } else { @name }
 }
 
-// A name that has its own "<…>" is quoted, so that `parse` finds the same address again.
+// A name that has its own "<…>" is quoted, so that `read_signature` finds the same address again.
 pub fn Reporter.signature(self) -> Text {
   if @name.is_empty() or @email.is_empty() { return @label() }
   if @name.has('<') { "\"{@name}\" <{@email}>" } else { "{@name} <{@email}>" }

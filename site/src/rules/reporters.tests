@@ -1,17 +1,7 @@
-fn people(signatures: [Str]) -> List<Text> {
-  distinct(signatures.filter_map(text => Reporter.parse(text))).map(person => person.signature())
-}
+import ../reading/signatures { read_signature }
 
-test "a signature is read in its usual forms" {
-  text = each(
-    "Ana Ruiz <ana@x.org>",
-    ` "Ana  Ruiz"<ana@x.org>`,
-    "ana@x.org, Ana Ruiz",
-    "Ana Ruiz (ana@x.org)",
-  )
-  expect Reporter.parse(text) == Reporter { name: "Ana Ruiz", email: "ana@x.org" }
-  expect Reporter.parse("@ana") == Reporter { name: "ana" }
-  expect Reporter.parse(" - ") is none
+fn people(signatures: [Str]) -> List<Text> {
+  distinct(signatures.filter_map(text => read_signature(text))).map(person => person.signature())
 }
 
 test "case and spacing don't make another person" {
@@ -52,7 +42,7 @@ test "people who give their addresses are counted exactly, however they sign" (
   signed: List<(Person, Form)>,
 ) {
   texts = signed.map(((person, form)) => signature_of(person, form))
-  expect distinct(texts.filter_map(text => Reporter.parse(text))).size
+  expect distinct(texts.filter_map(text => read_signature(text))).size
     == Set.of(signed.map(((person, _)) => person)).size
 }
 
@@ -63,46 +53,4 @@ test "different names are different people, even beside an address" {
 test "someone who signs in Markdown isn't counted again" {
   expect people(["ana@x.org", "[ana@x.org](mailto:ana@x.org)", "**ana@x.org**"]) == ["ana@x.org"]
   expect people(["Ana <ana@x.org>", "Ana(ana@x.org)", "**Ana**"]) == ["Ana <ana@x.org>"]
-}
-
-test "a signature gives the same name and address, whatever marks are around them" {
-  person = each(Person.all)
-  name = each("_", "\"_\"", "“_”", "**_**", "[_]").replace("_", person.called)
-  marks = each("<_>", "(_)", "`_`", "**_**", "(MAILTO:_)", "[_](mailto:_)", "<_<mailto:_>>")
-  address = marks.replace("_", person.address)
-  expect Reporter.parse(address) == Reporter { email: person.address }
-
-  expected = Reporter { name: person.called, email: person.address }
-  for gap in ["", " ", ",", " - "] {
-    expect Reporter.parse("{name}{gap}{address}") == expected
-    expect Reporter.parse("{address}{gap}{name}") == expected
-  }
-}
-
-test "a name keeps its own marks" {
-  name = each("Ruiz, Ana", "Ana (Acme)", "Ana@Acme", "Ana Jr.", "builder[bot]", "Jo-Ann O'Neil")
-  expect Reporter.parse("{name} <o'neil@x.org>") == Reporter { name, email: "o'neil@x.org" }
-}
-
-fn read(signature: Str) -> Text {
-  signed = Reporter.parse(signature) else return "nobody"
-  "{signed.name} / {signed.email}"
-}
-
-test read {
-  "Ana <old@x.org> <ana@x.org>"       => "Ana <old@x.org> / ana@x.org"
-  "old@x.org <ana@localhost>"         => "old@x.org / ana@localhost"
-  "Ana <ana@x.org>, Bo <bo@x.org>"    => "Ana Bo <bo@x.org> / ana@x.org"
-  "ana@x.org <https://x.org/@ana.r>"  => "<https://x.org/@ana.r> / ana@x.org"
-  "ana+b@x.org<mailto:ana%2Bb@x.org>" => " / ana+b@x.org"
-  "_ana@x.org (Ana Ruiz)_"            => "Ana Ruiz / ana@x.org"
-  "_ana@x.org _Ana Ruiz_"             => "Ana Ruiz / _ana@x.org"
-  "Ana _<ana@x.org>_"                 => "Ana / ana@x.org"
-  "アナ（ana@x.org）"                 => "アナ / ana@x.org"
-  "a*b@x.org"                         => " / a*b@x.org"
-  "o’neil@x.org"                      => " / o’neil@x.org"
-  "ana@x.org (\"Ana (Acme)\")."       => "Ana (Acme) / ana@x.org"
-  "ana@x.org (Ana) at (Acme)"         => "(Ana) at (Acme) / ana@x.org"
-  "Ana <ana@x.org> (Acme)"            => "Ana (Acme) / ana@x.org"
-  "@ana@mastodon.social"              => "ana@mastodon.social / "
 }

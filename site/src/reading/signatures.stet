@@ -1,5 +1,12 @@
 // Finds the name and the address in a signature, among whatever marks a mail or a page put there.
+// Take `_Kim Lee <mailto:kim@x.org>_`:
+//
+// 1. `without_paired_marks` takes off the marks that are around all of it, here the underscores.
+// 2. `places_in` finds each address, as the word around an "@", here kim@x.org.
+// 3. `senders_address` picks the one that's the sender's.
+// 4. `name_in` trims the text on each side of that one, and what's left is the name, Kim Lee.
 import unicode { is_word_char }
+import ../rules/reporters { Reporter }
 
 const link_prefix = "mailto:"
 const emphasis = ascii_set("_# ")
@@ -10,9 +17,15 @@ const paired_marks = ascii_set("_~'")
 // An address, as it's `written` with the marks that touch it. `before` goes back to the last one.
 data Place { before: Text, written: Text, address: Text, is_angled: Bool }
 
-// Either is empty if the signature has none.
-pub fn name_and_address(signature: Str) -> (Text, Text) {
-  (places, rest) = places_in(unwrapped(signature))
+// Reads "Ana Ruiz", "ana@example.com" or "Ana Ruiz <ana@example.com>", with or without Markdown.
+pub fn read_signature(signature: Str) -> Reporter? {
+  (name, email) = name_and_address(signature)
+  if name.is_empty() and email.is_empty() { none } else { Reporter { name, email } }
+}
+
+// Either is empty if the signature has none. Any other address stays in the name.
+fn name_and_address(signature: Str) -> (Text, Text) {
+  (places, rest) = places_in(without_paired_marks(signature))
   address = senders_address(places) else return (name_in(rest), "")
 
   var parts = List<Text>(), part = ""
@@ -26,9 +39,10 @@ pub fn name_and_address(signature: Str) -> (Text, Text) {
   }
 
   parts.push(name_in(part + rest))
-  (unbracketed(parts.filter(it => not it.is_empty()).join(" ")), address)
+  (without_round_brackets(parts.filter(it => not it.is_empty()).join(" ")), address)
 }
 
+// It's the first address, unless a later one in "<…>" shows that the first is part of a name.
 fn senders_address(places: [Place]) -> Text? {
   // "Ana@Acme" is a name if there's a whole address beside it.
   first = places.find_where(place => place.address.cut('@').1?.has('.') == true) else 0
@@ -48,28 +62,30 @@ fn senders_address(places: [Place]) -> Text? {
 // Otherwise the second is someone else's, as in "Ana <…>, Bo <…>".
 fn ends_a_name(between: Str) -> Bool {
   between.count("\"") % 2 == 1
-    or not unlinked(between).chars.any(c => is_word_char(c) or c is ',' | ';')
+    or not without_mailto(between).chars.any(c => is_word_char(c) or c is ',' | ';')
 }
 
-// Also returns the text that comes after them all.
+// Returns each address in its place, and the text that comes after them all.
 fn places_in(signature: Str) -> (List<Place>, Text) {
   // One of these that's alone in the signature can't be Markdown.
   unpaired = ['*', '`'].filter(mark => signature.count("{mark}") == 1)
   var found = List<Place>(), passed = "", rest = signature
   while rest.cut('@') is (head, some(tail)) {
-    (before, left) = unicode.split_suffix_where(head, c => not is_break(c) or unpaired.has(c))
-    (right, after) = unicode.split_prefix_where(tail, c => not is_break(c) and c != '|')
+    (before, left) =
+      unicode.split_suffix_where(head, c => not borders_address(c) or unpaired.has(c))
+    (right, after) = unicode.split_prefix_where(tail, c => not borders_address(c) and c != '|')
     rest = after
     bare = address_of(left, right) else {
       passed.add("{head}@{right}")
       continue
     }
 
-    lead = unicode.split_suffix_where(unlinked(before), c => is_mark(c) or is_opening(c)).1
+    ahead = without_mailto(before)
+    lead = unicode.split_suffix_where(ahead, c => is_padding(c) or is_opening_bracket(c)).1
     found.push(Place {
       before: replace(edit passed, "") + before,
       written: "{left}@{right}",
-      address: if unlinked(before) == before { bare } else { bare.percent_decode() else bare },
+      address: if ahead == before { bare } else { bare.percent_decode() else bare },
       is_angled: lead.has('<'),
     })
   }
@@ -97,24 +113,25 @@ fn cannot_begin_address(c: Char) -> Bool {
 // Reads the text on one side of an address, which may have that address's brackets at its ends.
 fn name_in(part: Str) -> Text {
   // In "<mailto:ana@x.org|Ana>", the name is inside the link.
-  outside = part.strip_prefix("|")?.replace_first(">", "") else "{unlinked(part)}"
-  after = unicode.split_prefix_where(outside, c => is_gap(c) or is_closing(c) or c == '.').1
-  bare = unicode.split_suffix_where(after, c => is_gap(c) or is_opening(c)).0
-  plain = unwrapped(bare).trim_start_chars(emphasis)
+  outside = part.strip_prefix("|")?.replace_first(">", "") else "{without_mailto(part)}"
+  after =
+    unicode.split_prefix_where(outside, c => borders_name(c) or is_closing_bracket(c) or c == '.').1
+  bare = unicode.split_suffix_where(after, c => borders_name(c) or is_opening_bracket(c)).0
+  plain = without_paired_marks(bare).trim_start_chars(emphasis)
   name = plain.strip_prefix("[")?.strip_suffix("]") else plain
   words = unicode.words(name).filter(word => word.bytes.any(c => c != '_'))
   words.map(word => "{word.trim_prefix("@")}").join(" ")
 }
 
 // "(Ana Ruiz)" loses its brackets, and "(Ana) at (Acme)" doesn't.
-fn unbracketed(name: Str) -> Text {
+fn without_round_brackets(name: Str) -> Text {
   inside = name.trim_suffix(".").strip_prefix("(")?.strip_suffix(")") else return name
   if inside.cut('(').0.has(')') { name } else { name_in(inside) }
 }
 
 // The text less any pairs of marks that are around all of it, as those of "_Ana_ _Ruiz_" aren't.
-fn unwrapped(text: Str) -> Str {
-  marked = unicode.trim_where(text, is_mark)
+fn without_paired_marks(text: Str) -> Str {
+  marked = unicode.trim_where(text, is_padding)
   var inside = marked
   while inside.size > 1 and paired_marks.has(inside[0]) and inside[0] == inside[inside.size - 1] {
     inside = inside[1..inside.size - 1]
@@ -125,22 +142,28 @@ fn unwrapped(text: Str) -> Str {
   if inside.contains("{mark} ") or inside.contains(" {mark}") { text } else { inside }
 }
 
-fn unlinked(text: Str) -> Str {
+// The text before an address, less the "mailto:" that makes that a link.
+fn without_mailto(text: Str) -> Str {
   is_link = text.last_bytes(link_prefix.size).bytes.equals_no_case_ascii(link_prefix)
   if is_link { text[..text.size - link_prefix.size] } else { text }
 }
 
-// Text that's copied from a page may have marks of direction, which can't be seen.
-fn is_mark(c: Char) -> Bool {
+// What may surround a name or an address without belonging to it. That includes the invisible
+// marks of direction in text that's copied from a page.
+fn is_padding(c: Char) -> Bool {
   c.is_space()
     or c is '"' | '“' | '”' | '`' | '*' | ',' | ';' | ':'
     or c is '\u{200e}' | '\u{200f}' | '\u{202a}'..='\u{202e}' | '\u{2066}'..='\u{2069}'
 }
 
-fn is_opening(c: Char) -> Bool { c is '<' | '(' | '[' | '＜' | '（' }
+// An address reaches from its "@" to one of these on each side.
+fn borders_address(c: Char) -> Bool {
+  is_padding(c) or is_opening_bracket(c) or is_closing_bracket(c)
+}
 
-fn is_closing(c: Char) -> Bool { c is '>' | ')' | ']' | '＞' | '）' }
+// These are trimmed from a name's ends. An address keeps "'" and "-", which may be its own.
+fn borders_name(c: Char) -> Bool { is_padding(c) or c is '\'' | '-' }
 
-fn is_break(c: Char) -> Bool { is_mark(c) or is_opening(c) or is_closing(c) }
+fn is_opening_bracket(c: Char) -> Bool { c is '<' | '(' | '[' | '＜' | '（' }
 
-fn is_gap(c: Char) -> Bool { is_mark(c) or c is '\'' | '-' }
+fn is_closing_bracket(c: Char) -> Bool { c is '>' | ')' | ']' | '＞' | '）' }
