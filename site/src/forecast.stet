@@ -1,5 +1,6 @@
 // Says what merging two cards would do, and why.
 import ./rules/card { Card, Report, combined }
+import ./rules/people { count_on }
 import ./rules/version { Verdict, Version, judge }
 import ./wording
 
@@ -33,7 +34,7 @@ pub fn Forecast.new(dropped: Card, target: Card) -> Forecast {
     return Forecast { tone: :reopens, sentence: reopens_and_joins(joining, fix, survivor, merged) }
   }
 
-  has_overlap = merged.reporters().size < dropped.reporters().size + target.reporters().size
+  has_overlap = count_on(merged) < count_on(dropped) + count_on(target)
   note = if has_overlap { " Whoever reported both counts once." } else { "" }
   Forecast {
     tone: :plain,

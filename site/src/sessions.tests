@@ -163,7 +163,7 @@ pub fn expect_same(bugs: Board, expected: Model) {
     expect (bug.shown_fix()?.name() else "") == (expected.shown_fix(bug.id)?.written else "")
     expect bug.has_come_back() == expected.is_back(bug.id)
     expect bug.may_be_back() == expected.may_be_back(bug.id)
-    expect bug.reporters().size == expected.people(bug.id)
+    expect people.count_on(bug) == expected.people(bug.id)
     expect_same_replies(bug, expected)
     for report in bug.reports {
       text = expected.shown_text(report.id)

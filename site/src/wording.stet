@@ -8,8 +8,8 @@ import ./rules/version { Version }
 
 // Unsigned reports could be anyone's, so they're never counted as people.
 pub fn headcount(bug: Card) -> Text {
-  people = bug.reporters().size
-  if people == 0 { "Unsigned" } else { people.with_noun("reporter", "reporters") }
+  count = people.count_on(bug)
+  if count == 0 { "Unsigned" } else { count.with_noun("reporter", "reporters") }
 }
 
 pub fn seen_in(report: Report) -> Text {

@@ -1,7 +1,7 @@
 // A card is one bug: its reports, and how far its fix has come.
 import json { Json }
 import ./reply { Sent }
-import ./reporters { Reporter, people_among }
+import ./reporters { Reporter }
 import ./version { Version, has_fix, judge }
 
 // The reporter and the version are read from the text, and may be corrected. The text may not.
@@ -98,17 +98,6 @@ pub fn Card.standing_fix(self) -> Version? {
 // The fix that the card has a badge for. An open card may still hold one whose report has gone.
 pub fn Card.shown_fix(self) -> Version? {
   if @status.stage.is_closed or @has_come_back() or @may_be_back() { @status.fix } else { none }
-}
-
-pub fn Card.reporters(self) -> List<Reporter> {
-  claim result.size == people_among(@reports.filter_map(report => report.reporter)).size
-  claim every counted in result {
-    any report in @reports { report.reporter == counted }
-  }
-
-  claim result.is_empty() == every report in @reports { report.reporter is none }
-
-  reporters.distinct(@reports.filter_map(report => report.reporter))
 }
 
 // Whether this card is closed, and would stay so with the other's reports on it.

@@ -2,6 +2,7 @@
 import text_search
 import ../reading/quoted
 import ./card { Card, Report, Stage }
+import ./people
 
 // The inbox has its newest report on top. Other columns lead with the bug that hit most people.
 pub fn column(cards: [Card], stage: Stage, query: Str) -> List<Card> {
@@ -12,7 +13,7 @@ pub fn column(cards: [Card], stage: Stage, query: Str) -> List<Card> {
 
 fn rank(ranked: Card, stage: Stage) -> (Int, Int) {
   newest = ranked.reports.map(report => report.id).max() else ranked.id
-  (if stage == :inbox { 0 } else { -ranked.reporters().size }, -newest)
+  (if stage == :inbox { 0 } else { -people.count_on(ranked) }, -newest)
 }
 
 // A card that may be back leads with the reports that need confirming.

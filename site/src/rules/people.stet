@@ -1,16 +1,74 @@
-// The people on a card, each with their reports and what they last heard.
+// The people on a card, each with their reports and what they last heard. A card's count, its
+// avatars and its replies all come from `by_person`.
 import unicode
 import ./card { Card, Report }
 import ./reply { Reply, Sent }
-import ./reporters { Reporter, identity }
+import ./reporters { Reporter, identity, people_among }
 
 // The identity of someone who has an address is that address, folded.
 pub data Person { key identity: Text, reports: List<Report> }
 
-// Whose a report is, by the rule that a card's count uses.
+// Whose a report is.
 spec fn author(report: Report, bug: Card) -> Text? {
   signatures = bug.reports.filter_map(it => it.reporter)
   identity((try report.reporter).folded(), signatures.map(signed => signed.folded()))
+}
+
+// Gives each person's identity, with the places of their reports among the card's. It copies no
+// report, since a column counts the people on each of its cards.
+fn by_person(bug: Card) -> Map<Text, List<Int>> {
+  spec signatures = bug.reports.filter_map(report => report.reporter)
+  claim result.size == people_among(signatures).size
+  claim every who, places in result {
+    not places.is_empty() and every at in places { is_by(bug, at, who) }
+  }
+
+  claim every at, report in bug.reports {
+    report.reporter is none or any _, places in result { places.has(at) }
+  }
+
+  folded = bug.reports.map(report => report.reporter?.folded())
+  everyone = folded.filter_map(signed => signed)
+  prove everyone == signatures.map(signed => signed.folded())
+  spec people = people_among(signatures)
+  proof reporters.identities_are_people(signatures)
+  prove every signed in everyone { people.has(identity(signed, everyone)) }
+  var found = Map<Text, List<Int>>()
+  for at, signature in folded {
+    invariant every earlier in 0..at {
+      if folded[earlier] is some(signed) {
+        found.get(identity(signed, everyone)) is some(places) and places.has(earlier)
+      }
+    }
+
+    invariant every who, places in found {
+      not places.is_empty() and every earlier in places { is_by(bug, earlier, who) }
+    }
+
+    invariant every who, _ in found { people.has(who) }
+
+    signed = signature else continue
+    found.get_or_insert(identity(signed, everyone), []).push(at)
+  }
+
+  // The keys are just the people, and neither list has a repeat.
+  prove every at, report in bug.reports {
+    if report.reporter is some(signed) {
+      folded[at] == signed.folded() and found.has(identity(signed.folded(), everyone))
+    }
+  }
+
+  prove every signed in signatures { found.has(identity(signed.folded(), everyone)) }
+  prove every who in people { found.has(who) }
+  proof pigeonhole(found.keys(), who => who, people)
+  proof pigeonhole(people, who => who, found.keys())
+  found
+}
+
+spec fn is_by(bug: Card, at: Int, who: Str) -> Bool {
+  bug.reports.get(at) is some(report)
+    and author(report, bug) == who
+    and has_no_other_address(report, who)
 }
 
 // They're in the order of their first reports. Unsigned reports are nobody's.
@@ -31,28 +89,25 @@ pub fn people_on(bug: Card) -> List<Person> {
     every report in person.reports { has_no_other_address(report, person.identity) }
   }
 
-  everyone = bug.reports.filter_map(report => report.reporter).map(signed => signed.folded())
-  var found = Map<Text, List<Report>>()
-  for at, report in bug.reports {
-    invariant every earlier in bug.reports[..at] {
-      if author(earlier, bug) is some(who) {
-        found.get(who) is some(reports) and reports.has(earlier)
-      }
-    }
+  by_person(bug)
+    .map((who, places) => Person { identity: who, reports: places.map(at => bug.reports[at]) })
+}
 
-    invariant every who, reports in found {
-      not reports.is_empty() and every earlier in reports {
-        bug.reports.has(earlier)
-          and author(earlier, bug) == who
-          and has_no_other_address(earlier, who)
-      }
-    }
+// One reporter counts once per bug.
+pub fn count_on(bug: Card) -> Int {
+  claim result == people_among(bug.reports.filter_map(report => report.reporter)).size
+  claim (result == 0) == every report in bug.reports { report.reporter is none }
 
-    signed = report.reporter else continue
-    found.get_or_insert(identity(signed.folded(), everyone), []).push(report)
-  }
+  by_person(bug).size
+}
 
-  found.map((who, reports) => Person { identity: who, reports })
+// How each person signed their first report, which may lack a name or an address that they gave
+// later.
+pub fn first_signatures(bug: Card) -> List<Reporter> {
+  claim result.size == count_on(bug) and result.size == people_on(bug).size
+  claim every at, person in people_on(bug) { person.reports.first()?.reporter == result[at] }
+
+  by_person(bug).map((_, places) => bug.reports[places[0]].reporter else panic("it's signed"))
 }
 
 pub spec fn has_no_other_address(report: Report, who: Str) -> Bool {

@@ -1,6 +1,7 @@
 // The rules that span several calls, proved for every board.
 import ./board { Board, Entry, goes_with, taken_after_split }
 import ./card { Card, combined, is_new, is_old }
+import ./people { count_on }
 import ./reporters
 import ./version { Version }
 
@@ -130,7 +131,7 @@ pub proof fn a_merge_makes_the_combined_card(
   claim merged.stage() == expected.stage()
   claim merged.has_come_back() == expected.has_come_back()
   claim merged.may_be_back() == expected.may_be_back()
-  claim merged.reporters().size == expected.reporters().size
+  claim count_on(merged) == count_on(expected)
 
   a_merge_pools_the_reports(before, dropped, target, merged)
   the_order_of_reports_is_ignored(merged, expected)
@@ -151,7 +152,7 @@ proof fn the_order_of_reports_is_ignored(a: Card, b: Card) {
   claim a.has_come_back() == b.has_come_back()
   claim a.may_be_back() == b.may_be_back()
   claim a.stage() == b.stage()
-  claim a.reporters().size == b.reporters().size
+  claim count_on(a) == count_on(b)
 
   reporters.repeats_and_order_are_ignored(
     a.reports.filter_map(report => report.reporter),

@@ -31,25 +31,6 @@ pub fn identity(signed: Reporter, everyone: [Reporter]) -> Text {
   if namesake is some(found) { found.email } else { signed.name }
 }
 
-// Returns the position of each key's first appearance.
-fn first_appearances(keys: [Text]) -> List<Int> {
-  claim every at in result { 0 <= at < keys.size }
-  claim every later in 0..result.size {
-    every earlier in 0..later { keys[result[earlier]] != keys[result[later]] }
-  }
-
-  claim every key in keys {
-    any at in result { keys[at] == key }
-  }
-
-  var found = List<Int>()
-  for at, key in keys {
-    if not found.any(earlier => keys[earlier] == key) { found.push(at) }
-  }
-
-  found
-}
-
 // The next four say how many people there are, without using `identity` or `folded`.
 spec fn has_address(signed: Reporter) -> Bool { not unicode.name_key(signed.email).is_empty() }
 
@@ -91,54 +72,24 @@ spec fn without_repeats(keys: [Text]) -> [Text] {
   if earlier.has(last) { earlier } else { earlier + [last] }
 }
 
-// Returns one signature for each person who is among them.
-pub fn distinct(signatures: [Reporter]) -> List<Reporter> {
-  spec all = signatures.map(signed => signed.folded())
+// The identities are just the people.
+pub proof fn identities_are_people(signatures: [Reporter]) {
+  spec everyone = signatures.map(signed => signed.folded())
 
-  claim result.size == people_among(signatures).size
-
-  // Nobody is counted twice, and nobody is left out or made up.
-  claim every later in 0..result.size {
-    every earlier in 0..later {
-      identity(result[earlier].folded(), all) != identity(result[later].folded(), all)
-    }
-  }
+  require every signed in signatures { signed.folded() returns _ }
 
   claim every signed in signatures {
-    any counted in result {
-      identity(counted.folded(), all) == identity(signed.folded(), all)
-    }
+    people_among(signatures).has(identity(signed.folded(), everyone))
   }
 
-  claim every counted in result { signatures.has(counted) }
-
-  // However identities are worked out, writing again from one address can't inflate a count.
-  claim every later in 0..result.size {
-    every earlier in 0..later {
-      result[later].folded().email.is_empty()
-        or result[earlier].folded().email != result[later].folded().email
-    }
-  }
-
-  everyone = signatures.map(signed => signed.folded())
-  identities = everyone.map(signed => identity(signed, everyone))
-  firsts = first_appearances(identities)
-
-  // The identities are just the people, and neither list has a repeat.
-  spec people = people_among(signatures)
-  prove every at, signed in signatures {
-    is_short_form(signed, signatures) or identities[at] == address_or_name(signed)
+  claim every person in people_among(signatures) {
+    any signed in signatures { identity(signed.folded(), everyone) == person }
   }
 
   prove every signed in signatures {
-    is_short_form(signed, signatures) or people.has(address_or_name(signed))
+    is_short_form(signed, signatures)
+      or identity(signed.folded(), everyone) == address_or_name(signed)
   }
-
-  prove every key in identities { people.has(key) }
-  prove every key in people { identities.has(key) }
-  proof pigeonhole(firsts, at => identities[at], people)
-  proof pigeonhole(people, key => key, firsts.map(at => identities[at]))
-  firsts.map(at => signatures[at])
 }
 
 // Writing again never raises a count, and the order of the reports makes no difference to it.
@@ -166,7 +117,7 @@ proof fn same_people(a: [Reporter], b: [Reporter]) {
 pub proof fn addresses_are_kept_apart(signatures: [Reporter], strangers: [Reporter]) {
   require every signed in strangers { signatures.has(signed) and has_address(signed) }
   require strangers.all_distinct(address_or_name)
-  claim distinct(signatures).size >= strangers.size
+  claim people_among(signatures).size >= strangers.size
 
   pigeonhole(strangers, address_or_name, people_among(signatures))
 }

@@ -3,6 +3,7 @@ import avatar { Avatar }
 import icons { Icon }
 import ../rules/card { Card }
 import ../rules/owed
+import ../rules/people
 import ../wording
 import ./carrying
 import ./details
@@ -59,8 +60,8 @@ view Summary(bug: Card) {
 
 pub view People(bug: Card) {
   <span class="people">
-    for at, person in bug.reporters().first_items(max_avatars) key at {
-      <Avatar name={person.label()} title={person.label()}/>
+    for at, signed in people.first_signatures(bug).first_items(max_avatars) key at {
+      <Avatar name={signed.label()} title={signed.label()}/>
     }
     <span class="headcount">
       {wording.headcount(bug)}
