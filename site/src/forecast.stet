@@ -1,5 +1,5 @@
 // Says what merging two cards would do, and why.
-import ./rules/card { Card, Report, combined }
+import ./rules/card { Card, Report, Roles, combined }
 import ./rules/people { count_on }
 import ./rules/version { Verdict, Version, judge }
 import ./wording
@@ -26,12 +26,10 @@ pub fn Forecast.new(dropped: Card, target: Card) -> Forecast {
   }
 
   merged = combined(dropped, target)
-  is_reversed = dropped.outlasts(target)
-  survivor = if is_reversed { dropped } else { target }
-  joining = if is_reversed { target } else { dropped }
-  if survivor.standing_fix() is some(fix) { return against_fix(survivor, fix, joining) }
+  Roles { kept, joining, .. } = Roles(dropped, target)
+  if kept.standing_fix() is some(fix) { return against_fix(kept, fix, joining) }
   if joining.standing_fix() is some(fix) {
-    return Forecast { tone: :reopens, sentence: reopens_and_joins(joining, fix, survivor, merged) }
+    return Forecast { tone: :reopens, sentence: reopens_and_joins(joining, fix, kept, merged) }
   }
 
   has_overlap = count_on(merged) < count_on(dropped) + count_on(target)

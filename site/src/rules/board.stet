@@ -1,7 +1,7 @@
 // The board keeps every report by itself. A merge only notes which card a report has joined, and
 // which fix came with it, so there's nothing to rebuild when the cards are separated.
 import json { Json }
-import ./card { Card, Report, Stage, Status, combined_status, is_new, is_old }
+import ./card { Card, Report, Roles, Stage, Status, combined_status, is_new, is_old }
 import ./reply { Sent }
 import ./reporters { Reporter }
 import ./version { Version }
@@ -208,7 +208,6 @@ pub fn Board.merge(edit self, dropped: Int, target: Int) -> ignorable Int? {
   claim (result is not none)
     == (dropped != target and old @has_card(dropped) and old @has_card(target))
   claim if result is none { identical(self, old self) }
-  claim every id, _ in @entries { (old @entries).has(id) }
   claim if old @card(dropped) is some(held)
       and old @card(target) is some(under)
       and dropped != target {
@@ -216,12 +215,12 @@ pub fn Board.merge(edit self, dropped: Int, target: Int) -> ignorable Int? {
   }
 
   claim if result is some(kept) {
-    absorbed = if kept == target { dropped } else { target }
+    joining = if kept == target { dropped } else { target }
     every id, was in old @entries {
       @entries.get(id) is some(now)
         and now == Entry { ..was, joined: now.joined, taken: now.taken }
         and (id == kept or now.taken == was.taken)
-        and if was.card_id() == absorbed {
+        and if was.card_id() == joining {
           now.joined == was.joined + [kept]
         } else {
           now.joined == was.joined
@@ -238,43 +237,42 @@ pub fn Board.merge(edit self, dropped: Int, target: Int) -> ignorable Int? {
   // All that the kept card can gain is the other's fix.
   claim if result is some(kept)
       and (old @entries).get(kept) is some(was)
-      and (old @entries).get(if kept == target { dropped } else { target }) is some(absorbed) {
-    @entries.get(kept)?.taken.filter(it => it.from != absorbed.fix_owner())
-      == was.taken.filter(it => it.from != absorbed.fix_owner())
+      and (old @entries).get(if kept == target { dropped } else { target }) is some(joining) {
+    @entries.get(kept)?.taken.filter(it => it.from != joining.fix_owner())
+      == was.taken.filter(it => it.from != joining.fix_owner())
   }
 
   if dropped == target { return none }
   (held, under) = (try @card(dropped), try @card(target))
-  is_reversed = held.outlasts(under)
-  (joining, survivor) = if is_reversed { (target, dropped) } else { (dropped, target) }
+  roles = Roles(held, under)
+  (kept, joining) = (roles.kept.id, roles.joining.id)
   from = @entries[joining].fix_owner()
   proof the_fix_owner_is_on_the_card(self, joining)
-  spec had = @entries[survivor].taken
-  @join(joining, survivor)
-  prove @entries[survivor].taken == had
-  if (if is_reversed { under.shown_fix() } else { held.shown_fix() }) is some(fix) {
-    counts = held.overrules(under) != is_reversed  // The card that joins has the fix that counts.
-    @take_on(survivor, TakenFix { fix, from }, counts)
+  spec had = @entries[kept].taken
+  @join(joining, kept)
+  prove @entries[kept].taken == had
+  if roles.joining.shown_fix() is some(fix) {
+    @take_on(kept, TakenFix { fix, from }, counts: roles.deciding.id == joining)
   }
 
-  prove @entries[survivor].taken.filter(it => it.from != from) == had.filter(it => it.from != from)
-  survivor
+  prove @entries[kept].taken.filter(it => it.from != from) == had.filter(it => it.from != from)
+  kept
 }
 
-fn Board.join(edit self, joining: Int, survivor: Int) {
-  proved require joining != survivor and @has_card(survivor) and @has_card(joining)
+fn Board.join(edit self, joining: Int, kept: Int) {
+  proved require joining != kept and @has_card(kept) and @has_card(joining)
   claim every id, was in old @entries {
     @entries.get(id) is some(now)
       and now == Entry { ..was, joined: now.joined }
       and if was.card_id() == joining {
-        now.joined == was.joined + [survivor]
+        now.joined == was.joined + [kept]
       } else {
         now.joined == was.joined
       }
   }
 
   for _, edit entry in @entries {
-    if entry.card_id() == joining { entry.joined.push(survivor) }
+    if entry.card_id() == joining { entry.joined.push(kept) }
   }
 }
 

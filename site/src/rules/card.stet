@@ -107,7 +107,7 @@ fn Card.holds_against(self, other: Card) -> Bool {
 
 // Whether this card's fix is the one that counts when it's dropped on `target`. The later of those
 // that they show does, or the only one. A tie goes to the card that's further along.
-pub fn Card.overrules(self, target: Card) -> Bool {
+fn Card.overrules(self, target: Card) -> Bool {
   match (@shown_fix(), target.shown_fix()) {
     (some(own), some(other)) => {
       if other.is_earlier_fix(own) and @can_take_over(target) { return true }
@@ -137,8 +137,22 @@ pub fn Card.outlasts(self, target: Card) -> Bool {
   @stays_in_fixing(target) or (@overrules(target) and not target.stays_in_fixing(self))
 }
 
+// The parts that two cards play in a merge. `kept` keeps its number, title and stage, and `joining`
+// leaves the board. `deciding` is whichever of those two has the fix that counts.
+pub data Roles { kept: read Card, joining: read Card, deciding: read Card }
+
+// Claims use `outlasts` and `combined_status` in place of this, so that they check it.
+pub fn Roles.new(dropped: Card, target: Card) -> Roles {
+  deciding = if dropped.overrules(target) { dropped } else { target }
+  if dropped.outlasts(target) {
+    Roles { kept: dropped, joining: target, deciding }
+  } else {
+    Roles { kept: target, joining: dropped, deciding }
+  }
+}
+
 // A merged card may have one card's stage and the other's fix.
-pub fn combined_status(dropped: Card, target: Card) -> Status {
+pub spec fn combined_status(dropped: Card, target: Card) -> Status {
   Status {
     stage: if dropped.outlasts(target) { dropped.status.stage } else { target.status.stage },
     fix: if dropped.overrules(target) { dropped.status.fix } else { target.status.fix },
@@ -151,7 +165,10 @@ pub fn combined(dropped: Card, target: Card) -> Card {
   claim is_permutation(result.reports, target.reports + dropped.reports)
   claim result == Card { ..kept, status: combined_status(dropped, target), reports: result.reports }
 
-  survivor = if dropped.outlasts(target) { dropped } else { target }
-  reports = (target.reports + dropped.reports).sorted_by(report => report.id)
-  Card { ..survivor, status: combined_status(dropped, target), reports }
+  roles = Roles(dropped, target)
+  Card {
+    ..roles.kept,
+    status: Status { stage: roles.kept.status.stage, fix: roles.deciding.status.fix },
+    reports: (target.reports + dropped.reports).sorted_by(report => report.id),
+  }
 }

@@ -36,46 +36,46 @@ pub fn take_step(edit bugs: Board, step: Step) {
   }
 }
 
-// Merges two cards, takes the steps, and splits off the card that was absorbed. It leaves out the
+// Merges two cards, takes the steps, and splits off the card that joined. It leaves out the
 // steps that are meant to change that card.
 pub fn split_off_later(
   before: Board,
   dropped: Int,
   target: Int,
-  absorbed: Int,
+  joining: Int,
   steps: [Step],
 ) -> Board? {
   claim if before.card(dropped) is some(held) and before.card(target) is some(under) {
     (result is not none)
-      == (dropped != target and absorbed == if held.outlasts(under) { target } else { dropped })
+      == (dropped != target and joining == if held.outlasts(under) { target } else { dropped })
   }
 
   claim if result is some(after) {
-    after.has_card(absorbed) and is_intact(after, absorbed, before) and every id: Int {
-      (after.card_of(id) == absorbed) == (before.card_of(id) == absorbed)
+    after.has_card(joining) and is_intact(after, joining, before) and every id: Int {
+      (after.card_of(id) == joining) == (before.card_of(id) == joining)
     }
   }
 
   var bugs = before
   _ = try bugs.merge(dropped, target)
-  if not before.has_card(absorbed) or bugs.has_card(absorbed) { return none }
+  if not before.has_card(joining) or bugs.has_card(joining) { return none }
 
   // A card that's on the board can only be the last one that a report joined.
   prove every _, entry in before.entries {
-    every at in 0..entry.joined.size - 1 { entry.joined[at] != absorbed }
+    every at in 0..entry.joined.size - 1 { entry.joined[at] != joining }
   }
 
   for step in steps {
-    invariant is_intact(bugs, absorbed, before) and not bugs.has_card(absorbed)
+    invariant is_intact(bugs, joining, before) and not bugs.has_card(joining)
 
-    take_other_step(edit bugs, step, absorbed)
+    take_other_step(edit bugs, step, joining)
   }
 
   spec merged = bugs
-  bugs.split_off(absorbed)
-  prove bugs.entries.get(absorbed)?.taken == merged.entries.get(absorbed)?.taken
+  bugs.split_off(joining)
+  prove bugs.entries.get(joining)?.taken == merged.entries.get(joining)?.taken
   prove every id: Int {
-    text_with(bugs, absorbed, id) == text_with(merged, absorbed, id)
+    text_with(bugs, joining, id) == text_with(merged, joining, id)
   }
 
   bugs
@@ -100,37 +100,37 @@ spec fn text_with(bugs: Board, id: Int, report_id: Int) -> Text? {
   if goes_with(entry, id) { entry.report.text } else { none }
 }
 
-fn is_aimed_at(bugs: Board, step: Step, absorbed: Int) -> Bool {
+fn is_aimed_at(bugs: Board, step: Step, joining: Int) -> Bool {
   match step {
     :split_off(id) =>
-      id == absorbed or (bugs.entries.get(id) is some(entry) and entry.joined.has(absorbed))
-    :separate(id) | :delete(id) => bugs.card_of(absorbed) == id
-    :rename(id, _) => id == absorbed
+      id == joining or (bugs.entries.get(id) is some(entry) and entry.joined.has(joining))
+    :separate(id) | :delete(id) => bugs.card_of(joining) == id
+    :rename(id, _) => id == joining
     else => false
   }
 }
 
-fn take_other_step(edit bugs: Board, step: Step, absorbed: Int) {
-  proved require bugs.entries.has(absorbed) and not bugs.has_card(absorbed)
-  claim bugs.entries.get(absorbed) is some(now)
-    and (old bugs).entries.get(absorbed) is some(was)
+fn take_other_step(edit bugs: Board, step: Step, joining: Int) {
+  proved require bugs.entries.has(joining) and not bugs.has_card(joining)
+  claim bugs.entries.get(joining) is some(now)
+    and (old bugs).entries.get(joining) is some(was)
     and now.title == was.title
     and now.status == was.status
     and now.taken == was.taken
     and not now.joined.is_empty()
   claim every other: Int {
-    text_with(bugs, absorbed, other) == text_with(old bugs, absorbed, other)
+    text_with(bugs, joining, other) == text_with(old bugs, joining, other)
   } by {
     cases step
   }
 
   prove every _, entry in bugs.entries {
-    if goes_with(entry, absorbed) { bugs.card_of(absorbed) == entry.card_id() }
+    if goes_with(entry, joining) { bugs.card_of(joining) == entry.card_id() }
   }
 
-  proof if step is :split_off(id) and not is_aimed_at(bugs, step, absorbed) {
-    board.a_split_elsewhere_takes_no_fix(bugs, bugs.entries[absorbed], id)
+  proof if step is :split_off(id) and not is_aimed_at(bugs, step, joining) {
+    board.a_split_elsewhere_takes_no_fix(bugs, bugs.entries[joining], id)
   }
 
-  if not is_aimed_at(bugs, step, absorbed) { take_step(edit bugs, step) }
+  if not is_aimed_at(bugs, step, joining) { take_step(edit bugs, step) }
 }

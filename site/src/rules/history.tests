@@ -20,7 +20,7 @@ test "a card comes back after its host is given a fix, merged, renamed and split
     :split_off(4),
     :delete(3),
   ]
-  after = split_off_later(before, 8, 4, 8, steps) else panic("#4 absorbs #8")
+  after = split_off_later(before, 8, 4, 8, steps) else panic("#8 joins #4")
   expect after.card(8) == before.card(8)
   expect after.card(4)?.stage() == :verified and after.card_of(17) is none
 }

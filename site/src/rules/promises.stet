@@ -17,24 +17,24 @@ fn after_split(before: Board, id: Int) -> Board? {
   after
 }
 
-// Splitting off the card that was absorbed puts every report back exactly as it was.
+// Splitting off the card that joined puts every report back exactly as it was.
 pub proof fn a_merge_can_be_undone(
   before: Board,
   dropped: Int,
   target: Int,
   merged: Board,
-  absorbed: Int,
+  joining: Int,
   after: Board,
 ) {
   require after_merge(before, dropped, target) == some(merged)
-  require before.has_card(absorbed) and not merged.has_card(absorbed)
-  require after_split(merged, absorbed) == some(after)
+  require before.has_card(joining) and not merged.has_card(joining)
+  require after_split(merged, joining) == some(after)
   claim every id, was in before.entries { after.entries.get(id) == was }
 
-  kept = if absorbed == dropped { target } else { dropped }
-  prove has_joined(before, merged, absorbed, kept)
-  a_split_undoes_the_join(before, merged, absorbed, kept)
-  a_split_takes_back_the_fix(before, merged, absorbed, kept)
+  kept = if joining == dropped { target } else { dropped }
+  prove has_joined(before, merged, joining, kept)
+  a_split_undoes_the_join(before, merged, joining, kept)
+  a_split_takes_back_the_fix(before, merged, joining, kept)
   prove every id, was in before.entries {
     merged.entries.get(id) is some(now)
       and Entry { ..now, joined: was.joined, taken: was.taken } == was
@@ -47,20 +47,20 @@ pub proof fn a_merge_can_be_undone(
 
   prove every id, was in before.entries { after.entries.get(id)?.taken == was.taken }
   prove every id, now in merged.entries {
-    after.entries.get(id) is some(last) and last.joined == now.joined[..now.merges_below(absorbed)]
+    after.entries.get(id) is some(last) and last.joined == now.joined[..now.merges_below(joining)]
   }
 
   prove every id, was in before.entries { after.entries.get(id)?.joined == was.joined }
 }
 
-spec fn has_joined(before: Board, merged: Board, absorbed: Int, kept: Int) -> Bool {
-  absorbed != kept
-    and before.has_card(absorbed)
+spec fn has_joined(before: Board, merged: Board, joining: Int, kept: Int) -> Bool {
+  joining != kept
+    and before.has_card(joining)
     and before.has_card(kept)
     and every id, was in before.entries {
       merged.entries.get(id) is some(now)
         and (id == kept or now.taken == was.taken)
-        and if was.card_id() == absorbed {
+        and if was.card_id() == joining {
           now.joined == was.joined + [kept]
         } else {
           now.joined == was.joined
@@ -68,49 +68,49 @@ spec fn has_joined(before: Board, merged: Board, absorbed: Int, kept: Int) -> Bo
     }
 }
 
-proof fn a_split_undoes_the_join(before: Board, merged: Board, absorbed: Int, kept: Int) {
-  require has_joined(before, merged, absorbed, kept)
-  claim merged.entries.get(absorbed) is some(lead) and lead.joined == [kept]
+proof fn a_split_undoes_the_join(before: Board, merged: Board, joining: Int, kept: Int) {
+  require has_joined(before, merged, joining, kept)
+  claim merged.entries.get(joining) is some(lead) and lead.joined == [kept]
   claim every id, was in before.entries {
-    merged.entries.get(id) is some(now) and now.joined[..now.merges_below(absorbed)] == was.joined
+    merged.entries.get(id) is some(now) and now.joined[..now.merges_below(joining)] == was.joined
   }
 
   claim every id, was in before.entries {
-    merged.entries.get(id) is some(now) and goes_with(now, absorbed) == (was.card_id() == absorbed)
+    merged.entries.get(id) is some(now) and goes_with(now, joining) == (was.card_id() == joining)
   }
 
   // A card that's on the board can only be the last one that a report joined.
   prove every _, entry in before.entries {
-    every at in 0..entry.joined.size - 1 { entry.joined[at] != absorbed }
+    every at in 0..entry.joined.size - 1 { entry.joined[at] != joining }
   }
 }
 
-proof fn a_split_takes_back_the_fix(before: Board, merged: Board, absorbed: Int, kept: Int) {
-  spec owner = before.entries[absorbed].fix_owner()
+proof fn a_split_takes_back_the_fix(before: Board, merged: Board, joining: Int, kept: Int) {
+  spec owner = before.entries[joining].fix_owner()
   spec was = before.entries[kept]
   spec now = merged.entries[kept]
 
-  require has_joined(before, merged, absorbed, kept)
+  require has_joined(before, merged, joining, kept)
   require now.taken.filter(it => it.from != owner) == was.taken.filter(it => it.from != owner)
 
   claim every id, entry in before.entries {
     merged.entries.get(id) is some(host)
-      and taken_after_split(merged.entries, host, absorbed) == entry.taken
+      and taken_after_split(merged.entries, host, joining) == entry.taken
   } by {
     if id != kept {
-      board.a_split_elsewhere_takes_no_fix(merged, merged.entries[id], absorbed)
+      board.a_split_elsewhere_takes_no_fix(merged, merged.entries[id], joining)
     }
   }
 
-  a_split_undoes_the_join(before, merged, absorbed, kept)
-  board.the_fix_owner_is_on_the_card(before, absorbed)
+  a_split_undoes_the_join(before, merged, joining, kept)
+  board.the_fix_owner_is_on_the_card(before, joining)
   prove every taken in was.taken { before.card_of(taken.from) == kept }
 
   prove every taken in was.taken { taken.from != owner }
   prove now.taken.filter(it => it.from != owner) == was.taken
   prove every taken in now.taken {
     merged.entries.get(taken.from) is some(lender)
-      and goes_with(lender, absorbed) == (taken.from == owner)
+      and goes_with(lender, joining) == (taken.from == owner)
   }
 }
 

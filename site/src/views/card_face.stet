@@ -73,7 +73,7 @@ pub view People(bug: Card) {
 }
 
 pub view FixBadge(bug: Card) {
-  fix = bug.status.fix else return
+  fix = bug.shown_fix() else return
 
   if bug.has_come_back() {
     <span class="badge danger"><Icon name={icons.rotate_ccw}/>"Back after {fix.name()} fix"</span>
