@@ -6,8 +6,12 @@ import ./reply { Sent }
 import ./reporters { Reporter }
 import ./version { Version }
 
-// A fix that came to a card in a merge. It was first given to the card of the report `from`.
-pub data TakenFix { fix: Version, from: Int }
+// A fix that came to a card in a merge. Its lender is the report whose card was first given it, and
+// the card that has taken it on is its host. It's only lent, since it leaves when its lender does.
+pub data TakenFix { fix: Version, lender: Int }
+
+// Saved boards call the lender "from".
+pub TakenFix is Json { lender as "from" }
 
 // A report, with the title and status of its own card. Those lie unused while it's merged.
 pub data Entry {
@@ -26,14 +30,15 @@ pub fn Entry.shown_status(self) -> Status {
   if @taken.last() is some(last) { Status { ..@status, fix: last.fix } } else { @status }
 }
 
-// The report whose card was first given the fix that this card has.
-pub fn Entry.fix_owner(self) -> Int { @taken.last()?.from else @report.id }
+// Who would be the lender if another card took on this one's fix.
+pub fn Entry.fix_lender(self) -> Int { @taken.last()?.lender else @report.id }
 
 // What a card has taken on once another has brought it a fix, which may be the one that `counts`.
 fn Entry.taken_with(self, brought: TakenFix, counts: Bool) -> List<TakenFix> {
   claim every taken in result { taken == brought or @taken.has(taken) }
   claim result.last() == if counts { brought } else { @taken.last() }
-  claim result.filter(it => it.from != brought.from) == @taken.filter(it => it.from != brought.from)
+  claim result.filter(it => it.lender != brought.lender)
+    == @taken.filter(it => it.lender != brought.lender)
 
   if counts { return @taken + [brought] }
 
@@ -73,7 +78,7 @@ pub type Board { pub readonly entries: Map<Int, Entry> = Map(), next_id: Int = 1
   // A card only has a fix that it took on while the card that brought it is still merged with it.
   claim every id, entry in @entries {
     every taken in entry.taken {
-      @entries.get(taken.from) is some(lender) and lender.joined.has(id)
+      @entries.get(taken.lender) is some(lender) and lender.joined.has(id)
     }
   }
   // Nothing changes a report's text, and only deleting a card takes a report away.
@@ -106,42 +111,6 @@ pub Board is Json
 spec fn keeps_texts(before: Map<Int, Entry>, after: Map<Int, Entry>) -> Bool {
   every id, was in before {
     after.get(id) is some(now) and now.report.text == was.report.text
-  }
-}
-
-// What a split at `id` means for a card, and for a report that brought it a fix.
-pub proof fn a_lender_follows_its_host(bugs: Board, host: Entry, taken: TakenFix, id: Int) {
-  require bugs.entries.get(host.report.id) == host and host.taken.has(taken)
-  claim bugs.entries.get(taken.from) is some(lender) and lender.card_id() == host.card_id()
-  claim if bugs.entries.get(taken.from) is some(lender) and goes_with(host, id) {
-    lender.joined[..lender.merges_below(id)].has(host.report.id)
-  }
-
-  claim if bugs.entries.get(taken.from) is some(lender) and goes_with(lender, id) {
-    goes_with(host, id)
-      or (bugs.entries.get(id) is some(split) and split.joined.has(host.report.id))
-  }
-}
-
-pub proof fn the_fix_owner_is_on_the_card(bugs: Board, id: Int) {
-  require bugs.has_card(id)
-  claim bugs.card_of(bugs.entries[id].fix_owner()) == id
-}
-
-pub proof fn a_split_elsewhere_takes_no_fix(bugs: Board, host: Entry, id: Int) {
-  require bugs.entries.get(host.report.id) == host
-  require not (bugs.entries.get(id) is some(split) and split.joined.has(host.report.id))
-  claim taken_after_split(bugs.entries, host, id) == host.taken
-}
-
-proof fn a_split_keeps_the_fixes_that_stay(bugs: Board, host: Entry, id: Int) {
-  require bugs.entries.get(host.report.id) == host
-  claim fixes_kept(bugs.entries, host, id) == taken_after_split(bugs.entries, host, id)
-
-  prove every taken in host.taken {
-    bugs.entries.get(taken.from) is some(lender)
-      and lender.joined[..lender.merges_below(id)].has(host.report.id)
-        == (goes_with(host, id) or not goes_with(lender, id))
   }
 }
 
@@ -238,24 +207,25 @@ pub fn Board.merge(edit self, dropped: Int, target: Int) -> ignorable Int? {
   claim if result is some(kept)
       and (old @entries).get(kept) is some(was)
       and (old @entries).get(if kept == target { dropped } else { target }) is some(joining) {
-    @entries.get(kept)?.taken.filter(it => it.from != joining.fix_owner())
-      == was.taken.filter(it => it.from != joining.fix_owner())
+    @entries.get(kept)?.taken.filter(it => it.lender != joining.fix_lender())
+      == was.taken.filter(it => it.lender != joining.fix_lender())
   }
 
   if dropped == target { return none }
   (held, under) = (try @card(dropped), try @card(target))
   roles = Roles(held, under)
   (kept, joining) = (roles.kept.id, roles.joining.id)
-  from = @entries[joining].fix_owner()
-  proof the_fix_owner_is_on_the_card(self, joining)
+  lender = @entries[joining].fix_lender()
+  proof the_lender_is_on_the_card(self, joining)
   spec had = @entries[kept].taken
   @join(joining, kept)
   prove @entries[kept].taken == had
   if roles.joining.shown_fix() is some(fix) {
-    @take_on(kept, TakenFix { fix, from }, counts: roles.deciding.id == joining)
+    @take_on(kept, TakenFix { fix, lender }, counts: roles.deciding.id == joining)
   }
 
-  prove @entries[kept].taken.filter(it => it.from != from) == had.filter(it => it.from != from)
+  prove @entries[kept].taken.filter(it => it.lender != lender)
+    == had.filter(it => it.lender != lender)
   kept
 }
 
@@ -277,7 +247,7 @@ fn Board.join(edit self, joining: Int, kept: Int) {
 }
 
 fn Board.take_on(edit self, id: Int, brought: TakenFix, counts: Bool) {
-  proved require @entries.get(brought.from) is some(lender) and lender.joined.has(id)
+  proved require @entries.get(brought.lender) is some(lender) and lender.joined.has(id)
   claim every other, was in old @entries {
     @entries.get(other)
       == if other == id { Entry { ..was, taken: was.taken_with(brought, counts) } } else { was }
@@ -327,7 +297,9 @@ pub fn Board.split_off(edit self, id: Int) {
 // A fix leaves a card just when the report that it came from does.
 pub spec fn taken_after_split(entries: Map<Int, Entry>, host: Entry, id: Int) -> List<TakenFix> {
   if goes_with(host, id) { return host.taken }
-  host.taken.filter(taken => entries.get(taken.from) is some(lender) and not goes_with(lender, id))
+  host.taken.filter(
+    taken => entries.get(taken.lender) is some(lender) and not goes_with(lender, id)
+  )
 }
 
 fn Board.give_back_fixes(edit self, id: Int) {
@@ -337,7 +309,7 @@ fn Board.give_back_fixes(edit self, id: Int) {
 
   claim every other, host in @entries {
     every taken in host.taken {
-      @entries.get(taken.from) is some(lender)
+      @entries.get(taken.lender) is some(lender)
         and lender.joined[..lender.merges_below(id)].has(other)
     }
   } by {
@@ -356,7 +328,7 @@ fn Board.give_back_fixes(edit self, id: Int) {
 
 fn fixes_kept(entries: Map<Int, Entry>, host: Entry, id: Int) -> List<TakenFix> {
   host.taken.filter(
-    taken => entries.get(taken.from) is some(lender)
+    taken => entries.get(taken.lender) is some(lender)
       and lender.joined[..lender.merges_below(id)].has(host.report.id)
   )
 }
@@ -382,7 +354,7 @@ pub fn Board.delete(edit self, card_id: Int) {
   }
 
   prove every _, entry in @entries {
-    every taken in entry.taken { @card_of(taken.from) == entry.card_id() }
+    every taken in entry.taken { @card_of(taken.lender) == entry.card_id() }
   } by {
     a_lender_follows_its_host(self, entry, taken, card_id)
   }
@@ -550,5 +522,43 @@ pub fn Board.note_sent(edit self, id: Int, note: Sent) {
   if edit @entries.get(id) is some(entry) {
     entry.report.sent.retain(it => it.address != note.address)
     entry.report.sent.push(note)
+  }
+}
+
+// The rest are lemmas about lenders, for the proofs of merging, splitting and deleting.
+
+// What a split at `id` means for a card, and for a report that brought it a fix.
+pub proof fn a_lender_follows_its_host(bugs: Board, host: Entry, taken: TakenFix, id: Int) {
+  require bugs.entries.get(host.report.id) == host and host.taken.has(taken)
+  claim bugs.entries.get(taken.lender) is some(lender) and lender.card_id() == host.card_id()
+  claim if bugs.entries.get(taken.lender) is some(lender) and goes_with(host, id) {
+    lender.joined[..lender.merges_below(id)].has(host.report.id)
+  }
+
+  claim if bugs.entries.get(taken.lender) is some(lender) and goes_with(lender, id) {
+    goes_with(host, id)
+      or (bugs.entries.get(id) is some(split) and split.joined.has(host.report.id))
+  }
+}
+
+pub proof fn the_lender_is_on_the_card(bugs: Board, id: Int) {
+  require bugs.has_card(id)
+  claim bugs.card_of(bugs.entries[id].fix_lender()) == id
+}
+
+pub proof fn a_split_elsewhere_takes_no_fix(bugs: Board, host: Entry, id: Int) {
+  require bugs.entries.get(host.report.id) == host
+  require not (bugs.entries.get(id) is some(split) and split.joined.has(host.report.id))
+  claim taken_after_split(bugs.entries, host, id) == host.taken
+}
+
+proof fn a_split_keeps_the_fixes_that_stay(bugs: Board, host: Entry, id: Int) {
+  require bugs.entries.get(host.report.id) == host
+  claim fixes_kept(bugs.entries, host, id) == taken_after_split(bugs.entries, host, id)
+
+  prove every taken in host.taken {
+    bugs.entries.get(taken.lender) is some(lender)
+      and lender.joined[..lender.merges_below(id)].has(host.report.id)
+        == (goes_with(host, id) or not goes_with(lender, id))
   }
 }

@@ -135,6 +135,14 @@ test "a card in Fixing has the latest fix that's still merged with it, whatever 
   expect board == three_returns()
 }
 
+test "a taken fix is saved with its lender as from, which is what saved boards have" {
+  var board = three_returns()
+  board.merge(3, 4)
+  saved = json.encode(board)
+  expect saved.contains(`"taken":[{"fix":{"parts":[2,10],"label":""},"from":3}]`)
+  expect json.decode_strict<Board>(saved) == board
+}
+
 test "a card gets its own fix back, and not an earlier one, when a later one is split off" {
   var board = three_returns()
   board.move(2, :fixing)

@@ -86,12 +86,12 @@ proof fn a_split_undoes_the_join(before: Board, merged: Board, joining: Int, kep
 }
 
 proof fn a_split_takes_back_the_fix(before: Board, merged: Board, joining: Int, kept: Int) {
-  spec owner = before.entries[joining].fix_owner()
+  spec lender = before.entries[joining].fix_lender()
   spec was = before.entries[kept]
   spec now = merged.entries[kept]
 
   require has_joined(before, merged, joining, kept)
-  require now.taken.filter(it => it.from != owner) == was.taken.filter(it => it.from != owner)
+  require now.taken.filter(it => it.lender != lender) == was.taken.filter(it => it.lender != lender)
 
   claim every id, entry in before.entries {
     merged.entries.get(id) is some(host)
@@ -103,14 +103,14 @@ proof fn a_split_takes_back_the_fix(before: Board, merged: Board, joining: Int, 
   }
 
   a_split_undoes_the_join(before, merged, joining, kept)
-  board.the_fix_owner_is_on_the_card(before, joining)
-  prove every taken in was.taken { before.card_of(taken.from) == kept }
+  board.the_lender_is_on_the_card(before, joining)
+  prove every taken in was.taken { before.card_of(taken.lender) == kept }
 
-  prove every taken in was.taken { taken.from != owner }
-  prove now.taken.filter(it => it.from != owner) == was.taken
+  prove every taken in was.taken { taken.lender != lender }
+  prove now.taken.filter(it => it.lender != lender) == was.taken
   prove every taken in now.taken {
-    merged.entries.get(taken.from) is some(lender)
-      and goes_with(lender, joining) == (taken.from == owner)
+    merged.entries.get(taken.lender) is some(entry)
+      and goes_with(entry, joining) == (taken.lender == lender)
   }
 }
 
