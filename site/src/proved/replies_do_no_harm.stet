@@ -1,9 +1,10 @@
-// What must never happen to a reporter, whatever the card. The page doesn't use this file.
+// Proves that nobody is owed a reply that's repeated or untrue, or is left thinking that an open
+// bug is fixed.
 import unicode
-import ./board { Board }
-import ./card { Card, is_new }
-import ./owed { Group, differs_only_in_notes, groups, has_just_had }
-import ./people { Person, has_no_other_address, people_on }
+import ../rules/board { Board }
+import ../rules/card { Card, is_new }
+import ../rules/owed { Group, differs_only_in_notes, groups, has_just_had }
+import ../rules/people { Person, has_no_other_address, people_on }
 
 spec fn mailbox(person: Person) -> Text { unicode.name_key(person.reporter().email) }
 

@@ -1,9 +1,118 @@
-// A merge can be undone however much has happened since. The page doesn't use this file.
-import ./board { Board, goes_with }
-import ./card { Report, Stage }
-import ./reply { Sent }
-import ./reporters { Reporter }
-import ./version { Version }
+// Proves that a split gives back the card that joined, at once or however much has happened since.
+import ../rules/board { Board, Entry, goes_with, taken_after_split }
+import ../rules/card { Report, Stage }
+import ../rules/reply { Sent }
+import ../rules/reporters { Reporter }
+import ../rules/version { Version }
+
+fn after_merge(before: Board, dropped: Int, target: Int) -> Board? {
+  var after = before
+  _ = try after.merge(dropped, target)
+  after
+}
+
+fn after_split(before: Board, id: Int) -> Board? {
+  var after = before
+  after.split_off(id)
+  after
+}
+
+// Splitting off the card that joined puts every report back exactly as it was.
+pub proof fn a_merge_can_be_undone(
+  before: Board,
+  dropped: Int,
+  target: Int,
+  merged: Board,
+  joining: Int,
+  after: Board,
+) {
+  require after_merge(before, dropped, target) == some(merged)
+  require before.has_card(joining) and not merged.has_card(joining)
+  require after_split(merged, joining) == some(after)
+  claim every id, was in before.entries { after.entries.get(id) == was }
+
+  kept = if joining == dropped { target } else { dropped }
+  prove has_joined(before, merged, joining, kept)
+  a_split_undoes_the_join(before, merged, joining, kept)
+  a_split_takes_back_the_fix(before, merged, joining, kept)
+  prove every id, was in before.entries {
+    merged.entries.get(id) is some(now)
+      and Entry { ..now, joined: was.joined, taken: was.taken } == was
+  }
+
+  prove every id, now in merged.entries {
+    after.entries.get(id) is some(last)
+      and last == Entry { ..now, joined: last.joined, taken: last.taken }
+  }
+
+  prove every id, was in before.entries { after.entries.get(id)?.taken == was.taken }
+  prove every id, now in merged.entries {
+    after.entries.get(id) is some(last) and last.joined == now.joined[..now.merges_below(joining)]
+  }
+
+  prove every id, was in before.entries { after.entries.get(id)?.joined == was.joined }
+}
+
+spec fn has_joined(before: Board, merged: Board, joining: Int, kept: Int) -> Bool {
+  joining != kept
+    and before.has_card(joining)
+    and before.has_card(kept)
+    and every id, was in before.entries {
+      merged.entries.get(id) is some(now)
+        and (id == kept or now.taken == was.taken)
+        and if was.card_id() == joining {
+          now.joined == was.joined + [kept]
+        } else {
+          now.joined == was.joined
+        }
+    }
+}
+
+proof fn a_split_undoes_the_join(before: Board, merged: Board, joining: Int, kept: Int) {
+  require has_joined(before, merged, joining, kept)
+  claim merged.entries.get(joining) is some(lead) and lead.joined == [kept]
+  claim every id, was in before.entries {
+    merged.entries.get(id) is some(now) and now.joined[..now.merges_below(joining)] == was.joined
+  }
+
+  claim every id, was in before.entries {
+    merged.entries.get(id) is some(now) and goes_with(now, joining) == (was.card_id() == joining)
+  }
+
+  // A card that's on the board can only be the last one that a report joined.
+  prove every _, entry in before.entries {
+    every at in 0..entry.joined.size - 1 { entry.joined[at] != joining }
+  }
+}
+
+proof fn a_split_takes_back_the_fix(before: Board, merged: Board, joining: Int, kept: Int) {
+  spec lender = before.entries[joining].fix_lender()
+  spec was = before.entries[kept]
+  spec now = merged.entries[kept]
+
+  require has_joined(before, merged, joining, kept)
+  require now.taken.filter(it => it.lender != lender) == was.taken.filter(it => it.lender != lender)
+
+  claim every id, entry in before.entries {
+    merged.entries.get(id) is some(host)
+      and taken_after_split(merged.entries, host, joining) == entry.taken
+  } by {
+    if id != kept {
+      board.a_split_elsewhere_takes_no_fix(merged, merged.entries[id], joining)
+    }
+  }
+
+  a_split_undoes_the_join(before, merged, joining, kept)
+  board.the_lender_is_on_the_card(before, joining)
+  prove every taken in was.taken { before.card_of(taken.lender) == kept }
+
+  prove every taken in was.taken { taken.lender != lender }
+  prove now.taken.filter(it => it.lender != lender) == was.taken
+  prove every taken in now.taken {
+    merged.entries.get(taken.lender) is some(entry)
+      and goes_with(entry, joining) == (taken.lender == lender)
+  }
+}
 
 // There's a case for each method that changes a Board.
 pub type Step =

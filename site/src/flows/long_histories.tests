@@ -1,29 +1,15 @@
+// Compares the board with the plain model after each step of drawn histories, without the page.
 import json
 import extra/undo { History }
-import ../model { Build, Signer, text_of }
+import ../model { Build, text_of }
+import ../proved/splits_reverse_merges { Step, take_step }
 import ../reading/pasted
 import ../reading/signatures { read_signature }
 import ../reading/titles
-import ../sample { sample_board }
+import ../rules/board { Board }
+import ../rules/owed
+import ../rules/version { Version }
 import ../sessions { Act, Session, draw, expect_same }
-import ./owed
-
-test "a card comes back after its host is given a fix, merged, renamed and split off" {
-  var before = sample_board()
-  before.move(8, :confirmed)
-  steps: List<Step> = [
-    :move(4, :verified, Version.parse("2.11")),
-    :move(3, :fixed, Version.parse("3.0")),
-    :merge(4, 3),
-    :merge(17, 3),
-    :rename(3, "Everything"),
-    :split_off(4),
-    :delete(3),
-  ]
-  after = split_off_later(before, 8, 4, 8, steps) else panic("#8 joins #4")
-  expect after.card(8) == before.card(8)
-  expect after.card(4)?.stage() == :verified and after.card_of(17) is none
-}
 
 fn version_of(build: Build?) -> Version? { Version.parse(try build?.written) }
 

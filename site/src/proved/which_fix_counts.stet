@@ -1,7 +1,7 @@
-// What a merge does with two cards' fixes, whichever is dropped on the other. These are about
-// `combined`, and promises.stet proves that the board makes that card.
-import ./card { Card, combined, is_new, is_old }
-import ./version { Version, has_fix, order_is_consistent }
+// Proves what a merge does with two cards' fixes, whichever is dropped on the other. These are
+// about `combined`, and merges_match_forecasts.stet proves that the board makes that card.
+import ../rules/card { Card, combined, is_new, is_old }
+import ../rules/version { Version, has_fix, order_is_consistent }
 
 // Whether a card says "Fixed in", "Back after" or "May be back". It doesn't use `shown_fix`.
 spec fn shows_a_fix(bug: Card) -> Bool {
