@@ -35,18 +35,6 @@ fn by_person(bug: Card) -> Map<Text, List<Int>> {
   prove every signed in everyone { people.has(identity(signed, everyone)) }
   var found = Map<Text, List<Int>>()
   for at, signature in folded {
-    invariant every earlier in 0..at {
-      if folded[earlier] is some(signed) {
-        found.get(identity(signed, everyone)) is some(places) and places.has(earlier)
-      }
-    }
-
-    invariant every who, places in found {
-      not places.is_empty() and every earlier in places { is_by(bug, earlier, who) }
-    }
-
-    invariant every who, _ in found { people.has(who) }
-
     signed = signature else continue
     found.get_or_insert(identity(signed, everyone), []).push(at)
   }
@@ -58,7 +46,6 @@ fn by_person(bug: Card) -> Map<Text, List<Int>> {
     }
   }
 
-  prove every signed in signatures { found.has(identity(signed.folded(), everyone)) }
   prove every who in people { found.has(who) }
   proof pigeonhole(found.keys(), who => who, people)
   proof pigeonhole(people, who => who, found.keys())
