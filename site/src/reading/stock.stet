@@ -19,9 +19,9 @@ type Kind =
   | sentence(Str)
 
 // A sentence describes the bug only if it stands in the description.
-type Place = in_description | under_particular | in_signature
+type Section = in_description | under_particular | in_signature
 
-table place_below(place: Place, kind: Kind) -> Place {
+table section_below(section: Section, kind: Kind) -> Section {
   _             | :label(_)         => :in_description
   _             | :begins_signature => :in_signature
   :in_signature | _                 => :in_signature
@@ -45,7 +45,7 @@ fn own_wording(text: Str) -> List<Wording> {
   }
 
   label_styles = repeated_styles(lines)
-  var kept = List<Wording>(), place = Place.in_description
+  var kept = List<Wording>(), section = Section.in_description
   for at, line in lines {
     // Until something has been kept, a heading that asks nothing is the report's title.
     is_styled = style_of(line.words) is some(style)
@@ -54,12 +54,12 @@ fn own_wording(text: Str) -> List<Wording> {
     kind = kind_of(line, lines[at + 1..], is_styled)
     said = match kind {
       :label(answer) => answer
-      :sentence(words) if place == :in_description => words
+      :sentence(words) if section == :in_description => words
       else => ""
     }
 
     if line.ending(said) is some(part) { kept.push(part) }
-    place = place_below(place, kind)
+    section = section_below(section, kind)
   }
 
   kept
